@@ -1,0 +1,54 @@
+// TOKENS=NAME:TOKEN,… kennel --listen HOST:PORT --site FILE
+//
+// A traffic board for a boarding kennel. README.md has the protocol.
+import cli
+import net
+import settings
+import system
+import tasks
+import server/config
+import server/listener
+import ./site { Name, Plan, Site }
+import ./talk
+
+const max_handlers = 200
+
+data Options is cli.Cli {
+  listen: net.Address,  // where handhelds connect
+  site: cli.File,       // the JSON file that lists the spaces and gates
+}
+
+fn read_site(file: Path) -> Site {
+  plan = settings.json_file<Plan>(file)
+  Site(plan) catch e { fail config.exit_error(2, "in the site file, {e}") }
+}
+
+// The handlers are the people who have a token.
+fn roster(tokens: config.Tokens) -> List<Name> {
+  names = Set.of(tokens.names()).keys().sorted()
+  if names.size > max_handlers {
+    fail config.exit_error(2, "TOKENS may have {max_handlers} handlers at most")
+  }
+
+  names.map(name => {
+    Name.of(name) else fail config.exit_error(2, "in TOKENS, {name} isn't a valid name")
+  })
+}
+
+// The exit code is 2 for a bad setting, and 1 for any other failure.
+fn main() {
+  system.private_file_modes()  // so that this machine's other users can't read what it saves
+  options = cli.read<Options>("kennel")
+  site = read_site(options.site.path())
+  tokens = config.tokens_from_env("TOKENS")
+  _ = roster(tokens)
+  has_listened = listener.serve(
+    options.listen.host,
+    options.listen.port,
+    talk.options,
+    port => Console.line("listening on {options.listen.line_with_port(port)}"),
+    connection => talk.handle_connection(edit connection, tokens, site),
+    talk.send_goodbye,
+  )
+  if not has_listened { tasks.quit(1) }
+}
