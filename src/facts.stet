@@ -1,0 +1,85 @@
+// What staff have told the server: where everyone is, and which dogs must stay apart. These are
+// facts and not permissions, so nothing here asks whether they're safe.
+import ./refusal { Refusal }
+import ./site { Name, SpaceId }
+
+pub const max_dogs = 1_000
+pub const max_pairs = 20_000
+
+// A solo dog is kept from every other dog. A new one is solo until someone says that it may mix, so
+// that it's safe before its pairs have been entered.
+pub data Dog { space: SpaceId, is_solo: Bool = true }
+
+// Two dogs that must stay apart, in the order of their names.
+pub type Pair = (Name, Name)
+
+pub data Facts {
+  dogs: Map<Name, Dog> = Map(),
+  handlers: Map<Name, SpaceId> = Map(),
+  // A pair outlasts a stay, so nobody has to remember it when a dog comes back.
+  apart: Set<Pair> = Set(),
+}
+
+pub type Report =
+  | dog_at(dog: Name, space: SpaceId)
+  | handler_at(handler: Name, space: SpaceId, with_dog: Name?)
+  | gone_home(dog: Name)
+  | solo(dog: Name, is_solo: Bool)
+  | keep_apart(one: Name, other: Name)
+  | allow_together(one: Name, other: Name)
+
+pub fn Facts.new(roster: [Name]) -> Facts {
+  Facts { handlers: Map.of(roster, name => (name, site.outside)) }
+}
+
+pub fn Facts.record(edit self, report: Report) {
+  match report {
+    :dog_at(dog, space) => @place_dog(dog, space)
+    :handler_at(handler, space, with_dog) => {
+      if not @handlers.has(handler) { fail Refusal.no_such_handler }
+      if with_dog is some(dog) { @place_dog(dog, space) }
+      @handlers[handler] = space
+    }
+    :gone_home(dog) => if @dogs.swap_remove(dog) is none { fail Refusal.no_such_dog }
+    :solo(name, is_solo) => {
+      edit dog = @dogs.get(name) else fail Refusal.no_such_dog
+      dog.is_solo = is_solo
+    }
+    :keep_apart(one, other) => @keep_apart(one, other)
+    :allow_together(one, other) => {
+      if not @apart.has(pair_of(one, other)) { fail Refusal.no_such_pair }
+      @apart.swap_remove(pair_of(one, other))
+    }
+  }
+}
+
+fn Facts.place_dog(edit self, name: Name, space: SpaceId) {
+  if edit @dogs.get(name) is some(dog) {
+    dog.space = space
+    return
+  }
+
+  if @dogs.size >= max_dogs { fail Refusal.too_many }
+  @dogs[name] = Dog { space }
+}
+
+fn Facts.keep_apart(edit self, one: Name, other: Name) {
+  // If a misspelled name were accepted, the dog that was meant would go unprotected.
+  if not @dogs.has(one) or not @dogs.has(other) { fail Refusal.no_such_dog }
+  if one == other { fail Refusal.same_dog }
+
+  pair = pair_of(one, other)
+  if @apart.size >= max_pairs and not @apart.has(pair) { fail Refusal.too_many }
+  @apart.add(pair)
+}
+
+fn pair_of(one: Name, other: Name) -> Pair {
+  if one < other { (one, other) } else { (other, one) }
+}
+
+pub fn Facts.must_stay_apart(self, one: Name, other: Name) -> Bool {
+  one != other
+    and (@is_solo(one) or @is_solo(other) or @apart.has((one, other)) or @apart.has((other, one)))
+}
+
+fn Facts.is_solo(self, name: Name) -> Bool { @dogs.get(name) is some(dog) and dog.is_solo }
