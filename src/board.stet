@@ -1,7 +1,7 @@
 // The facts, and the clearances that are safe given those facts. `Board.admit` is the only way for
 // a clearance to get onto the board, or to stay there after a report.
-import ./clearance { Clearance, Obstacle }
-import ./facts { Facts }
+import ./clearance { Clearance, Ending, EndReason, Obstacle }
+import ./facts { Facts, Report }
 import ./refusal { Refusal }
 import ./site { Name, Site, SpaceId }
 
@@ -102,4 +102,40 @@ pub fn Board.admit(edit self, wanted: Clearance) -> List<Obstacle> {
   obstacles = @obstacles(wanted)
   if obstacles.is_empty() { @clearances.push(wanted) }
   obstacles
+}
+
+// Takes the report as true, and returns the clearances that it ends. The others have to be admitted
+// again, oldest first, so if there's now room for only one of two, the older one goes on.
+pub fn Board.record(edit self, report: Report) -> List<Ending> {
+  var facts = @facts
+  facts.record(report)
+  earlier = replace(edit @clearances, [])
+  @facts = facts
+
+  var endings = List<Ending>()
+  for clearance in earlier {
+    if @renew(clearance) is some(reason) {
+      endings.push(Ending { handler: clearance.handler, reason })
+    }
+  }
+
+  endings
+}
+
+// Admits what's left of a clearance, or returns why it has ended.
+fn Board.renew(edit self, clearance: Clearance) -> EndReason? {
+  match clearance.progress(@facts) {
+    :ended(reason) => reason
+    :under_way(rest) => {
+      obstacles = @admit(rest) catch _ { panic("no two clearances share a handler or a dog") }
+      :blocked(try obstacles.first())
+    }
+  }
+}
+
+// The handler and the dog stay where they were last reported.
+pub fn Board.cancel(edit self, handler: Name) {
+  index =
+    @clearances.find_where(clearance => clearance.handler == handler) else fail Refusal.not_cleared
+  _ = @clearances.remove(index)
 }

@@ -89,3 +89,108 @@ test "a move needs a free handler who is with a free dog" {
   expect board.admit(route("ben", none, "k2 hall")) fails :not_at_start
   expect board.admit(route("zed", none, "k1 hall")) fails :no_such_handler
 }
+
+fn ended(handler: Name, reason: EndReason) -> List<Ending> { [Ending { handler, reason }] }
+
+// Ann is cleared to take Rex from his kennel to the meadow.
+fn walking_rex() -> Board {
+  var board = board_with(
+    [("rex", "k1"), ("bo", "k2"), ("pip", "k3"), ("dot", "suite")],
+    [("ann", "k1"), ("ben", "k2"), ("cat", "k3")],
+  )
+  expect board.admit(route("ann", "rex", "k1 hall lobby meadow")) == []
+  board
+}
+
+test "each gate that's passed frees the space behind it, and the last one ends the clearance" {
+  var board = walking_rex()
+  expect board.record(:handler_at("ann", at("hall"), "rex")) == []
+  expect board.admit(route("ben", "bo", "k2 hall alley")) == [:foe_inside(at("hall"), "rex")]
+
+  expect board.record(:handler_at("ann", at("lobby"), "rex")) == []
+  expect board.clearances == [route("ann", "rex", "lobby meadow")]
+  expect board.admit(route("ben", "bo", "k2 hall alley")) == []
+
+  expect board.record(:handler_at("ann", at("meadow"), "rex")) == ended("ann", :arrived)
+  expect board.clearances == [route("ben", "bo", "k2 hall alley")]
+}
+
+test "a gate's report may be skipped or repeated" {
+  var board = walking_rex()
+  for _ in 0..2 {
+    expect board.record(:handler_at("ann", at("lobby"), "rex")) == []
+  }
+
+  expect board.clearances == [route("ann", "rex", "lobby meadow")]
+}
+
+test "a wrong turn, or turning back, is recorded and ends the clearance" {
+  var board = walking_rex()
+  expect board.record(:handler_at("ann", at("hall"), "rex")) == []
+  space = at(each("alley", "k1"))
+  expect board.record(:handler_at("ann", space, "rex")) == ended("ann", :off_route)
+  expect board.facts.dogs["rex"].space == space and board.clearances == []
+}
+
+test "a clearance ends if the handler and the dog are parted" {
+  var board = walking_rex()
+  report: Report = each(
+    :dog_at("rex", at("hall")),
+    :handler_at("ann", at("hall"), none),
+    :handler_at("ann", at("meadow"), "pip"),
+    :handler_at("ben", at("hall"), "rex"),
+    :gone_home("rex"),
+  )
+  expect board.record(report) == ended("ann", :separated)
+}
+
+test "a foe that turns up ahead cancels a clearance, and one that turns up elsewhere doesn't" {
+  var board = walking_rex()
+  for space in ["alley", "k1", "outside"] { expect board.record(:dog_at("bo", at(space))) == [] }
+
+  ahead = at(each("hall", "lobby", "meadow"))
+  expect board.record(:dog_at("bo", ahead)) == ended("ann", :blocked(:foe_inside(ahead, "bo")))
+  expect board.facts.dogs["bo"].space == ahead and board.clearances == []
+}
+
+test "news that two dogs must stay apart cancels the newer of their clearances" {
+  var board = walking_rex()
+  expect board.admit(route("cat", "pip", "k3 hall alley")) == []
+  report: Report = each(:keep_apart("pip", "rex"), :solo("pip", true), :solo("rex", true))
+  expect board.record(report) == ended("cat", :blocked(:foe_coming(at("hall"), "rex")))
+  expect board.is_cleared("ann")
+}
+
+test "if there's now room for only one of two clearances, the older one goes on" {
+  var board = walking_rex()
+  expect board.admit(route("cat", "pip", "k3 hall alley")) == []
+  expect board.record(:dog_at("dot", at("hall"))) == ended("cat", :blocked(:full(at("hall"), 1)))
+  expect board.is_cleared("ann")
+}
+
+test "a clearance to leave a yard is canceled if the yard turns out to need that handler" {
+  var board = board_with(
+    [("rex", "meadow"), ("pip", "meadow"), ("dot", "k1")],
+    [("ann", "meadow"), ("ben", "meadow")],
+  )
+  expect board.admit(route("ann", none, "meadow lobby")) == []
+  report: Report = each(:handler_at("ben", at("porch"), none), :dog_at("dot", at("meadow")))
+  expect board.record(report) == ended("ann", :blocked(:understaffed(at("meadow"), 1)))
+}
+
+test "a report is accepted even if it overfills a kennel with foes" {
+  var board = walking_rex()
+  for dog in ["bo", "pip", "stray"] { expect board.record(:dog_at(dog, at("k1"))) == [] }
+
+  expect board.facts.dogs.count((_, dog) => dog.space == at("k1")) == 4
+}
+
+test "canceling frees the route, and a refused report cancels nothing" {
+  var board = walking_rex()
+  expect board.record(:gone_home("zed")) fails :no_such_dog
+  expect board.cancel("ben") fails :not_cleared
+  expect board.is_cleared("ann")
+
+  board.cancel("ann")
+  expect board.admit(route("ben", "bo", "k2 hall lobby meadow")) == []
+}

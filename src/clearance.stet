@@ -1,4 +1,5 @@
-// A clearance, and what can stand in its way.
+// A clearance, what can stand in its way, and how it can end.
+import ./facts { Facts }
 import ./site { Name, SpaceId }
 
 // Permission for a handler to go from where they are to another space, with a dog or alone. It
@@ -17,3 +18,26 @@ pub type Obstacle =
   | foe_coming(space: SpaceId, dog: Name)
   | full(space: SpaceId, excess_dogs: Int)
   | understaffed(space: SpaceId, missing_handlers: Int)
+
+pub data Ending { handler: Name, reason: EndReason }
+
+pub type EndReason =
+  | arrived
+  | off_route  // The handler is somewhere that isn't on what was left of the route.
+  | separated  // The dog isn't where the handler is.
+  | blocked(Obstacle)
+  | called_off(by: Name)
+
+pub type Progress = under_way(Clearance) | ended(EndReason)
+
+// Compares the route with where the handler and the dog are now. They may be several gates further
+// on, since a report can be forgotten.
+pub fn Clearance.progress(self, facts: Facts) -> Progress {
+  here = facts.handlers.get(@handler) else panic("a handler never leaves the roster")
+  if @dog is some(dog) and facts.dogs.get(dog)?.space != here { return :ended(:separated) }
+  if here == @from { return :under_way(self) }
+  if here == @to { return :ended(:arrived) }
+
+  reached = @through.find(here) else return :ended(:off_route)
+  :under_way(Clearance { ..self, from: here, through: @through[reached + 1..] })
+}

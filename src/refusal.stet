@@ -9,3 +9,4 @@ pub type Refusal =
   | dog_taken        // Another handler is cleared to move the dog.
   | not_with_dog     // The handler and the dog are in different spaces.
   | not_at_start     // The route doesn't start where the handler is.
+  | not_cleared      // The handler has no clearance to cancel.
