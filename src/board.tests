@@ -1,28 +1,4 @@
-import ./example
-import ./facts { Dog }
-
-fn at(name: Str) -> SpaceId { example.site().find(name) else panic("no such space") }
-
-fn name_of(text: Str) -> Name { Name.of(text) else panic("not a name") }
-
-// The dogs may mix, except that Rex and Bo must stay apart.
-fn board_with(dogs: [(Str, Str)], handlers: [(Str, Str)]) -> Board {
-  var facts = Facts { apart: Set.of([("bo", "rex")]) }
-  for (dog, space) in dogs {
-    facts.dogs[name_of(dog)] = Dog { space: at(space), is_solo: false }
-  }
-
-  for (handler, space) in handlers { facts.handlers[name_of(handler)] = at(space) }
-
-  Board(example.site(), facts)
-}
-
-// `path` is the names of the spaces, from first to last.
-fn route(handler: Name, dog: Name?, path: Str) -> Clearance {
-  spaces = path.words().map(at)
-  last = spaces.size - 1
-  Clearance { handler, dog, from: spaces[0], through: spaces[1..last], to: spaces[last] }
-}
+import ./example { at, board_with, route }
 
 test "a dog isn't cleared into a space where its foe is, or is cleared to go" {
   var board = board_with([("rex", "k1"), ("bo", "lobby")], [("ann", "k1"), ("ben", "lobby")])

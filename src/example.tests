@@ -1,6 +1,9 @@
-// The site that most tests use, which is the one in README.md.
+// The site that most tests use, which is the one in README.md, and ways to set up a board on it.
 import json
-import ./site { Plan, Site }
+import ./board { Board }
+import ./clearance { Clearance }
+import ./facts { Dog, Facts }
+import ./site { Name, Plan, Site, SpaceId }
 
 pub const site_file: [u8] = embed "../site.json"
 
@@ -10,4 +13,27 @@ pub fn plan() -> Plan {
 
 pub fn site() -> Site {
   Site(plan()) catch e { panic("site.json: {e}") }
+}
+
+pub fn at(name: Str) -> SpaceId { site().find(name) else panic("no such space") }
+
+fn name_of(text: Str) -> Name { Name.of(text) else panic("not a name") }
+
+// The dogs may mix, except that Rex and Bo must stay apart.
+pub fn board_with(dogs: [(Str, Str)], handlers: [(Str, Str)]) -> Board {
+  var facts = Facts { apart: Set.of([("bo", "rex")]) }
+  for (dog, space) in dogs {
+    facts.dogs[name_of(dog)] = Dog { space: at(space), is_solo: false }
+  }
+
+  for (handler, space) in handlers { facts.handlers[name_of(handler)] = at(space) }
+
+  Board(site(), facts)
+}
+
+// `path` is the names of the spaces, from first to last.
+pub fn route(handler: Name, dog: Name?, path: Str) -> Clearance {
+  spaces = path.words().map(at)
+  last = spaces.size - 1
+  Clearance { handler, dog, from: spaces[0], through: spaces[1..last], to: spaces[last] }
 }

@@ -10,3 +10,5 @@ pub type Refusal =
   | not_with_dog     // The handler and the dog are in different spaces.
   | not_at_start     // The route doesn't start where the handler is.
   | not_cleared      // The handler has no clearance to cancel.
+  | already_there
+  | no_route  // No gates lead there, however much is moved.

@@ -1,0 +1,60 @@
+// Looks for the best route for a move. This only proposes one, and `Board.admit` decides.
+import graph
+import ./board { Board }
+import ./clearance { Clearance, Obstacle }
+import ./refusal { Refusal }
+import ./site { Name, Site, SpaceId }
+
+// It's more than the gates on any route, so a clear route always costs less than a blocked one.
+const cost_of_a_move = site.max_shared_spaces + 2
+
+// Returns the clear route with the fewest gates. If none is clear, it returns the one that needs
+// the least to be moved first.
+pub fn best(board: Board, handler: Name, dog: Name?, to: SpaceId) -> Clearance {
+  from = board.start_of_move(handler, dog)
+  if from == to { fail Refusal.already_there }
+
+  // Nobody takes a short cut through a kennel, so only those at the ends are on the map.
+  var costs = Map<SpaceId, u32>()
+  for index, space in board.site.spaces {
+    id = SpaceId(index)
+    if id != from and id != to and space.kind is :kennel { continue }
+    entering = if dog is some(name) { board.obstacles_to_entering(id, name) } else { [] }
+    leaving = if id != to { board.obstacle_to_leaving(id, handler, dog) } else { none }
+    costs[id] = u32(1 + cost_of_a_move * moves_to_clear(entering, leaving))
+  }
+
+  path = cheapest_path(board.site.value, costs, from, to) else fail Refusal.no_route
+  Clearance { handler, dog, from, through: path[1..path.size - 1], to }
+}
+
+// How many dogs and handlers have to move before one space can be used.
+fn moves_to_clear(entering: [Obstacle], leaving: Obstacle?) -> Int {
+  foes = entering.count(obstacle => obstacle is :foe_inside(_, _) | :foe_coming(_, _))
+  excess = entering.sum(obstacle => if obstacle is :full(_, dogs) { dogs } else { 0 })
+  missing = if leaving is some(:understaffed(_, handlers)) { handlers } else { 0 }
+
+  // Moving a foe also makes room.
+  max(foes, excess) + missing
+}
+
+// `costs` has the spaces that may be used, and what it costs to go into each.
+fn cheapest_path(
+  site: Site,
+  costs: Map<SpaceId, u32>,
+  from: SpaceId,
+  to: SpaceId,
+) -> List<SpaceId>? {
+  var edges = List<(Int, Int)>(), edge_costs = List<u32>()
+  for _, gate in site.gates {
+    for (start, end) in [(gate.one_side, gate.other_side), (gate.other_side, gate.one_side)] {
+      edge_costs.push(costs.get(end) else continue)
+      edges.push((Int(start), Int(end)))
+    }
+  }
+
+  network = graph.Network.from_edges(site.spaces.size, edges)
+    else panic("a gate joins two of the site's spaces")
+  path = try network.shortest_path(Int(from), Int(to), edge_costs)
+  path.nodes.map(node => SpaceId(Int(node)))
+}
