@@ -73,6 +73,13 @@ pub fn Board.obstacles(self, wanted: Clearance) -> List<Obstacle> {
   obstacles
 }
 
+// The dogs that count toward a space's capacity.
+pub fn Board.dogs_using(self, space: SpaceId) -> List<Name> {
+  inside = @facts.dogs.filter((_, dog) => dog.space == space).keys()
+  coming = @clearances.filter_map(other => if other.enters(space) { other.dog } else { none })
+  inside.sorted() + coming
+}
+
 pub fn Board.is_cleared(self, handler: Name) -> Bool {
   @clearances.any(clearance => clearance.handler == handler)
 }

@@ -8,6 +8,8 @@ import system
 import tasks
 import server/config
 import server/listener
+import ./board { Board }
+import ./facts { Facts }
 import ./site { Name, Plan, Site }
 import ./talk
 
@@ -41,13 +43,13 @@ fn main() {
   options = cli.read<Options>("kennel")
   site = read_site(options.site.path())
   tokens = config.tokens_from_env("TOKENS")
-  _ = roster(tokens)
+  board = Board(site, Facts(roster(tokens)))
   has_listened = listener.serve(
     options.listen.host,
     options.listen.port,
     talk.options,
     port => Console.line("listening on {options.listen.line_with_port(port)}"),
-    connection => talk.handle_connection(edit connection, tokens, site),
+    connection => talk.handle_connection(edit connection, tokens, board),
     talk.send_goodbye,
   )
   if not has_listened { tasks.quit(1) }

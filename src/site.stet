@@ -64,6 +64,7 @@ pub type Site {
   pub readonly spaces: List<Space> = [],
   pub readonly gates: Map<Name, Gate> = Map(),
   space_ids: Map<Name, SpaceId> = Map(),
+  gate_names: Map<(SpaceId, SpaceId), Name> = Map(),
 }
 
 pub fn Site.new(plan: Plan) -> Site {
@@ -99,6 +100,9 @@ fn Site.add_gate(edit self, gate: GatePlan) {
   other_side = @side_of(gate, gate.between.1)
   if one_side == other_side { fail PlanError.one_sided_gate(gate.name) }
   @gates[gate.name] = Gate { one_side, other_side }
+  for sides in [(one_side, other_side), (other_side, one_side)] {
+    if not @gate_names.has(sides) { @gate_names[sides] = gate.name }
+  }
 }
 
 fn Site.side_of(self, gate: GatePlan, space: Name) -> SpaceId {
@@ -114,3 +118,6 @@ pub fn Site.space(self, id: SpaceId) -> read Space {
 }
 
 pub fn Site.name_of(self, id: SpaceId) -> Str { @space(id).name }
+
+// If several gates join the two spaces, this is the first in the file.
+pub fn Site.gate_between(self, from: SpaceId, to: SpaceId) -> Name? { @gate_names.get((from, to)) }

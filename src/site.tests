@@ -51,3 +51,10 @@ test "a site can be as large as the limits, and no larger" {
     passages: rooms("p", 201),
   }) fails :too_large
 }
+
+test "the gate between two spaces is the first in the file, from either side" {
+  site = with_gate("second-door", "hall", "k1")
+  (k1, k2, hall) = (example.at("k1"), example.at("k2"), example.at("hall"))
+  expect site.gate_between(k1, hall) == "k1-door" and site.gate_between(hall, k1) == "k1-door"
+  expect site.gate_between(k1, k2) is none
+}

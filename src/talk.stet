@@ -4,7 +4,8 @@ import tasks
 import server/auth_throttle
 import server/config
 import server/listener
-import ./site { Name, Site }
+import ./board { Board }
+import ./site { Name }
 import ./updates
 
 const max_line_size = 512
@@ -17,9 +18,13 @@ pub const options: listener.Options = listener.Options {
   memory_per_connection: 2 << 20,  // The whole board, at its largest.
 }
 
-pub fn handle_connection(edit connection: listener.Connection, tokens: config.Tokens, site: Site) {
+pub fn handle_connection(
+  edit connection: listener.Connection,
+  tokens: config.Tokens,
+  board: Board,
+) {
   _handler = sign_in(edit connection, tokens) else return
-  connection.send("BOARD\n{updates.site_map(site)}READY\n")
+  connection.send(updates.whole_board(board))
 }
 
 // Returns the handler's name, or refuses the client and returns none.

@@ -1,7 +1,40 @@
 // The lines that tell a handheld what to show.
+import ./board { Board }
+import ./clearance { Clearance, Ending, Obstacle }
+import ./facts { Facts }
 import ./site { Site }
 
-pub fn site_map(site: Site) -> Text {
+// The whole board, for a handheld that has just signed in or has fallen behind.
+pub fn whole_board(board: Board) -> Text {
+  site = board.site.value
+  "BOARD\n{site_map(site)}{news(site, Facts {}, board.facts)}{new_routes(board, [])}READY\n"
+}
+
+// What one command changed. The endings come first, since they're what tells a handler to stop.
+pub fn between(before: Board, after: Board, endings: [Ending]) -> Text {
+  site = after.site.value
+  var lines = ""
+  for ending in endings { lines.add(ending_line(site, ending)) }
+
+  lines + news(site, before.facts, after.facts) + new_routes(after, before.clearances)
+}
+
+// What must move before a route can be cleared.
+pub fn must_move_first(board: Board, obstacles: [Obstacle]) -> Text {
+  var lines = ""
+  for obstacle in obstacles {
+    lines.add("FIRST {obstacle_words(board.site.value, obstacle)}")
+    if obstacle is :full(space, _) {
+      for dog in board.dogs_using(space) { lines.add(" {dog}") }
+    }
+
+    lines.add("\n")
+  }
+
+  lines
+}
+
+fn site_map(site: Site) -> Text {
   var lines = ""
   for space in site.spaces {
     kind: Text = match space.kind {
@@ -19,4 +52,73 @@ pub fn site_map(site: Site) -> Text {
   }
 
   lines
+}
+
+fn news(site: Site, before: Facts, after: Facts) -> Text {
+  var lines = ""
+  for name, _ in before.dogs {
+    if not after.dogs.has(name) { lines.add("HOME {name}\n") }
+  }
+
+  for name, dog in after.dogs {
+    if before.dogs.get(name) == dog { continue }
+    lines.add(
+      "DOG {name} {site.name_of(dog.space)} {if dog.is_solo { "solo" } else { "social" }}\n"
+    )
+  }
+
+  for name, space in after.handlers {
+    if before.handlers.get(name) != space { lines.add("STAFF {name} {site.name_of(space)}\n") }
+  }
+
+  for pair in before.apart {
+    if not after.apart.has(pair) { lines.add("ALLOW {pair.0} {pair.1}\n") }
+  }
+
+  for pair in after.apart {
+    if not before.apart.has(pair) { lines.add("APART {pair.0} {pair.1}\n") }
+  }
+
+  lines
+}
+
+fn new_routes(board: Board, known: [Clearance]) -> Text {
+  var lines = ""
+  for clearance in board.clearances {
+    if not known.has(clearance) { lines.add(route_line(board.site.value, clearance)) }
+  }
+
+  lines
+}
+
+fn route_line(site: Site, clearance: Clearance) -> Text {
+  var line = "ROUTE {clearance.handler} {clearance.dog else "-"} {site.name_of(clearance.from)}"
+  path = clearance.path()
+  for i in 1..path.size {
+    gate = site.gate_between(path[i - 1], path[i]) else panic("a route follows the gates")
+    line.add(" {gate} {site.name_of(path[i])}")
+  }
+
+  line + "\n"
+}
+
+fn ending_line(site: Site, ending: Ending) -> Text {
+  reason: Text = match ending.reason {
+    :arrived => return "ARRIVED {ending.handler}\n"
+    :off_route => "off_route"
+    :separated => "separated"
+    :blocked(obstacle) => "blocked {obstacle_words(site, obstacle)}"
+    :called_off(by) => "by {by}"
+  }
+
+  "CANCELED {ending.handler} {reason}\n"
+}
+
+fn obstacle_words(site: Site, obstacle: Obstacle) -> Text {
+  match obstacle {
+    :foe_inside(space, dog) => "{site.name_of(space)} foe_inside {dog}"
+    :foe_coming(space, dog) => "{site.name_of(space)} foe_coming {dog}"
+    :full(space, excess) => "{site.name_of(space)} full {excess}"
+    :understaffed(space, missing) => "{site.name_of(space)} understaffed {missing}"
+  }
 }
