@@ -1,8 +1,14 @@
 // Why a command was refused. The handheld gets "ERR" and the case's name.
 pub type Refusal =
+  | unknown    // There's no such command.
+  | arguments  // It has the wrong number of arguments.
+  | bad_name
   | no_such_dog
   | no_such_handler
+  | no_such_space
+  | no_such_gate
   | no_such_pair
+  | wrong_gate       // The gate doesn't lead into that space.
   | same_dog         // A dog can't be kept apart from itself.
   | too_many         // There's no room for another dog's name, or for another pair.
   | already_cleared  // A handler has one clearance at a time.
@@ -12,3 +18,4 @@ pub type Refusal =
   | not_cleared      // The handler has no clearance to cancel.
   | already_there
   | no_route  // No gates lead there, however much is moved.
+  | blocked   // Something has to move first.

@@ -1,0 +1,79 @@
+// Reads a handler's command, and carries it out on the board. README.md lists the commands.
+import ./board { Board }
+import ./clearance { Ending }
+import ./facts { Report }
+import ./refusal { Refusal }
+import ./routes
+import ./site { Name, Site, SpaceId }
+import ./updates
+
+type Command = report(Report) | move(dog: Name?, to: SpaceId) | cancel(handler: Name)
+
+pub type Outcome = done(board: Board, updates: Text) | refused(reason: Refusal, details: Text)
+
+// Returns the board as it is after `sender` has sent `line`, or why the command was refused.
+pub fn run(before: Board, sender: Name, line: Str) -> Outcome {
+  carry_out(before, sender, parse(before.site.value, sender, line)) catch reason {
+    :refused(reason, "")
+  }
+}
+
+fn carry_out(before: Board, sender: Name, command: Command) -> Outcome {
+  var board = copy before, endings = List<Ending>()
+  match command {
+    :report(report) => endings = board.record(report)
+    :move(dog, to) => {
+      obstacles = board.admit(routes.best(before, sender, dog, to))
+      if not obstacles.is_empty() {
+        return :refused(:blocked, updates.must_move_first(before, obstacles))
+      }
+    }
+    :cancel(handler) => {
+      board.cancel(handler)
+      endings.push(Ending { handler, reason: :called_off(sender) })
+    }
+  }
+
+  changes = updates.between(before, board, endings)
+  :done(board, changes)
+}
+
+fn parse(site: Site, sender: Name, line: Str) -> Command {
+  match line.words().list() {
+    ["MOVE", dog, to] => :move(name_or_none(dog), space(site, to))
+    ["CANCEL", handler] => :cancel(name(handler))
+    ["PASSED", gate, into, dog] =>
+      :report(:handler_at(sender, space_behind(site, gate, into), name_or_none(dog)))
+    ["DOG", dog, at] => :report(:dog_at(name(dog), space(site, at)))
+    ["STAFF", handler, at] => :report(:handler_at(name(handler), space(site, at), none))
+    ["HOME", dog] => :report(:gone_home(name(dog)))
+    ["SOLO", dog] => :report(:solo(name(dog), true))
+    ["SOCIAL", dog] => :report(:solo(name(dog), false))
+    ["APART", one, other] => :report(:keep_apart(name(one), name(other)))
+    ["ALLOW", one, other] => :report(:allow_together(name(one), name(other)))
+    [word, ..] if is_command(word) => fail Refusal.arguments
+    else => fail Refusal.unknown
+  }
+}
+
+fn is_command(word: Str) -> Bool {
+  word is "MOVE" | "CANCEL" | "PASSED" | "DOG" | "STAFF" | "HOME" | "SOLO" | "SOCIAL" | "APART"
+    | "ALLOW"
+}
+
+fn name(word: Str) -> Name { Name.of(word) else fail Refusal.bad_name }
+
+fn name_or_none(word: Str) -> Name? {
+  if word == "-" { none } else { name(word) }
+}
+
+fn space(site: Site, word: Str) -> SpaceId { site.find(word) else fail Refusal.no_such_space }
+
+// A gate's report says which side the handler is now on, so it means the same if it's sent twice,
+// if an earlier one was lost, or if the clearance has been canceled meanwhile.
+fn space_behind(site: Site, gate_word: Str, space_word: Str) -> SpaceId {
+  gate = site.gates.get(name(gate_word)) else fail Refusal.no_such_gate
+  into = space(site, space_word)
+  if not gate.opens_on(into) { fail Refusal.wrong_gate }
+  into
+}

@@ -1,0 +1,94 @@
+import ./example { board_with }
+
+// Returns the updates that a command causes, or its refusal.
+fn send(edit board: Board, sender: Name, line: Str) -> Text {
+  match run(board, sender, line) {
+    :done(after, changes) => {
+      board = after
+      changes
+    }
+    :refused(reason, details) => "{details}ERR {reason.name}"
+  }
+}
+
+fn rex_and_bo() -> Board {
+  board_with([("rex", "k1"), ("bo", "k2")], [("ann", "k1"), ("ben", "k2")])
+}
+
+test "a dog's stay, from arriving to going home" {
+  var board = rex_and_bo()
+  for (line, changes) in [
+    ("DOG pip k3", "DOG pip k3 solo\n"),
+    ("APART rex pip", "APART pip rex\n"),
+    ("APART pip rex", ""),
+    ("SOCIAL pip", "DOG pip k3 social\n"),
+    ("STAFF ben k3", "STAFF ben k3\n"),
+    ("ALLOW rex pip", "ALLOW pip rex\n"),
+    ("SOLO pip", "DOG pip k3 solo\n"),
+    ("HOME pip", "HOME pip\n"),
+  ] {
+    expect send(edit board, "ann", line) == changes
+  }
+}
+
+test "a blocked move is cleared once what it named has moved" {
+  var board = rex_and_bo()
+  expect send(edit board, "ann", "MOVE rex paddock")
+    == "ROUTE ann rex k1 k1-door hall fire-door lobby red-gate paddock\n"
+  expect send(edit board, "ben", "MOVE bo meadow") == "FIRST hall foe_coming rex\nERR blocked"
+  expect send(edit board, "ann", "PASSED k1-door hall rex")
+    == "DOG rex hall social\nSTAFF ann hall\nROUTE ann rex hall fire-door lobby red-gate paddock\n"
+  expect send(edit board, "ben", "MOVE bo meadow") == "FIRST hall foe_inside rex\nERR blocked"
+
+  _ = send(edit board, "ann", "PASSED fire-door lobby rex")
+  expect send(edit board, "ben", "MOVE bo meadow")
+    == "ROUTE ben bo k2 k2-door hall back-door alley screen-door porch side-gate meadow\n"
+  expect send(edit board, "ann", "PASSED red-gate paddock rex")
+    == "ARRIVED ann\nDOG rex paddock social\nSTAFF ann paddock\n"
+  expect send(edit board, "ann", "MOVE - lobby") == "FIRST paddock understaffed 1\nERR blocked"
+}
+
+test "a gate that's passed just after a cancellation still moves the dog, and stops its foe" {
+  var board = rex_and_bo()
+  _ = send(edit board, "ann", "MOVE rex lobby")
+  expect send(edit board, "ben", "CANCEL ann") == "CANCELED ann by ben\n"
+  _ = send(edit board, "ben", "MOVE bo alley")
+  expect send(edit board, "ann", "PASSED k1-door hall rex")
+    == "CANCELED ben blocked hall foe_inside rex\nDOG rex hall social\nSTAFF ann hall\n"
+  expect send(edit board, "ann", "PASSED k1-door hall rex") == ""
+}
+
+test "a handler is told why their clearance was canceled" {
+  var board = rex_and_bo()
+  _ = send(edit board, "ann", "MOVE rex lobby")
+  (line, reason) = each(
+    ("PASSED k1-door hall -", "separated"),
+    ("PASSED back-door alley rex", "off_route"),
+    ("DOG stray lobby", "blocked lobby foe_inside stray"),
+  )
+  expect send(edit board, "ann", line).starts_with("CANCELED ann {reason}\n")
+}
+
+test "a refused command is told why" {
+  var board = rex_and_bo()
+  for (line, reason) in [
+    ("", "unknown"),
+    ("move rex hall", "unknown"),
+    ("MOVE rex", "arguments"),
+    ("PASSED k1-door hall", "arguments"),
+    ("DOG Rex hall", "bad_name"),
+    ("DOG - hall", "bad_name"),
+    ("DOG rex attic", "no_such_space"),
+    ("PASSED trapdoor hall rex", "no_such_gate"),
+    ("PASSED k1-door lobby rex", "wrong_gate"),
+    ("STAFF zed hall", "no_such_handler"),
+    ("MOVE bo hall", "not_with_dog"),
+    ("MOVE rex k1", "already_there"),
+    ("MOVE rex outside", "no_route"),
+    ("CANCEL ann", "not_cleared"),
+  ] {
+    expect send(edit board, "ann", line) == "ERR {reason}"
+  }
+}
+
+test "any line gets an answer" (line: Text) { _ = run(rex_and_bo(), "ann", line) }
