@@ -10,6 +10,7 @@ import server/config
 import server/listener
 import ./board { Board }
 import ./facts { Facts }
+import ./live { Live }
 import ./site { Name, Plan, Site }
 import ./talk
 
@@ -37,20 +38,23 @@ fn roster(tokens: config.Tokens) -> List<Name> {
   })
 }
 
+fn serve(address: net.Address, tokens: config.Tokens) {
+  has_listened = listener.serve(
+    address.host,
+    address.port,
+    talk.options,
+    port => Console.line("listening on {address.line_with_port(port)}"),
+    connection => talk.handle_connection(edit connection, tokens),
+    talk.send_goodbye,
+  )
+  if not has_listened { tasks.quit(1) }
+}
+
 // The exit code is 2 for a bad setting, and 1 for any other failure.
 fn main() {
   system.private_file_modes()  // so that this machine's other users can't read what it saves
   options = cli.read<Options>("kennel")
   site = read_site(options.site.path())
   tokens = config.tokens_from_env("TOKENS")
-  board = Board(site, Facts(roster(tokens)))
-  has_listened = listener.serve(
-    options.listen.host,
-    options.listen.port,
-    talk.options,
-    port => Console.line("listening on {options.listen.line_with_port(port)}"),
-    connection => talk.handle_connection(edit connection, tokens, board),
-    talk.send_goodbye,
-  )
-  if not has_listened { tasks.quit(1) }
+  with Live = live.new(Board(site, Facts(roster(tokens)))) { serve(options.listen, tokens) }
 }

@@ -1,5 +1,8 @@
 // These tests run the real main on a simulated network, disk and clock.
-import server/scenarios { run_command, write_bytes, write_file }
+import tasks
+import server/scenarios {
+  checkpoint, close, run_command, send_sigterm, wait, write_bytes, write_file,
+}
 import ./example
 
 with scenarios
@@ -22,6 +25,23 @@ fn send(connection: Str, text: Str) -> Text {
 
 // Opens a connection that's named after the handler, and returns the board that it's sent.
 fn sign_in(handler: Str) -> Text { send(handler, "HELLO {handler}-0123456789abcdef\n") }
+
+fn receive(connection: Str) -> Text { send(connection, "") }
+
+fn send_all(handler: Str, commands: [Str]) {
+  for command in commands { expect send(handler, "{command}\n").ends_with("OK\n") }
+}
+
+// Rex and Bo must stay apart. Ann is with Rex and Ben is with Bo, and both have signed in.
+fn with_rex_and_bo(scenario: fn()) {
+  with_server(() => {
+    _ = sign_in("ann")
+    send_all("ann", ["DOG rex k1", "DOG bo k2", "APART rex bo", "SOCIAL rex", "SOCIAL bo"])
+    send_all("ann", ["STAFF ann k1", "STAFF ben k2"])
+    _ = sign_in("ben")
+    scenario()
+  })
+}
 
 test "a handheld that signs in is sent the map" {
   with_server(() => {
@@ -58,5 +78,85 @@ test "the server won't start with a bad site file or a bad handler's name" {
 
     bad_name = run_command("TOKENS=Ann:0123456789abcdef --listen 127.0.0.1:8091 --site site.json")
     expect bad_name.exit_code == 2 and bad_name.stderr.contains("isn't a valid name")
+  })
+}
+
+test "every handheld is shown a route, and is told at once when a report cancels it" {
+  with_rex_and_bo(() => {
+    route = "ROUTE ann rex k1 k1-door hall fire-door lobby\n"
+    expect send("ann", "MOVE rex lobby\n") == "{route}OK\n"
+    expect receive("ben") == route
+    expect sign_in("cat").ends_with("{route}READY\n")
+
+    wait(1h)
+    news = "CANCELED ann blocked hall foe_inside bo\nDOG bo hall social\n"
+    expect send("cat", "DOG bo hall\n") == "{news}OK\n"
+    expect receive("ann") == news and receive("ben") == news
+  })
+}
+
+test "a refusal goes only to its sender, whose connection stays open" {
+  with_rex_and_bo(() => {
+    send_all("ann", ["MOVE rex lobby"])
+    _ = receive("ben")
+    expect send("ben", "MOVE bo alley\r\nMOVE bo\nPING\n")
+      == "FIRST hall foe_coming rex\nERR blocked\nERR arguments\nOK\n"
+    expect receive("ann") == ""
+  })
+}
+
+test "a line that isn't a command closes the connection, and the lines after it aren't run" {
+  with_rex_and_bo(() => {
+    reply = write_bytes("ann", "SIT\nHOME rex\n", 1s)
+    expect reply.bytes() == "ERR unknown\n" and reply.is_closed()
+    expect receive("ben") == ""
+  })
+}
+
+test "a route stays held when its handheld drops out, until someone cancels it" {
+  with_rex_and_bo(() => {
+    send_all("ann", ["MOVE rex lobby"])
+    close("ann")
+    wait(1h)
+    expect send("ben", "MOVE bo alley\n").ends_with("ERR blocked\n")
+    send_all("ben", ["CANCEL ann", "MOVE bo alley"])
+  })
+}
+
+test "when two foes' handlers ask for the hall at once, only one gets it" {
+  with_rex_and_bo(() => {
+    requests = [("ann", "MOVE rex lobby\n"), ("ben", "MOVE bo alley\n")]
+    replies = simulate(only: [], () => tasks.map(requests, ((name, line)) => send(name, line)))
+    expect replies.count(reply => reply.contains("OK\n")) == 1
+    expect replies.count(reply => reply.contains("ERR blocked\n")) == 1
+  })
+}
+
+test "when two handlers ask to leave a yard at once, one has to stay" {
+  with_rex_and_bo(() => {
+    send_all("ann", ["DOG rex meadow", "STAFF ann meadow", "STAFF ben meadow"])
+    _ = receive("ben")
+    replies =
+      simulate(only: [], () => tasks.map(["ann", "ben"], name => send(name, "MOVE - lobby\n")))
+    expect replies.count(reply => reply.contains("OK\n")) == 1
+    expect replies.count(reply => reply.contains("FIRST meadow understaffed 1\n")) == 1
+  })
+}
+
+test "a report that races a request leaves no route standing through the foe" {
+  with_rex_and_bo(() => {
+    requests = [("ann", "MOVE rex lobby\n"), ("ben", "DOG bo hall\n")]
+    replies = simulate(only: [], () => tasks.map(requests, ((name, line)) => send(name, line)))
+    told_ann = replies[0] + receive("ann")
+    expect told_ann.contains("CANCELED ann") or told_ann.contains("ERR blocked")
+    expect replies[1].contains("OK\n") and not sign_in("cat").contains("ROUTE")
+  })
+}
+
+test "a shutdown doesn't wait for a handheld that's only listening" {
+  with_rex_and_bo(() => {
+    since = checkpoint()
+    send_sigterm()
+    expect since.exit_codes() == [0] and checkpoint().at - since.at < 1000
   })
 }

@@ -4,9 +4,8 @@ import tasks
 import server/auth_throttle
 import server/config
 import server/listener
-import ./board { Board }
+import ./live { Answer }
 import ./site { Name }
-import ./updates
 
 const max_line_size = 512
 
@@ -15,16 +14,39 @@ pub const options: listener.Options = listener.Options {
   read_timeout: 30s,
   shutdown_timeout: 4s,
   files_per_connection: 0,
-  memory_per_connection: 2 << 20,  // The whole board, at its largest.
+  memory_per_connection: 1 << 20,  // A large board, while it's being sent.
 }
 
-pub fn handle_connection(
-  edit connection: listener.Connection,
-  tokens: config.Tokens,
-  board: Board,
-) {
-  _handler = sign_in(edit connection, tokens) else return
-  connection.send(updates.whole_board(board))
+// A clearance outlasts its handler's connection, since the dog may still be on its way.
+pub fn handle_connection(edit connection: listener.Connection, tokens: config.Tokens) {
+  handler = sign_in(edit connection, tokens) else return
+  connection.idle_timeout = forever  // A handheld may only listen. TCP keepalive drops a dead one.
+
+  var shown: Int? = none
+  loop {
+    send_updates(edit connection, edit shown)
+    connection.mark_idle()
+    version = shown
+    bytes = connection.read_line_or(max_line_size, live.changed, () => live.version() != version)
+      else continue
+    line = bytes.utf8_lossy()
+    answer: Answer = if line == "PING" { :accepted } else { live.submit(handler, line) }
+
+    // The updates go first, so a handheld that has its reply shows the board that caused it.
+    send_updates(edit connection, edit shown)
+    match answer {
+      :accepted => connection.send("OK\n")
+      // The client may be speaking another protocol, so its later lines mustn't run as commands.
+      :refused(:unknown, _) => return connection.send("ERR unknown\n")
+      :refused(reason, details) => connection.send("{details}ERR {reason.name}\n")
+    }
+  }
+}
+
+fn send_updates(edit connection: listener.Connection, edit shown: Int?) {
+  news = live.catch_up(shown)
+  shown = news.version
+  connection.send(news.lines)
 }
 
 // Returns the handler's name, or refuses the client and returns none.
