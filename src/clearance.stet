@@ -6,6 +6,14 @@ import ./site { Name, SpaceId }
 // holds what's left of the route, so a space is free for others as soon as it's been left behind.
 pub data Clearance { handler: Name, dog: Name?, from: SpaceId, through: List<SpaceId>, to: SpaceId }
 
+// `path` is the route's spaces, from first to last.
+pub fn Clearance.new(handler: Name, dog: Name?, path: [SpaceId]) -> Clearance {
+  require path.size >= 2
+
+  last = path.size - 1
+  Clearance { handler, dog, from: path[0], through: path[1..last], to: path[last] }
+}
+
 pub fn Clearance.enters(self, space: SpaceId) -> Bool { space == @to or @through.has(space) }
 
 pub fn Clearance.path(self) -> List<SpaceId> { [@from] + @through + [@to] }

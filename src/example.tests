@@ -33,7 +33,5 @@ pub fn board_with(dogs: [(Str, Str)], handlers: [(Str, Str)]) -> Board {
 
 // `path` is the names of the spaces, from first to last.
 pub fn route(handler: Name, dog: Name?, path: Str) -> Clearance {
-  spaces = path.words().map(at)
-  last = spaces.size - 1
-  Clearance { handler, dog, from: spaces[0], through: spaces[1..last], to: spaces[last] }
+  Clearance(handler, dog, path.words().map(at))
 }

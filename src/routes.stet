@@ -25,7 +25,7 @@ pub fn best(board: Board, handler: Name, dog: Name?, to: SpaceId) -> Clearance {
   }
 
   path = cheapest_path(board.site.value, costs, from, to) else fail Refusal.no_route
-  Clearance { handler, dog, from, through: path[1..path.size - 1], to }
+  Clearance(handler, dog, path)
 }
 
 // How many dogs and handlers have to move before one space can be used.

@@ -1,0 +1,112 @@
+// The board as it's kept on disk. Spaces are saved by name, so the site file can be edited between
+// runs.
+import server/saved_state
+import server/store
+import ./board { Board }
+import ./clearance { Clearance }
+import ./facts { Dog, Facts, Pair }
+import ./site { Name, Site }
+
+data DogRow { space: Name, is_solo: Bool }
+data HandlerRow { space: Name }
+data PairRow {}
+data RouteRow { handler: Name, dog: Name?, path: List<Name> }
+
+pub type State {
+  dogs: store.Table<Name, DogRow> = store.Table(),
+  handlers: store.Table<Name, HandlerRow> = store.Table(),
+  apart: store.Table<Pair, PairRow> = store.Table(),
+  routes: store.Table<Int, RouteRow> = store.Table(),  // By position, so the oldest is first.
+}
+
+pub State is store.Tables
+
+pub State is saved_state.Stored {
+  // The rules are the Board's. Only a Board is saved, and its routes are admitted again on reading.
+  fn rules(_before: State, _after: State, edit _tx: saved_state.Tx) {}
+}
+
+pub const database = saved_state.Database<State>.new()
+
+// Makes the tables match the board, and writes only the rows that differ.
+pub fn State.write(edit self, board: Board) {
+  site = board.site.value
+  var dogs = Map<Name, DogRow>(), handlers = Map<Name, HandlerRow>()
+  var apart = Map<Pair, PairRow>(), routes = Map<Int, RouteRow>()
+  for name, dog in board.facts.dogs {
+    dogs[name] = DogRow { space: site.space(dog.space).name, is_solo: dog.is_solo }
+  }
+
+  for name, space in board.facts.handlers {
+    handlers[name] = HandlerRow { space: site.space(space).name }
+  }
+
+  for pair in board.facts.apart { apart[pair] = PairRow {} }
+  for position, clearance in board.clearances {
+    path = clearance.path().map(space => copy site.space(space).name)
+    routes[position] = RouteRow { handler: clearance.handler, dog: clearance.dog, path }
+  }
+
+  replace_rows(edit @dogs, dogs)
+  replace_rows(edit @handlers, handlers)
+  replace_rows(edit @apart, apart)
+  replace_rows(edit @routes, routes)
+}
+
+fn replace_rows<K: store.SavedKey + Key, V: Copy + Owned + Equal>(
+  edit table: store.Table<K, V>,
+  rows: Map<K, V>,
+) {
+  for key in table.all().keys() {
+    if not rows.has(key) { table.remove(key) }
+  }
+
+  for key, row in rows {
+    if table.get(key) != row { table.put(key, row) }
+  }
+}
+
+pub data StrandedDog { dog: Name, space: Name }
+
+// The site and the roster may have changed since the board was saved. A dog's position is never
+// guessed, so this fails if its space has gone.
+pub fn State.read(self, site: Site, roster: [Name]) -> Board {
+  var facts = Facts(roster)
+  for (name, row) in @dogs.all().to_list() {
+    space = site.find(row.space) else fail StrandedDog { dog: name, space: row.space }
+    facts.dogs[name] = Dog { space, is_solo: row.is_solo }
+  }
+
+  // A handler whose space has gone stays outside, and so isn't counted as watching any yard.
+  for name in roster {
+    row = @handlers.get(name) else continue
+    if site.find(row.space) is some(space) { facts.handlers[name] = space }
+  }
+
+  facts.apart.extend(@apart.all().keys())
+
+  var board = Board(site, facts)
+  for row in @routes.all().values() {
+    if not restore_route(edit board, row) {
+      Log.line("the route of {row.handler} is canceled, since the site or the roster has changed")
+    }
+  }
+
+  board
+}
+
+fn restore_route(edit board: Board, row: RouteRow) -> Bool {
+  wanted = clearance_on(board.site.value, row) else return false
+  obstacles = board.admit(wanted) catch _ { return false }  // The handler is no longer there.
+  obstacles.is_empty()
+}
+
+// Returns none if the route can no longer be walked.
+fn clearance_on(site: Site, row: RouteRow) -> Clearance? {
+  path = row.path.filter_map(name => site.find(name))
+  if path.size != row.path.size { return none }
+  for i in 1..path.size { _ = try site.gate_between(path[i - 1], path[i]) }
+
+  wanted = Clearance(row.handler, row.dog, path)
+  if wanted.through.any(space => site.space(space).kind is :kennel) { none } else { wanted }
+}

@@ -1,0 +1,70 @@
+import ./example { at, board_with, route }
+import ./site { Plan }
+
+const roster: List<Name> = ["ann", "ben"]
+
+// Ben was cleared first, and then Ann.
+fn busy_board() -> Board {
+  var board = board_with(
+    [("rex", "k1"), ("bo", "k2"), ("pip", "k3"), ("dot", "lobby")],
+    [("ann", "k1"), ("ben", "k3")],
+  )
+  _ = board.record(:solo("bo", true))
+  expect board.admit(route("ben", "pip", "k3 hall alley porch")) == []
+  expect board.admit(route("ann", "rex", "k1 hall lobby meadow")) == []
+  board
+}
+
+fn read_after_edit(change: fn(edit Plan), handlers: [Name] = roster) -> Board {
+  var state = State {}, plan = example.plan()
+  state.write(busy_board())
+  change(edit plan)
+  state.read(Site(plan) catch e { panic("{e}") }, handlers)
+}
+
+fn cleared(board: Board) -> List<Name> { board.clearances.map(clearance => copy clearance.handler) }
+
+fn remove_kennel(edit plan: Plan, name: Str) {
+  plan.kennels.retain(kennel => kennel.name != name)
+  plan.gates.retain(gate => gate.between.0 != name)
+}
+
+test "a board reads back as it was last written, with nothing left of an earlier one" {
+  var state = State {}, board = busy_board()
+  state.write(board)
+  expect state.read(example.site(), roster) == board
+
+  _ = board.record(:gone_home("pip"))
+  _ = board.record(:allow_together("rex", "bo"))
+  _ = board.record(:handler_at("ann", at("hall"), "rex"))
+  state.write(board)
+  expect state.read(example.site(), roster) == board
+}
+
+test "dogs keep their places when the site file is reordered" {
+  board = read_after_edit(plan => plan.kennels.reverse())
+  expect board.site.name_of(board.facts.dogs["rex"].space) == "k1"
+  expect cleared(board) == ["ben", "ann"]
+}
+
+test "a route is dropped if an edit has made it unsafe or impossible" {
+  expect cleared(read_after_edit(plan => plan.passages[0].capacity = 1)) == ["ben"]
+  expect cleared(read_after_edit(plan => plan.gates.retain(gate => gate.name != "screen-door")))
+    == ["ann"]
+  expect cleared(read_after_edit(plan => plan.kennels.push(plan.passages.remove(2)))) == ["ann"]
+}
+
+test "a handler who has left the roster leaves the board, and a new one starts outside" {
+  board = read_after_edit(_ => {}, ["ann", "cat"])
+  expect board.facts.handlers == Map.of_pairs([("ann", at("k1")), ("cat", at("outside"))])
+  expect cleared(board) == ["ann"]
+}
+
+test "a space can't be removed while a dog is in it" {
+  expect read_after_edit(plan => remove_kennel(edit plan, "k2")) fails StrandedDog {
+    dog: "bo",
+    space: "k2",
+  }
+
+  expect read_after_edit(plan => remove_kennel(edit plan, "suite")).facts.dogs.size == 4
+}
