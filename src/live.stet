@@ -1,10 +1,15 @@
 // The one board that all connections share. Each change gives it a new version, and a connection
 // only has to remember the last version that it sent.
+//
+// The board is changed here first and saved afterward, and not changed in the store. A report has
+// to be accepted, and its cancellations sent, even while the disk is slow, full or broken.
 import shared_state { Queue, SharedState, Tx, Visitor }
 import tasks
+import server/rules
 import ./board { Board }
 import ./commands
 import ./refusal { Refusal }
+import ./saved { database }
 import ./site { Name }
 import ./updates
 
@@ -12,6 +17,9 @@ import ./updates
 // nobody.
 const max_recent_updates = 256
 
+const pause_after_failed_save = 1s
+
+// This is woken when the board has a new version, and when a save ends.
 pub const changed = tasks.Notify.new()
 
 pub shared port Live = SharedState<State>
@@ -20,6 +28,9 @@ pub type State {
   board: Frozen<Board>,
   version: Int = 0,
   recent: Queue<Text> = Queue(),  // The updates that led to the latest versions, oldest first.
+  // This starts as none, since reading the board back may have dropped a route or a handler.
+  saved_version: Int? = none,
+  is_disk_failing: Bool = false,
 }
 
 fn State.visit_tables(edit self, edit visitor: Visitor) { @recent.visit(edit visitor) }
@@ -28,7 +39,7 @@ pub fn new(take board: Board) -> SharedState<State> {
   shared_state.new(State { board: Frozen.of(board) }, State.visit_tables)
 }
 
-pub type Answer = accepted | refused(reason: Refusal, details: Text)
+pub type Answer = accepted(version: Int) | refused(reason: Refusal, details: Text)
 
 // A command is checked and carried out in one change, so two handlers can't be given the same gap.
 pub fn submit(sender: Name, line: Str) -> Answer {
@@ -44,7 +55,7 @@ fn State.submit(edit self, edit tx: Tx, sender: Name, line: Str) -> Answer {
       @recent.push_back(lines)
       if @recent.size() > max_recent_updates { _ = @recent.pop_front() }
       tx.wake_all(changed)
-      :accepted
+      :accepted(@version)
     }
   }
 }
@@ -74,4 +85,64 @@ fn State.lines_after(self, shown: Int?) -> Text {
   }
 
   updates.whole_board(@board.value)
+}
+
+// ## Saving
+
+fn State.has_saved(self, version: Int) -> Bool {
+  @saved_version is some(saved) and saved >= version
+}
+
+fn is_all_saved() -> Bool {
+  shared_state.read(Live, state => state.has_saved(state.version))
+}
+
+pub type SaveStatus = saved | pending | failing
+
+pub fn save_status(version: Int) -> SaveStatus {
+  shared_state.read(Live, state => {
+    if state.has_saved(version) {
+      :saved
+    } else if state.is_disk_failing {
+      :failing
+    } else {
+      :pending
+    }
+  })
+}
+
+// Saves the board whenever it has changed, until it's canceled.
+pub fn keep_saving() {
+  while changed.wait_until(forever, () => not is_all_saved()) and not tasks.is_canceled() {
+    if not save() { _ = tasks.sleep(pause_after_failed_save) }
+  }
+}
+
+// Returns whether the latest board is now saved. Only one task may call this at a time, or an older
+// board could overwrite a newer one.
+pub fn save() -> Bool {
+  if is_all_saved() { return true }
+
+  (board, version) = shared_state.read(Live, state => (state.board, state.version))
+  database.change(rules.no_caller(), (tables, tx) => {
+    tx.allow_when_full()
+    tables.write(board.value)
+  }) catch e {
+    shared_state.change(Live, (state, tx) => {
+      if not state.is_disk_failing { tx.log_after_commit("can't save the board: {e}") }
+      state.is_disk_failing = true
+      tx.wake_all(changed)
+    })
+
+    return false
+  }
+
+  shared_state.change(Live, (state, tx) => {
+    if state.is_disk_failing { tx.log_after_commit("the board is being saved again") }
+    state.is_disk_failing = false
+    state.saved_version = version
+    tx.wake_all(changed)
+  })
+
+  true
 }

@@ -1,4 +1,4 @@
-// TOKENS=NAME:TOKEN,… kennel --listen HOST:PORT --site FILE
+// TOKENS=NAME:TOKEN,… kennel --listen HOST:PORT --site FILE [--data DIR]
 //
 // A traffic board for a boarding kennel. README.md has the protocol.
 import cli
@@ -8,9 +8,10 @@ import system
 import tasks
 import server/config
 import server/listener
+import server/saved_state
 import ./board { Board }
-import ./facts { Facts }
 import ./live { Live }
+import ./saved { database }
 import ./site { Name, Plan, Site }
 import ./talk
 
@@ -19,6 +20,7 @@ const max_handlers = 200
 data Options is cli.Cli {
   listen: net.Address,  // where handhelds connect
   site: cli.File,       // the JSON file that lists the spaces and gates
+  data: cli.File?,      // the folder that the board is saved in (data by default)
 }
 
 fn read_site(file: Path) -> Site {
@@ -38,6 +40,12 @@ fn roster(tokens: config.Tokens) -> List<Name> {
   })
 }
 
+fn read_board(site: Site, handlers: [Name]) -> Board {
+  database.state().value.read(site, handlers) catch e {
+    fail config.exit_error(2, "{e.dog} is in {e.space}, which is no longer in the site file")
+  }
+}
+
 fn serve(address: net.Address, tokens: config.Tokens) {
   has_listened = listener.serve(
     address.host,
@@ -46,15 +54,26 @@ fn serve(address: net.Address, tokens: config.Tokens) {
     port => Console.line("listening on {address.line_with_port(port)}"),
     connection => talk.handle_connection(edit connection, tokens),
     talk.send_goodbye,
+    background: live.keep_saving,
   )
   if not has_listened { tasks.quit(1) }
+  if not live.save() {
+    fail config.exit_error(1, "the latest changes weren't saved")
+  }
 }
 
-// The exit code is 2 for a bad setting, and 1 for any other failure.
+// The exit code is 2 for a bad setting, 3 if the data is in use, 4 if it's damaged, and 1 for any
+// other failure.
 fn main() {
   system.private_file_modes()  // so that this machine's other users can't read what it saves
   options = cli.read<Options>("kennel")
   site = read_site(options.site.path())
   tokens = config.tokens_from_env("TOKENS")
-  with Live = live.new(Board(site, Facts(roster(tokens)))) { serve(options.listen, tokens) }
+  handlers = roster(tokens)
+  data: Path = options.data?.path() else "data"
+  with saved_state.Store = database.open_in(data) {
+    with Live = live.new(read_board(site, handlers)) {
+      database.upkeep().run(() => serve(options.listen, tokens))
+    }
+  }
 }

@@ -1,7 +1,8 @@
 // These tests run the real main on a simulated network, disk and clock.
 import tasks
 import server/scenarios {
-  checkpoint, close, run_command, send_sigterm, wait, write_bytes, write_file,
+  checkpoint, close, power_loss, run_command, send_sigterm, set_disk_fault, start, wait,
+  write_bytes, write_bytes_until, write_file,
 }
 import ./example
 
@@ -18,15 +19,22 @@ fn with_server(scenario: fn()) {
   )
 }
 
-// Sends text on the named connection, which stays open, and returns what arrives.
+// Sends lines on the named connection, which stays open, and returns all that arrives until each
+// has had its reply.
 fn send(connection: Str, text: Str) -> Text {
-  write_bytes(connection, text, 3s).bytes().utf8_lossy()
+  reply = write_bytes_until(connection, text, 3s, so_far => {
+    lines = so_far.bytes().utf8_lossy()
+    lines.lines().count(line => line.starts_with("OK") or line.starts_with("ERR"))
+      >= text.count("\n")
+  })
+
+  reply.bytes().utf8_lossy()
 }
 
 // Opens a connection that's named after the handler, and returns the board that it's sent.
 fn sign_in(handler: Str) -> Text { send(handler, "HELLO {handler}-0123456789abcdef\n") }
 
-fn receive(connection: Str) -> Text { send(connection, "") }
+fn receive(connection: Str) -> Text { write_bytes(connection, "", 1s).bytes().utf8_lossy() }
 
 fn send_all(handler: Str, commands: [Str]) {
   for command in commands { expect send(handler, "{command}\n").ends_with("OK\n") }
@@ -158,5 +166,86 @@ test "a shutdown doesn't wait for a handheld that's only listening" {
     since = checkpoint()
     send_sigterm()
     expect since.exit_codes() == [0] and checkpoint().at - since.at < 1000
+  })
+}
+
+test "positions, pairs and routes survive a power failure" {
+  with_rex_and_bo(() => {
+    send_all("ann", ["MOVE rex meadow", "PASSED k1-door hall rex"])
+    shown = sign_in("cat").lines().sorted().join("\n")
+
+    power_loss()
+    start([])
+    for handler in ["ben", "cat"] { close(handler) }
+    expect sign_in("cat").lines().sorted().join("\n") == shown
+    _ = sign_in("ben")
+    expect send("ben", "MOVE bo alley\n") == "FIRST hall foe_inside rex\nERR blocked\n"
+  })
+}
+
+test "while the disk is failing, a report is still accepted and still cancels a route" {
+  with_rex_and_bo(() => {
+    send_all("ann", ["MOVE rex lobby"])
+    _ = receive("ben")
+    set_disk_fault(each(:full, :error, :slow(20s)))
+
+    news = "CANCELED ann blocked hall foe_inside bo\nDOG bo hall social\n"
+    expect write_bytes("ben", "DOG bo hall\n", 50ms).bytes().starts_with(news)
+    expect write_bytes("ann", "", 50ms).bytes() == news
+    wait(3s)
+    _ = receive("ben")
+    expect send("ben", "DOG bo lobby\n") == "DOG bo lobby social\nOK unsaved\n"
+
+    // It's saved once the disk is back, without being sent again.
+    set_disk_fault(:ok)
+    wait(1m)
+    power_loss()
+    start([])
+    board = sign_in("cat")
+    expect board.contains("DOG bo lobby social\n") and not board.contains("ROUTE")
+  })
+}
+
+test "a handler who is waiting for a slow disk is still told at once to stop" {
+  with_rex_and_bo(() => {
+    set_disk_fault(:slow(20s))
+    expect write_bytes("ann", "MOVE rex lobby\n", 50ms).bytes().starts_with("ROUTE ann rex")
+    _ = write_bytes("ben", "DOG bo hall\n", 50ms)
+    expect write_bytes("ann", "", 50ms).bytes()
+      == "CANCELED ann blocked hall foe_inside bo\nDOG bo hall social\n"
+    expect receive("ann") == "OK unsaved\n"
+  })
+}
+
+test "a shutdown saves what couldn't be saved earlier" {
+  with_rex_and_bo(() => {
+    set_disk_fault(:full)
+    expect send("ben", "DOG bo hall\n") == "DOG bo hall social\nOK unsaved\n"
+    set_disk_fault(:ok)
+    start([])
+    expect sign_in("cat").contains("DOG bo hall social\n")
+  })
+}
+
+test "whatever fails, a report and its cancellation are saved together, and are kept after an OK" {
+  with_rex_and_bo(() => {
+    send_all("ann", ["MOVE rex lobby"])
+    reply = simulate(() => send("ben", "DOG bo hall\n"))
+
+    power_loss()
+    start([])
+    board = sign_in("cat")
+    was_saved = board.contains("DOG bo hall") and not board.contains("ROUTE")
+    was_dropped = board.contains("DOG bo k2") and board.contains("ROUTE ann rex")
+    expect was_saved or (was_dropped and not reply.contains("OK\n"))
+  })
+}
+
+test "the server won't start if the site file has lost a space that a dog is in" {
+  with_rex_and_bo(() => {
+    send_sigterm()
+    write_file("site.json", example.site_file.utf8_lossy().replace("k2", "k9"))
+    result = run_command("--listen 127.0.0.1:8090 --site site.json")
+    expect result.exit_code == 2 and result.stderr.contains("no longer in the site file")
   })
 }

@@ -4,10 +4,11 @@ import tasks
 import server/auth_throttle
 import server/config
 import server/listener
-import ./live { Answer }
+import ./live
 import ./site { Name }
 
 const max_line_size = 512
+const max_wait_for_save = 1s
 
 pub const options: listener.Options = listener.Options {
   idle_timeout: 30s,
@@ -26,21 +27,45 @@ pub fn handle_connection(edit connection: listener.Connection, tokens: config.To
   loop {
     send_updates(edit connection, edit shown)
     connection.mark_idle()
-    version = shown
-    bytes = connection.read_line_or(max_line_size, live.changed, () => live.version() != version)
+    line = connection.read_line_or(max_line_size, live.changed, () => live.version() != shown)
       else continue
-    line = bytes.utf8_lossy()
-    answer: Answer = if line == "PING" { :accepted } else { live.submit(handler, line) }
+
+    reply: Text = if line == "PING" {
+      "OK"
+    } else {
+      match live.submit(handler, line.utf8_lossy()) {
+        :accepted(version) => if wait_until_saved(edit connection, edit shown, version) {
+          "OK"
+        } else {
+          "OK unsaved"
+        }
+        // The client may be speaking another protocol, so its later lines mustn't run as commands.
+        :refused(:unknown, _) => return connection.send("ERR unknown\n")
+        :refused(reason, details) => "{details}ERR {reason.name}"
+      }
+    }
 
     // The updates go first, so a handheld that has its reply shows the board that caused it.
     send_updates(edit connection, edit shown)
-    match answer {
-      :accepted => connection.send("OK\n")
-      // The client may be speaking another protocol, so its later lines mustn't run as commands.
-      :refused(:unknown, _) => return connection.send("ERR unknown\n")
-      :refused(reason, details) => connection.send("{details}ERR {reason.name}\n")
-    }
+    connection.send("{reply}\n")
   }
+}
+
+// Returns whether the version reached the disk in time. Updates go on being sent meanwhile, since
+// one of them may tell this handler to stop.
+fn wait_until_saved(edit connection: listener.Connection, edit shown: Int?, version: Int) -> Bool {
+  deadline = Clock.monotonic() + max_wait_for_save
+  while live.save_status(version) is :pending and Clock.monotonic() < deadline {
+    send_updates(edit connection, edit shown)
+    connection.flush()
+    has_news = live.changed.wait_until(deadline - Clock.monotonic(), () => {
+      live.version() != shown or live.save_status(version) is not :pending
+    })
+
+    if not has_news { break }
+  }
+
+  live.save_status(version) is :saved
 }
 
 fn send_updates(edit connection: listener.Connection, edit shown: Int?) {
