@@ -1,0 +1,188 @@
+// Plays random days at the kennel, and checks every answer against the model.
+import random
+import ./board { Board }
+import ./commands
+import ./example
+import ./facts { Facts }
+import ./model { Handheld, Walk }
+import ./site { Name }
+import ./updates
+
+const handlers: List<Name> = ["ann", "ben", "cat"]
+const reliefs: List<Name> = ["r0", "r1", "r2", "r3", "r4", "r5"]
+const dogs: List<Text> = ["rex", "bo", "pip", "dot", "max", "ivy"]
+
+// If dogs were left in the passages too often, few walks would be under way together.
+const usual_places: List<Text> = ["k1", "k2", "k3", "suite", "meadow", "meadow", "paddock"]
+
+type Day {
+  board: Board,
+  shown: Handheld = Handheld {},
+  rng: random.Rng,
+  heard: Text = "",  // Every update and refusal so far.
+}
+
+fn Day.pick(edit self, choices: [Text]) -> Text { choices[@rng.below(choices.size)] }
+
+// News about a dog matters most while it's being walked, so those are picked more often.
+fn Day.pick_dog(edit self) -> Text {
+  walked = @shown.walks.values().map(walk => copy walk.dog).filter(dog => dog != "-")
+  @pick(if walked.size >= 2 { walked + walked + dogs } else { dogs })
+}
+
+// Returns the updates, or the refusal.
+fn Day.send(edit self, sender: Name, line: Str) -> Text {
+  answer: Text = match commands.run(@board, sender, line) {
+    :done(board, lines) => {
+      @board = board
+      @shown.receive(lines)
+      lines
+    }
+    :refused(reason, details) => "{details}ERR {reason.name}\n"
+  }
+
+  @heard.add(answer)
+  answer
+}
+
+// A move is cleared exactly when a safe route exists, and then by one of the shortest.
+fn Day.ask_to_move(edit self, handler: Name, dog: Str, to: Str) {
+  walks = @shown.walks.values()
+  paths = @shown.paths([@shown.staff[handler]], to)
+  safe = paths.filter(path => @shown.is_safe(walks + [Walk { handler, dog, path }]))
+  answer = @send(handler, "MOVE {dog} {to}")
+  if safe.min_by(path => path.size) is some(shortest) {
+    path = @shown.walks[handler].path
+    expect safe.has(path) and path.size == shortest.size
+  } else if paths.is_empty() {
+    expect answer == "ERR no_route\n"
+  } else {
+    expect answer.starts_with("FIRST ") and answer.ends_with("ERR blocked\n")
+    var trial = copy self
+    trial.do_as_told(answer)
+    expect trial.send(handler, "MOVE {dog} {to}").starts_with("ROUTE")
+  }
+}
+
+fn Day.do_as_told(edit self, refusal: Str) {
+  var spare = copy reliefs
+  for line in refusal.lines() {
+    words = line.words().list()
+    ["FIRST", space, problem, what, ..] = words else continue
+    count = what.to_int() else 1
+    for i in 0..count {
+      _ = @send("ann", match problem {
+        "understaffed" => "STAFF {spare.pop() else panic("too few reliefs")} {space}"
+        "full" => "DOG {words[4 + i]} outside"
+        else => "DOG {what} outside"
+      })
+    }
+  }
+}
+
+// A report is accepted, and a walk that it cancels couldn't safely have gone on.
+fn Day.report(edit self, sender: Name, line: Str) {
+  earlier = @shown.walks.values()
+  answer = @send(sender, line)
+  expect not answer.contains("ERR")
+
+  for walk in earlier {
+    here = @shown.staff[walk.handler]
+    is_together = walk.dog == "-" or @shown.dogs.get(walk.dog) == here
+    reached = if is_together { walk.path.find(here) } else { none }
+    step = reached else {
+      expect answer.contains("CANCELED {walk.handler}")
+      continue
+    }
+
+    rest = Walk { ..walk, path: walk.path[step..] }
+    if rest.path.size == 1 {
+      expect answer.contains("ARRIVED {walk.handler}")
+    } else if @shown.walks.get(walk.handler) != rest {
+      expect answer.contains("CANCELED {walk.handler} blocked")
+      expect not @shown.is_safe(@shown.walks.values() + [rest])
+    }
+  }
+}
+
+// A handler who does as they're cleared to never gets anyone canceled.
+fn Day.pass_next_gate(edit self, handler: Name, walk: Walk) {
+  gate = @shown.gates.keys().first_where(gate => @shown.across(gate, walk.path[0]) == walk.path[1])
+    else panic("no gate")
+  heard_before = @heard.size
+  @report(handler, "PASSED {gate} {walk.path[1]} {walk.dog}")
+  expect not @heard[heard_before..].contains("CANCELED")
+  expect @shown.staff[handler] == walk.path[1]
+  expect walk.dog == "-" or @shown.dogs[walk.dog] == walk.path[1]
+}
+
+fn Day.take_a_step(edit self) {
+  handler = handlers[@rng.below(handlers.size)]
+  (dog, other) = (@pick_dog(), @pick_dog())
+  space = @pick(if @rng.below(3) == 0 { @shown.rooms.keys() + ["outside"] } else { usual_places })
+  is_boarded = @shown.dogs.has(dog)
+  match @rng.below(24) {
+    0 | 1 => {
+      @report(handler, "DOG {dog} {space}")
+      expect @shown.dogs[dog] == space
+    }
+    2 => {
+      @report("ann", "STAFF {handler} {space}")
+      expect @shown.staff[handler] == space
+    }
+    3 if is_boarded => @report(handler, "{@pick(["SOLO", "HOME"])} {dog}")
+    4..=8 if is_boarded => @report(handler, "SOCIAL {dog}")
+    9 if is_boarded and dog != other and @shown.dogs.has(other) =>
+      @report(handler, "APART {dog} {other}")
+    10..=12 => _ = @send("ann", "ALLOW {dog} {other}")
+    13 => _ = @send("ann", "CANCEL {handler}")
+    else => @work(handler, dog, space)
+  }
+}
+
+// The handler gets on with their walk, or asks for one.
+fn Day.work(edit self, handler: Name, dog: Text, to: Text) {
+  if @shown.walks.get(handler) is some(walk) { return @pass_next_gate(handler, walk) }
+
+  var companion = "-"
+  if @shown.dogs.get(dog) is some(space)
+      and not @shown.walks.any((_, walk) => walk.dog == dog)
+      and @rng.below(4) > 0 {
+    @report(handler, "STAFF {handler} {space}")
+    companion = dog
+  }
+
+  if @shown.staff[handler] != to { @ask_to_move(handler, companion, to) }
+}
+
+// Returns all that the server said.
+fn play(seed: u64, steps: Size) -> Text {
+  var day = Day { board: Board(example.site(), Facts(handlers + reliefs)), rng: random.new(seed) }
+  day.shown.receive(updates.whole_board(day.board))
+  for _ in 0..steps {
+    day.take_a_step()
+    expect day.shown.is_safe(day.shown.walks.values())
+
+    var newcomer = Handheld {}
+    newcomer.receive(updates.whole_board(day.board))
+    expect newcomer == day.shown
+  }
+
+  day.heard
+}
+
+test "on any day, the server agrees with the model" (seed: u64) { _ = play(seed, 60) }
+
+test "a long day agrees with the model, and has every kind of refusal and ending" {
+  set_time_limit(120s)
+  heard = play(1, 30_000).lines()
+  for problem in ["foe_inside", "foe_coming", "full", "understaffed"] {
+    for kind in ["FIRST", "CANCELED"] {
+      expect heard.any(line => line.starts_with(kind) and line.contains(" {problem} "))
+    }
+  }
+
+  for word in ["ARRIVED", "off_route", "separated", "no_route", "ALLOW"] {
+    expect heard.any(line => line.contains(word))
+  }
+}

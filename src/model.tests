@@ -1,0 +1,119 @@
+// A slow model of a handheld, written from the spec. It knows only the lines that it's sent, and it
+// judges routes by trying every order in which the handlers could walk them.
+
+pub data Room { kind: Text, capacity: Int, dogs_per_handler: Int? }
+pub data Walk { handler: Text, dog: Text, path: List<Text> }  // The dog is "-" if there's none.
+
+pub data Handheld {
+  rooms: Map<Text, Room> = Map(),
+  gates: Map<Text, (Text, Text)> = Map(),
+  dogs: Map<Text, Text> = Map(),
+  solo: Set<Text> = Set(),
+  staff: Map<Text, Text> = Map(),
+  apart: Set<Text> = Set(),
+  walks: Map<Text, Walk> = Map(),
+}
+
+fn number(word: Str) -> Int { word.to_int() else panic("not a number") }
+
+pub fn Handheld.receive(edit self, lines: Str) {
+  for line in lines.lines() {
+    words = line.words().list()
+    match words {
+      ["BOARD"] => self = Handheld {}
+      ["READY"] => {}
+      ["SPACE", name, kind, capacity, ..] => @rooms[name] = Room {
+        kind,
+        capacity: number(capacity),
+        dogs_per_handler: words.get(4).map(word => number(word)),
+      }
+      ["GATE", name, one, other] => @gates[name] = (copy one, copy other)
+      ["DOG", dog, space, temper] => {
+        @dogs[dog] = space
+        if temper == "solo" { @solo.add(dog) } else { @solo.swap_remove(dog) }
+      }
+      ["HOME", dog] => {
+        @dogs.swap_remove(dog)
+        @solo.swap_remove(dog)
+      }
+      ["STAFF", handler, space] => @staff[handler] = space
+      ["APART", one, other] => @apart.add("{one} {other}")
+      ["ALLOW", one, other] => @apart.swap_remove("{one} {other}")
+      ["ROUTE", handler, dog, start, ..] => {
+        var path: List<Text> = [start]
+        for i in 4..words.size by 2 {
+          expect @across(words[i], words[i - 1]) == words[i + 1]
+          path.push(words[i + 1])
+        }
+
+        @walks[handler] = Walk { handler, dog, path }
+      }
+      ["ARRIVED" | "CANCELED", handler, ..] => expect @walks.swap_remove(handler) is not none
+      else => panic("a handheld can't read {line}")
+    }
+  }
+}
+
+// The space on the other side of a gate, if the gate opens on this one.
+pub fn Handheld.across(self, gate: Str, space: Str) -> Text? {
+  (one, other) = @gates[gate]
+  if space == one { other } else if space == other { one } else { none }
+}
+
+// Every way to walk between two spaces without doubling back or cutting through a kennel.
+pub fn Handheld.paths(self, so_far: List<Text>, to: Str) -> List<List<Text>> {
+  here = so_far[so_far.size - 1]
+  if here == to { return [so_far] }
+  if so_far.size > 1 and @rooms[here].kind == "kennel" { return [] }
+
+  onward = @gates.keys().filter_map(gate => @across(gate, here))
+  onward.filter(space => not so_far.has(space)).flat_map(space => @paths(so_far + [space], to))
+}
+
+// Whether no step of these walks can do harm, however far along the others are.
+pub fn Handheld.is_safe(self, walks: [Walk]) -> Bool {
+  var ways = 1
+  for walk in walks { ways *= walk.path.size }
+
+  for way in 0..ways {
+    var dogs = copy @dogs, staff = copy @staff, digits = way, steps = List<Int>()
+    for walk in walks {
+      step = digits % walk.path.size
+      digits /= walk.path.size
+      steps.push(step)
+      staff[walk.handler] = walk.path[step]
+      if walk.dog != "-" { dogs[walk.dog] = walk.path[step] }
+    }
+
+    // Any handler who isn't at the start may be the one who has just gone through a gate.
+    for i, walk in walks {
+      if steps[i] > 0 and @did_harm(dogs, staff, walk, steps[i]) { return false }
+    }
+  }
+
+  true
+}
+
+fn Handheld.did_harm(
+  self,
+  dogs: Map<Text, Text>,
+  staff: Map<Text, Text>,
+  walk: Walk,
+  step: Int,
+) -> Bool {
+  (left, entered) = (walk.path[step - 1], walk.path[step])
+  if @rooms[left].dogs_per_handler is some(each_may_watch) {
+    watchers = staff.count((_, space) => space == left)
+    if dogs.count((_, space) => space == left) > each_may_watch * watchers { return true }
+  }
+
+  if walk.dog == "-" { return false }
+  company = dogs.filter((dog, space) => space == entered and dog != walk.dog).keys()
+  company.size >= @rooms[entered].capacity or company.any(dog => @would_fight(dog, walk.dog))
+}
+
+fn Handheld.would_fight(self, one: Str, other: Str) -> Bool {
+  @solo.has_any(Set.of([copy one, copy other]))
+    or @apart.has("{one} {other}")
+    or @apart.has("{other} {one}")
+}
