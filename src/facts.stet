@@ -4,7 +4,7 @@ import ./refusal { Refusal }
 import ./site { Name, SpaceId }
 
 pub const max_dogs = 1_000
-pub const max_pairs = 20_000
+pub const max_pairs = 10_000
 
 // A solo dog is kept from every other dog. A new one is solo until someone says that it may mix, so
 // that it's safe before its pairs have been entered.

@@ -59,7 +59,7 @@ test "at the limits, only a new dog or a new pair is refused" {
   var facts = Facts([])
   for i in 0..1_000 { facts.record(:dog_at("d{i}", hall)) }
   for i in 0..100 {
-    for j in 100..300 { facts.record(:keep_apart("d{i}", "d{j}")) }
+    for j in 100..200 { facts.record(:keep_apart("d{i}", "d{j}")) }
   }
 
   expect facts.record(:dog_at("extra", hall)) fails :too_many

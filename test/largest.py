@@ -1,0 +1,127 @@
+#!/usr/bin/env python3
+# Runs the built server at all of its limits at once: the largest site, the longest names and
+# routes, and every handler connected and cleared. Then it kills the server and starts it again.
+# The test runner sets PROGRAM and PORT.
+import contextlib, json, os, socket, subprocess, time
+
+PORT = int(os.environ["PORT"])
+
+
+def names(prefix, count):
+    return [f"{prefix}{i:04}".ljust(32, "x") for i in range(count)]
+
+
+kennels, passages, yards = names("k", 1800), names("p", 100), names("y", 100)
+gates, dogs, handlers = names("g", 5000), names("d", 1000), names("h", 200)
+
+# The passages and yards form one line. Every kennel opens on its start, by two or three doors.
+line = passages + yards
+joins = list(zip(line, line[1:]))
+joins += [(kennels[i % len(kennels)], line[0]) for i in range(len(gates) - len(joins))]
+with open("site.json", "w") as file:
+    json.dump({
+        "kennels": [{"name": name, "capacity": 1} for name in kennels],
+        "passages": [{"name": name, "capacity": 1000} for name in passages],
+        "yards": [{"name": name, "capacity": 1000, "dogs_per_handler": 5} for name in yards],
+        "gates": [{"name": name, "between": join} for name, join in zip(gates, joins)],
+    }, file)
+
+
+@contextlib.contextmanager
+def running_server():
+    tokens = ",".join(f"{name}:token-{name}" for name in handlers)
+    server = subprocess.Popen(
+        [os.environ["PROGRAM"], "--listen", f"127.0.0.1:{PORT}", "--site", "site.json"],
+        env={**os.environ, "TOKENS": tokens}, stdout=subprocess.PIPE)
+    try:
+        assert server.stdout.readline().startswith(b"listening")
+        yield server
+    finally:
+        server.kill()
+        server.wait()
+
+
+@contextlib.contextmanager
+def timed(what):
+    start = time.monotonic()
+    yield
+    print(f"{what}: {time.monotonic() - start:.3f} s", flush=True)
+
+
+class Handheld:
+    def __init__(self, handler):
+        self.socket = socket.create_connection(("127.0.0.1", PORT), timeout=60)
+        self.input = self.socket.makefile("r")
+        assert self.send(f"HELLO token-{handler}") == [f"OK {handler}"]
+        self.board = "\n".join(sorted(self.read_until("READY")))
+
+    def read_until(self, start):
+        lines = []
+        while not lines or not lines[-1].startswith(start):
+            lines.append(self.input.readline().rstrip("\n"))
+            assert lines[-1], "the server closed the connection"
+        return lines
+
+    def send(self, command):
+        self.socket.sendall(f"{command}\n".encode())
+        return self.read_until(("OK", "ERR"))
+
+    def do(self, command):
+        lines = self.send(command)
+        assert lines[-1].startswith("OK"), (command, lines[-1])
+        return lines
+
+
+def count(lines, start):
+    return sum(line.startswith(start) for line in lines)
+
+
+with running_server():
+    desk = Handheld(handlers[0])
+    with timed("1,000 dogs"):
+        for dog, kennel in zip(dogs, kennels):
+            desk.do(f"DOG {dog} {kennel}")
+            desk.do(f"SOCIAL {dog}")
+    with timed("10,000 pairs"):
+        helpers = [Handheld(handler) for handler in handlers[:100]]
+        for one in dogs[:100]:
+            for helper, other in zip(helpers, dogs[-100:]):
+                helper.socket.sendall(f"APART {one} {other}\n".encode())
+            for helper in helpers:
+                helper.read_until("OK")
+        for helper in helpers:
+            helper.socket.shutdown(socket.SHUT_RDWR)
+    desk.do("PING")  # It has yet to read the updates about all of those.
+    assert desk.send(f"DOG extra {line[0]}") == ["ERR too_many"]
+    assert desk.send(f"APART {dogs[0]} {dogs[1]}") == ["ERR too_many"]
+    for handler, kennel in zip(handlers, kennels):
+        desk.do(f"STAFF {handler} {kennel}")
+
+    with timed("200 sign-ins"):
+        handhelds = [desk] + [Handheld(handler) for handler in handlers[1:]]
+    with timed("200 routes of 200 gates"):
+        for handheld, dog in zip(handhelds, dogs):
+            handheld.do(f"MOVE {dog} {line[-1]}")
+    for handheld in handhelds:
+        handheld.do("PING")
+
+    with timed("a gate's report, with all of those under way"):
+        assert count(desk.do(f"PASSED {gates[199]} {line[0]} {dogs[0]}"), "CANCELED") == 0
+    while desk.do(f"SOCIAL {dogs[0]}")[-1] != "OK":
+        time.sleep(0.1)
+    shown = Handheld(handlers[0]).board
+
+with running_server() as server:
+    handhelds = [Handheld(handler) for handler in handlers[:20]]
+    assert handhelds[0].board == shown and shown.count("ROUTE") == 200
+
+    # Half of the dogs on their way are this one's foes.
+    with timed("a report that cancels 100"):
+        handhelds[0].do(f"DOG {dogs[-1]} {line[-1]}")
+    for handheld in handhelds[1:]:
+        assert count(handheld.read_until("DOG"), "CANCELED") == 100
+    assert handhelds[1].send(f"MOVE {dogs[1]} {line[-1]}") == [
+        f"FIRST {line[-1]} foe_inside {dogs[-1]}", "ERR blocked"]
+
+    server.terminate()
+    assert server.wait(20) == 0
