@@ -3,6 +3,7 @@
 import ./clearance { Clearance, Ending, EndReason, Obstacle }
 import ./facts { Facts, Report }
 import ./refusal { Refusal }
+import ./safety
 import ./site { Name, Site, SpaceId }
 
 pub type Board {
@@ -10,6 +11,10 @@ pub type Board {
   pub readonly facts: Facts,
   pub readonly clearances: List<Clearance> = [],  // The oldest is first.
 }
+  claim safety.are_in_place(@facts, @clearances)
+  claim safety.keep_foes_apart(@facts, @clearances)
+  claim safety.fit(@site.value, @facts, @clearances)
+  claim safety.leave_yards_staffed(@site.value, @facts, @clearances)
 
 pub fn Board.new(take site: Site, take facts: Facts) -> Board {
   Board { site: Frozen.of(site), facts }
@@ -20,14 +25,23 @@ pub fn Board.new(take site: Site, take facts: Facts) -> Board {
 // What stops a dog from being taken into a space. Handlers walk at their own pace, so a dog that's
 // cleared into a space counts as being there already, and one that's cleared out as still there.
 pub fn Board.obstacles_to_entering(self, space: SpaceId, dog: Name) -> List<Obstacle> {
+  claim result.is_empty() == safety.may_enter(@site.value, @facts, @clearances, space, dog)
+
   var obstacles = List<Obstacle>(), dog_count = 1
   for name, other in @facts.dogs {
+    invariant obstacles.is_empty() == every seen, found in @facts.dogs {
+      _rest.has(seen) or found.space != space or not safety.are_foes(@facts, dog, seen)
+    }
+
     if other.space != space { continue }
     dog_count += 1
     if @facts.must_stay_apart(dog, name) { obstacles.push(:foe_inside(space, name)) }
   }
 
-  for other in @clearances {
+  for at, other in @clearances {
+    invariant dog_count == safety.peak_dogs(@facts, @clearances[..at], space) + 1
+    invariant obstacles.is_empty() == safety.is_free_of_foes(@facts, @clearances[..at], space, dog)
+
     name = other.dog else continue
     if not other.enters(space) { continue }
     dog_count += 1
@@ -42,6 +56,12 @@ pub fn Board.obstacles_to_entering(self, space: SpaceId, dog: Name) -> List<Obst
 // What stops a handler from leaving a space, with a dog or alone. The worst case is that everyone
 // who is cleared to leave has gone, and nobody who is cleared to come has arrived.
 pub fn Board.obstacle_to_leaving(self, space: SpaceId, handler: Name, dog: Name?) -> Obstacle? {
+  claim every route: Clearance {
+    if route.handler == handler and route.dog == dog {
+      (result is none) == safety.stays_staffed(@site.value, @facts, @clearances + [route], space)
+    }
+  }
+
   :yard(dogs_per_handler) = @site.space(space).kind else return none
   dogs = @facts.dogs.count((name, other) => {
     other.space == space and dog != name and not @is_led(name)
@@ -57,12 +77,21 @@ pub fn Board.obstacle_to_leaving(self, space: SpaceId, handler: Name, dog: Name?
 
 // Everything that's in the way of a route, in the order that the handler would meet it.
 pub fn Board.obstacles(self, wanted: Clearance) -> List<Obstacle> {
+  claim result.is_empty() == safety.is_clear(@site.value, @facts, @clearances, wanted)
+
   var obstacles = List<Obstacle>()
   if @obstacle_to_leaving(wanted.from, wanted.handler, wanted.dog) is some(obstacle) {
     obstacles.push(obstacle)
   }
 
-  for space in wanted.through {
+  for at, space in wanted.through {
+    invariant obstacles.is_empty()
+      == (safety.stays_staffed(@site.value, @facts, @clearances + [wanted], wanted.from)
+        and every passed in wanted.through[..at] {
+          safety.may_enter(@site.value, @facts, @clearances, passed, wanted.dog)
+            and safety.stays_staffed(@site.value, @facts, @clearances + [wanted], passed)
+        })
+
     if wanted.dog is some(dog) { obstacles.append(@obstacles_to_entering(space, dog)) }
     if @obstacle_to_leaving(space, wanted.handler, wanted.dog) is some(obstacle) {
       obstacles.push(obstacle)
@@ -104,6 +133,16 @@ pub fn Board.start_of_move(self, handler: Name, dog: Name?) -> SpaceId {
 // Adds the clearance if nothing is in its way. Returns what is, so an empty list means that it was
 // added.
 pub fn Board.admit(edit self, wanted: Clearance) -> List<Obstacle> {
+  // A route is refused only if it breaks a rule.
+  claim succeeds == safety.can_start(@facts, old @clearances, wanted)
+  claim if succeeds {
+    result.is_empty() == safety.is_clear(@site.value, @facts, old @clearances, wanted)
+  }
+
+  claim @clearances
+    == if succeeds and result.is_empty() { old @clearances + [wanted] } else { old @clearances }
+  claim identical(@facts, old @facts) and identical(@site, old @site)
+
   if @start_of_move(wanted.handler, wanted.dog) != wanted.from { fail Refusal.not_at_start }
 
   obstacles = @obstacles(wanted)
@@ -114,6 +153,29 @@ pub fn Board.admit(edit self, wanted: Clearance) -> List<Obstacle> {
 // Takes the report as true, and returns the clearances that it ends. The others have to be admitted
 // again, oldest first, so if there's now room for only one of two, the older one goes on.
 pub fn Board.record(edit self, report: Report) -> List<Ending> {
+  // Where a boarded dog or a handler is said to be is always accepted, whatever that breaks.
+  claim if report is :dog_at(dog, space) and (old @facts).dogs.has(dog) {
+    succeeds and @facts.dogs.get(dog)?.space == space
+  }
+
+  claim if report is :handler_at(handler, space, with_dog)
+      and (old @facts).handlers.has(handler)
+      and (with_dog is none or (with_dog is some(known) and (old @facts).dogs.has(known))) {
+    succeeds
+      and @facts.handlers.get(handler) == space
+      and if with_dog is some(dog) { @facts.dogs.get(dog)?.space == space }
+  }
+
+  // No clearance disappears without its handler being told.
+  claim if succeeds {
+    every clearance in old @clearances {
+      @clearances.any(kept => kept.handler == clearance.handler)
+        or result.any(ending => ending.handler == clearance.handler)
+    }
+  }
+
+  claim if fails { identical(self, old self) }
+
   var facts = @facts
   facts.record(report)
   earlier = replace(edit @clearances, [])
@@ -144,5 +206,6 @@ fn Board.renew(edit self, clearance: Clearance) -> EndReason? {
 pub fn Board.cancel(edit self, handler: Name) {
   index =
     @clearances.find_where(clearance => clearance.handler == handler) else fail Refusal.not_cleared
+  proof safety.canceling_keeps_yards_staffed(@site.value, @facts, @clearances, index)
   _ = @clearances.remove(index)
 }

@@ -1,0 +1,215 @@
+// What it means for a set of clearances to be safe, in the spec's terms. These definitions are only
+// for claims, and share no code with the checks in board.stet.
+import ./board { Board }
+import ./clearance { Clearance }
+import ./facts { Facts }
+import ./site { Name, Site, SpaceId }
+
+pub spec fn goes_into(route: Clearance, space: SpaceId) -> Bool {
+  route.through.has(space) or route.to == space
+}
+
+pub spec fn goes_out_of(route: Clearance, space: SpaceId) -> Bool {
+  route.from == space or route.through.has(space)
+}
+
+pub spec fn are_foes(facts: Facts, one: Name, other: Name) -> Bool {
+  one != other
+    and (facts.apart.has((one, other))
+      or facts.apart.has((other, one))
+      or (facts.dogs.get(one) is some(first) and first.is_solo)
+      or (facts.dogs.get(other) is some(second) and second.is_solo))
+}
+
+// No foe of the dog is in the space, or is cleared to go into it.
+pub spec fn is_free_of_foes(facts: Facts, routes: [Clearance], space: SpaceId, dog: Name) -> Bool {
+  (every name, other in facts.dogs {
+    if other.space == space { not are_foes(facts, dog, name) }
+  })
+    and every route in routes {
+      if route.dog is some(name) and goes_into(route, space) { not are_foes(facts, dog, name) }
+    }
+}
+
+// The most dogs that could be in the space at once.
+pub spec fn peak_dogs(facts: Facts, routes: [Clearance], space: SpaceId) -> Int {
+  facts.dogs.count((_, dog) => dog.space == space)
+    + routes.count(route => route.dog is not none and goes_into(route, space))
+}
+
+pub spec fn has_room(site: Site, space: SpaceId, dogs: Int) -> Bool {
+  site.spaces.get(Int(space)) is some(room) and dogs <= room.capacity
+}
+
+pub spec fn dogs_staying(facts: Facts, routes: [Clearance], space: SpaceId) -> Int {
+  facts.dogs.count((name, dog) => dog.space == space and not routes.any(route => route.dog == name))
+}
+
+pub spec fn handlers_staying(facts: Facts, routes: [Clearance], space: SpaceId) -> Int {
+  facts.handlers.count((name, at) => at == space and not routes.any(route => route.handler == name))
+}
+
+// If the space is a yard, the handlers who stay can watch the dogs that stay.
+pub spec fn stays_staffed(site: Site, facts: Facts, routes: [Clearance], space: SpaceId) -> Bool {
+  if site.spaces.get(Int(space)) is some(room) and room.kind is :yard(dogs_per_handler) {
+    dogs_staying(facts, routes, space) <= dogs_per_handler * handlers_staying(facts, routes, space)
+  } else {
+    true
+  }
+}
+
+pub spec fn starts_in_place(facts: Facts, route: Clearance) -> Bool {
+  facts.handlers.get(route.handler) == route.from
+    and if route.dog is some(name) { facts.dogs.get(name)?.space == route.from }
+}
+
+pub spec fn are_separate(one: Clearance, other: Clearance) -> Bool {
+  one.handler != other.handler and (one.dog is none or one.dog != other.dog)
+}
+
+// ## The rules
+
+// Each route starts where its handler and its dog are, and nobody has two.
+pub spec fn are_in_place(facts: Facts, routes: [Clearance]) -> Bool {
+  every i in 0..routes.size {
+    starts_in_place(facts, routes[i]) and every j in 0..i { are_separate(routes[j], routes[i]) }
+  }
+}
+
+pub spec fn keep_foes_apart(facts: Facts, routes: [Clearance]) -> Bool {
+  every route in routes {
+    every space: SpaceId {
+      if route.dog is some(dog) and goes_into(route, space) {
+        is_free_of_foes(facts, routes, space, dog)
+      }
+    }
+  }
+}
+
+pub spec fn fit(site: Site, facts: Facts, routes: [Clearance]) -> Bool {
+  every route in routes {
+    every space: SpaceId {
+      if route.dog is not none and goes_into(route, space) {
+        has_room(site, space, peak_dogs(facts, routes, space))
+      }
+    }
+  }
+}
+
+pub spec fn leave_yards_staffed(site: Site, facts: Facts, routes: [Clearance]) -> Bool {
+  every route in routes {
+    every space: SpaceId {
+      if goes_out_of(route, space) { stays_staffed(site, facts, routes, space) }
+    }
+  }
+}
+
+// ## Adding a route
+
+pub spec fn can_start(facts: Facts, routes: [Clearance], wanted: Clearance) -> Bool {
+  starts_in_place(facts, wanted) and every route in routes { are_separate(route, wanted) }
+}
+
+pub spec fn may_enter(
+  site: Site,
+  facts: Facts,
+  routes: [Clearance],
+  space: SpaceId,
+  with_dog: Name?,
+) -> Bool {
+  if with_dog is some(dog) {
+    is_free_of_foes(facts, routes, space, dog)
+      and has_room(site, space, peak_dogs(facts, routes, space) + 1)
+  } else {
+    true
+  }
+}
+
+pub spec fn is_clear(site: Site, facts: Facts, routes: [Clearance], wanted: Clearance) -> Bool {
+  every space: SpaceId {
+    (if goes_into(wanted, space) { may_enter(site, facts, routes, space, wanted.dog) })
+      and if goes_out_of(wanted, space) { stays_staffed(site, facts, routes + [wanted], space) }
+  }
+}
+
+// ## Removing a route
+
+// The handler who now stays can watch the one dog that stays with them.
+pub proof fn canceling_keeps_yards_staffed(
+  site: Site,
+  facts: Facts,
+  routes: [Clearance],
+  index: Int,
+) {
+  require 0 <= index < routes.size
+  require are_in_place(facts, routes), leave_yards_staffed(site, facts, routes)
+  claim leave_yards_staffed(site, facts, routes.without(index))
+
+  prove every space: SpaceId {
+    if stays_staffed(site, facts, routes, space) {
+      stays_staffed(site, facts, routes.without(index), space)
+    }
+  } by {
+    one_more_handler_stays(facts, routes, index, space)
+    at_most_one_more_dog_stays(facts, routes, index, space)
+  }
+}
+
+proof fn one_more_handler_stays(facts: Facts, routes: [Clearance], index: Int, space: SpaceId) {
+  require 0 <= index < routes.size, are_in_place(facts, routes)
+  claim handlers_staying(facts, routes.without(index), space)
+    >= handlers_staying(facts, routes, space) + if routes[index].from == space { 1 } else { 0 }
+
+  spec handler = routes[index].handler
+  prove every name: Name {
+    routes.without(index).any(route => route.handler == name)
+      == (name != handler and routes.any(route => route.handler == name))
+  }
+
+  prove handlers_staying(facts, routes.without(index), space)
+    == handlers_staying(facts, routes, space)
+      + facts.handlers.count((name, at) => at == space and name == handler)
+}
+
+proof fn at_most_one_more_dog_stays(facts: Facts, routes: [Clearance], index: Int, space: SpaceId) {
+  require 0 <= index < routes.size, are_in_place(facts, routes)
+  claim dogs_staying(facts, routes.without(index), space)
+    <= dogs_staying(facts, routes, space) + if routes[index].from == space { 1 } else { 0 }
+
+  spec led = routes[index].dog
+  prove every name: Name {
+    routes.without(index).any(route => route.dog == name)
+      == (led != name and routes.any(route => route.dog == name))
+  }
+
+  prove dogs_staying(facts, routes.without(index), space)
+    == dogs_staying(facts, routes, space)
+      + facts.dogs.count((name, dog) => dog.space == space and led == name)
+}
+
+// ## The harm that these rules are there to prevent
+
+// Wherever two foes have got to on their routes, they aren't together, unless neither has moved.
+pub proof fn walked_foes_never_meet(
+  board: Board,
+  one: Clearance,
+  other: Clearance,
+  space: SpaceId,
+) {
+  require board.clearances.has(one), board.clearances.has(other)
+  require one.dog is some(first)
+    and other.dog is some(second)
+    and are_foes(board.facts, first, second)
+  claim if goes_into(one, space) { space != other.from and not goes_into(other, space) }
+}
+
+// If a dog is staying in a yard that someone is cleared to leave, a handler is staying with it.
+pub proof fn no_dog_is_left_alone(board: Board, route: Clearance, yard: SpaceId, name: Name) {
+  require board.clearances.has(route), goes_out_of(route, yard)
+  require board.site.spaces.get(Int(yard)) is some(room) and room.kind is :yard(_)
+  require board.facts.dogs.get(name)?.space == yard
+  require every other in board.clearances { other.dog != name }
+  claim any handler, space in board.facts.handlers {
+    space == yard and every other in board.clearances { other.handler != handler }
+  }
+}
