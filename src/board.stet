@@ -12,6 +12,7 @@ pub type Board {
   pub readonly clearances: List<Clearance> = [],  // The oldest is first.
 }
   claim safety.are_in_place(@facts, @clearances)
+  claim every clearance in @clearances { safety.is_on_site(@site.value, clearance) }
   claim safety.keep_foes_apart(@facts, @clearances)
   claim safety.fit(@site.value, @facts, @clearances)
   claim safety.leave_yards_staffed(@site.value, @facts, @clearances)
@@ -79,6 +80,7 @@ pub fn Board.obstacle_to_leaving(self, space: SpaceId, handler: Name, dog: Name?
 pub fn Board.obstacles(self, wanted: Clearance) -> List<Obstacle> {
   claim result.is_empty() == safety.is_clear(@site.value, @facts, @clearances, wanted)
 
+  prove safety.goes_out_of(wanted, wanted.from)
   var obstacles = List<Obstacle>()
   if @obstacle_to_leaving(wanted.from, wanted.handler, wanted.dog) is some(obstacle) {
     obstacles.push(obstacle)
@@ -92,6 +94,7 @@ pub fn Board.obstacles(self, wanted: Clearance) -> List<Obstacle> {
             and safety.stays_staffed(@site.value, @facts, @clearances + [wanted], passed)
         })
 
+    prove safety.goes_out_of(wanted, space)
     if wanted.dog is some(dog) { obstacles.append(@obstacles_to_entering(space, dog)) }
     if @obstacle_to_leaving(space, wanted.handler, wanted.dog) is some(obstacle) {
       obstacles.push(obstacle)
@@ -175,6 +178,7 @@ pub fn Board.record(edit self, report: Report) -> List<Ending> {
   }
 
   claim if fails { identical(self, old self) }
+  claim never panics
 
   var facts = @facts
   facts.record(report)
@@ -182,7 +186,15 @@ pub fn Board.record(edit self, report: Report) -> List<Ending> {
   @facts = facts
 
   var endings = List<Ending>()
-  for clearance in earlier {
+  for at, clearance in earlier {
+    invariant identical(@site, old @site)
+    invariant every later in earlier[at..] {
+      @facts.handlers.has(later.handler)
+        and every kept in @clearances { safety.are_separate(kept, later) }
+    }
+
+    prove @facts.handlers.has(clearance.handler)
+    prove safety.is_on_site(@site.value, clearance)
     if @renew(clearance) is some(reason) {
       endings.push(Ending { handler: clearance.handler, reason })
     }
@@ -193,9 +205,18 @@ pub fn Board.record(edit self, report: Report) -> List<Ending> {
 
 // Admits what's left of a clearance, or returns why it has ended.
 fn Board.renew(edit self, clearance: Clearance) -> EndReason? {
+  proved require @facts.handlers.has(clearance.handler), safety.is_on_site(@site.value, clearance)
+  proved require every kept in @clearances { safety.are_separate(kept, clearance) }
+  claim never panics
+
   match clearance.progress(@facts) {
     :ended(reason) => reason
     :under_way(rest) => {
+      prove every space in rest.through { clearance.through.has(space) }
+      prove safety.is_on_site(@site.value, rest)
+      prove 0 <= Int(rest.from) < @site.spaces.size
+      prove every space in rest.through { 0 <= Int(space) < @site.spaces.size }
+      prove if rest.dog is not none { 0 <= Int(rest.to) < @site.spaces.size }
       obstacles = @admit(rest) catch _ { panic("no two clearances share a handler or a dog") }
       :blocked(try obstacles.first())
     }

@@ -63,6 +63,13 @@ pub spec fn starts_in_place(facts: Facts, route: Clearance) -> Bool {
     and if route.dog is some(name) { facts.dogs.get(name)?.space == route.from }
 }
 
+// The spaces that a route's checks look up are all in the site.
+pub spec fn is_on_site(site: Site, route: Clearance) -> Bool {
+  0 <= Int(route.from) < site.spaces.size
+    and (every space in route.through { 0 <= Int(space) < site.spaces.size })
+    and (route.dog is none or 0 <= Int(route.to) < site.spaces.size)
+}
+
 pub spec fn are_separate(one: Clearance, other: Clearance) -> Bool {
   one.handler != other.handler and (one.dog is none or one.dog != other.dog)
 }
