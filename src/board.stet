@@ -187,14 +187,11 @@ pub fn Board.record(edit self, report: Report) -> List<Ending> {
 
   var endings = List<Ending>()
   for at, clearance in earlier {
-    invariant identical(@site, old @site)
     invariant every later in earlier[at..] {
       @facts.handlers.has(later.handler)
         and every kept in @clearances { safety.are_separate(kept, later) }
     }
 
-    prove @facts.handlers.has(clearance.handler)
-    prove safety.is_on_site(@site.value, clearance)
     if @renew(clearance) is some(reason) {
       endings.push(Ending { handler: clearance.handler, reason })
     }

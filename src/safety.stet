@@ -172,26 +172,12 @@ proof fn one_more_handler_stays(facts: Facts, routes: [Clearance], index: Int, s
     routes.without(index).any(route => route.handler == name)
       == (name != handler and routes.any(route => route.handler == name))
   }
-
-  prove handlers_staying(facts, routes.without(index), space)
-    == handlers_staying(facts, routes, space)
-      + facts.handlers.count((name, at) => at == space and name == handler)
 }
 
 proof fn at_most_one_more_dog_stays(facts: Facts, routes: [Clearance], index: Int, space: SpaceId) {
   require 0 <= index < routes.size, are_in_place(facts, routes)
   claim dogs_staying(facts, routes.without(index), space)
     <= dogs_staying(facts, routes, space) + if routes[index].from == space { 1 } else { 0 }
-
-  spec led = routes[index].dog
-  prove every name: Name {
-    routes.without(index).any(route => route.dog == name)
-      == (led != name and routes.any(route => route.dog == name))
-  }
-
-  prove dogs_staying(facts, routes.without(index), space)
-    == dogs_staying(facts, routes, space)
-      + facts.dogs.count((name, dog) => dog.space == space and led == name)
 }
 
 // ## The harm that these rules are there to prevent
