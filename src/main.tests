@@ -161,6 +161,18 @@ test "a report that races a request leaves no route standing through the foe" {
   })
 }
 
+test "a handheld that stops reading holds up nobody, and then is sent the whole board" {
+  with_rex_and_bo(() => {
+    dog = "a-dog-with-a-very-long-name"
+    back_and_forth = "DOG {dog} meadow\nDOG {dog} paddock\n".repeat(50)
+    for _ in 0..25 { expect send("ann", back_and_forth).count("OK\n") == 100 }
+    send_all("ann", ["DOG bo k3"])
+
+    (_, latest) = receive("ben").cut_text("BOARD\n")
+    expect latest is some(board) and board.contains("DOG bo k3") and board.ends_with("READY\n")
+  })
+}
+
 test "a shutdown doesn't wait for a handheld that's only listening" {
   with_rex_and_bo(() => {
     since = checkpoint()
