@@ -13,3 +13,18 @@
 5. If there's a clear route, the handler gets it. If there isn't, they're told what must move first.
 6. Every handheld shows the same positions and routes as the server.
 7. What the server has confirmed as saved is still there after a crash.
+
+## Other rules
+- A clearance holds all that's left of its route, and frees each space when the handler reports the next. It doesn't expire, and outlasts a lost connection or a restart.
+- A route may go through a passage or a yard, but never through a kennel. Going through a yard counts as leaving it, so an understaffed one can be gone to, but not through.
+- A handler who is cleared to leave a yard, or hasn't yet arrived, doesn't count toward its staff. One whose handheld is off still counts, until someone reports them elsewhere.
+- Handlers don't count toward a capacity.
+- Foes that a report has put together can be cleared to leave, by routes that don't meet.
+- If every route is blocked, the handler is told about the one that needs the fewest moves, added up space by space. The request isn't queued, so they ask again.
+- If a report leaves only one of two clearances safe, the older one goes on.
+- A handler may skip or repeat a gate's report, and needs no clearance to send one. If its gate doesn't open on its space, it's refused, since it doesn't say where they are.
+- A dog that's reported apart from its handler ends their clearance, even if it's further along the route. `STAFF` moves only the handler.
+- A report is refused if it names a space that isn't in the site, or a new dog when the board has 1,000.
+- A pair of foes is remembered after a dog goes home, until `ALLOW`. A dog that comes back is solo again.
+- A handler starts outside. One who is removed from `TOKENS` leaves the board at the next start.
+- If the site file is edited, the next start drops any route that's no longer possible or safe, and puts a handler whose space has gone outside. It refuses to start if a dog's space has gone.

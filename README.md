@@ -1,3 +1,109 @@
 # Kennel Yard Traffic Board
 
-A TCP server that mirrors where every boarded dog is, and clears handlers' routes so that dogs who must stay apart never share a passage.
+A TCP server that mirrors where every boarded dog is, and clears handlers' routes so that dogs who must stay apart never share a passage. A handler asks for a move, and gets the shortest clear route or is told what must move first. Every handheld is sent each change as it happens.
+
+## Running it
+
+    stet build
+    export ANN=$(openssl rand -hex 16) BEN=$(openssl rand -hex 16)
+    TOKENS=ann:$ANN,ben:$BEN tmp/main --listen 127.0.0.1:7000 --site site.json --data data
+
+`TOKENS` lists the handlers. The connection isn't encrypted, so use a network that you trust.
+
+[site.json](site.json) is an example of a site. Each kennel, passage and yard has a capacity in dogs, and a yard also says how many dogs one handler may watch. A gate joins two spaces. Every site also has the space `outside`, which has no gates, for a handler who is off duty or a dog that got out. A name is 1 to 32 of `a-z`, `0-9` and `-`, and doesn't begin with `-`.
+
+Connect with any line-based client, and send `HELLO` and Ann's token. After the board, a session looks like this, where `>` marks what she sends:
+
+    > DOG rex k1
+    DOG rex k1 solo
+    OK
+    > DOG bo hall
+    DOG bo hall solo
+    OK
+    > STAFF ann k1
+    STAFF ann k1
+    OK
+    > MOVE rex meadow
+    FIRST hall foe_inside bo
+    ERR blocked
+    > DOG bo k2
+    DOG bo k2 solo
+    OK
+    > MOVE rex meadow
+    ROUTE ann rex k1 k1-door hall fire-door lobby green-gate meadow
+    OK
+    > PASSED k1-door hall rex
+    DOG rex hall solo
+    STAFF ann hall
+    ROUTE ann rex hall fire-door lobby green-gate meadow
+    OK
+    > DOG bo lobby
+    CANCELED ann blocked lobby foe_inside bo
+    DOG bo lobby solo
+    OK
+
+## The protocol
+
+Each message is one line of words. Where a command or a route has no dog, it has `-`.
+
+| Command | Meaning |
+|-|-|
+| `HELLO token` | Signs in, and has to come first. The reply is `OK name`, and then the board. |
+| `MOVE dog space` | Asks to take a dog from the space that you're both in. |
+| `PASSED gate space dog` | Reports that you've gone through a gate into that space, with that dog. |
+| `DOG dog space`, `STAFF handler space` | Reports where a dog or a handler really is. A new dog is checked in. |
+| `CANCEL handler` | Cancels that handler's clearance. |
+| `HOME dog` | Checks a dog out. |
+| `SOLO dog`, `SOCIAL dog` | A solo dog is kept from all others, and a social one only from its foes. A new dog is solo. |
+| `APART dog dog`, `ALLOW dog dog` | Makes two boarded dogs foes, or undoes that. |
+| `PING` | Checks that the connection is alive. |
+
+Each command gets one reply, after any updates that it caused:
+- `OK` means that it was carried out and saved.
+- `OK unsaved` means that it was carried out, but the disk is slow or failing. The server keeps trying to save it, and it's lost if the server stops before then.
+- `ERR word` means that nothing changed. [src/refusal.stet](src/refusal.stet) lists the words. `ERR unknown`, `ERR sign_in`, `ERR try_later` and `ERR too_long` (over 512 bytes) close the connection.
+
+Before `ERR blocked` comes a line for each thing that must move:
+
+| Line | Meaning |
+|-|-|
+| `FIRST space foe_inside dog` | That dog has to leave the space. |
+| `FIRST space foe_coming dog` | That dog is cleared into the space, and has to be out of it again. |
+| `FIRST space full n dog…` | Any n of those dogs have to be out of the space. |
+| `FIRST yard understaffed n` | n more handlers have to come and stay. |
+
+Updates go to every handheld, at any time:
+
+| Update | Meaning |
+|-|-|
+| `BOARD` … `READY` | Forget everything, and show what's between these. It's sent after signing in, and to a handheld that has fallen far behind. |
+| `SPACE name kind capacity [dogs-per-handler]`, `GATE name space space` | The map. |
+| `DOG dog space solo`, `DOG dog space social`, `HOME dog`, `STAFF handler space` | Where everyone is. |
+| `APART dog dog`, `ALLOW dog dog` | A pair of foes was added or removed. |
+| `ROUTE handler dog space gate space …` | A clearance, or what's left of one. |
+| `ARRIVED handler` | That route is finished. |
+| `CANCELED handler why` | Stop. The reason is `off_route`, `separated` (from the dog), `by handler`, or `blocked` and the words of a `FIRST` line, without a full space's dogs. |
+
+**A handler is cleared only while their handheld is connected and shows their route.** A handheld that's cut off can't hear a cancellation, so it should `PING` every few seconds, and tell its handler to stop if there's no reply. After it reconnects, it should send any report that had no `OK` and is still true.
+
+The limits are 2,000 spaces, of which 200 may be passages or yards, 5,000 gates, 200 handlers, 1,000 dogs and 10,000 pairs of foes. At all of them at once, with every handler on a route of 200 gates, a report takes about 0.4 s.
+
+## What's proved
+
+These hold for every board that the server can have, given the positions that it has been told:
+- No cleared route goes into a space where a foe of its dog is, or is cleared to go. A solo dog counts as every dog's foe.
+- No cleared route takes a dog into a space that would be over capacity, counting every dog that's there or is cleared into it.
+- Every yard that a cleared route leaves has enough handlers staying for the dogs that stay. So no dog is left alone there.
+- A route starts where its handler and dog are, and neither has two. A proposed route is refused only if it would break one of these rules.
+- Once it has been parsed, a report of where a boarded dog or a handler is gets recorded, and can't cause a panic. Each clearance then either goes on or is listed as ended.
+
+## What's only tested
+
+- Against a model that tries every order in which handlers could walk: that a route follows the gates, that a clear one is found whenever one exists, that doing what `FIRST` says unblocks a move, that a report cancels no safe clearance, and that the updates add up to the server's board.
+- By examples: reading the site file, and recording which dogs are solo or foes.
+- On a simulated network and disk: parsing, signing in, handlers who ask at once, a failing disk, and that what got `OK` survives a crash.
+- With the built server: all of the limits at once.
+
+## The code
+
+In src/, `site` is the building and `facts` is what staff have reported. `board` holds the `clearance`s, and is proved against the definitions in `safety`. `routes` proposes a route, `commands` carries out a line, and `updates` writes the lines that go out. `live` shares the board among connections and has it written to `saved`, and `talk` handles one connection.
