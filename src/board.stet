@@ -3,6 +3,7 @@
 import ./clearance { Clearance, Ending, EndReason, Obstacle }
 import ./facts { Facts, Report }
 import ./refusal { Refusal }
+import ./reports
 import ./safety
 import ./site { Name, Site, SpaceId }
 
@@ -156,18 +157,9 @@ pub fn Board.admit(edit self, wanted: Clearance) -> List<Obstacle> {
 // Takes the report as true, and returns the clearances that it ends. The others have to be admitted
 // again, oldest first, so if there's now room for only one of two, the older one goes on.
 pub fn Board.record(edit self, report: Report) -> List<Ending> {
-  // Where a boarded dog or a handler is said to be is always accepted, whatever that breaks.
-  claim if report is :dog_at(dog, space) and (old @facts).dogs.has(dog) {
-    succeeds and @facts.dogs.get(dog)?.space == space
-  }
-
-  claim if report is :handler_at(handler, space, with_dog)
-      and (old @facts).handlers.has(handler)
-      and (with_dog is none or (with_dog is some(known) and (old @facts).dogs.has(known))) {
-    succeeds
-      and @facts.handlers.get(handler) == space
-      and if with_dog is some(dog) { @facts.dogs.get(dog)?.space == space }
-  }
+  // Whether it's accepted doesn't depend on what it breaks.
+  claim succeeds == reports.is_acceptable(old @facts, report)
+  claim if succeeds { reports.is_recorded(old @facts, report, @facts) }
 
   // No clearance disappears without its handler being told.
   claim if succeeds {

@@ -1,6 +1,7 @@
 // What staff have told the server: where everyone is, and which dogs must stay apart. These are
 // facts and not permissions, so nothing here asks whether they're safe.
 import ./refusal { Refusal }
+import ./reports
 import ./site { Name, SpaceId }
 
 pub const max_dogs = 1_000
@@ -33,6 +34,9 @@ pub fn Facts.new(roster: [Name]) -> Facts {
 }
 
 pub fn Facts.record(edit self, report: Report) {
+  claim succeeds == reports.is_acceptable(old self, report)
+  claim if succeeds { reports.is_recorded(old self, report, self) }
+
   match report {
     :dog_at(dog, space) => @place_dog(dog, space)
     :handler_at(handler, space, with_dog) => {
