@@ -3,6 +3,7 @@
 import ./clearance { Clearance, Ending, EndReason, Obstacle }
 import ./facts { Facts, Report }
 import ./refusal { Refusal }
+import ./renewal
 import ./reports
 import ./safety
 import ./site { Name, Site, SpaceId }
@@ -161,14 +162,36 @@ pub fn Board.record(edit self, report: Report) -> List<Ending> {
   claim succeeds == reports.is_acceptable(old @facts, report)
   claim if succeeds { reports.is_recorded(old @facts, report, @facts) }
 
-  // No clearance disappears without its handler being told.
+  claim if succeeds {
+    @clearances == renewal.going_on(@site.value, @facts, old @clearances)
+  }
+
+  // What's left of a route is canceled only if it would break a rule beside those that go on.
   claim if succeeds {
     every clearance in old @clearances {
-      @clearances.any(kept => kept.handler == clearance.handler)
-        or result.any(ending => ending.handler == clearance.handler)
+      if renewal.rest_of(@facts, clearance) is some(rest) {
+        @clearances.has(rest) or not safety.are_safe(@site.value, @facts, @clearances + [rest])
+      }
     }
   }
 
+  // A handler is told that their clearance has ended exactly when it has, and is told why.
+  claim if succeeds {
+    every clearance in old @clearances {
+      @clearances.any(kept => kept.handler == clearance.handler)
+        != result.any(ending => ending.handler == clearance.handler)
+    }
+  }
+
+  claim if succeeds {
+    every ending in result {
+      any clearance in old @clearances {
+        clearance.handler == ending.handler and renewal.is_reason(@facts, clearance, ending.reason)
+      }
+    }
+  }
+
+  claim identical(@site, old @site)
   claim if fails { identical(self, old self) }
   claim never panics
 
@@ -179,9 +202,16 @@ pub fn Board.record(edit self, report: Report) -> List<Ending> {
 
   var endings = List<Ending>()
   for at, clearance in earlier {
+    invariant @clearances == renewal.going_on(@site.value, @facts, earlier[..at])
     invariant every later in earlier[at..] {
       @facts.handlers.has(later.handler)
-        and every kept in @clearances { safety.are_separate(kept, later) }
+        and (every kept in @clearances { safety.are_separate(kept, later) })
+        and every ending in endings { ending.handler != later.handler }
+    }
+
+    invariant every done in earlier[..at] {
+      @clearances.any(kept => kept.handler == done.handler)
+        != endings.any(ending => ending.handler == done.handler)
     }
 
     if @renew(clearance) is some(reason) {
@@ -189,6 +219,7 @@ pub fn Board.record(edit self, report: Report) -> List<Ending> {
     }
   }
 
+  proof renewal.no_safe_route_is_canceled(@site.value, @facts, earlier)
   endings
 }
 
@@ -196,6 +227,16 @@ pub fn Board.record(edit self, report: Report) -> List<Ending> {
 fn Board.renew(edit self, clearance: Clearance) -> EndReason? {
   proved require @facts.handlers.has(clearance.handler), safety.is_on_site(@site.value, clearance)
   proved require every kept in @clearances { safety.are_separate(kept, clearance) }
+  claim if renewal.rest_of(@facts, clearance) is some(rest)
+      and safety.is_clear(@site.value, @facts, old @clearances, rest) {
+    result is none and @clearances == old @clearances + [rest]
+  } else {
+    result is some(reason)
+      and renewal.is_reason(@facts, clearance, reason)
+      and @clearances == old @clearances
+  }
+
+  claim identical(@facts, old @facts) and identical(@site, old @site)
   claim never panics
 
   match clearance.progress(@facts) {
@@ -214,6 +255,10 @@ fn Board.renew(edit self, clearance: Clearance) -> EndReason? {
 
 // The handler and the dog stay where they were last reported.
 pub fn Board.cancel(edit self, handler: Name) {
+  claim succeeds == (old @clearances).any(clearance => clearance.handler == handler)
+  claim @clearances == (old @clearances).filter(clearance => clearance.handler != handler)
+  claim identical(@facts, old @facts) and identical(@site, old @site)
+
   index =
     @clearances.find_where(clearance => clearance.handler == handler) else fail Refusal.not_cleared
   proof safety.canceling_keeps_yards_staffed(@site.value, @facts, @clearances, index)

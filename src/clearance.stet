@@ -1,5 +1,6 @@
 // A clearance, what can stand in its way, and how it can end.
 import ./facts { Facts }
+import ./renewal
 import ./site { Name, SpaceId }
 
 // Permission for a handler to go from where they are to another space, with a dog or alone. It
@@ -41,6 +42,12 @@ pub type Progress = under_way(Clearance) | ended(EndReason)
 // Compares the route with where the handler and the dog are now. They may be several gates further
 // on, since a report can be forgotten.
 pub fn Clearance.progress(self, facts: Facts) -> Progress {
+  claim match result {
+    :under_way(rest) => renewal.rest_of(facts, self) == rest
+    :ended(reason) =>
+      renewal.rest_of(facts, self) is none and renewal.is_reason(facts, self, reason)
+  }
+
   here = facts.handlers.get(@handler) else panic("a handler never leaves the roster")
   if @dog is some(dog) and facts.dogs.get(dog)?.space != here { return :ended(:separated) }
   if here == @from { return :under_way(self) }

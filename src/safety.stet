@@ -111,6 +111,12 @@ pub spec fn leave_yards_staffed(site: Site, facts: Facts, routes: [Clearance]) -
   }
 }
 
+pub spec fn are_safe(site: Site, facts: Facts, routes: [Clearance]) -> Bool {
+  keep_foes_apart(facts, routes)
+    and fit(site, facts, routes)
+    and leave_yards_staffed(site, facts, routes)
+}
+
 // ## Adding a route
 
 pub spec fn can_start(facts: Facts, routes: [Clearance], wanted: Clearance) -> Bool {
@@ -139,7 +145,25 @@ pub spec fn is_clear(site: Site, facts: Facts, routes: [Clearance], wanted: Clea
   }
 }
 
+// `is_clear` asks no more than the rules do.
+pub proof fn a_safe_route_is_clear(
+  site: Site,
+  facts: Facts,
+  routes: [Clearance],
+  wanted: Clearance,
+) {
+  require are_safe(site, facts, routes + [wanted])
+  claim is_clear(site, facts, routes, wanted)
+}
+
 // ## Removing a route
+
+pub proof fn fewer_routes_are_safe(site: Site, facts: Facts, routes: [Clearance], index: Int) {
+  require 0 <= index < routes.size, are_in_place(facts, routes), are_safe(site, facts, routes)
+  claim are_in_place(facts, routes.without(index)) and are_safe(site, facts, routes.without(index))
+
+  canceling_keeps_yards_staffed(site, facts, routes, index)
+}
 
 // The handler who now stays can watch the one dog that stays with them.
 pub proof fn canceling_keeps_yards_staffed(

@@ -1,0 +1,105 @@
+// What a report has to do to the clearances, for claims only. These definitions share no code with
+// `Clearance.progress` or board.stet.
+import ./clearance { Clearance, EndReason }
+import ./facts { Facts }
+import ./safety
+import ./site { Site, SpaceId }
+
+pub spec fn is_with_dog(facts: Facts, route: Clearance) -> Bool {
+  if route.dog is some(dog) {
+    facts.dogs.get(dog)?.space == facts.handlers.get(route.handler)
+  } else {
+    true
+  }
+}
+
+// The same handler's route with the same dog, from where they are now to the same end. It's none if
+// they've arrived, left the route or been parted.
+pub spec fn rest_of(facts: Facts, route: Clearance) -> Clearance? {
+  here = try facts.handlers.get(route.handler)
+  if not is_with_dog(facts, route) { return none }
+  if here == route.from { return route }
+  if here == route.to { return none }
+  passed = try route.through.find(here)
+  Clearance { ..route, from: here, through: route.through[passed + 1..] }
+}
+
+// The clearances that go on, oldest first. Each does if it's clear beside the older ones that do.
+pub spec fn going_on(site: Site, facts: Facts, routes: [Clearance]) -> [Clearance] {
+  newest = routes.last() else return []
+  older = going_on(site, facts, routes[..routes.size - 1])
+  rest = rest_of(facts, newest) else return older
+  if safety.is_clear(site, facts, older, rest) { older + [rest] } else { older }
+}
+
+// Whether a handler whose clearance a report has ended is given a true reason.
+pub spec fn is_reason(facts: Facts, route: Clearance, reason: EndReason) -> Bool {
+  facts.handlers.get(route.handler) is some(here) and match reason {
+    :arrived => is_with_dog(facts, route) and here == route.to
+    :off_route => here != route.from and not safety.goes_into(route, here)
+    :separated => not is_with_dog(facts, route)
+    :blocked(_) => rest_of(facts, route) is not none
+    :called_off(_) => false
+  }
+}
+
+// ## The harm of canceling too much
+
+pub spec fn are_all_separate(routes: [Clearance]) -> Bool {
+  every i in 0..routes.size {
+    every j in 0..i { safety.are_separate(routes[j], routes[i]) }
+  }
+}
+
+// If the rest of a route doesn't go on, it would have broken a rule beside those that do.
+pub proof fn no_safe_route_is_canceled(site: Site, facts: Facts, routes: [Clearance]) {
+  require are_all_separate(routes)
+  claim every route in routes {
+    if rest_of(facts, route) is some(rest) {
+      going_on(site, facts, routes).has(rest)
+        or not safety.are_safe(site, facts, going_on(site, facts, routes) + [rest])
+    }
+  } by {
+    if rest_of(facts, route) is some(rest) { goes_on_if_safe(site, facts, routes, route, rest) }
+  }
+}
+
+proof fn goes_on_if_safe(
+  site: Site,
+  facts: Facts,
+  routes: [Clearance],
+  route: Clearance,
+  rest: Clearance,
+) {
+  require are_all_separate(routes), routes.has(route), rest_of(facts, route) == rest
+  claim going_on(site, facts, routes).has(rest)
+    or not safety.are_safe(site, facts, going_on(site, facts, routes) + [rest])
+
+  spec earlier = routes[..routes.size - 1]
+  spec older = going_on(site, facts, earlier)
+  spec kept = going_on(site, facts, routes)
+  if not kept.has(rest) and safety.are_safe(site, facts, kept + [rest]) {
+    if routes[routes.size - 1] == route {
+      safety.a_safe_route_is_clear(site, facts, older, rest)
+    } else {
+      goes_on_if_safe(site, facts, earlier, route, rest)
+      those_going_on_are_in_place(site, facts, routes)
+      prove every other in kept { safety.are_separate(other, rest) }
+      prove safety.are_in_place(facts, kept + [rest])
+      safety.fewer_routes_are_safe(site, facts, kept + [rest], older.size)
+      prove (kept + [rest]).without(older.size) == older + [rest]
+    }
+  }
+}
+
+proof fn those_going_on_are_in_place(site: Site, facts: Facts, routes: [Clearance]) {
+  require are_all_separate(routes)
+  claim safety.are_in_place(facts, going_on(site, facts, routes))
+  claim every kept in going_on(site, facts, routes) {
+    any route in routes { rest_of(facts, route) == kept }
+  }
+
+  if not routes.is_empty() {
+    those_going_on_are_in_place(site, facts, routes[..routes.size - 1])
+  }
+}
