@@ -14,7 +14,7 @@ pub type Board {
   pub readonly clearances: List<Clearance> = [],  // The oldest is first.
 }
   claim safety.are_in_place(@facts, @clearances)
-  claim every clearance in @clearances { safety.is_on_site(@site.value, clearance) }
+  claim every clearance in @clearances { safety.can_be_walked(@site.value, clearance) }
   claim safety.keep_foes_apart(@facts, @clearances)
   claim safety.fit(@site.value, @facts, @clearances)
   claim safety.leave_yards_staffed(@site.value, @facts, @clearances)
@@ -139,7 +139,9 @@ pub fn Board.start_of_move(self, handler: Name, dog: Name?) -> SpaceId {
 // added.
 pub fn Board.admit(edit self, wanted: Clearance) -> List<Obstacle> {
   // A route is refused only if it breaks a rule.
-  claim succeeds == safety.can_start(@facts, old @clearances, wanted)
+  claim succeeds
+    == (safety.can_start(@facts, old @clearances, wanted)
+      and safety.can_be_walked(@site.value, wanted))
   claim if succeeds {
     result.is_empty() == safety.is_clear(@site.value, @facts, old @clearances, wanted)
   }
@@ -149,6 +151,7 @@ pub fn Board.admit(edit self, wanted: Clearance) -> List<Obstacle> {
   claim identical(@facts, old @facts) and identical(@site, old @site)
 
   if @start_of_move(wanted.handler, wanted.dog) != wanted.from { fail Refusal.not_at_start }
+  if not wanted.can_be_walked(@site.value) { fail Refusal.no_route }
 
   obstacles = @obstacles(wanted)
   if obstacles.is_empty() { @clearances.push(wanted) }
@@ -225,7 +228,8 @@ pub fn Board.record(edit self, report: Report) -> List<Ending> {
 
 // Admits what's left of a clearance, or returns why it has ended.
 fn Board.renew(edit self, clearance: Clearance) -> EndReason? {
-  proved require @facts.handlers.has(clearance.handler), safety.is_on_site(@site.value, clearance)
+  proved require @facts.handlers.has(clearance.handler),
+    safety.can_be_walked(@site.value, clearance)
   proved require every kept in @clearances { safety.are_separate(kept, clearance) }
   claim if renewal.rest_of(@facts, clearance) is some(rest)
       and safety.is_clear(@site.value, @facts, old @clearances, rest) {
@@ -242,12 +246,8 @@ fn Board.renew(edit self, clearance: Clearance) -> EndReason? {
   match clearance.progress(@facts) {
     :ended(reason) => reason
     :under_way(rest) => {
-      prove every space in rest.through { clearance.through.has(space) }
-      prove safety.is_on_site(@site.value, rest)
-      prove 0 <= Int(rest.from) < @site.spaces.size
-      prove every space in rest.through { 0 <= Int(space) < @site.spaces.size }
-      prove if rest.dog is not none { 0 <= Int(rest.to) < @site.spaces.size }
-      obstacles = @admit(rest) catch _ { panic("no two clearances share a handler or a dog") }
+      proof renewal.the_rest_can_be_walked(@site.value, @facts, clearance, rest)
+      obstacles = @admit(rest) catch _ { panic("the rest of a route is valid, as the route was") }
       :blocked(try obstacles.first())
     }
   }

@@ -66,6 +66,13 @@ test "a move needs a free handler who is with a free dog" {
   expect board.admit(route("zed", none, "k1 hall")) fails :no_such_handler
 }
 
+test "a route can't skip a space, or cut through a kennel" {
+  var board = board_with([("rex", "k1"), ("bo", "hall")], [("ann", "k1"), ("ben", "lobby")])
+  expect board.admit(route("ann", "rex", "k1 lobby meadow")) fails :no_route
+  expect board.admit(route("ben", none, "lobby hall k2 hall alley")) fails :no_route
+  expect board.clearances == []
+}
+
 fn ended(handler: Name, reason: EndReason) -> List<Ending> { [Ending { handler, reason }] }
 
 // Ann is cleared to take Rex from his kennel to the meadow.

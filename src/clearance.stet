@@ -1,7 +1,8 @@
 // A clearance, what can stand in its way, and how it can end.
 import ./facts { Facts }
 import ./renewal
-import ./site { Name, SpaceId }
+import ./safety
+import ./site { Name, Site, SpaceId }
 
 // Permission for a handler to go from where they are to another space, with a dog or alone. It
 // holds what's left of the route, so a space is free for others as soon as it's been left behind.
@@ -18,6 +19,27 @@ pub fn Clearance.new(handler: Name, dog: Name?, path: [SpaceId]) -> Clearance {
 pub fn Clearance.enters(self, space: SpaceId) -> Bool { space == @to or @through.has(space) }
 
 pub fn Clearance.path(self) -> List<SpaceId> { [@from] + @through + [@to] }
+
+// Whether the route follows the gates, without cutting through a kennel.
+pub fn Clearance.can_be_walked(self, site: Site) -> Bool {
+  claim result == safety.can_be_walked(site, self)
+  claim never panics
+
+  path = @path()
+  for i in 1..path.size {
+    invariant every j in 1..i { safety.are_joined(site, path[j - 1], path[j]) }
+
+    if site.gate_between(path[i - 1], path[i]) is none { return false }
+  }
+
+  prove every i, space in @through {
+    path[i + 1] == space and safety.are_joined(site, path[i], path[i + 1])
+  }
+
+  prove safety.are_joined(site, path[0], path[1])
+  prove safety.are_joined(site, path[path.size - 2], path[path.size - 1])
+  not @through.any(space => site.space(space).kind is :kennel)
+}
 
 pub fn Clearance.leads(self, name: Name) -> Bool { @dog is some(dog) and dog == name }
 

@@ -43,6 +43,16 @@ pub spec fn is_reason(facts: Facts, route: Clearance, reason: EndReason) -> Bool
   }
 }
 
+pub proof fn the_rest_can_be_walked(site: Site, facts: Facts, route: Clearance, rest: Clearance) {
+  require safety.can_be_walked(site, route), rest_of(facts, route) == rest
+  claim safety.can_be_walked(site, rest)
+
+  spec path = safety.spaces_of(route)
+  spec left = safety.spaces_of(rest)
+  spec passed = path.size - left.size
+  prove every i in 0..left.size { left[i] == path[passed + i] }
+}
+
 // ## The harm of canceling too much
 
 pub spec fn are_all_separate(routes: [Clearance]) -> Bool {

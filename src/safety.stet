@@ -3,7 +3,7 @@
 import ./board { Board }
 import ./clearance { Clearance }
 import ./facts { Facts }
-import ./site { Name, Site, SpaceId }
+import ./site { Name, Site, SpaceId, has_space, joins }
 
 pub spec fn goes_into(route: Clearance, space: SpaceId) -> Bool {
   route.through.has(space) or route.to == space
@@ -63,11 +63,22 @@ pub spec fn starts_in_place(facts: Facts, route: Clearance) -> Bool {
     and if route.dog is some(name) { facts.dogs.get(name)?.space == route.from }
 }
 
-// The spaces that a route's checks look up are all in the site.
-pub spec fn is_on_site(site: Site, route: Clearance) -> Bool {
-  0 <= Int(route.from) < site.spaces.size
-    and (every space in route.through { 0 <= Int(space) < site.spaces.size })
-    and (route.dog is none or 0 <= Int(route.to) < site.spaces.size)
+pub spec fn spaces_of(route: Clearance) -> [SpaceId] { [route.from] + route.through + [route.to] }
+
+pub spec fn are_joined(site: Site, one: SpaceId, other: SpaceId) -> Bool {
+  any _, gate in site.gates { joins(gate, one, other) }
+}
+
+// A gate leads from each of the route's spaces to the next, and it cuts through no kennel. The
+// other rules rest on this, since they say nothing of a space that a route leaves out.
+pub spec fn can_be_walked(site: Site, route: Clearance) -> Bool {
+  path = spaces_of(route)
+  (every i in 1..path.size { are_joined(site, path[i - 1], path[i]) })
+    and has_space(site.spaces, route.from)
+    and has_space(site.spaces, route.to)
+    and every space in route.through {
+      site.spaces.get(Int(space)) is some(room) and room.kind is not :kennel
+    }
 }
 
 pub spec fn are_separate(one: Clearance, other: Clearance) -> Bool {

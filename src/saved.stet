@@ -96,17 +96,10 @@ pub fn State.read(self, site: Site, roster: [Name]) -> Board {
 }
 
 fn restore_route(edit board: Board, row: RouteRow) -> Bool {
-  wanted = clearance_on(board.site.value, row) else return false
-  obstacles = board.admit(wanted) catch _ { return false }  // The handler is no longer there.
+  path = row.path.filter_map(name => board.site.find(name))
+  if path.size != row.path.size { return false }
+
+  // This fails if the handler is no longer there, or the route can no longer be walked.
+  obstacles = board.admit(Clearance(row.handler, row.dog, path)) catch _ { return false }
   obstacles.is_empty()
-}
-
-// Returns none if the route can no longer be walked.
-fn clearance_on(site: Site, row: RouteRow) -> Clearance? {
-  path = row.path.filter_map(name => site.find(name))
-  if path.size != row.path.size { return none }
-  for i in 1..path.size { _ = try site.gate_between(path[i - 1], path[i]) }
-
-  wanted = Clearance(row.handler, row.dog, path)
-  if wanted.through.any(space => site.space(space).kind is :kennel) { none } else { wanted }
 }

@@ -54,6 +54,16 @@ test "a route is dropped if an edit has made it unsafe or impossible" {
   expect cleared(read_after_edit(plan => plan.kennels.push(plan.passages.remove(2)))) == ["ann"]
 }
 
+test "a route is dropped if one of its spaces has gone, even if a gate now leads around it" {
+  board = read_after_edit(plan => {
+    plan.passages.retain(passage => passage.name != "alley")
+    plan.gates.retain(gate => gate.between.0 != "alley" and gate.between.1 != "alley")
+    plan.gates.push(site.GatePlan { name: "new-door", between: ("hall", "porch") })
+  })
+
+  expect cleared(board) == ["ann"]
+}
+
 test "a handler who has left the roster leaves the board, and a new one starts outside" {
   board = read_after_edit(_ => {}, ["ann", "cat"])
   expect board.facts.handlers == Map.of_pairs([("ann", at("k1")), ("cat", at("outside"))])

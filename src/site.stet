@@ -61,10 +61,28 @@ pub data Gate { one_side: SpaceId, other_side: SpaceId }
 pub fn Gate.opens_on(self, space: SpaceId) -> Bool { space == @one_side or space == @other_side }
 
 pub type Site {
-  pub readonly spaces: List<Space> = [],
+  pub readonly spaces: List<Space> = [Space { name: "outside", kind: :outside, capacity: 0 }],
   pub readonly gates: Map<Name, Gate> = Map(),
-  space_ids: Map<Name, SpaceId> = Map(),
+  space_ids: Map<Name, SpaceId> = Map.of_pairs([("outside", outside)]),
   gate_names: Map<(SpaceId, SpaceId), Name> = Map(),
+}
+  claim has_space(@spaces, outside)
+  claim every name, id in @space_ids { @spaces.get(Int(id))?.name == name }
+  claim every _, gate in @gates {
+    has_space(@spaces, gate.one_side)
+      and has_space(@spaces, gate.other_side)
+      and @gate_names.has((gate.one_side, gate.other_side))
+      and @gate_names.has((gate.other_side, gate.one_side))
+  }
+  claim every sides, name in @gate_names {
+    @gates.get(name) is some(gate) and joins(gate, sides.0, sides.1)
+  }
+
+pub spec fn has_space(spaces: [Space], id: SpaceId) -> Bool { 0 <= Int(id) < spaces.size }
+
+pub spec fn joins(gate: Gate, one: SpaceId, other: SpaceId) -> Bool {
+  (gate.one_side == one and gate.other_side == other)
+    or (gate.one_side == other and gate.other_side == one)
 }
 
 pub fn Site.new(plan: Plan) -> Site {
@@ -76,7 +94,6 @@ pub fn Site.new(plan: Plan) -> Site {
   }
 
   var site = Site {}
-  site.add_space("outside", :outside, 0)
   for kennel in plan.kennels { site.add_space(kennel.name, :kennel, kennel.capacity) }
   for passage in plan.passages { site.add_space(passage.name, :passage, passage.capacity) }
   for yard in plan.yards {
@@ -111,7 +128,11 @@ fn Site.side_of(self, gate: GatePlan, space: Name) -> SpaceId {
   fail PlanError.unknown_space(gate.name, space)
 }
 
-pub fn Site.find(self, name: Str) -> SpaceId? { @space_ids.get(try Name.of(name)) }
+pub fn Site.find(self, name: Str) -> SpaceId? {
+  claim if result is some(id) { has_space(@spaces, id) and @spaces[Int(id)].name == name }
+
+  @space_ids.get(try Name.of(name))
+}
 
 pub fn Site.space(self, id: SpaceId) -> read Space {
   @spaces.get(Int(id)) else panic("a SpaceId comes from this site")
@@ -120,4 +141,9 @@ pub fn Site.space(self, id: SpaceId) -> read Space {
 pub fn Site.name_of(self, id: SpaceId) -> Str { @space(id).name }
 
 // If several gates join the two spaces, this is the first in the file.
-pub fn Site.gate_between(self, from: SpaceId, to: SpaceId) -> Name? { @gate_names.get((from, to)) }
+pub fn Site.gate_between(self, from: SpaceId, to: SpaceId) -> Name? {
+  claim (result is not none) == any _, gate in @gates { joins(gate, from, to) }
+  claim if result is some(name) { @gates.get(name) is some(gate) and joins(gate, from, to) }
+
+  @gate_names.get((from, to))
+}
