@@ -13,6 +13,7 @@ pub type Board {
   pub readonly facts: Facts,
   pub readonly clearances: List<Clearance> = [],  // The oldest is first.
 }
+  claim safety.are_on_site(@site.value, @facts)
   claim safety.are_in_place(@facts, @clearances)
   claim every clearance in @clearances { safety.can_be_walked(@site.value, clearance) }
   claim safety.keep_foes_apart(@facts, @clearances)
@@ -20,6 +21,8 @@ pub type Board {
   claim safety.leave_yards_staffed(@site.value, @facts, @clearances)
 
 pub fn Board.new(take site: Site, take facts: Facts) -> Board {
+  proved require safety.are_on_site(site, facts)
+
   Board { site: Frozen.of(site), facts }
 }
 
@@ -28,7 +31,10 @@ pub fn Board.new(take site: Site, take facts: Facts) -> Board {
 // What stops a dog from being taken into a space. Handlers walk at their own pace, so a dog that's
 // cleared into a space counts as being there already, and one that's cleared out as still there.
 pub fn Board.obstacles_to_entering(self, space: SpaceId, dog: Name) -> List<Obstacle> {
+  proved require site.has_space(@site.value.spaces, space)
+  claim never panics
   claim result.is_empty() == safety.may_enter(@site.value, @facts, @clearances, space, dog)
+  claim every obstacle in result { safety.is_obstacle_on_site(@site.value, obstacle) }
 
   var obstacles = List<Obstacle>(), dog_count = 1
   for name, other in @facts.dogs {
@@ -59,6 +65,9 @@ pub fn Board.obstacles_to_entering(self, space: SpaceId, dog: Name) -> List<Obst
 // What stops a handler from leaving a space, with a dog or alone. The worst case is that everyone
 // who is cleared to leave has gone, and nobody who is cleared to come has arrived.
 pub fn Board.obstacle_to_leaving(self, space: SpaceId, handler: Name, dog: Name?) -> Obstacle? {
+  proved require site.has_space(@site.value.spaces, space)
+  claim never panics
+  claim if result is some(obstacle) { safety.is_obstacle_on_site(@site.value, obstacle) }
   claim every route: Clearance {
     if route.handler == handler and route.dog == dog {
       (result is none) == safety.stays_staffed(@site.value, @facts, @clearances + [route], space)
@@ -80,7 +89,10 @@ pub fn Board.obstacle_to_leaving(self, space: SpaceId, handler: Name, dog: Name?
 
 // Everything that's in the way of a route, in the order that the handler would meet it.
 pub fn Board.obstacles(self, wanted: Clearance) -> List<Obstacle> {
+  proved require safety.can_be_walked(@site.value, wanted)
+  claim never panics
   claim result.is_empty() == safety.is_clear(@site.value, @facts, @clearances, wanted)
+  claim every obstacle in result { safety.is_obstacle_on_site(@site.value, obstacle) }
 
   prove safety.goes_out_of(wanted, wanted.from)
   var obstacles = List<Obstacle>()
@@ -89,6 +101,7 @@ pub fn Board.obstacles(self, wanted: Clearance) -> List<Obstacle> {
   }
 
   for at, space in wanted.through {
+    invariant every obstacle in obstacles { safety.is_obstacle_on_site(@site.value, obstacle) }
     invariant obstacles.is_empty()
       == (safety.stays_staffed(@site.value, @facts, @clearances + [wanted], wanted.from)
         and every passed in wanted.through[..at] {
@@ -146,9 +159,14 @@ pub fn Board.admit(edit self, wanted: Clearance) -> List<Obstacle> {
     result.is_empty() == safety.is_clear(@site.value, @facts, old @clearances, wanted)
   }
 
+  claim if succeeds {
+    every obstacle in result { safety.is_obstacle_on_site(@site.value, obstacle) }
+  }
+
   claim @clearances
     == if succeeds and result.is_empty() { old @clearances + [wanted] } else { old @clearances }
   claim identical(@facts, old @facts) and identical(@site, old @site)
+  claim never panics
 
   if @start_of_move(wanted.handler, wanted.dog) != wanted.from { fail Refusal.not_at_start }
   if not wanted.can_be_walked(@site.value) { fail Refusal.no_route }
@@ -161,6 +179,8 @@ pub fn Board.admit(edit self, wanted: Clearance) -> List<Obstacle> {
 // Takes the report as true, and returns the clearances that it ends. The others have to be admitted
 // again, oldest first, so if there's now room for only one of two, the older one goes on.
 pub fn Board.record(edit self, report: Report) -> List<Ending> {
+  proved require reports.is_on_site(@site.value, report)
+
   // Whether it's accepted doesn't depend on what it breaks.
   claim succeeds == reports.is_acceptable(old @facts, report)
   claim if succeeds { reports.is_recorded(old @facts, report, @facts) }
@@ -191,6 +211,12 @@ pub fn Board.record(edit self, report: Report) -> List<Ending> {
       any clearance in old @clearances {
         clearance.handler == ending.handler and renewal.is_reason(@facts, clearance, ending.reason)
       }
+    }
+  }
+
+  claim if succeeds {
+    every ending in result {
+      if ending.reason is :blocked(obstacle) { safety.is_obstacle_on_site(@site.value, obstacle) }
     }
   }
 
@@ -240,6 +266,7 @@ fn Board.renew(edit self, clearance: Clearance) -> EndReason? {
       and @clearances == old @clearances
   }
 
+  claim if result is some(:blocked(obstacle)) { safety.is_obstacle_on_site(@site.value, obstacle) }
   claim identical(@facts, old @facts) and identical(@site, old @site)
   claim never panics
 

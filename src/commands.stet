@@ -1,8 +1,9 @@
 // Reads a handler's command, and carries it out on the board. README.md lists the commands.
 import ./board { Board }
-import ./clearance { Ending }
+import ./clearance { Clearance, Ending }
 import ./facts { Report }
 import ./refusal { Refusal }
+import ./reports
 import ./routes
 import ./site { Name, Site, SpaceId }
 import ./updates
@@ -13,32 +14,65 @@ pub type Outcome = done(board: Board, updates: Text) | refused(reason: Refusal, 
 
 // Returns the board as it is after `sender` has sent `line`, or why the command was refused.
 pub fn run(before: Board, sender: Name, line: Str) -> Outcome {
-  carry_out(before, sender, parse(before.site.value, sender, line)) catch reason {
-    :refused(reason, "")
+  carry_out(before, sender, line) catch reason { :refused(reason, "") }
+}
+
+// Nothing calls this. It's here to prove that only a MOVE, whose search is a library's, could
+// panic.
+pub fn a_report_never_panics(before: Board, sender: Name, line: Str) {
+  require line.words().list() is not ["MOVE", ..]
+  claim never panics
+
+  _ = run(before, sender, line)
+}
+
+fn carry_out(before: Board, sender: Name, line: Str) -> Outcome {
+  match parse(before.site.value, sender, line) {
+    :report(report) => record(before, report)
+    :move(dog, to) => request(before, routes.best(before, sender, dog, to))
+    :cancel(handler) => cancel(before, handler, sender)
   }
 }
 
-fn carry_out(before: Board, sender: Name, command: Command) -> Outcome {
-  var board = copy before, endings = List<Ending>()
-  match command {
-    :report(report) => endings = board.record(report)
-    :move(dog, to) => {
-      obstacles = board.admit(routes.best(before, sender, dog, to))
-      if not obstacles.is_empty() {
-        return :refused(:blocked, updates.must_move_first(before, obstacles))
-      }
-    }
-    :cancel(handler) => {
-      board.cancel(handler)
-      endings.push(Ending { handler, reason: :called_off(sender) })
-    }
+fn record(before: Board, report: Report) -> Outcome {
+  proved require reports.is_on_site(before.site.value, report)
+  claim never panics
+
+  var board = copy before
+  endings = board.record(report)
+  done(before, board, endings)
+}
+
+fn request(before: Board, wanted: Clearance) -> Outcome {
+  claim never panics
+
+  var board = copy before
+  obstacles = board.admit(wanted)
+  if not obstacles.is_empty() {
+    return :refused(:blocked, updates.must_move_first(before, obstacles))
   }
 
-  changes = updates.between(before, board, endings)
-  :done(board, changes)
+  done(before, board, [])
+}
+
+fn cancel(before: Board, handler: Name, sender: Name) -> Outcome {
+  claim never panics
+
+  var board = copy before
+  board.cancel(handler)
+  done(before, board, [Ending { handler, reason: :called_off(sender) }])
+}
+
+inline fn done(before: Board, take after: Board, endings: [Ending]) -> Outcome {
+  changes = updates.between(before, after, endings)
+  :done(after, changes)
 }
 
 fn parse(site: Site, sender: Name, line: Str) -> Command {
+  claim if succeeds and result is :report(report) { reports.is_on_site(site, report) }
+  claim if succeeds and result is :move(_, _) { line.words().list() is ["MOVE", ..] }
+  claim never panics
+
   match line.words().list() {
     ["MOVE", dog, to] => :move(name_or_none(dog), space(site, to))
     ["CANCEL", handler] => :cancel(name(handler))

@@ -2,7 +2,15 @@
 // limits are the ones in README.md.
 import ./facts { Dog, Facts, Pair, Report }
 import ./safety { are_foes }
-import ./site { Name, SpaceId }
+import ./site { Name, Site, SpaceId, has_space }
+
+pub spec fn is_on_site(site: Site, report: Report) -> Bool {
+  if report is :dog_at(_, space) | :handler_at(_, space, _) {
+    has_space(site.spaces, space)
+  } else {
+    true
+  }
+}
 
 pub spec fn has_place_for(facts: Facts, dog: Name) -> Bool {
   facts.dogs.has(dog) or facts.dogs.size < 1_000

@@ -1,7 +1,7 @@
 // What it means for a set of clearances to be safe, in the spec's terms. These definitions are only
 // for claims, and share no code with the checks in board.stet.
 import ./board { Board }
-import ./clearance { Clearance }
+import ./clearance { Clearance, Obstacle }
 import ./facts { Facts }
 import ./site { Name, Site, SpaceId, has_space, joins }
 
@@ -61,6 +61,18 @@ pub spec fn stays_staffed(site: Site, facts: Facts, routes: [Clearance], space: 
 pub spec fn starts_in_place(facts: Facts, route: Clearance) -> Bool {
   facts.handlers.get(route.handler) == route.from
     and if route.dog is some(name) { facts.dogs.get(name)?.space == route.from }
+}
+
+pub spec fn are_on_site(site: Site, facts: Facts) -> Bool {
+  (every _, dog in facts.dogs { has_space(site.spaces, dog.space) })
+    and every _, space in facts.handlers { has_space(site.spaces, space) }
+}
+
+pub spec fn is_obstacle_on_site(site: Site, obstacle: Obstacle) -> Bool {
+  match obstacle {
+    :foe_inside(space, _) | :foe_coming(space, _) | :full(space, _) | :understaffed(space, _) =>
+      has_space(site.spaces, space)
+  }
 }
 
 pub spec fn spaces_of(route: Clearance) -> [SpaceId] { [route.from] + route.through + [route.to] }

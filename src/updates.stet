@@ -2,16 +2,27 @@
 import ./board { Board }
 import ./clearance { Clearance, Ending, Obstacle }
 import ./facts { Facts }
+import ./safety
 import ./site { Site }
 
 // The whole board, for a handheld that has just signed in or has fallen behind.
 pub fn whole_board(board: Board) -> Text {
+  claim never panics
+
   site = board.site.value
   "BOARD\n{site_map(site)}{news(site, Facts {}, board.facts)}{new_routes(board, [])}READY\n"
 }
 
 // What one command changed. The endings come first, since they're what tells a handler to stop.
 pub fn between(before: Board, after: Board, endings: [Ending]) -> Text {
+  proved require every ending in endings {
+    if ending.reason is :blocked(obstacle) {
+      safety.is_obstacle_on_site(after.site.value, obstacle)
+    }
+  }
+
+  claim never panics
+
   site = after.site.value
   var lines = ""
   for ending in endings { lines.add(ending_line(site, ending)) }
@@ -21,6 +32,12 @@ pub fn between(before: Board, after: Board, endings: [Ending]) -> Text {
 
 // What must move before a route can be cleared.
 pub fn must_move_first(board: Board, obstacles: [Obstacle]) -> Text {
+  proved require every obstacle in obstacles {
+    safety.is_obstacle_on_site(board.site.value, obstacle)
+  }
+
+  claim never panics
+
   var lines = ""
   for obstacle in obstacles {
     lines.add("FIRST {obstacle_words(board.site.value, obstacle)}")
@@ -92,9 +109,13 @@ fn new_routes(board: Board, known: [Clearance]) -> Text {
 }
 
 fn route_line(site: Site, clearance: Clearance) -> Text {
+  proved require safety.can_be_walked(site, clearance)
+  claim never panics
+
   var line = "ROUTE {clearance.handler} {clearance.dog else "-"} {site.name_of(clearance.from)}"
   path = clearance.path()
   for i in 1..path.size {
+    prove safety.are_joined(site, path[i - 1], path[i])
     gate = site.gate_between(path[i - 1], path[i]) else panic("a route follows the gates")
     line.add(" {gate} {site.name_of(path[i])}")
   }
