@@ -3,6 +3,7 @@ import ./board { Board }
 import ./clearance { Clearance, Ending }
 import ./facts { Report }
 import ./refusal { Refusal }
+import ./renewal
 import ./reports
 import ./routes
 import ./site { Name, Site, SpaceId }
@@ -12,8 +13,36 @@ type Command = report(Report) | move(dog: Name?, to: SpaceId) | cancel(handler: 
 
 pub type Outcome = done(board: Board, updates: Text) | refused(reason: Refusal, details: Text)
 
+// A command changes what it's about, and nothing else.
+spec fn is_outcome(before: Board, sender: Name, command: Command, outcome: Outcome) -> Bool {
+  :done(after, _) = outcome else {
+    return if command is :report(report) {
+      not reports.is_acceptable(before.facts, report)
+    } else {
+      true
+    }
+  }
+
+  identical(after.site, before.site) and match command {
+    :report(report) => reports.is_recorded(before.facts, report, after.facts)
+      and after.clearances == renewal.going_on(after.site.value, after.facts, before.clearances)
+    :move(dog, to) => identical(after.facts, before.facts)
+      and after.clearances.last() is some(added)
+      and after.clearances == before.clearances + [added]
+      and (added.handler, added.dog, added.to) == (sender, dog, to)
+    :cancel(handler) => identical(after.facts, before.facts)
+      and after.clearances == before.clearances.filter(other => other.handler != handler)
+  }
+}
+
 // Returns the board as it is after `sender` has sent `line`, or why the command was refused.
 pub fn run(before: Board, sender: Name, line: Str) -> Outcome {
+  claim if parse(before.site.value, sender, line) returns command {
+    is_outcome(before, sender, command, result)
+  } else {
+    result is :refused(_, _)
+  }
+
   carry_out(before, sender, line) catch reason { :refused(reason, "") }
 }
 
@@ -110,4 +139,46 @@ fn space_behind(site: Site, gate_word: Str, space_word: Str) -> SpaceId {
   into = space(site, space_word)
   if not gate.opens_on(into) { fail Refusal.wrong_gate }
   into
+}
+
+// ## A report of where a dog is always gets accepted
+
+pub proof fn a_sighting_is_accepted(
+  before: Board,
+  sender: Name,
+  line: Str,
+  dog: Name,
+  at: SpaceId,
+) {
+  require before.site.spaces.get(Int(at)) is some(room)
+    and line.words().list() is ["DOG", dog_word, space_word]
+    and dog_word == dog
+    and space_word == room.name
+  require reports.has_place_for(before.facts, dog)
+  claim if run(before, sender, line) returns outcome {
+    outcome is :done(after, _) and after.facts.dogs.get(dog)?.space == at
+  }
+}
+
+pub proof fn a_passing_is_accepted(
+  before: Board,
+  sender: Name,
+  line: Str,
+  gate: Name,
+  dog: Name,
+  at: SpaceId,
+) {
+  require before.site.spaces.get(Int(at)) is some(room)
+    and line.words().list() is ["PASSED", gate_word, space_word, dog_word]
+    and gate_word == gate
+    and dog_word == dog
+    and space_word == room.name
+  require before.site.gates.get(gate) is some(sides)
+    and (sides.one_side == at or sides.other_side == at)
+  require before.facts.handlers.has(sender), reports.has_place_for(before.facts, dog)
+  claim if run(before, sender, line) returns outcome {
+    outcome is :done(after, _)
+      and after.facts.dogs.get(dog)?.space == at
+      and after.facts.handlers.get(sender) == at
+  }
 }

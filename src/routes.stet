@@ -11,6 +11,10 @@ const cost_of_a_move = site.max_shared_spaces + 2
 // Returns the clear route with the fewest gates. If none is clear, it returns the one that needs
 // the least to be moved first.
 pub fn best(board: Board, handler: Name, dog: Name?, to: SpaceId) -> Clearance {
+  claim if succeeds {
+    result.handler == handler and result.dog == dog and result.to == to
+  }
+
   from = board.start_of_move(handler, dog)
   if from == to { fail Refusal.already_there }
 
@@ -25,7 +29,9 @@ pub fn best(board: Board, handler: Name, dog: Name?, to: SpaceId) -> Clearance {
   }
 
   path = cheapest_path(board.site.value, costs, from, to) else fail Refusal.no_route
-  Clearance(handler, dog, path)
+
+  // The ends are taken from the request, so that a route can't be for any other move.
+  Clearance { handler, dog, from, through: path[1..path.size - 1], to }
 }
 
 // How many dogs and handlers have to move before one space can be used.

@@ -68,6 +68,7 @@ pub type Site {
 }
   claim has_space(@spaces, outside)
   claim every name, id in @space_ids { @spaces.get(Int(id))?.name == name }
+  claim every index, space in @spaces { @space_ids.get(space.name) == SpaceId(index) }
   claim every _, gate in @gates {
     has_space(@spaces, gate.one_side)
       and has_space(@spaces, gate.other_side)
@@ -130,6 +131,9 @@ fn Site.side_of(self, gate: GatePlan, space: Name) -> SpaceId {
 
 pub fn Site.find(self, name: Str) -> SpaceId? {
   claim if result is some(id) { has_space(@spaces, id) and @spaces[Int(id)].name == name }
+  claim every index, space in @spaces {
+    if space.name == name { result == SpaceId(index) }
+  }
 
   @space_ids.get(try Name.of(name))
 }
