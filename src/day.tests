@@ -4,6 +4,7 @@ import ./board { Board }
 import ./commands
 import ./example
 import ./facts { Facts }
+import ./ledger { Ledger }
 import ./model { Handheld, Walk }
 import ./site { Name }
 import ./updates
@@ -17,6 +18,7 @@ const usual_places: List<Text> = ["k1", "k2", "k3", "suite", "meadow", "meadow",
 
 type Day {
   board: Board,
+  told: Ledger,
   shown: Handheld = Handheld {},
   rng: random.Rng,
   heard: Text = "",  // Every update and refusal so far.
@@ -41,6 +43,13 @@ fn Day.send(edit self, sender: Name, line: Str) -> Text {
     :refused(reason, details) => "{details}ERR {reason.name}\n"
   }
 
+  if not line.starts_with("MOVE") and not line.starts_with("CANCEL") {
+    is_acceptable = @told.write_down(sender, line)
+    expect is_acceptable == not answer.contains("ERR")
+  }
+
+  // The model judges routes by what's shown, so that has to be what staff really said.
+  expect ledger.shown_on(@shown) == @told
   @heard.add(answer)
   answer
 }
@@ -80,12 +89,10 @@ fn Day.do_as_told(edit self, refusal: Str) {
   }
 }
 
-// A report is accepted, and a walk that it cancels couldn't safely have gone on.
+// A walk that a report cancels couldn't safely have gone on.
 fn Day.report(edit self, sender: Name, line: Str) {
   earlier = @shown.walks.values()
   answer = @send(sender, line)
-  expect not answer.contains("ERR")
-
   for walk in earlier {
     here = @shown.staff[walk.handler]
     is_together = walk.dog == "-" or @shown.dogs.get(walk.dog) == here
@@ -116,12 +123,26 @@ fn Day.pass_next_gate(edit self, handler: Name, walk: Walk) {
   expect walk.dog == "-" or @shown.dogs[walk.dog] == walk.path[1]
 }
 
+// The handler goes through any gate, with any dog or none, whatever they're cleared to do.
+fn Day.stray(edit self, handler: Name, dog: Text) {
+  gate = @pick(@shown.gates.keys())
+  (one, other) = @shown.gates[gate]
+  @report(handler, "PASSED {gate} {@pick([one, other])} {@pick([dog, dog, "-"])}")
+}
+
+fn Day.cancel(edit self, handler: Name) {
+  others = @shown.walks.filter((name, _) => name != handler)
+  was_cleared = @shown.walks.has(handler)
+  answer = @send("ann", "CANCEL {handler}")
+  expect answer == if was_cleared { "CANCELED {handler} by ann\n" } else { "ERR not_cleared\n" }
+  expect @shown.walks == others
+}
+
 fn Day.take_a_step(edit self) {
   handler = handlers[@rng.below(handlers.size)]
   (dog, other) = (@pick_dog(), @pick_dog())
   space = @pick(if @rng.below(3) == 0 { @shown.rooms.keys() + ["outside"] } else { usual_places })
-  is_boarded = @shown.dogs.has(dog)
-  match @rng.below(24) {
+  match @rng.below(26) {
     0 | 1 => {
       @report(handler, "DOG {dog} {space}")
       expect @shown.dogs[dog] == space
@@ -130,12 +151,12 @@ fn Day.take_a_step(edit self) {
       @report("ann", "STAFF {handler} {space}")
       expect @shown.staff[handler] == space
     }
-    3 if is_boarded => @report(handler, "{@pick(["SOLO", "HOME"])} {dog}")
-    4..=8 if is_boarded => @report(handler, "SOCIAL {dog}")
-    9 if is_boarded and dog != other and @shown.dogs.has(other) =>
-      @report(handler, "APART {dog} {other}")
-    10..=12 => _ = @send("ann", "ALLOW {dog} {other}")
-    13 => _ = @send("ann", "CANCEL {handler}")
+    3 => @report(handler, "{@pick(["SOLO", "HOME"])} {dog}")
+    4..=8 => @report(handler, "SOCIAL {dog}")
+    9 => @report(handler, "APART {dog} {other}")
+    10..=12 => @report(handler, "ALLOW {dog} {other}")
+    13 => @cancel(handler)
+    14 => @stray(handler, dog)
     else => @work(handler, dog, space)
   }
 }
@@ -157,7 +178,12 @@ fn Day.work(edit self, handler: Name, dog: Text, to: Text) {
 
 // Returns all that the server said.
 fn play(seed: u64, steps: Size) -> Text {
-  var day = Day { board: Board(example.site(), Facts(handlers + reliefs)), rng: random.new(seed) }
+  var day = Day {
+    board: Board(example.site(), Facts(handlers + reliefs)),
+    told: Ledger { staff: Map.of(handlers + reliefs, name => ("{name}", "outside")) },
+    rng: random.new(seed),
+  }
+
   day.shown.receive(updates.whole_board(day.board))
   for _ in 0..steps {
     day.take_a_step()
