@@ -5,19 +5,17 @@ import ./commands
 import ./example
 import ./facts { Facts }
 import ./ledger { Ledger }
-import ./model { Handheld, Walk }
-import ./site { Name }
+import ./model { Handheld, Room, Walk }
+import ./site { GatePlan, Name, Plan, RoomPlan, Site, YardPlan }
 import ./updates
 
 const handlers: List<Name> = ["ann", "ben", "cat"]
 const reliefs: List<Name> = ["r0", "r1", "r2", "r3", "r4", "r5"]
 const dogs: List<Text> = ["rex", "bo", "pip", "dot", "max", "ivy"]
 
-// If dogs were left in the passages too often, few walks would be under way together.
-const usual_places: List<Text> = ["k1", "k2", "k3", "suite", "meadow", "meadow", "paddock"]
-
 type Day {
   board: Board,
+  usual_places: List<Text>,
   told: Ledger,
   shown: Handheld = Handheld {},
   rng: random.Rng,
@@ -54,7 +52,8 @@ fn Day.send(edit self, sender: Name, line: Str) -> Text {
   answer
 }
 
-// A move is cleared exactly when a safe route exists, and then by one of the shortest.
+// A move is cleared exactly when a safe route exists, and then by one of the shortest. Otherwise
+// the handler is told just what's in the way of a route that needs the fewest moves.
 fn Day.ask_to_move(edit self, handler: Name, dog: Str, to: Str) {
   walks = @shown.walks.values()
   paths = @shown.paths([@shown.staff[handler]], to)
@@ -67,6 +66,12 @@ fn Day.ask_to_move(edit self, handler: Name, dog: Str, to: Str) {
     expect answer == "ERR no_route\n"
   } else {
     expect answer.starts_with("FIRST ") and answer.ends_with("ERR blocked\n")
+    options = paths.map(path => @shown.in_the_way(Walk { handler, dog, path }))
+    told = answer.lines().filter(line => line != "ERR blocked").map(model.with_dogs_sorted).sorted()
+    expect options.any(option => {
+      option.lines.sorted() == told and options.all(other => option.moves <= other.moves)
+    })
+
     var trial = copy self
     trial.do_as_told(answer)
     expect trial.send(handler, "MOVE {dog} {to}").starts_with("ROUTE")
@@ -141,7 +146,7 @@ fn Day.cancel(edit self, handler: Name) {
 fn Day.take_a_step(edit self) {
   handler = handlers[@rng.below(handlers.size)]
   (dog, other) = (@pick_dog(), @pick_dog())
-  space = @pick(if @rng.below(3) == 0 { @shown.rooms.keys() + ["outside"] } else { usual_places })
+  space = @pick(if @rng.below(3) == 0 { @shown.rooms.keys() + ["outside"] } else { @usual_places })
   match @rng.below(26) {
     0 | 1 => {
       @report(handler, "DOG {dog} {space}")
@@ -176,15 +181,42 @@ fn Day.work(edit self, handler: Name, dog: Text, to: Text) {
   if @shown.staff[handler] != to { @ask_to_move(handler, companion, to) }
 }
 
+// The map on the handheld is the one in the site file.
+fn Day.check_map(self, plan: Plan) {
+  var rooms = Map<Text, Room>()
+  for (kind, plans) in [("kennel", plan.kennels), ("passage", plan.passages)] {
+    for room in plans {
+      rooms[room.name] = Room { kind, capacity: room.capacity, dogs_per_handler: none }
+    }
+  }
+
+  for yard in plan.yards {
+    rooms[yard.name] = Room {
+      kind: "yard",
+      capacity: yard.capacity,
+      dogs_per_handler: yard.dogs_per_handler,
+    }
+  }
+
+  expect @shown.rooms == rooms and @shown.gates.size == plan.gates.size
+  for gate in plan.gates {
+    expect @shown.across(gate.name, gate.between.0) == gate.between.1
+  }
+}
+
 // Returns all that the server said.
-fn play(seed: u64, steps: Size) -> Text {
+pub fn play(plan: Plan, seed: u64, steps: Size, after_step: fn(Board)) -> Text {
+  // If dogs were left in the passages too often, few walks would be under way together.
+  yards = plan.yards.map(yard => "{yard.name}")
   var day = Day {
-    board: Board(example.site(), Facts(handlers + reliefs)),
+    board: Board(Site(plan), Facts(handlers + reliefs)),
+    usual_places: plan.kennels.map(kennel => "{kennel.name}") + yards + [yards[0]],
     told: Ledger { staff: Map.of(handlers + reliefs, name => ("{name}", "outside")) },
     rng: random.new(seed),
   }
 
   day.shown.receive(updates.whole_board(day.board))
+  day.check_map(plan)
   for _ in 0..steps {
     day.take_a_step()
     expect day.shown.is_safe(day.shown.walks.values())
@@ -192,16 +224,44 @@ fn play(seed: u64, steps: Size) -> Text {
     var newcomer = Handheld {}
     newcomer.receive(updates.whole_board(day.board))
     expect newcomer == day.shown
+    after_step(day.board)
   }
 
   day.heard
 }
 
-test "on any day, the server agrees with the model" (seed: u64) { _ = play(seed, 60) }
+// A small site, which may have several gates between two spaces, and parts that none leads to.
+pub fn random_plan(seed: u64) -> Plan {
+  var rng = random.new(seed)
+  kennels = List.filled_by(3, i => RoomPlan { name: "k{i}", capacity: 1 + rng.below(2) })
+  passages = List.filled_by(3, i => RoomPlan { name: "p{i}", capacity: 1 + rng.below(3) })
+  yards = List.filled_by(3, i => YardPlan {
+    name: "y{i}",
+    capacity: 1 + rng.below(4),
+    dogs_per_handler: 1 + rng.below(3),
+  })
+
+  var names = (kennels + passages).map(room => copy room.name) + yards.map(yard => copy yard.name)
+  gates = List.filled_by(8 + rng.below(8), i => {
+    rng.shuffle(edit names)
+    GatePlan { name: "g{i}", between: (names[0], names[1]) }
+  })
+
+  Plan { kennels, passages, yards, gates }
+}
+
+test "on any day, the server agrees with the model" (seed: u64) {
+  _ = play(example.plan(), seed, 60, _ => {})
+}
+
+test "on any small site, the server agrees with the model" (site_seed: u64, seed: u64) {
+  set_time_limit(120s)
+  _ = play(random_plan(site_seed), seed, 150, _ => {})
+}
 
 test "a long day agrees with the model, and has every kind of refusal and ending" {
   set_time_limit(120s)
-  heard = play(1, 30_000).lines()
+  heard = play(example.plan(), 1, 30_000, _ => {}).lines()
   for problem in ["foe_inside", "foe_coming", "full", "understaffed"] {
     for kind in ["FIRST", "CANCELED"] {
       expect heard.any(line => line.starts_with(kind) and line.contains(" {problem} "))

@@ -117,3 +117,51 @@ fn Handheld.would_fight(self, one: Str, other: Str) -> Bool {
     or @apart.has("{one} {other}")
     or @apart.has("{other} {one}")
 }
+
+// The FIRST lines for a walk, and how many dogs and handlers they ask to move.
+pub data InTheWay { lines: List<Text> = [], moves: Int = 0 }
+
+pub fn Handheld.in_the_way(self, wanted: Walk) -> InTheWay {
+  var found = InTheWay {}
+  walks = @walks.values() + [wanted]
+  for step, space in wanted.path {
+    if step > 0 and wanted.dog != "-" {
+      inside = @dogs.filter((_, at) => at == space).keys()
+      coming = @walks.values()
+        .filter(walk => walk.dog != "-" and walk.path[1..].has(space))
+        .map(walk => copy walk.dog)
+      var foes = 0
+      for (problem, company) in [("foe_inside", inside), ("foe_coming", coming)] {
+        for dog in company.filter(dog => @would_fight(dog, wanted.dog)) {
+          found.lines.push("FIRST {space} {problem} {dog}")
+          foes += 1
+        }
+      }
+
+      all = inside + coming
+      excess = all.size + 1 - @rooms[space].capacity
+      if excess > 0 {
+        found.lines.push("FIRST {space} full {excess} {all.sorted().join(" ")}")
+      }
+
+      found.moves += max(foes, excess)
+    }
+
+    if step < wanted.path.size - 1 and @rooms[space].dogs_per_handler is some(each_may_watch) {
+      dogs = @dogs.count((dog, at) => at == space and walks.all(walk => walk.dog != dog))
+      staff = @staff.count((name, at) => at == space and walks.all(walk => walk.handler != name))
+      var missing = 0
+      while dogs > each_may_watch * (staff + missing) { missing += 1 }
+      if missing > 0 { found.lines.push("FIRST {space} understaffed {missing}") }
+      found.moves += missing
+    }
+  }
+
+  found
+}
+
+// A full space's dogs may be listed in any order, so this sorts them.
+pub fn with_dogs_sorted(first_line: Str) -> Text {
+  words = first_line.words().list()
+  (words[..4] + words[4..].sorted()).join(" ")
+}

@@ -1,3 +1,4 @@
+import ./day
 import ./example { at, board_with, route }
 import ./site { Plan }
 
@@ -39,6 +40,15 @@ test "a board reads back as it was last written, with nothing left of an earlier
   _ = board.record(:handler_at("ann", at("hall"), "rex"))
   state.write(board)
   expect state.read(example.site(), roster) == board
+}
+
+test "a restart at any point in a day loses nothing" (site_seed: u64, seed: u64) {
+  set_time_limit(120s)
+  var state = State {}
+  _ = day.play(day.random_plan(site_seed), seed, 60, board => {
+    state.write(board)
+    expect state.read(board.site.value, board.facts.handlers.keys()) == board
+  })
 }
 
 test "dogs keep their places when the site file is reordered" {
