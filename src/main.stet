@@ -17,6 +17,9 @@ import ./talk
 
 const max_handlers = 200
 
+// The board is only reached by a handheld's connection, which has to sign in, and by saving it.
+claim never uses Live except [talk.handle_connection, live.keep_saving, live.save]
+
 data Options is cli.Cli {
   listen: net.Address,  // where handhelds connect
   site: cli.File,       // the JSON file that lists the spaces and gates

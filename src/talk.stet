@@ -4,7 +4,7 @@ import tasks
 import server/auth_throttle
 import server/config
 import server/listener
-import ./live
+import ./live { Live }
 import ./site { Name }
 
 const max_line_size = 512
@@ -20,6 +20,13 @@ pub const options: listener.Options = listener.Options {
 
 // A clearance outlasts its handler's connection, since the dog may still be on its way.
 pub fn handle_connection(edit connection: listener.Connection, tokens: config.Tokens) {
+  // Nothing reads or changes the board for a client that hasn't signed in, or in another's name.
+  claim before live.submit(sender, _) { last sign_in returned signed_in and signed_in == sender }
+  claim before live.catch_up(_) { sign_in returned some(_) }
+  claim before live.version() { sign_in returned some(_) }
+  claim before live.save_status(_) { sign_in returned some(_) }
+  claim never uses Live except [live.submit, live.catch_up, live.version, live.save_status]
+
   handler = sign_in(edit connection, tokens) else return
   connection.idle_timeout = forever  // A handheld may only listen. TCP keepalive drops a dead one.
 
@@ -76,6 +83,10 @@ fn send_updates(edit connection: listener.Connection, edit shown: Int?) {
 
 // Returns the handler's name, or refuses the client and returns none.
 fn sign_in(edit connection: listener.Connection, tokens: config.Tokens) -> Name? {
+  claim if succeeds and result is some(name) {
+    last auth_throttle.verify_token_text returned :valid(owner) and owner == name
+  }
+
   connection.mark_idle()
   line = connection.read_line(max_line_size).utf8_lossy()
   ["HELLO", token] = line.words().list() else {
