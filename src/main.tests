@@ -1,10 +1,12 @@
 // These tests run the real main on a simulated network, disk and clock.
+import random
 import tasks
 import server/scenarios {
   checkpoint, close, power_loss, run_command, send_sigterm, set_disk_fault, start, wait,
   write_bytes, write_bytes_until, write_file,
 }
 import ./example
+import ./model { Handheld }
 
 with scenarios
 
@@ -89,6 +91,14 @@ test "the server won't start with a bad site file or a bad handler's name" {
   })
 }
 
+test "the server won't start with more than 200 handlers" {
+  with_server(() => {
+    many = List.filled_by(201, i => "h{i}:{i}-0123456789abcdef").join(",")
+    result = run_command("TOKENS={many} --listen 127.0.0.1:8091 --site site.json")
+    expect result.exit_code == 2 and result.stderr.contains("200 handlers at most")
+  })
+}
+
 test "every handheld is shown a route, and is told at once when a report cancels it" {
   with_rex_and_bo(() => {
     route = "ROUTE ann rex k1 k1-door hall fire-door lobby\n"
@@ -161,6 +171,60 @@ test "a report that races a request leaves no route standing through the foe" {
   })
 }
 
+// Commands that handlers send without looking at the board, so many are refused or get in each
+// other's way.
+fn busy_commands(edit rng: random.Rng, handler: Str, dog: Str) -> List<Text> {
+  spaces = ["k1", "k2", "hall", "lobby", "alley", "meadow"]
+  List.filled_by(6, _ => {
+    space = spaces[rng.below(spaces.size)]
+    match rng.below(6) {
+      0 => "DOG pip {space}\n"
+      1 => "PASSED fire-door hall {dog}\n"
+      2 => "CANCEL {handler}\n"
+      else => "MOVE {dog} {space}\n"
+    }
+  })
+}
+
+// What a handheld shows once it has been sent this.
+fn shown_after(received: Str) -> Handheld {
+  var handheld = Handheld {}
+  for line in received.lines() {
+    if line.words().first() is not some("OK" | "ERR" | "FIRST") { handheld.receive(line) }
+  }
+
+  handheld
+}
+
+test "when three handlers work at once, all see the same board, and it's always safe" (seed: u64) {
+  set_time_limit(120s)
+  with_rex_and_bo(() => {
+    var rng = random.new(seed)
+    for handler in ["ann", "ben"] { close(handler) }
+    shifts = [("ann", "rex"), ("ben", "bo"), ("cat", "-")].map(((handler, dog)) => {
+      (handler, sign_in(handler), busy_commands(edit rng, handler, dog))
+    })
+
+    heard = simulate(only: [], () => tasks.map(shifts, ((handler, board, lines)) => {
+      var received = copy board
+      for line in lines {
+        received.add(send(handler, line))
+        shown = shown_after(received)
+        expect shown.is_safe(shown.walks.values())
+      }
+
+      received
+    }))
+
+    latest = shown_after(send("newcomer", "HELLO cat-0123456789abcdef\n"))
+    for i, (handler, _, _) in shifts { expect shown_after(heard[i] + receive(handler)) == latest }
+
+    power_loss()
+    start([])
+    expect shown_after(send("restarted", "HELLO cat-0123456789abcdef\n")) == latest
+  })
+}
+
 test "a handheld that stops reading holds up nobody, and then is sent the whole board" {
   with_rex_and_bo(() => {
     dog = "a-dog-with-a-very-long-name"
@@ -226,6 +290,58 @@ test "a handler who is waiting for a slow disk is still told at once to stop" {
     expect write_bytes("ann", "", 50ms).bytes()
       == "CANCELED ann blocked hall foe_inside bo\nDOG bo hall social\n"
     expect receive("ann") == "OK unsaved\n"
+  })
+}
+
+test "a change that's made while another is being saved gets its OK only once it's saved too" {
+  with_rex_and_bo(() => {
+    set_disk_fault(:slow(400ms))
+    _ = write_bytes("ann", "DOG rex hall\n", 50ms)
+    expect send("ben", "DOG bo lobby\n").ends_with("OK\n")
+
+    power_loss()
+    set_disk_fault(:ok)
+    start([])
+    expect sign_in("cat").contains("DOG bo lobby social\n")
+  })
+}
+
+test "once the disk is back, a change gets a plain OK again" {
+  with_rex_and_bo(() => {
+    set_disk_fault(:full)
+    expect send("ben", "DOG bo hall\n").ends_with("OK unsaved\n")
+    set_disk_fault(:ok)
+    wait(1m)
+    expect send("ben", "DOG bo lobby\n") == "DOG bo lobby social\nOK\n"
+  })
+}
+
+test "a shutdown that can't save says so" {
+  with_rex_and_bo(() => {
+    set_disk_fault(:full)
+    expect send("ben", "DOG bo hall\n").ends_with("OK unsaved\n")
+    since = checkpoint()
+    send_sigterm()
+    expect since.exit_codes() == [1]
+  })
+}
+
+test "a route that an edit of the site dropped doesn't come back when the edit is undone" {
+  with_rex_and_bo(() => {
+    send_all("ann", ["MOVE rex lobby"])
+    write_file(
+      "site.json",
+      example.site_file.utf8_lossy().replace(`["k1", "hall"]`, `["k1", "k2"]`),
+    )
+    start([])
+    expect not sign_in("cat").contains("ROUTE")
+
+    close("cat")
+    power_loss()
+    write_file("site.json", example.site_file)
+    start([])
+    board = sign_in("cat")
+    expect board.contains("GATE k1-door k1 hall\n") and not board.contains("ROUTE")
   })
 }
 
