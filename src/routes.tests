@@ -1,4 +1,6 @@
 import ./example { at, board_with, route }
+import ./facts { Dog, Facts }
+import ./site { GatePlan, Plan, RoomPlan }
 
 // The route for Ann to take Rex from k1 to the meadow, with these other dogs about.
 fn to_the_meadow(others: [(Str, Str)]) -> Clearance {
@@ -22,6 +24,34 @@ test "if every route is blocked, the one that needs the least to move is chosen"
 
   // Moving Bo out of the lobby both removes a foe and makes room.
   expect to_the_meadow([("bo", "lobby"), ("pip", "lobby"), ("dot", "alley")]) == short
+}
+
+test "the longest route that a site can have is chosen over one gate with a foe behind it" {
+  // A ring: k0, p0, k1, and then p199 down to p1, which leads back to k0.
+  room = RoomPlan { name: "k0", capacity: 2 }
+  var joins: List<(Name, Name)> = [("k0", "p0"), ("p0", "k1"), ("k0", "p1"), ("p199", "k1")]
+  for i in 1..199 { joins.push(("p{i}", "p{i + 1}")) }
+  ring = Site(Plan {
+    kennels: [room, RoomPlan { ..room, name: "k1" }],
+    passages: List.filled_by(200, i => RoomPlan { ..room, name: "p{i}" }),
+    yards: [],
+    gates: List.filled_by(joins.size, i => GatePlan { name: "g{i}", between: joins[i] }),
+  })
+
+  [k0, k1, p0] = ["k0", "k1", "p0"].filter_map(name => ring.find(name)) else panic("no such space")
+  facts = Facts {
+    dogs: Map.of_pairs([("rex", Dog { space: k0 }), ("bo", Dog { space: p0 })]),
+    handlers: Map.of_pairs([("ann", k0)]),
+  }
+
+  expect best(Board(ring, facts), "ann", "rex", k1).through.size == 199
+}
+
+test "each handler who has to come counts as a move" {
+  // The meadow needs two handlers, and the other way only needs Bo to leave the alley.
+  in_meadow = [("a", "meadow"), ("b", "meadow"), ("c", "meadow")]
+  board = board_with(in_meadow + [("rex", "lobby"), ("bo", "alley")], [("ann", "lobby")])
+  expect best(board, "ann", "rex", at("porch")) == route("ann", "rex", "lobby hall alley porch")
 }
 
 test "a route may start or end in a kennel, but doesn't cut through one" {
