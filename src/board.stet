@@ -94,14 +94,12 @@ pub fn Board.obstacles(self, wanted: Clearance) -> List<Obstacle> {
   claim result.is_empty() == safety.is_clear(@site.value, @facts, @clearances, wanted)
   claim every obstacle in result { safety.is_obstacle_on_site(@site.value, obstacle) }
 
-  prove safety.goes_out_of(wanted, wanted.from)
   var obstacles = List<Obstacle>()
   if @obstacle_to_leaving(wanted.from, wanted.handler, wanted.dog) is some(obstacle) {
     obstacles.push(obstacle)
   }
 
   for at, space in wanted.through {
-    invariant every obstacle in obstacles { safety.is_obstacle_on_site(@site.value, obstacle) }
     invariant obstacles.is_empty()
       == (safety.stays_staffed(@site.value, @facts, @clearances + [wanted], wanted.from)
         and every passed in wanted.through[..at] {
@@ -109,7 +107,6 @@ pub fn Board.obstacles(self, wanted: Clearance) -> List<Obstacle> {
             and safety.stays_staffed(@site.value, @facts, @clearances + [wanted], passed)
         })
 
-    prove safety.goes_out_of(wanted, space)
     if wanted.dog is some(dog) { obstacles.append(@obstacles_to_entering(space, dog)) }
     if @obstacle_to_leaving(space, wanted.handler, wanted.dog) is some(obstacle) {
       obstacles.push(obstacle)
@@ -185,6 +182,7 @@ pub fn Board.record(edit self, report: Report) -> List<Ending> {
   claim succeeds == reports.is_acceptable(old @facts, report)
   claim if succeeds { reports.is_recorded(old @facts, report, @facts) }
 
+  // The same routes go on from where their handlers are now, oldest first.
   claim if succeeds {
     @clearances == renewal.going_on(@site.value, @facts, old @clearances)
   }
@@ -214,6 +212,7 @@ pub fn Board.record(edit self, report: Report) -> List<Ending> {
     }
   }
 
+  // The updates look up these spaces' names.
   claim if succeeds {
     every ending in result {
       if ending.reason is :blocked(obstacle) { safety.is_obstacle_on_site(@site.value, obstacle) }
@@ -231,6 +230,7 @@ pub fn Board.record(edit self, report: Report) -> List<Ending> {
 
   var endings = List<Ending>()
   for at, clearance in earlier {
+    // The clearances so far have been judged as if there were no newer ones.
     invariant @clearances == renewal.going_on(@site.value, @facts, earlier[..at])
     invariant every later in earlier[at..] {
       @facts.handlers.has(later.handler)
@@ -273,7 +273,6 @@ fn Board.renew(edit self, clearance: Clearance) -> EndReason? {
   match clearance.progress(@facts) {
     :ended(reason) => reason
     :under_way(rest) => {
-      proof renewal.the_rest_can_be_walked(@site.value, @facts, clearance, rest)
       obstacles = @admit(rest) catch _ { panic("the rest of a route is valid, as the route was") }
       :blocked(try obstacles.first())
     }

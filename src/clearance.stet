@@ -32,12 +32,6 @@ pub fn Clearance.can_be_walked(self, site: Site) -> Bool {
     if site.gate_between(path[i - 1], path[i]) is none { return false }
   }
 
-  prove every i, space in @through {
-    path[i + 1] == space and safety.are_joined(site, path[i], path[i + 1])
-  }
-
-  prove safety.are_joined(site, path[0], path[1])
-  prove safety.are_joined(site, path[path.size - 2], path[path.size - 1])
   not @through.any(space => site.space(space).kind is :kennel)
 }
 

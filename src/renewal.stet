@@ -43,19 +43,9 @@ pub spec fn is_reason(facts: Facts, route: Clearance, reason: EndReason) -> Bool
   }
 }
 
-pub proof fn the_rest_can_be_walked(site: Site, facts: Facts, route: Clearance, rest: Clearance) {
-  require safety.can_be_walked(site, route), rest_of(facts, route) == rest
-  claim safety.can_be_walked(site, rest)
-
-  spec path = safety.spaces_of(route)
-  spec left = safety.spaces_of(rest)
-  spec passed = path.size - left.size
-  prove every i in 0..left.size { left[i] == path[passed + i] }
-}
-
 // ## The harm of canceling too much
 
-pub spec fn are_all_separate(routes: [Clearance]) -> Bool {
+spec fn are_all_separate(routes: [Clearance]) -> Bool {
   every i in 0..routes.size {
     every j in 0..i { safety.are_separate(routes[j], routes[i]) }
   }
@@ -90,14 +80,13 @@ proof fn goes_on_if_safe(
   spec kept = going_on(site, facts, routes)
   if not kept.has(rest) and safety.are_safe(site, facts, kept + [rest]) {
     if routes[routes.size - 1] == route {
+      // It's the newest, and a safe route would have been let through.
       safety.a_safe_route_is_clear(site, facts, older, rest)
     } else {
+      // It would be safe without the newest too, so it would have gone on before that was judged.
       goes_on_if_safe(site, facts, earlier, route, rest)
       those_going_on_are_in_place(site, facts, routes)
-      prove every other in kept { safety.are_separate(other, rest) }
-      prove safety.are_in_place(facts, kept + [rest])
       safety.fewer_routes_are_safe(site, facts, kept + [rest], older.size)
-      prove (kept + [rest]).without(older.size) == older + [rest]
     }
   }
 }

@@ -115,7 +115,6 @@ fn route_line(site: Site, clearance: Clearance) -> Text {
   var line = "ROUTE {clearance.handler} {clearance.dog else "-"} {site.name_of(clearance.from)}"
   path = clearance.path()
   for i in 1..path.size {
-    prove safety.are_joined(site, path[i - 1], path[i])
     gate = site.gate_between(path[i - 1], path[i]) else panic("a route follows the gates")
     line.add(" {gate} {site.name_of(path[i])}")
   }
