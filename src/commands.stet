@@ -13,16 +13,17 @@ type Command = report(Report) | move(dog: Name?, to: SpaceId) | cancel(handler: 
 
 pub type Outcome = done(board: Board, updates: Text) | refused(reason: Refusal, details: Text)
 
+spec fn may_be_refused(board: Board, command: Command) -> Bool {
+  match command {
+    :report(report) => not reports.is_acceptable(board.facts, report)
+    :move(_, _) => true  // That the search finds a clear route is only tested.
+    :cancel(handler) => every clearance in board.clearances { clearance.handler != handler }
+  }
+}
+
 // A command changes what it's about, and nothing else.
 spec fn is_outcome(before: Board, sender: Name, command: Command, outcome: Outcome) -> Bool {
-  :done(after, _) = outcome else {
-    return if command is :report(report) {
-      not reports.is_acceptable(before.facts, report)
-    } else {
-      true
-    }
-  }
-
+  :done(after, _) = outcome else return may_be_refused(before, command)
   identical(after.site, before.site) and match command {
     :report(report) => reports.is_recorded(before.facts, report, after.facts)
       and after.clearances == renewal.going_on(after.site.value, after.facts, before.clearances)
@@ -46,8 +47,8 @@ pub fn run(before: Board, sender: Name, line: Str) -> Outcome {
   carry_out(before, sender, line) catch reason { :refused(reason, "") }
 }
 
-// Nothing calls this. It's here to prove that only a MOVE, whose search is a library's, could
-// panic.
+// Nothing calls this. It's here for its claim, which leaves out MOVE since that uses a library's
+// search.
 pub fn a_report_never_panics(before: Board, sender: Name, line: Str) {
   require line.words().list() is not ["MOVE", ..]
   claim never panics
