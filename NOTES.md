@@ -13,6 +13,9 @@
 5. If there's a clear route, the handler gets it. If there isn't, they're told what must move first.
 6. Every handheld shows the same positions and routes as the server.
 7. What the server has confirmed as saved is still there after a crash.
+8. A report changes only what it says. Foes stay foes until someone says otherwise.
+9. A cleared route follows the gates, and leaves out no space on its way.
+10. A client who hasn't signed in can't see or change the board.
 
 ## Other rules
 - A clearance holds all that's left of its route, and frees each space when the handler reports the next. It doesn't expire, and outlasts a lost connection or a restart.

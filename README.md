@@ -90,20 +90,42 @@ The limits are 2,000 spaces, of which 200 may be passages or yards, 5,000 gates,
 
 ## What's proved
 
-These hold for every board that the server can have, given the positions that it has been told:
+**Routes.** These hold for every board that the server can have, including one that it has read back after a restart:
 - No cleared route goes into a space where a foe of its dog is, or is cleared to go. A solo dog counts as every dog's foe.
 - No cleared route takes a dog into a space that would be over capacity, counting every dog that's there or is cleared into it.
 - Every yard that a cleared route leaves has enough handlers staying for the dogs that stay. So no dog is left alone there.
-- A route starts where its handler and dog are, and neither has two. A proposed route is refused only if it would break one of these rules.
-- Once it has been parsed, a report of where a boarded dog or a handler is gets recorded, and can't cause a panic. Each clearance then either goes on or is listed as ended.
+- A route starts where its handler and dog are, and neither has two. It follows the gates, and cuts through no kennel.
+- A proposed route is refused only if it would break one of these rules. Finding one to propose is only tested.
+
+**Reports.** A report is any command but `HELLO`, `PING`, `MOVE` and `CANCEL`.
+- A `DOG` or `PASSED` line that names a dog and a real space is accepted, and puts the dog there, whatever that breaks. The dog may be new, unless there are 1,000. For `PASSED`, the gate has to open on that space, and the sender has to be on the roster.
+- A report that has been parsed is refused only if it's about an unknown dog, handler or pair, pairs a dog with itself, or would go over a limit.
+- It changes just what it says. So two boarded foes stay foes until `SOCIAL` names one of them or `ALLOW` names both, and a new dog is everyone's foe.
+- Each clearance then goes on along the rest of the same route, or else is listed as ended. It ends only if its handler has arrived, left the route or been parted from the dog, or if it would break a rule beside the older ones that go on. It's listed with the right one of those reasons, but which obstacle that names is only tested.
+
+**Other commands.** A `MOVE` that's accepted adds one clearance, for that handler, dog and space. `CANCEL` removes the named handler's if they have one. Neither changes anything else on the board.
+
+**Panics.** No line but a `MOVE` can cause a panic while it's parsed, carried out and turned into updates, and nor can writing out the whole board. That leaves out the search for a route, and the code that shares the board, sends lines and saves them.
+
+**Signing in.** A connection doesn't read or change the board until its token has been accepted, and then sends commands only in the name of that token's owner. Checking the token is a library's job.
+
+The proofs take the site as it was read, and the positions that staff have reported. They assume that Stet's libraries keep their own claims, and that memory doesn't run out.
 
 ## What's only tested
 
-- Against a model that tries every order in which handlers could walk: that a route follows the gates, that a clear one is found whenever one exists, that doing what `FIRST` says unblocks a move, that a report cancels no safe clearance, and that the updates add up to the server's board.
-- By examples: reading the site file, and recording which dogs are solo or foes.
-- On a simulated network and disk: parsing, signing in, handlers who ask at once, a failing disk, and that what got `OK` survives a crash.
+- On random days, at the example site and at random small ones:
+  - against a ledger of what staff said, that each line is parsed as the right report, and that handhelds show the map, the positions and the foes
+  - against a model that tries every order in which handlers could walk, that the shortest clear route is found whenever there is one, and that the updates add up to the server's board
+  - that the `FIRST` lines are exactly what blocks a route that needs the fewest moves, and that doing as they say unblocks it
+  - that a saved board reads back the same
+- By examples: the obstacle in a `CANCELED` line, bad commands, bad or edited site files, and choosing the longest possible route.
+- On a simulated network and disk: signing in, handlers who work at once and all see the same board, a handheld that stops reading, a slow or failing disk, and that what got `OK` survives a crash.
 - With the built server: all of the limits at once.
+
+Nothing tests what happens when the server is short of memory or connections.
 
 ## The code
 
-In src/, `site` is the building and `facts` is what staff have reported. `board` holds the `clearance`s, and is proved against the definitions in `safety`. `routes` proposes a route, `commands` carries out a line, and `updates` writes the lines that go out. `live` shares the board among connections and has it written to `saved`, and `talk` handles one connection.
+In src/, `site` is the building and `facts` is what staff have reported. `board` holds the `clearance`s. `routes` proposes a route, `commands` carries out a line, and `updates` writes the lines that go out. `live` shares the board among connections and has it written to `saved`, and `talk` handles one connection.
+
+The claims use the definitions in `safety` (the rules for routes), `reports` (what a report does to the facts) and `renewal` (what it does to the clearances), none of which runs.
