@@ -105,7 +105,7 @@ The limits are 2,000 spaces, of which 200 may be passages or yards, 5,000 gates,
 
 **Other commands.** A `MOVE` that's accepted adds one clearance, for that handler, dog and space. `CANCEL` removes the named handler's if they have one. Neither changes anything else on the board.
 
-**Panics.** No line but a `MOVE` can cause a panic while it's parsed, carried out and turned into updates, and nor can writing out the whole board. That leaves out the search for a route, and the code that shares the board, sends lines and saves them.
+**Panics.** After signing in, no line but a `MOVE` can cause a panic while it's parsed, carried out and turned into updates, and nor can writing out the whole board. That leaves out the search for a route, and the code that shares the board, sends it and saves it.
 
 **Signing in.** A connection doesn't read or change the board until its token has been accepted, and then sends commands only in the name of that token's owner. Checking the token is a library's job.
 
