@@ -293,6 +293,16 @@ test "a handler who is waiting for a slow disk is still told at once to stop" {
   })
 }
 
+test "a report isn't held up while its sender's earlier ones wait for a slow disk" {
+  with_rex_and_bo(() => {
+    send_all("ann", ["MOVE rex lobby"])
+    set_disk_fault(:slow(20s))
+    _ = write_bytes("ben", "STAFF ben k3\nSTAFF ben k2\nSTAFF ben hall\nDOG bo hall\n", 50ms)
+    told_ann = write_bytes("ann", "", 50ms)
+    expect told_ann.bytes().contains("CANCELED ann blocked hall foe_inside bo\n")
+  })
+}
+
 test "a change that's made while another is being saved gets its OK only once it's saved too" {
   with_rex_and_bo(() => {
     set_disk_fault(:slow(400ms))
