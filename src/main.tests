@@ -5,8 +5,11 @@ import server/scenarios {
   checkpoint, close, power_loss, run_command, send_sigterm, set_disk_fault, start, wait,
   write_bytes, write_bytes_until, write_file,
 }
+import ./board { Board }
+import ./commands
 import ./example
 import ./model { Handheld }
+import ./updates
 
 with scenarios
 
@@ -38,8 +41,8 @@ fn sign_in(handler: Str) -> Text { send(handler, "HELLO {handler}-0123456789abcd
 
 fn receive(connection: Str) -> Text { write_bytes(connection, "", 1s).bytes().utf8_lossy() }
 
-fn send_all(handler: Str, commands: [Str]) {
-  for command in commands { expect send(handler, "{command}\n").ends_with("OK\n") }
+fn send_all(handler: Str, lines: [Str]) {
+  for line in lines { expect send(handler, "{line}\n").ends_with("OK\n") }
 }
 
 // Rex and Bo must stay apart. Ann is with Rex and Ben is with Bo, and both have signed in.
@@ -186,11 +189,13 @@ fn busy_commands(edit rng: random.Rng, handler: Str, dog: Str) -> List<Text> {
   })
 }
 
+fn is_reply(line: Str) -> Bool { line.words().first() is some("OK" | "ERR" | "FIRST") }
+
 // What a handheld shows once it has been sent this.
 fn shown_after(received: Str) -> Handheld {
   var handheld = Handheld {}
   for line in received.lines() {
-    if line.words().first() is not some("OK" | "ERR" | "FIRST") { handheld.receive(line) }
+    if not is_reply(line) { handheld.receive(line) }
   }
 
   handheld
@@ -300,6 +305,58 @@ test "a report isn't held up while its sender's earlier ones wait for a slow dis
     _ = write_bytes("ben", "STAFF ben k3\nSTAFF ben k2\nSTAFF ben hall\nDOG bo hall\n", 50ms)
     told_ann = write_bytes("ann", "", 50ms)
     expect told_ann.bytes().contains("CANCELED ann blocked hall foe_inside bo\n")
+  })
+}
+
+type DiskState = working | slow | stuck | full
+
+// Carries out Ben's line on a board that no disk or network is behind, and returns its reply.
+fn reply_to_ben(edit board: Board, line: Str, disk: DiskState) -> Text {
+  if line == "PING" { return "OK\n" }
+  match commands.run(board, "ben", line) {
+    :refused(reason, details) => "{details}ERR {reason.name}\n"
+    :done(after, _) => {
+      board = after
+      if disk is :working | :slow { "OK\n" } else { "OK unsaved\n" }
+    }
+  }
+}
+
+test "whatever the disk does, each line acts as it arrives, and is answered in order" (seed: u64) {
+  set_time_limit(120s)
+  disk = each(DiskState.all)
+  with_rex_and_bo(() => {
+    var board = example.board_with(
+      [("rex", "k1"), ("bo", "k2")],
+      [("ann", "k1"), ("ben", "k2"), ("cat", "outside")],
+    )
+    var rng = random.new(seed), told_cat = sign_in("cat"), told_ben = "", replies = ""
+    match disk {
+      :working => {}
+      :slow => set_disk_fault(:slow(400ms), optional: true)
+      :stuck => set_disk_fault(:slow(20s), optional: true)
+      :full => set_disk_fault(:full, optional: true)
+    }
+
+    // A piece may have several lines, and may end partway through one.
+    text = List.filled_by(2, _ => busy_commands(edit rng, "ben", "bo").join("")).join("PING\n")
+    var sent = 0, carried_out = 0
+    while sent < text.size {
+      end = min(sent + 1 + rng.below(80), text.size)
+      told_ben.add(write_bytes("ben", text[sent..end], 10ms).bytes().utf8_lossy())
+      told_cat.add(write_bytes("cat", "", 10ms).bytes().utf8_lossy())
+      sent = end
+      for line in text.lines()[carried_out..text[..sent].count("\n")] {
+        replies.add(reply_to_ben(edit board, line, disk))
+        carried_out += 1
+      }
+
+      expect shown_after(told_cat) == shown_after(updates.whole_board(board))
+    }
+
+    wait(1s)
+    told_ben.add(receive("ben"))
+    expect told_ben.lines().filter(is_reply) == replies.lines()
   })
 }
 
