@@ -29,5 +29,6 @@
 - A dog that's reported apart from its handler ends their clearance, even if it's further along the route. `STAFF` moves only the handler.
 - A report is refused if it names a space that isn't in the site, or a new dog when the board has 1,000.
 - A pair of foes is remembered after a dog goes home, until `ALLOW`. A dog that comes back is solo again.
+- A handheld's lines aren't read while it's owed 256 replies, or 64 KB of them, or while it isn't taking what the server sends.
 - A handler starts outside. One who is removed from `TOKENS` leaves the board at the next start.
 - If the site file is edited, the next start drops any route that's no longer possible or safe, and puts a handler whose space has gone outside. It refuses to start if a dog's space has gone.

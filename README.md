@@ -58,7 +58,7 @@ Each message is one line of words. Where a command or a route has no dog, it has
 | `APART dog dog`, `ALLOW dog dog` | Makes two boarded dogs foes, or undoes that. |
 | `PING` | Checks that the connection is alive. |
 
-Each command gets one reply, after any updates that it caused:
+Each command is carried out as it arrives, so a handheld needn't wait between them. Each gets one reply, in order, and after any updates that it caused:
 - `OK` means that it was carried out and saved.
 - `OK unsaved` means that it was carried out, but the disk is slow or failing. The server keeps trying to save it, and it's lost if the server stops before then.
 - `ERR word` means that nothing changed. [src/refusal.stet](src/refusal.stet) lists the words. `ERR unknown`, `ERR sign_in`, `ERR try_later` and `ERR too_long` (over 512 bytes) close the connection.

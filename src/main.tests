@@ -360,6 +360,35 @@ test "whatever the disk does, each line acts as it arrives, and is answered in o
   })
 }
 
+test "a line that closes the connection is answered after those that were waiting for the disk" {
+  with_rex_and_bo(() => {
+    set_disk_fault(:slow(400ms))
+    (last, word) = each(("SIT\n", "unknown"), ("x".repeat(600), "too_long"))
+    reply = write_bytes_until("ben", "DOG bo hall\nPING\n{last}", 3s, _ => false)
+    expect reply.bytes() == "DOG bo hall social\nOK\nOK\nERR {word}\n" and reply.is_closed()
+  })
+}
+
+test "a client that's owed many replies is read no further until it has had them" {
+  with_rex_and_bo(() => {
+    set_disk_fault(:slow(20s))
+    burst = "DOG bo hall\n{"PING\n".repeat(254)}DOG bo lobby\nDOG bo porch\n"
+    expect write_bytes("ben", burst, 50ms).bytes() == "DOG bo hall social\nDOG bo lobby social\n"
+    wait(3s)
+    expect receive("ben")
+      == "OK unsaved\n{"OK\n".repeat(254)}OK unsaved\nDOG bo porch social\nOK unsaved\n"
+  })
+}
+
+test "a shutdown answers the lines that were waiting for the disk" {
+  with_rex_and_bo(() => {
+    set_disk_fault(:slow(400ms))
+    _ = write_bytes("ben", "DOG bo hall\nDOG bo lobby\n", 50ms)
+    send_sigterm()
+    expect receive("ben") == "OK\nOK\n"
+  })
+}
+
 test "a change that's made while another is being saved gets its OK only once it's saved too" {
   with_rex_and_bo(() => {
     set_disk_fault(:slow(400ms))
