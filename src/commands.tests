@@ -69,6 +69,14 @@ test "a handler is told why their clearance was canceled" {
   expect send(edit board, "ann", line).starts_with("CANCELED ann {reason}\n")
 }
 
+test "a new dog is accepted, and stops its foe, however many are on the board" {
+  var board = rex_and_bo()
+  for i in 0..1_000 { _ = send(edit board, "ben", "DOG d{i} outside") }
+  _ = send(edit board, "ann", "MOVE rex lobby")
+  expect send(edit board, "ben", each("DOG stray hall", "PASSED k2-door hall stray"))
+    .starts_with("CANCELED ann blocked hall foe_inside stray\nDOG stray hall solo\n")
+}
+
 test "a refused command is told why" {
   var board = rex_and_bo()
   for (line, reason) in [
