@@ -155,7 +155,6 @@ pub proof fn a_sighting_is_accepted(
     and line.words().list() is ["DOG", dog_word, space_word]
     and dog_word == dog
     and space_word == room.name
-  require reports.has_place_for(before.facts, dog)
   claim if run(before, sender, line) returns outcome {
     outcome is :done(after, _) and after.facts.dogs.get(dog)?.space == at
   }
@@ -176,7 +175,7 @@ pub proof fn a_passing_is_accepted(
     and space_word == room.name
   require before.site.gates.get(gate) is some(sides)
     and (sides.one_side == at or sides.other_side == at)
-  require before.facts.handlers.has(sender), reports.has_place_for(before.facts, dog)
+  require before.facts.handlers.has(sender)
   claim if run(before, sender, line) returns outcome {
     outcome is :done(after, _)
       and after.facts.dogs.get(dog)?.space == at

@@ -1,5 +1,5 @@
-// What a report means, for claims only. These definitions share no code with facts.stet, and their
-// limits are the ones in README.md.
+// What a report means, for claims only. These definitions share no code with facts.stet, and the
+// limit on pairs is the one in README.md.
 import ./facts { Dog, Facts, Pair, Report }
 import ./safety { are_foes }
 import ./site { Name, Site, SpaceId, has_space }
@@ -10,10 +10,6 @@ pub spec fn is_on_site(site: Site, report: Report) -> Bool {
   } else {
     true
   }
-}
-
-pub spec fn has_place_for(facts: Facts, dog: Name) -> Bool {
-  facts.dogs.has(dog) or facts.dogs.size < 1_000
 }
 
 // Whether `pair` is how these two dogs are listed, whichever of them was named first.
@@ -28,9 +24,8 @@ pub spec fn is_listed(facts: Facts, one: Name, other: Name) -> Bool {
 // Whether a report has to be accepted. That never depends on whether it's good news.
 pub spec fn is_acceptable(facts: Facts, report: Report) -> Bool {
   match report {
-    :dog_at(dog, _) => has_place_for(facts, dog)
-    :handler_at(handler, _, with_dog) => facts.handlers.has(handler)
-      and if with_dog is some(dog) { has_place_for(facts, dog) }
+    :dog_at(_, _) => true
+    :handler_at(handler, _, _) => facts.handlers.has(handler)
     :gone_home(dog) | :solo(dog, _) => facts.dogs.has(dog)
     :keep_apart(one, other) => facts.dogs.has(one)
       and facts.dogs.has(other)
