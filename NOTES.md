@@ -27,7 +27,7 @@
 - If a report leaves only one of two clearances safe, the older one goes on.
 - A handler may skip or repeat a gate's report, and needs no clearance to send one. If its gate doesn't open on its space, it's refused, since it doesn't say where they are.
 - A dog that's reported apart from its handler ends their clearance, even if it's further along the route. `STAFF` moves only the handler.
-- A report is refused if it names a space that isn't in the site, or a new dog when the board has 1,000.
+- A report is refused if it names a space that isn't in the site.
 - A pair of foes is remembered after a dog goes home, until `ALLOW`. A dog that comes back is solo again.
 - A handheld's lines aren't read while it's owed 256 replies, or 64 KB of them, or while it isn't taking what the server sends.
 - A handler starts outside. One who is removed from `TOKENS` leaves the board at the next start.

@@ -86,7 +86,7 @@ Updates go to every handheld, at any time:
 
 **A handler is cleared only while their handheld is connected and shows their route.** A handheld that's cut off can't hear a cancellation, so it should `PING` every few seconds, and tell its handler to stop if there's no reply. After it reconnects, it should send any report that had no `OK` and is still true.
 
-The limits are 2,000 spaces, of which 200 may be passages or yards, 5,000 gates, 200 handlers, 1,000 dogs and 10,000 pairs of foes. At all of them at once, with every handler on a route of 200 gates, a report takes about 0.4 s.
+The limits are 2,000 spaces, of which 200 may be passages or yards, 5,000 gates, 200 handlers and 10,000 pairs of foes. Dogs have no limit, since a report of one is always accepted. At all of the limits at once, with 1,000 dogs and every handler on a route of 200 gates, a report takes about 0.4 s.
 
 ## What's proved
 
@@ -98,8 +98,8 @@ The limits are 2,000 spaces, of which 200 may be passages or yards, 5,000 gates,
 - A proposed route is refused only if it would break one of these rules. Finding one to propose is only tested.
 
 **Reports.** A report is any command but `HELLO`, `PING`, `MOVE` and `CANCEL`.
-- A `DOG` or `PASSED` line that names a dog and a real space is accepted, and puts the dog there, whatever that breaks. The dog may be new, unless there are 1,000. For `PASSED`, the gate has to open on that space, and the sender has to be on the roster.
-- A report that has been parsed is refused only if it's about an unknown dog, handler or pair, pairs a dog with itself, or would go over a limit.
+- A `DOG` or `PASSED` line that names a dog and a real space is accepted, and puts the dog there, whatever that breaks. The dog may be new. For `PASSED`, the gate has to open on that space, and the sender has to be on the roster.
+- A report that has been parsed is refused only if it's about an unknown dog, handler or pair, pairs a dog with itself, or would go over the limit on pairs.
 - It changes just what it says. So two boarded foes stay foes until `SOCIAL` names one of them or `ALLOW` names both, and a new dog is everyone's foe.
 - Each clearance then goes on along the rest of the same route, or else is listed as ended. It ends only if its handler has arrived, left the route or been parted from the dog, or if it would break a rule beside the older ones that go on. It's listed with the right one of those reasons, but which obstacle that names is only tested.
 

@@ -70,8 +70,11 @@ test "a handler is told why their clearance was canceled" {
 }
 
 test "a new dog is accepted, and stops its foe, however many are on the board" {
-  var board = rex_and_bo()
-  for i in 0..1_000 { _ = send(edit board, "ben", "DOG d{i} outside") }
+  crowd = List.filled_by(1_000, i => "d{i}")
+  var dogs: List<(Str, Str)> = [("rex", "k1")]
+  for dog in crowd { dogs.push((dog, "outside")) }
+
+  var board = board_with(dogs, [("ann", "k1"), ("ben", "k2")])
   _ = send(edit board, "ann", "MOVE rex lobby")
   expect send(edit board, "ben", each("DOG stray hall", "PASSED k2-door hall stray"))
     .starts_with("CANCELED ann blocked hall foe_inside stray\nDOG stray hall solo\n")

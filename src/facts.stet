@@ -4,7 +4,6 @@ import ./refusal { Refusal }
 import ./reports
 import ./site { Name, SpaceId }
 
-pub const max_dogs = 1_000
 pub const max_pairs = 10_000
 
 // A solo dog is kept from every other dog. A new one is solo until someone says that it may mix, so
@@ -63,7 +62,6 @@ fn Facts.place_dog(edit self, name: Name, space: SpaceId) {
     return
   }
 
-  if @dogs.size >= max_dogs { fail Refusal.too_many }
   @dogs[name] = Dog { space }
 }
 

@@ -55,16 +55,16 @@ test "a report about nobody is refused, and changes nothing" {
   expect facts == two_dogs()
 }
 
-test "at the limits, only a new dog or a new pair is refused" {
+test "at the limit on pairs, only a new pair is refused" {
   var facts = Facts([])
   for i in 0..1_000 { facts.record(:dog_at("d{i}", hall)) }
   for i in 0..100 {
     for j in 100..200 { facts.record(:keep_apart("d{i}", "d{j}")) }
   }
 
-  expect facts.record(:dog_at("extra", hall)) fails :too_many
   expect facts.record(:keep_apart("d0", "d1")) fails :too_many
   facts.record(:keep_apart("d100", "d0"))
   facts.record(:dog_at("d0", yard))
-  expect facts.dogs["d0"].space == yard
+  facts.record(:dog_at("extra", hall))
+  expect facts.dogs["d0"].space == yard and facts.dogs["extra"].space == hall
 }

@@ -10,7 +10,7 @@ pub type Refusal =
   | no_such_pair
   | wrong_gate       // The gate doesn't lead into that space.
   | same_dog         // A dog can't be kept apart from itself.
-  | too_many         // There's no room for another dog's name, or for another pair.
+  | too_many         // There's no room for another pair.
   | already_cleared  // A handler has one clearance at a time.
   | dog_taken        // Another handler is cleared to move the dog.
   | not_with_dog     // The handler and the dog are in different spaces.

@@ -92,7 +92,8 @@ with running_server():
         for helper in helpers:
             helper.socket.shutdown(socket.SHUT_RDWR)
     desk.do("PING")  # It has yet to read the updates about all of those.
-    assert desk.send(f"DOG extra {line[0]}") == ["ERR too_many"]
+    assert desk.do(f"DOG extra {line[0]}")[0] == f"DOG extra {line[0]} solo"
+    desk.do("HOME extra")
     assert desk.send(f"APART {dogs[0]} {dogs[1]}") == ["ERR too_many"]
     for handler, kennel in zip(handlers, kennels):
         desk.do(f"STAFF {handler} {kennel}")
