@@ -134,6 +134,12 @@ test "a line that isn't a command closes the connection, and the lines after it 
   })
 }
 
+test "a PING with a stray space or word doesn't close the connection" {
+  with_rex_and_bo(() => {
+    expect send("ann", "PING \nPING 7\nPING\n") == "OK\nERR arguments\nOK\n"
+  })
+}
+
 test "a route stays held when its handheld drops out, until someone cancels it" {
   with_rex_and_bo(() => {
     send_all("ann", ["MOVE rex lobby"])
