@@ -140,6 +140,28 @@ test "a PING with a stray space or word doesn't close the connection" {
   })
 }
 
+test "every command may have spaces around its words, and is only refused for an extra one" {
+  line = each(
+    "PING",
+    "MOVE bo k3",
+    "CANCEL ann",
+    "PASSED k2-door hall bo",
+    "DOG bo k3",
+    "STAFF cat k3",
+    "HOME bo",
+    "SOLO bo",
+    "SOCIAL bo",
+    "APART rex bo",
+    "ALLOW rex bo",
+  )
+  with_rex_and_bo(() => {
+    send_all("ann", ["MOVE - hall"])
+    _ = receive("ben")
+    expect send("ben", "{line} extra\n") == "ERR arguments\n"
+    send_all("ben", [" {line.replace(" ", " \t")} "])
+  })
+}
+
 test "a route stays held when its handheld drops out, until someone cancels it" {
   with_rex_and_bo(() => {
     send_all("ann", ["MOVE rex lobby"])
