@@ -67,7 +67,11 @@ fn Session.take_commands(edit self, edit connection: listener.Connection, handle
 
 // Returns none if the line isn't a command.
 fn carry_out(handler: Name, line: Str) -> Reply? {
-  if line == "PING" { return :ready("OK") }
+  words = line.words().list()
+  if words is ["PING", ..] {
+    return :ready(if words.size == 1 { "OK" } else { "ERR arguments" })
+  }
+
   match live.submit(handler, line) {
     :accepted(version) => :once_saved(version, Clock.monotonic() + max_wait_for_save)
     :refused(:unknown, _) => none
