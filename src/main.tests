@@ -450,6 +450,16 @@ test "a shutdown that can't save says so" {
   })
 }
 
+test "a shutdown doesn't hang on a disk that's stuck" {
+  with_rex_and_bo(() => {
+    set_disk_fault(:slow(2h))
+    expect send("ben", "DOG bo hall\n").ends_with("OK unsaved\n")
+    since = checkpoint()
+    send_sigterm()
+    expect since.exit_codes() == [1] and checkpoint().at - since.at < 15_000
+  })
+}
+
 test "a route that an edit of the site dropped doesn't come back when the edit is undone" {
   with_rex_and_bo(() => {
     send_all("ann", ["MOVE rex lobby"])
