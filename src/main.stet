@@ -16,6 +16,7 @@ import ./site { Name, Plan, Site }
 import ./talk
 
 const max_handlers = 200
+const max_wait_for_last_save = 5s
 
 // The board is only reached by a handheld's connection, which has to sign in, and by saving it.
 claim never uses Live except [talk.handle_connection, live.keep_saving, live.save]
@@ -60,7 +61,7 @@ fn serve(address: net.Address, tokens: config.Tokens) {
     background: live.keep_saving,
   )
   if not has_listened { tasks.quit(1) }
-  if not live.save() {
+  if not tasks.limit_waits(max_wait_for_last_save, live.save) {
     fail config.exit_error(1, "the latest changes weren't saved")
   }
 }

@@ -460,6 +460,20 @@ test "a shutdown doesn't hang on a disk that's stuck" {
   })
 }
 
+test "a shutdown waits for a disk that's only slow" {
+  with_rex_and_bo(() => {
+    set_disk_fault(:slow(2s))
+    expect send("ben", "DOG bo hall\n").ends_with("OK unsaved\n")
+    since = checkpoint()
+    send_sigterm()
+    expect since.exit_codes() == [0]
+
+    set_disk_fault(:ok)
+    start([])
+    expect sign_in("cat").contains("DOG bo hall social\n")
+  })
+}
+
 test "a route that an edit of the site dropped doesn't come back when the edit is undone" {
   with_rex_and_bo(() => {
     send_all("ann", ["MOVE rex lobby"])
