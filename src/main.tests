@@ -94,6 +94,14 @@ test "the server won't start with a bad site file or a bad handler's name" {
   })
 }
 
+test "a token that's been put in a name's place isn't logged" {
+  with_server(() => {
+    secret = "U2VjcmV0U2VjcmV0U2VjcmV0"
+    result = run_command("TOKENS={secret}:ann --listen 127.0.0.1:8091 --site site.json")
+    expect result.exit_code == 2 and not result.stderr.contains(secret)
+  })
+}
+
 test "the server won't start with more than 200 handlers" {
   with_server(() => {
     many = List.filled_by(201, i => "h{i}:{i}-0123456789abcdef").join(",")
