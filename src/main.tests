@@ -94,10 +94,13 @@ test "the server won't start with a bad site file or a bad handler's name" {
   })
 }
 
-test "a token that's been put in a name's place isn't logged" {
+test "a token isn't logged, wherever it's put in a bad TOKENS" {
   with_server(() => {
     secret = "U2VjcmV0U2VjcmV0U2VjcmV0"
-    result = run_command("TOKENS={secret}:ann --listen 127.0.0.1:8091 --site site.json")
+    parts = ["Ann", secret, ""]
+    (name, token) = (each(parts), each(parts))
+    pairs: Text = each("{name}:{token}", "ben:{secret},{name}:{token}", "{name},{token}")
+    result = run_command("TOKENS={pairs} --listen 127.0.0.1:8091 --site site.json")
     expect result.exit_code == 2 and not result.stderr.contains(secret)
   })
 }
