@@ -39,8 +39,12 @@ fn roster(tokens: config.Tokens) -> List<Name> {
     fail config.exit_error(2, "TOKENS may have {max_handlers} handlers at most")
   }
 
+  // A bad name isn't quoted, since it may be a token in the wrong place.
   names.map(name => {
-    Name.of(name) else fail config.exit_error(2, "in TOKENS, {name} isn't a valid name")
+    Name.of(name) else fail config.exit_error(
+      2,
+      "in TOKENS, a handler's name isn't a valid name: use 1 to 32 of a-z, 0-9 and -, and don't begin with -",
+    )
   })
 }
 
