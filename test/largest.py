@@ -1,7 +1,7 @@
 #!/usr/bin/env python3
 # Runs the built server at all of its limits at once: the largest site, the longest names and
-# routes, and every handler connected and cleared. Then it kills the server and starts it again.
-# The test runner sets PROGRAM and PORT.
+# routes, and every handler connected and cleared. Then it kills the server and starts it again,
+# and last of all starts it with little memory. The test runner sets PROGRAM and PORT.
 import contextlib, json, os, socket, subprocess, time
 
 PORT = int(os.environ["PORT"])
@@ -28,11 +28,11 @@ with open("site.json", "w") as file:
 
 
 @contextlib.contextmanager
-def running_server():
+def running_server(**settings):
     tokens = ",".join(f"{name}:token-{name}" for name in handlers)
     server = subprocess.Popen(
         [os.environ["PROGRAM"], "--listen", f"127.0.0.1:{PORT}", "--site", "site.json"],
-        env={**os.environ, "TOKENS": tokens}, stdout=subprocess.PIPE)
+        env={**os.environ, "TOKENS": tokens, **settings}, stdout=subprocess.PIPE)
     try:
         assert server.stdout.readline().startswith(b"listening")
         yield server
@@ -126,3 +126,18 @@ with running_server() as server:
 
     server.terminate()
     assert server.wait(20) == 0
+
+# There's memory for a few copies of the board, and far more handhelds than that are slow to read it.
+with running_server(STET_MEMORY="64M"), contextlib.ExitStack() as slow_handhelds:
+    desk, walker = Handheld(handlers[0]), Handheld(handlers[-1])
+    for handler in handlers[1:-1]:
+        slow = slow_handhelds.enter_context(socket.socket())
+        slow.setsockopt(socket.SOL_SOCKET, socket.SO_RCVBUF, 4096)
+        with contextlib.suppress(ConnectionError):  # A full server may turn it away.
+            slow.connect(("127.0.0.1", PORT))
+            slow.sendall(f"HELLO token-{handler}\n".encode())
+        time.sleep(0.01)
+
+    with timed("a report that cancels the rest, while memory is short"):
+        desk.do(f"DOG stray {line[-1]}")
+    assert count(walker.read_until("DOG"), "CANCELED") == 100
