@@ -30,6 +30,7 @@
 - A report is refused if it names a space that isn't in the site.
 - A pair of foes is remembered after a dog goes home, until `ALLOW`. A dog that comes back is solo again.
 - A handheld's lines aren't read while it's owed 256 replies, or 64 KB of them, or while it isn't taking what the server sends.
+- If memory is short, a handheld that needs a large board waits for it, and may get `ERR try_later`, or be cut off if it stops reading.
 - A handler starts outside. One who is removed from `TOKENS` leaves the board at the next start.
 - If the site file is edited, the next start drops any route that's no longer possible or safe, and puts a handler whose space has gone outside. It refuses to start if a dog's space has gone.
 - A shutdown gives the disk 5 s to save the latest changes. If it can't, the server says so and exits with 1.

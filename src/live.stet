@@ -73,18 +73,35 @@ pub fn catch_up(shown: Int?) -> CatchUp {
   })
 }
 
+// No less than the size of the lines that `catch_up` would now return.
+pub fn max_catch_up_size(shown: Int?) -> Int {
+  shared_state.read(Live, state => state.max_size_after(shown))
+}
+
 fn State.lines_after(self, shown: Int?) -> Text {
+  start = @first_missed(shown) else return updates.whole_board(@board.value)
+  var lines = ""
+  for index in start..@recent.size() { lines.add(@recent_lines(index)) }
+
+  lines
+}
+
+fn State.max_size_after(self, shown: Int?) -> Int {
+  start = @first_missed(shown) else return updates.max_whole_board_size(@board.value)
+  var size = 0
+  for index in start..@recent.size() { size += @recent_lines(index).size }
+
+  size
+}
+
+// Where in `recent` the updates that a handheld has missed begin, if they're all there.
+fn State.first_missed(self, shown: Int?) -> Size? {
   oldest_known = @version - @recent.size()
-  if shown is some(start) and start >= oldest_known {
-    var lines = ""
-    for index in start - oldest_known..@recent.size() {
-      lines.add(@recent.get(index) else panic("the index is in range"))
-    }
+  Size.of((try shown) - oldest_known)
+}
 
-    return lines
-  }
-
-  updates.whole_board(@board.value)
+fn State.recent_lines(self, index: Int) -> Str {
+  @recent.get(index) else panic("the index is in range")
 }
 
 // ## Saving

@@ -10,4 +10,7 @@ test "a handheld is sent what it missed, or the whole board if that's too much" 
   expect catch_up(44).lines == List.filled_by(256, i => "DOG d{44 + i} hall solo\n").join("")
   expect catch_up(43) == catch_up(none)
   expect catch_up(none).lines.starts_with("BOARD\n") and catch_up(none).lines.count("DOG ") == 300
+
+  shown: Int? = each(none, 43, 44, 298, 300)
+  expect catch_up(shown).lines.size <= max_catch_up_size(shown)
 }

@@ -19,7 +19,7 @@ pub const options: listener.Options = listener.Options {
   read_timeout: 30s,
   shutdown_timeout: 4s,
   files_per_connection: 0,
-  memory_per_connection: 1 << 20,  // A large board, while it's being sent.
+  memory_per_connection: 1 << 20,  // A large board takes more, which `send_news` waits for.
 }
 
 type Reply = ready(Text) | once_saved(version: Int, deadline: MonotonicTime)
@@ -34,9 +34,16 @@ pub fn handle_connection(edit connection: listener.Connection, tokens: config.To
   // Nothing reads or changes the board for a client that hasn't signed in, or in another's name.
   claim before live.submit(sender, _) { last sign_in returned signed_in and signed_in == sender }
   claim before live.catch_up(_) { sign_in returned some(_) }
+  claim before live.max_catch_up_size(_) { sign_in returned some(_) }
   claim before live.version() { sign_in returned some(_) }
   claim before live.save_status(_) { sign_in returned some(_) }
-  claim never uses Live except [live.submit, live.catch_up, live.version, live.save_status]
+  claim never uses Live except [
+    live.submit,
+    live.catch_up,
+    live.max_catch_up_size,
+    live.version,
+    live.save_status,
+  ]
 
   handler = sign_in(edit connection, tokens) else return
   connection.idle_timeout = forever  // A handheld may only listen. TCP keepalive drops a dead one.
@@ -112,6 +119,11 @@ fn Session.send_every_reply(edit self, edit connection: listener.Connection) {
 
 // The updates go first, so a handheld that has its reply shows what the command did.
 fn Session.send_news(edit self, edit connection: listener.Connection) {
+  // Copies of a large board mustn't use up the memory that a report needs. Building one takes up to
+  // three times its size.
+  needed = 3 * live.max_catch_up_size(@shown)
+  if needed > options.memory_per_connection { connection.reserve_memory(needed) }
+
   news = live.catch_up(@shown)
   @shown = news.version
   connection.send(news.lines)

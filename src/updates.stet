@@ -13,6 +13,22 @@ pub fn whole_board(board: Board) -> Text {
   "BOARD\n{site_map(site)}{news(site, Facts {}, board.facts)}{new_routes(board, [])}READY\n"
 }
 
+// No less than the size of `whole_board`, and much quicker to work out.
+pub fn max_whole_board_size(board: Board) -> Int {
+  word = 33  // The longest name, and a space.
+  site = board.site.value
+  facts = board.facts
+  lines = 2
+    + site.spaces.size
+    + site.gates.size
+    + facts.dogs.size
+    + facts.handlers.size
+    + facts.apart.size
+    + board.clearances.size
+  gates_on_routes = board.clearances.sum(clearance => clearance.through.size + 1)
+  lines * ("ROUTE ".size + 3 * word) + gates_on_routes * 2 * word
+}
+
 // What one command changed. The endings come first, since they're what tells a handler to stop.
 pub fn between(before: Board, after: Board, endings: [Ending]) -> Text {
   proved require every ending in endings {

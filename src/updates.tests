@@ -1,4 +1,5 @@
 import ./example { at, board_with, route }
+import ./site { GatePlan, Name, Plan, SpaceId, YardPlan }
 
 test "the whole board has the dogs, the handlers, the pairs and the routes" {
   var board = board_with([("rex", "k1")], [("ann", "k1"), ("ben", "lobby")])
@@ -17,6 +18,38 @@ test "the whole board has the dogs, the handlers, the pairs and the routes" {
     READY
 
     """)
+}
+
+type Few = Int where 2 <= it <= 12
+
+fn longest_name(number: Int) -> Name { number.zero_pad(32) }
+
+test "the whole board is no larger than expected" (yards: Few, gates_each: Few, walks: Few) {
+  plan = Plan {
+    kennels: [],
+    passages: [],
+    yards: List.filled_by(yards, i => YardPlan {
+      name: longest_name(i),
+      capacity: 1_000,
+      dogs_per_handler: 1_000,
+    }),
+    gates: List.filled_by((yards - 1) * gates_each, i => GatePlan {
+      name: longest_name(i),
+      between: (longest_name(i / gates_each), longest_name(i / gates_each + 1)),
+    }),
+  }
+
+  names = List.filled_by(walks, longest_name)
+  path = List.filled_by(yards, i => SpaceId(i + 1))
+  var board = Board(Site(plan), Facts(names))
+  for name in names {
+    _ = board.record(:handler_at(name, path[0], name))
+    _ = board.record(:solo(name, false))
+    expect board.admit(Clearance(name, name, path)) == []
+  }
+
+  size = whole_board(board).size
+  expect size <= max_whole_board_size(board) <= 2 * size
 }
 
 test "an update has only what changed, and begins with who has to stop" {
