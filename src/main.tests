@@ -419,6 +419,20 @@ test "a client that's owed many replies is read no further until it has had them
   })
 }
 
+test "a client that's owed long replies is read no further until it has had them" {
+  with_rex_and_bo(() => {
+    for i in 0..20 { send_all("ben", ["DOG {i.zero_pad(32)} hall"]) }
+    set_disk_fault(:slow(20s))
+
+    // Each refusal names all of those dogs twice.
+    burst = "DOG rex k3\n{"MOVE bo hall\n".repeat(50)}DOG rex k1\n"
+    expect write_bytes("ben", burst, 50ms).bytes() == "DOG rex k3 social\n"
+    wait(2s)
+    rest = receive("ben")
+    expect rest.count("ERR blocked\n") == 50 and rest.contains("DOG rex k1 social\n")
+  })
+}
+
 test "a shutdown answers the lines that were waiting for the disk" {
   with_rex_and_bo(() => {
     set_disk_fault(:slow(400ms))

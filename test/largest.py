@@ -124,6 +124,12 @@ with running_server() as server:
     assert handhelds[1].send(f"MOVE {dogs[1]} {line[-1]}") == [
         f"FIRST {line[-1]} foe_inside {dogs[-1]}", "ERR blocked"]
 
+    # A client that has closed its sending side, which a scene can't do, still gets its replies.
+    last = Handheld(handlers[0])
+    last.socket.sendall(f"SOLO {dogs[500]}\nSOCIAL {dogs[500]}\n".encode())
+    last.socket.shutdown(socket.SHUT_WR)
+    assert count(last.input.readlines(), "OK") == 2
+
     server.terminate()
     assert server.wait(20) == 0
 
