@@ -182,3 +182,34 @@ pub proof fn a_passing_is_accepted(
       and after.facts.handlers.get(sender) == at
   }
 }
+
+// ## MOVE and CANCEL are about whoever their line names
+
+// If the dog were left out, its handler would be cleared to walk it into a foe.
+pub proof fn a_move_is_for_what_it_names(
+  before: Board,
+  sender: Name,
+  line: Str,
+  dog: Name,
+  to: SpaceId,
+) {
+  require before.site.spaces.get(Int(to)) is some(room)
+    and line.words().list() is ["MOVE", dog_word, space_word]
+    and dog_word == dog
+    and space_word == room.name
+  claim if run(before, sender, line) returns outcome and outcome is :done(after, _) {
+    after.clearances.last() is some(added)
+      and added.handler == sender
+      and added.dog == dog
+      and added.to == to
+  }
+}
+
+pub proof fn a_cancel_stops_whom_it_names(before: Board, sender: Name, line: Str, handler: Name) {
+  require line.words().list() is ["CANCEL", handler_word] and handler_word == handler
+  require before.clearances.any(clearance => clearance.handler == handler)
+  claim if run(before, sender, line) returns outcome {
+    outcome is :done(after, _)
+      and after.clearances == before.clearances.filter(other => other.handler != handler)
+  }
+}
