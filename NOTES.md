@@ -3,7 +3,12 @@
 ## Open questions about the spec
 - **What is "understaffed"?** The spec gives no measure. Each yard has a number of dogs that one handler may watch, and it's understaffed when it has more dogs than its handlers may. So the only handler in a yard can't take one of two dogs home until someone else has come.
 - **Who may do what?** The spec names no roles. Anyone who has signed in may report on any dog or handler, cancel any clearance, and say which dogs must stay apart.
-- **Is a report of a dog that nobody checked in accepted?** Yes. It joins the board, and is kept from every other dog until someone says that it may mix. So a misspelled name adds a dog, which `HOME` removes.
+- **Is a report of a dog that nobody checked in accepted?** Yes. It joins the board, and is kept from every other dog until someone says that it may mix. So a misspelled name adds a dog, which `HOME` removes. Nothing limits their number, so a faulty handheld could slow the server and in the end fill its memory. A limit would mean refusing a true report.
+- **Should signing in close that handler's older connections?** It doesn't, so a handler may use two handhelds. But a report that's delayed on an old connection then overwrites a newer one, and a foe can be cleared into the space where the dog really is. Closing them would prevent that.
+- **Should clearances outlast a restart?** They do. But if a report got `OK unsaved` and the server then crashed, a route that it canceled is shown again until the report is resent. The alternative is to cancel every route at each start, which frees spaces that a dog may be halfway into.
+- **Is a `PASSED` with an unknown or wrong gate a report of where a dog really is?** It's refused and cancels nothing, since either the gate or the space is wrong, and the handler can send `DOG`. The alternative is to believe the space.
+- **When may a pair of foes be forgotten?** Only at `ALLOW`, so the pairs of dogs that have gone home add up. At 10,000, `APART` is refused, and staff have to use `SOLO` or remove old pairs. Forgetting the oldest would leave a returning dog unprotected.
+- **How large is a real site, and how late may a cancellation be?** Every report checks every route again, which is simple and proved, but slow near the limits. README.md has the times. The alternatives are lower limits, or checking only the routes that a report touches.
 
 ## Rules that must always hold
 1. No cleared route takes a dog into a space where a dog that it must stay apart from is, or is cleared to go.
@@ -16,6 +21,7 @@
 8. A report changes only what it says. Foes stay foes until someone says otherwise.
 9. A cleared route follows the gates, and leaves out no space on its way.
 10. A client who hasn't signed in can't see or change the board.
+11. A report and its cancellations don't wait for the disk, unless its sender is owed too many replies (below).
 
 ## Other rules
 - A clearance holds all that's left of its route, and frees each space when the handler reports the next. It doesn't expire, and outlasts a lost connection or a restart.

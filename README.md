@@ -84,9 +84,11 @@ Updates go to every handheld, at any time:
 | `ARRIVED handler` | That route is finished. |
 | `CANCELED handler why` | Stop. The reason is `off_route`, `separated` (from the dog), `by handler`, or `blocked` and the words of a `FIRST` line, without a full space's dogs. |
 
-**A handler is cleared only while their handheld is connected and shows their route.** A handheld that's cut off can't hear a cancellation, so it should `PING` every few seconds, and tell its handler to stop if there's no reply. After it reconnects, it should send any report that had no `OK` and is still true.
+**A handler is cleared only while their handheld is connected and shows their route.** A handheld that's cut off can't hear a cancellation, so it should `PING` every few seconds, and tell its handler to stop if there's no reply. After it reconnects, it should send any report that's still true and had no reply, or had `OK unsaved`. It should reset its old connection first, so that a report that's stuck there can't arrive after a newer one.
 
-The limits are 2,000 spaces, of which 200 may be passages or yards, 5,000 gates, 200 handlers and 10,000 pairs of foes. Dogs have no limit, since a report of one is always accepted. At all of the limits at once, with 1,000 dogs and every handler on a route of 200 gates, a report takes about 0.4 s.
+The limits are 2,000 spaces, of which 200 may be passages or yards, 5,000 gates, 200 handlers and 10,000 pairs of foes. Dogs have no limit, since a report of one is always accepted. At all of the limits at once, with 1,000 dogs and every handler on a route of 200 gates, a report takes about 0.3 s. Reports take turns, so if all 200 handlers then report at once, a cancellation can be 50 s late. With 50 handlers on routes of 20 gates, that's 0.15 s.
+
+Give the server 2 MB of memory for each connection, and at least 32 MB.
 
 ## What's proved
 
@@ -103,9 +105,9 @@ The limits are 2,000 spaces, of which 200 may be passages or yards, 5,000 gates,
 - It changes just what it says. So two boarded foes stay foes until `SOCIAL` names one of them or `ALLOW` names both, and a new dog is everyone's foe.
 - Each clearance then goes on along the rest of the same route, or else is listed as ended. It ends only if its handler has arrived, left the route or been parted from the dog, or if it would break a rule beside the older ones that go on. It's listed with the right one of those reasons, but which obstacle that names is only tested.
 
-**Other commands.** A `MOVE` that's accepted adds one clearance, for that handler, dog and space. `CANCEL` removes the named handler's if they have one. Neither changes anything else on the board.
+**Other commands.** A `MOVE` that's accepted adds one clearance, for that handler, dog and space. `CANCEL` removes the named handler's if they have one. Neither changes anything else on the board. Parsing a `MOVE` that has no dog is only tested.
 
-**Panics.** After signing in, no line but a `MOVE` can cause a panic while it's parsed, carried out and turned into updates, and nor can writing out the whole board. That leaves out the search for a route, and the code that shares the board, sends it and saves it.
+**Panics.** After signing in, no line but a `MOVE` can cause a panic while it's parsed, carried out and turned into updates, and nor can writing out the whole board. That leaves out the search for a route, and the code that answers `PING`, shares the board, sends it and saves it.
 
 **Signing in.** A connection doesn't read or change the board until its token has been accepted, and then sends commands only in the name of that token's owner. Checking the token is a library's job.
 
@@ -119,10 +121,10 @@ The proofs take the site as it was read, and the positions that staff have repor
   - that the `FIRST` lines are exactly what blocks a route that needs the fewest moves, and that doing as they say unblocks it
   - that a saved board reads back the same
 - By examples: the obstacle in a `CANCELED` line, bad commands, bad or edited site files, and choosing the longest possible route.
-- On a simulated network and disk: signing in, handlers who work at once and all see the same board, a handheld that stops reading, a slow or failing disk, and that what got `OK` survives a crash.
-- With the built server: all of the limits at once.
+- On a simulated network and disk: signing in, handlers who work at once and all see the same board, a handheld that stops reading, that a slow or failing disk holds up no report and no shutdown, and that what got `OK` survives a crash.
+- With the built server: all of the limits at once, and that a report gets through while slow handhelds use up the connections and the spare memory.
 
-Nothing tests what happens when the server is short of memory or connections.
+Nothing tests what happens when the board itself nearly fills the memory. A command can then end its connection with no reply.
 
 ## The code
 
