@@ -36,8 +36,13 @@ fn send(connection: Str, text: Str) -> Text {
   reply.bytes().utf8_lossy()
 }
 
-// Opens a connection that's named after the handler, and returns the board that it's sent.
-fn sign_in(handler: Str) -> Text { send(handler, "HELLO {handler}-0123456789abcdef\n") }
+// Opens the connection, and returns the board that it's sent.
+fn sign_in_on(connection: Str, handler: Str) -> Text {
+  send(connection, "HELLO {handler}-0123456789abcdef\n")
+}
+
+// The connection is named after the handler.
+fn sign_in(handler: Str) -> Text { sign_in_on(handler, handler) }
 
 fn receive(connection: Str) -> Text { write_bytes(connection, "", 1s).bytes().utf8_lossy() }
 
@@ -548,5 +553,22 @@ test "the server won't start if the site file has lost a space that a dog is in"
     write_file("site.json", example.site_file.utf8_lossy().replace("k2", "k9"))
     result = run_command("--listen 127.0.0.1:8090 --site site.json")
     expect result.exit_code == 2 and result.stderr.contains("no longer in the site file")
+  })
+}
+
+// ## Signing in again
+
+test "a report that was held up on an old connection doesn't hide a dog" {
+  with_server(() => {
+    _ = sign_in("ben")
+    send_all("ben", ["DOG rex k1", "DOG bo k2", "STAFF ben k2"])
+    _ = sign_in_on("old", "ann")
+    _ = write_bytes("old", "DOG rex k1", 50ms)
+    _ = sign_in_on("new", "ann")
+    send_all("new", ["DOG rex hall"])
+    _ = write_bytes("old", "\n", 50ms)
+
+    _ = receive("ben")
+    expect send("ben", "MOVE bo meadow\n") == "FIRST hall foe_inside rex\nERR blocked\n"
   })
 }
