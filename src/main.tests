@@ -9,6 +9,7 @@ import ./board { Board }
 import ./commands
 import ./example
 import ./model { Handheld }
+import ./site { Name }
 import ./updates
 
 with scenarios
@@ -59,6 +60,14 @@ fn with_rex_and_bo(scenario: fn()) {
     _ = sign_in("ben")
     scenario()
   })
+}
+
+// The board that `with_rex_and_bo` sets up.
+fn board_with_rex_and_bo() -> Board {
+  example.board_with(
+    [("rex", "k1"), ("bo", "k2")],
+    [("ann", "k1"), ("ben", "k2"), ("cat", "outside")],
+  )
 }
 
 test "a handheld that signs in is sent the map" {
@@ -354,10 +363,19 @@ test "a report isn't held up while its sender's earlier ones wait for a slow dis
 
 type DiskState = working | slow | stuck | full
 
-// Carries out Ben's line on a board that no disk or network is behind, and returns its reply.
-fn reply_to_ben(edit board: Board, line: Str, disk: DiskState) -> Text {
+fn set_disk(disk: DiskState) {
+  match disk {
+    :working => {}
+    :slow => set_disk_fault(:slow(400ms), optional: true)
+    :stuck => set_disk_fault(:slow(20s), optional: true)
+    :full => set_disk_fault(:full, optional: true)
+  }
+}
+
+// Carries out a line on a board that no disk or network is behind, and returns its reply.
+fn reply_to(edit board: Board, sender: Name, line: Str, disk: DiskState) -> Text {
   if line == "PING" { return "OK\n" }
-  match commands.run(board, "ben", line) {
+  match commands.run(board, sender, line) {
     :refused(reason, details) => "{details}ERR {reason.name}\n"
     :done(after, _) => {
       board = after
@@ -370,17 +388,9 @@ test "whatever the disk does, each line acts as it arrives, and is answered in o
   set_time_limit(120s)
   disk = each(DiskState.all)
   with_rex_and_bo(() => {
-    var board = example.board_with(
-      [("rex", "k1"), ("bo", "k2")],
-      [("ann", "k1"), ("ben", "k2"), ("cat", "outside")],
-    )
+    var board = board_with_rex_and_bo()
     var rng = random.new(seed), told_cat = sign_in("cat"), told_ben = "", replies = ""
-    match disk {
-      :working => {}
-      :slow => set_disk_fault(:slow(400ms), optional: true)
-      :stuck => set_disk_fault(:slow(20s), optional: true)
-      :full => set_disk_fault(:full, optional: true)
-    }
+    set_disk(disk)
 
     // A piece may have several lines, and may end partway through one.
     text = List.filled_by(2, _ => busy_commands(edit rng, "ben", "bo").join("")).join("PING\n")
@@ -391,7 +401,7 @@ test "whatever the disk does, each line acts as it arrives, and is answered in o
       told_cat.add(write_bytes("cat", "", 10ms).bytes().utf8_lossy())
       sent = end
       for line in text.lines()[carried_out..text[..sent].count("\n")] {
-        replies.add(reply_to_ben(edit board, line, disk))
+        replies.add(reply_to(edit board, "ben", line, disk))
         carried_out += 1
       }
 
@@ -570,5 +580,76 @@ test "a report that was held up on an old connection doesn't hide a dog" {
 
     _ = receive("ben")
     expect send("ben", "MOVE bo meadow\n") == "FIRST hall foe_inside rex\nERR blocked\n"
+  })
+}
+
+// One of a handler's connections, with the replies that it should get and all that it has got.
+type Link {
+  name: Text,
+  handler: Name,
+  is_latest: Bool = true,
+  held_up: Text? = none,  // A command that has been sent without its line ending.
+  expected: Text = "",
+  received: Text = "",
+  is_closed: Bool = false,
+}
+
+fn Link.write(edit self, text: Str) {
+  if @is_closed { return }
+  reply = write_bytes(@name, text, 10ms)
+  @received.add(reply.bytes().utf8_lossy())
+  @is_closed = reply.is_closed()
+}
+
+fn open_link(edit links: List<Link>, handler: Name) {
+  for edit older in links {
+    if older.handler == handler and older.is_latest {
+      older.is_latest = false
+      older.expected.add("ERR replaced\n")
+    }
+  }
+
+  var link = Link { name: "link {links.size}", handler, expected: "OK {handler}\n" }
+  link.write("HELLO {handler}-0123456789abcdef\n")
+  links.push(link)
+}
+
+test "whatever the disk does, the board follows only each handler's latest connection" (seed: u64) {
+  set_time_limit(120s)
+  disk = each(DiskState.all)
+  with_rex_and_bo(() => {
+    var board = board_with_rex_and_bo(), links = List<Link>()
+    var rng = random.new(seed), told_cat = sign_in("cat")
+    set_disk(disk)
+
+    for step in 0..16 {
+      if links.is_empty() or rng.below(4) == 0 {
+        open_link(edit links, if rng.below(3) == 0 { "ben" } else { "ann" })
+        expect shown_after(links[links.size - 1].received)
+          == shown_after(updates.whole_board(board))
+      } else if rng.below(8) == 0 {
+        expect sign_in_on("stranger {step}", "nobody") == "ERR sign_in\n"
+      } else {
+        // The end of one command arrives, and the end of the next is held up.
+        edit link = links[rng.below(links.size)]
+        dog = if link.handler == "ann" { "rex" } else { "bo" }
+        next = busy_commands(edit rng, link.handler, dog)[0].replace("\n", "")
+        arriving = replace(edit link.held_up, next)
+        link.write(if arriving is none { next } else { "\n{next}" })
+        if arriving is some(line) and link.is_latest {
+          link.expected.add(reply_to(edit board, link.handler, line, disk))
+        }
+      }
+
+      told_cat.add(write_bytes("cat", "", 10ms).bytes().utf8_lossy())
+      expect shown_after(told_cat) == shown_after(updates.whole_board(board))
+    }
+
+    wait(1s)
+    for edit link in links {
+      link.write("")
+      expect link.received.lines().filter(is_reply) == link.expected.lines()
+      expect link.is_closed != link.is_latest
+    }
   })
 }
