@@ -4,7 +4,6 @@
 - **What is "understaffed"?** The spec gives no measure. Each yard has a number of dogs that one handler may watch, and it's understaffed when it has more dogs than its handlers may. So the only handler in a yard can't take one of two dogs home until someone else has come.
 - **Who may do what?** The spec names no roles. Anyone who has signed in may report on any dog or handler, cancel any clearance, and say which dogs must stay apart.
 - **Is a report of a dog that nobody checked in accepted?** Yes. It joins the board, and is kept from every other dog until someone says that it may mix. So a misspelled name adds a dog, which `HOME` removes. Nothing limits their number, so a faulty handheld could slow the server and in the end fill its memory. A limit would mean refusing a true report.
-- **Should signing in close that handler's older connections?** It doesn't, so a handler may use two handhelds. But a report that's delayed on an old connection then overwrites a newer one, and a foe can be cleared into the space where the dog really is. Closing them would prevent that.
 - **Should clearances outlast a restart?** They do. But if a report got `OK unsaved` and the server then crashed, a route that it canceled is shown again until the report is resent. The alternative is to cancel every route at each start, which frees spaces that a dog may be halfway into.
 - **Is a `PASSED` with an unknown or wrong gate a report of where a dog really is?** It's refused and cancels nothing, since either the gate or the space is wrong, and the handler can send `DOG`. The alternative is to believe the space.
 - **When may a pair of foes be forgotten?** Only at `ALLOW`, so the pairs of dogs that have gone home add up. At 10,000, `APART` is refused, and staff have to use `SOLO` or remove old pairs. Forgetting the oldest would leave a returning dog unprotected.
@@ -22,6 +21,9 @@
 9. A cleared route follows the gates, and leaves out no space on its way.
 10. A client who hasn't signed in can't see or change the board.
 11. A report and its cancellations don't wait for the disk, unless its sender is owed too many replies (below).
+12. Once a handler has signed in again, nothing from their old connection changes the board.
+13. Only a sign-in with a handler's own token replaces their connection, and it cancels no route.
+14. A command that was carried out is never answered with `ERR`.
 
 ## Other rules
 - A clearance holds all that's left of its route, and frees each space when the handler reports the next. It doesn't expire, and outlasts a lost connection or a restart.
@@ -36,6 +38,8 @@
 - A report is refused if it names a space that isn't in the site.
 - A pair of foes is remembered after a dog goes home, until `ALLOW`. A dog that comes back is solo again.
 - A handheld's lines aren't read while it's owed 256 replies, or 64 KB of them, or while it isn't taking what the server sends.
+- A replaced connection is still sent updates while its last replies wait for the disk. Its lines that weren't carried out get no replies of their own.
+- Two tokens with the same name are one handler, so a sign-in with either replaces the other's connection.
 - If memory is short, a handheld that needs a large board waits for it, and may get `ERR try_later`, or be cut off if it stops reading.
 - A handler starts outside. One who is removed from `TOKENS` leaves the board at the next start.
 - If the site file is edited, the next start drops any route that's no longer possible or safe, and puts a handler whose space has gone outside. It refuses to start if a dog's space has gone.

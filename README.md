@@ -48,7 +48,7 @@ Each message is one line of words. Where a command or a route has no dog, it has
 
 | Command | Meaning |
 |-|-|
-| `HELLO token` | Signs in, and has to come first. The reply is `OK name`, and then the board. |
+| `HELLO token` | Signs in, and has to come first. The reply is `OK name`, and then the board. It replaces that handler's older connection. |
 | `MOVE dog space` | Asks to take a dog from the space that you're both in. |
 | `PASSED gate space dog` | Reports that you've gone through a gate into that space, with that dog. |
 | `DOG dog space`, `STAFF handler space` | Reports where a dog or a handler really is. A new dog is checked in. |
@@ -61,7 +61,7 @@ Each message is one line of words. Where a command or a route has no dog, it has
 Each command is carried out as it arrives, so a handheld needn't wait between them. Each gets one reply, in order, and after any updates that it caused:
 - `OK` means that it was carried out and saved.
 - `OK unsaved` means that it was carried out, but the disk is slow or failing. The server keeps trying to save it, and it's lost if the server stops before then.
-- `ERR word` means that nothing changed. [src/refusal.stet](src/refusal.stet) lists the words. `ERR unknown`, `ERR sign_in`, `ERR try_later` and `ERR too_long` (over 512 bytes) close the connection.
+- `ERR word` means that nothing changed. [src/refusal.stet](src/refusal.stet) lists the words. `ERR unknown`, `ERR sign_in`, `ERR replaced`, `ERR try_later` and `ERR too_long` (over 512 bytes) close the connection.
 
 Before `ERR blocked` comes a line for each thing that must move:
 
@@ -84,7 +84,12 @@ Updates go to every handheld, at any time:
 | `ARRIVED handler` | That route is finished. |
 | `CANCELED handler why` | Stop. The reason is `off_route`, `separated` (from the dog), `by handler`, or `blocked` and the words of a `FIRST` line, without a full space's dogs. |
 
-**A handler is cleared only while their handheld is connected and shows their route.** A handheld that's cut off can't hear a cancellation, so it should `PING` every few seconds, and tell its handler to stop if there's no reply. After it reconnects, it should send any report that's still true and had no reply, or had `OK unsaved`. It should reset its old connection first, so that a report that's stuck there can't arrive after a newer one.
+**A handler is cleared only while their handheld is connected and shows their route.** A handheld that's cut off can't hear a cancellation, so it should `PING` every few seconds, and tell its handler to stop if there's no reply. After it reconnects, it should send any report that's still true and had no reply, or had `OK unsaved`.
+
+**A handler has one connection at a time, and the latest sign-in wins.** Once it has had `OK name`, nothing more from their older connections is carried out, even if it has already arrived. What they had carried out stands, and the handler keeps their route. The old connection gets the replies to those commands, then `ERR replaced`, and is closed. If it isn't reading, it's closed within about a minute, since the server gives up on a handheld that takes nothing for 60 s.
+- A handheld that gets `ERR replaced` shouldn't sign in again by itself, or two devices would keep replacing each other.
+- A second device, such as a desk screen, needs a name of its own in `TOKENS`.
+- The server goes by the order of arrival. So one handler's late report can still overwrite another's newer one. A late `HELLO` counts as the latest too, so a handheld should wait for `OK name` before it reports.
 
 The limits are 2,000 spaces, of which 200 may be passages or yards, 5,000 gates, 200 handlers and 10,000 pairs of foes. Dogs have no limit, since a report of one is always accepted. At all of the limits at once, with 1,000 dogs and every handler on a route of 200 gates, a report takes about 0.3 s. Reports take turns, so if all 200 handlers then report at once, a cancellation can be 50 s late. With 50 handlers on routes of 20 gates, that's 0.15 s.
 

@@ -3,7 +3,7 @@
 //
 // The board is changed here first and saved afterward, and not changed in the store. A report has
 // to be accepted, and its cancellations sent, even while the disk is slow, full or broken.
-import shared_state { Queue, SharedState, Tx, Visitor }
+import shared_state { Queue, SharedState, Table, Tx, Visitor }
 import tasks
 import server/rules
 import ./board { Board }
@@ -19,7 +19,7 @@ const max_recent_updates = 256
 
 const pause_after_failed_save = 1s
 
-// This is woken when the board has a new version, and when a save ends.
+// This is woken when the board has a new version, when a handler signs in and when a save ends.
 pub const changed = tasks.Notify.new()
 
 pub shared port Live = SharedState<State>
@@ -31,23 +31,54 @@ pub type State {
   // This starts as none, since reading the board back may have dropped a route or a handler.
   saved_version: Int? = none,
   is_disk_failing: Bool = false,
+  sign_in_counts: Table<Name, Int> = Table(),
 }
 
-fn State.visit_tables(edit self, edit visitor: Visitor) { @recent.visit(edit visitor) }
+fn State.visit_tables(edit self, edit visitor: Visitor) {
+  @recent.visit(edit visitor)
+  @sign_in_counts.visit(edit visitor)
+}
 
 pub fn new(take board: Board) -> SharedState<State> {
   shared_state.new(State { board: Frozen.of(board) }, State.visit_tables)
 }
 
-pub type Answer = accepted(version: Int) | refused(reason: Refusal, details: Text)
+// One connection's right to send commands in a handler's name, until they sign in again.
+pub type SignIn { pub readonly handler: Name, number: Int }
 
-// A command is checked and carried out in one change, so two handlers can't be given the same gap.
-pub fn submit(sender: Name, line: Str) -> Answer {
+pub fn sign_in(handler: Name) -> SignIn {
+  shared_state.change(Live, (state, tx) => state.sign_in(edit tx, handler))
+}
+
+fn State.sign_in(edit self, edit tx: Tx, handler: Name) -> SignIn {
+  number = @sign_in_count(handler) + 1
+  @sign_in_counts.put(handler, number)
+  tx.wake_all(changed)
+  SignIn { handler, number }
+}
+
+fn State.sign_in_count(self, handler: Name) -> Int { @sign_in_counts.get(handler) else 0 }
+
+pub fn is_replaced(sender: SignIn) -> Bool {
+  shared_state.read(Live, state => state.has_replaced(sender))
+}
+
+fn State.has_replaced(self, sender: SignIn) -> Bool {
+  sender.number < @sign_in_count(sender.handler)
+}
+
+pub type Answer = accepted(version: Int) | refused(reason: Refusal, details: Text) | replaced
+
+// A command is checked and carried out in one change, so two handlers can't be given the same gap,
+// and its sender can't be replaced in between.
+pub fn submit(sender: SignIn, line: Str) -> Answer {
   shared_state.change(Live, (state, tx) => state.submit(edit tx, sender, line))
 }
 
-fn State.submit(edit self, edit tx: Tx, sender: Name, line: Str) -> Answer {
-  match take commands.run(@board.value, sender, line) {
+fn State.submit(edit self, edit tx: Tx, sender: SignIn, line: Str) -> Answer {
+  if @has_replaced(sender) { return :replaced }
+
+  match take commands.run(@board.value, sender.handler, line) {
     :refused(reason, details) => :refused(reason, details)
     :done(board, lines) => {
       @board = Frozen.of(board)

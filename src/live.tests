@@ -3,7 +3,8 @@ import ./example
 with Live = new(example.board_with([], []))
 
 test "a handheld is sent what it missed, or the whole board if that's too much" {
-  for i in 0..300 { expect submit("ann", "DOG d{i} hall") == :accepted(i + 1) }
+  ann = sign_in("ann")
+  for i in 0..300 { expect submit(ann, "DOG d{i} hall") == :accepted(i + 1) }
 
   expect catch_up(300) == CatchUp { lines: "", version: 300 }
   expect catch_up(298).lines == "DOG d298 hall solo\nDOG d299 hall solo\n"

@@ -4,7 +4,7 @@ import tasks
 import server/auth_throttle
 import server/config
 import server/listener
-import ./live { Live }
+import ./live { Live, SignIn }
 import ./site { Name }
 
 const max_line_size = 512
@@ -17,6 +17,7 @@ const max_owed_bytes = 64 << 10
 pub const options: listener.Options = listener.Options {
   idle_timeout: 30s,
   read_timeout: 30s,
+  write_timeout: 60s,  // This also ends a replaced connection that isn't reading.
   shutdown_timeout: 4s,
   files_per_connection: 0,
   memory_per_connection: 1 << 20,  // A large board takes more, which `send_news` waits for.
@@ -25,6 +26,7 @@ pub const options: listener.Options = listener.Options {
 type Reply = ready(Text) | once_saved(version: Int, deadline: MonotonicTime)
 
 type Session {
+  sender: SignIn,
   shown: Int? = none,            // The version of the board that the handheld has.
   owed: Deque<Reply> = Deque(),  // Oldest first, which is the order that they're sent in.
 }
@@ -32,57 +34,80 @@ type Session {
 // A clearance outlasts its handler's connection, since the dog may still be on its way.
 pub fn handle_connection(edit connection: listener.Connection, tokens: config.Tokens) {
   // Nothing reads or changes the board for a client that hasn't signed in, or in another's name.
-  claim before live.submit(sender, _) { last sign_in returned signed_in and signed_in == sender }
-  claim before live.catch_up(_) { sign_in returned some(_) }
-  claim before live.max_catch_up_size(_) { sign_in returned some(_) }
-  claim before live.version() { sign_in returned some(_) }
-  claim before live.save_status(_) { sign_in returned some(_) }
+  claim before live.sign_in(name) { last check_token returned owner and owner == name }
+  claim before live.submit(sender, _) {
+    last check_token returned owner and owner == sender.handler
+  }
+
+  claim before live.is_replaced(_) { check_token returned some(_) }
+  claim before live.catch_up(_) { check_token returned some(_) }
+  claim before live.max_catch_up_size(_) { check_token returned some(_) }
+  claim before live.version() { check_token returned some(_) }
+  claim before live.save_status(_) { check_token returned some(_) }
   claim never uses Live except [
+    live.sign_in,
     live.submit,
+    live.is_replaced,
     live.catch_up,
     live.max_catch_up_size,
     live.version,
     live.save_status,
   ]
 
-  handler = sign_in(edit connection, tokens) else return
+  handler = check_token(edit connection, tokens) else return
   connection.idle_timeout = forever  // A handheld may only listen. TCP keepalive drops a dead one.
 
-  var session = Session {}
-  session.take_commands(edit connection, handler) catch reason {
+  // The older connections are replaced before the handheld hears that it may report.
+  var session = Session { sender: live.sign_in(handler) }
+  connection.send("OK {handler}\n")
+  session.run(edit connection)
+}
+
+fn Session.run(edit self, edit connection: listener.Connection) {
+  var failure: listener.EndReason? = none
+  @take_commands(edit connection) catch reason {
     // A client that will send no more may still be reading.
-    if reason is :closed | :too_long | :draining { session.send_every_reply(edit connection) }
-    fail reason
+    if reason is :closed | :too_long | :draining { failure = reason } else { fail reason }
   }
 
-  session.send_every_reply(edit connection)
+  @send_every_reply(edit connection)
+  if @is_replaced() { return connection.send("ERR replaced\n") }
+  if failure is some(reason) { fail reason }
 }
+
+fn Session.is_replaced(self) -> Bool { live.is_replaced(@sender) }
 
 // Carries out each line as it arrives. Only its reply waits for the disk, since the next line may
 // be a report that has to stop someone.
-fn Session.take_commands(edit self, edit connection: listener.Connection, handler: Name) {
-  loop {
+fn Session.take_commands(edit self, edit connection: listener.Connection) {
+  while not @is_replaced() {
     @send_news(edit connection)
     line = @next_line(edit connection) else continue
+    match @carry_out(line.utf8_lossy()) {
+      :reply(reply) => @owed.push_back(reply)
+      // The client may be speaking another protocol, so its later lines mustn't run as commands.
+      :not_a_command => return @owed.push_back(:ready("ERR unknown"))
+      :replaced => return
+    }
 
-    // The client may be speaking another protocol, so its later lines mustn't run as commands.
-    reply = carry_out(handler, line.utf8_lossy()) else return @owed.push_back(:ready("ERR unknown"))
-    @owed.push_back(reply)
     if @owes_too_much() { @send_every_reply(edit connection) }
   }
 }
 
-// Returns none if the line isn't a command.
-fn carry_out(handler: Name, line: Str) -> Reply? {
+type Outcome = reply(Reply) | not_a_command | replaced
+
+fn Session.carry_out(self, line: Str) -> Outcome {
   words = line.words().list()
   if words is ["PING", ..] {
-    return :ready(if words.size == 1 { "OK" } else { "ERR arguments" })
+    if @is_replaced() { return :replaced }
+    return :reply(:ready(if words.size == 1 { "OK" } else { "ERR arguments" }))
   }
 
-  match live.submit(handler, line) {
-    :accepted(version) => :once_saved(version, Clock.monotonic() + max_wait_for_save)
-    :refused(:unknown, _) => none
-    :refused(reason, details) => :ready("{details}ERR {reason.name}")
+  match live.submit(@sender, line) {
+    :accepted(version) => :reply(:once_saved(version, Clock.monotonic() + max_wait_for_save))
+    :refused(:unknown, _) => :not_a_command
+    :refused(reason, details) => :reply(:ready("{details}ERR {reason.name}"))
+    :replaced => :replaced
   }
 }
 
@@ -95,17 +120,19 @@ fn Session.owes_too_much(self) -> Bool {
   @owed.size >= max_owed_replies or bytes >= max_owed_bytes
 }
 
-// Returns none if there may be news to send before a whole line has arrived.
+// Returns none if there may be something else to do before a whole line has arrived.
 fn Session.next_line(self, edit connection: listener.Connection) -> List<u8>? {
   input = connection.buffered()
   may_wait = not input.has('\n') and input.size < max_line_size + "\r\n".size
   if may_wait and @time_until_reply() is some(time_left) {
-    _ = connection.wait_for_more_input_or(live.changed, time_left, () => @has_news())
+    _ = connection.wait_for_more_input_or(live.changed, time_left, () => @needs_attention())
     return none
   }
 
-  connection.read_line_or(max_line_size, live.changed, () => @has_news())
+  connection.read_line_or(max_line_size, live.changed, () => @needs_attention())
 }
+
+fn Session.needs_attention(self) -> Bool { @has_news() or @is_replaced() }
 
 // Updates go on being sent meanwhile, since one of them may tell this handler to stop.
 fn Session.send_every_reply(edit self, edit connection: listener.Connection) {
@@ -158,7 +185,7 @@ fn Session.time_until_reply(self) -> Duration? {
 }
 
 // Returns the handler's name, or refuses the client and returns none.
-fn sign_in(edit connection: listener.Connection, tokens: config.Tokens) -> Name? {
+fn check_token(edit connection: listener.Connection, tokens: config.Tokens) -> Name? {
   claim if succeeds and result is some(name) {
     last auth_throttle.verify_token_text returned :valid(owner) and owner == name
   }
@@ -171,10 +198,7 @@ fn sign_in(edit connection: listener.Connection, tokens: config.Tokens) -> Name?
   }
 
   match auth_throttle.verify_token_text(connection.socket, token, tokens) {
-    :valid(name) => {
-      connection.send("OK {name}\n")
-      return Name.of(name) else panic("main has checked the names")
-    }
+    :valid(name) => return Name.of(name) else panic("main has checked the names")
     :invalid => connection.send("ERR sign_in\n")
     :try_later => connection.send("ERR try_later\n")
   }

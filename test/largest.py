@@ -83,7 +83,7 @@ with running_server():
             desk.do(f"DOG {dog} {kennel}")
             desk.do(f"SOCIAL {dog}")
     with timed("10,000 pairs"):
-        helpers = [Handheld(handler) for handler in handlers[:100]]
+        helpers = [Handheld(handler) for handler in handlers[1:101]]
         for one in dogs[:100]:
             for helper, other in zip(helpers, dogs[-100:]):
                 helper.socket.sendall(f"APART {one} {other}\n".encode())
