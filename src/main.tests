@@ -653,3 +653,137 @@ test "whatever the disk does, the board follows only each handler's latest conne
     }
   })
 }
+
+// All that a connection is sent from now until the server closes it.
+fn last_words(connection: Str, text: Str = "") -> Text {
+  reply = write_bytes_until(connection, text, 3s, _ => false)
+  expect reply.is_closed()
+  reply.bytes().utf8_lossy()
+}
+
+test "a connection that's only listening is replaced, and its handler keeps their route" {
+  with_server(() => {
+    _ = sign_in("ben")
+    _ = sign_in_on("old", "ann")
+    send_all("old", ["DOG rex k1", "STAFF ann k1", "MOVE rex meadow"])
+    _ = receive("ben")
+
+    board = sign_in_on("new", "ann")
+    expect last_words("old") == "ERR replaced\n"
+    expect board.contains("\nROUTE ann rex k1 k1-door hall fire-door lobby green-gate meadow\n")
+    expect receive("ben") == ""
+    expect send("new", "PASSED k1-door hall rex\n").lines() == [
+      "DOG rex hall solo",
+      "STAFF ann hall",
+      "ROUTE ann rex hall fire-door lobby green-gate meadow",
+      "OK",
+    ]
+  })
+}
+
+test "neither a refused sign-in nor another handler's replaces a connection" {
+  with_rex_and_bo(() => {
+    for token in ["guess", "ann", "ann-0123456789abcdef extra"] {
+      expect last_words("with {token}", "HELLO {token}\n") == "ERR sign_in\n"
+    }
+
+    _ = sign_in_on("new", "ben")
+    expect last_words("ben") == "ERR replaced\n"
+    expect send("ann", "PING\n") == "OK\n"
+  })
+}
+
+test "on a stuck disk, a sign-in doesn't wait, and the old connection still gets its reply" {
+  with_server(() => {
+    _ = sign_in("ben")
+    _ = sign_in_on("old", "ann")
+    set_disk_fault(:slow(20s))
+    expect write_bytes("old", "DOG rex hall\n", 50ms).bytes() == "DOG rex hall solo\n"
+
+    board = write_bytes("new", "HELLO ann-0123456789abcdef\n", 50ms).bytes()
+    expect board.contains("\nDOG rex hall solo\n") and board.ends_with("READY\n")
+    late: Text = each("DOG rex k1\n", "PING\n", "SIT\n", "x".repeat(600))
+    expect last_words("old", late) == "OK unsaved\nERR replaced\n"
+    expect receive("ben") == "DOG rex hall solo\n" and receive("new") == ""
+  })
+}
+
+test "a connection that was about to be closed for a long line is told that it's replaced" {
+  with_rex_and_bo(() => {
+    set_disk_fault(:slow(20s))
+    _ = write_bytes("ann", "DOG rex hall\n{"x".repeat(600)}", 50ms)
+    _ = sign_in_on("new", "ann")
+    expect last_words("ann") == "OK unsaved\nERR replaced\n"
+  })
+}
+
+test "lines that were waiting their turn on a replaced connection aren't carried out" {
+  with_rex_and_bo(() => {
+    set_disk_fault(:slow(20s))
+    _ = write_bytes("ann", "DOG rex hall\n{"PING\n".repeat(255)}DOG rex k1\nPING\n", 50ms)
+    _ = sign_in_on("new", "ann")
+    expect last_words("ann") == "OK unsaved\n{"OK\n".repeat(255)}ERR replaced\n"
+    expect receive("ben") == "DOG rex hall social\n"
+  })
+}
+
+test "a connection that has stopped reading is replaced, and is closed if it doesn't read again" {
+  set_time_limit(120s)
+  with_rex_and_bo(() => {
+    // The slow disk holds the replies back until Ann has stopped reading. The long refusals then
+    // fill her connection, so most of her reports are left waiting.
+    for i in 0..20 { send_all("ben", ["DOG {i.zero_pad(32)} k3"]) }
+    send_all("ben", ["DOG rex lobby"])
+    set_disk_fault(:slow(400ms))
+    _ = write_bytes("ann", "DOG rex k1\nMOVE rex k3\n".repeat(500), 50ms)
+    wait(5s)
+    expect receive("ben") == "DOG rex k1 social\n"
+
+    expect write_bytes("new", "HELLO ann-0123456789abcdef\n", 50ms).bytes().ends_with("READY\n")
+    expect send("new", "DOG rex hall\n") == "DOG rex hall social\nOK\n"
+    reads_in_time = each(true, false)
+    if reads_in_time {
+      rest = last_words("ann")
+      expect 0 < rest.count("OK\n") < 500 and rest.ends_with("ERR replaced\n")
+    } else {
+      wait(60s)
+      expect last_words("ann") == ""
+    }
+
+    expect receive("ben") == "DOG rex hall social\n" and send("new", "PING\n") == "OK\n"
+  })
+}
+
+test "of twenty sign-ins at once, exactly one stays" {
+  set_time_limit(120s)
+  with_server(() => {
+    names = List.filled_by(20, i => "ann {i}")
+    replies = simulate(only: [], () => tasks.map(names, name => {
+      write_bytes_until(name, "HELLO ann-0123456789abcdef\n", 3s, _ => false)
+    }))
+
+    expect replies.count(reply => not reply.is_closed()) == 1
+    for i, reply in replies {
+      expect reply.bytes().starts_with("OK ann\n")
+      expect reply.bytes().ends_with("ERR replaced\n") == reply.is_closed()
+      if reply.is_closed() { close(names[i]) } else { send_all(names[i], ["DOG rex k1"]) }
+    }
+
+    wait(1m)
+    kept = replies.find_where(reply => not reply.is_closed()) else panic("one stays")
+    expect send(names[kept], "DOG rex k1\n") == "OK\n"
+  })
+}
+
+test "a report that races a sign-in is either on the new board and gets OK, or changes nothing" {
+  with_rex_and_bo(() => {
+    (told_old, board) = simulate(
+      only: [],
+      () => tasks.all(() => last_words("ann", "DOG rex hall\n"), () => sign_in_on("new", "ann")),
+    )
+
+    update = if board.contains("DOG rex hall") { "DOG rex hall social\n" } else { "" }
+    expect told_old == if update == "" { "ERR replaced\n" } else { "{update}OK\nERR replaced\n" }
+    expect board.ends_with("READY\n") and receive("new") == "" and receive("ben") == update
+  })
+}
