@@ -72,6 +72,17 @@ class Handheld:
         return lines
 
 
+def sign_in_without_reading(handler):
+    slow = socket.socket()
+    slow.settimeout(60)
+    slow.setsockopt(socket.SOL_SOCKET, socket.SO_RCVBUF, 4096)
+    with contextlib.suppress(ConnectionError):  # A full server may turn it away.
+        slow.connect(("127.0.0.1", PORT))
+        slow.sendall(f"HELLO token-{handler}\n".encode())
+    time.sleep(0.01)
+    return slow
+
+
 def count(lines, start):
     return sum(line.startswith(start) for line in lines)
 
@@ -137,13 +148,24 @@ with running_server() as server:
 with running_server(STET_MEMORY="64M"), contextlib.ExitStack() as slow_handhelds:
     desk, walker = Handheld(handlers[0]), Handheld(handlers[-1])
     for handler in handlers[1:-1]:
-        slow = slow_handhelds.enter_context(socket.socket())
-        slow.setsockopt(socket.SOL_SOCKET, socket.SO_RCVBUF, 4096)
-        with contextlib.suppress(ConnectionError):  # A full server may turn it away.
-            slow.connect(("127.0.0.1", PORT))
-            slow.sendall(f"HELLO token-{handler}\n".encode())
-        time.sleep(0.01)
+        slow_handhelds.enter_context(sign_in_without_reading(handler))
 
     with timed("a report that cancels the rest, while memory is short"):
         desk.do(f"DOG stray {line[-1]}")
     assert count(walker.read_until("DOG"), "CANCELED") == 100
+
+# A handheld's report is carried out when it's so far behind that it needs the whole board again, and
+# there's no memory for that. It has closed its sending side, so the server doesn't wait for any.
+with running_server(STET_MEMORY="64M"), contextlib.ExitStack() as slow_handhelds:
+    desk = Handheld(handlers[0])
+    behind = slow_handhelds.enter_context(sign_in_without_reading(handlers[-1]))
+    behind.sendall(f"DOG late {line[0]}\n".encode())
+    behind.shutdown(socket.SHUT_WR)
+    for _ in range(300):
+        desk.do(f"DOG stray {line[-1]}")
+    for handler in handlers[1:40]:
+        slow_handhelds.enter_context(sign_in_without_reading(handler))
+
+    replies = [text.split()[0] for text in behind.makefile("r") if text.startswith(("OK", "ERR"))]
+    assert desk.read_until("DOG") == [f"DOG late {line[0]} solo"]
+    assert replies[:2] == ["OK", "OK"], replies
