@@ -64,6 +64,11 @@ pub fn handle_connection(edit connection: listener.Connection, tokens: config.To
 }
 
 fn Session.run(edit self, edit connection: listener.Connection) {
+  // A handheld would take a closing ERR for the reply to any command that's still owed one.
+  claim if succeeds or fails :full or fails :too_long {
+    @owed.is_empty() or listener.Connection.send failed
+  }
+
   var failure: listener.EndReason? = none
   @take_commands(edit connection) catch reason {
     // A client that will send no more may still be reading.
