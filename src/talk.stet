@@ -27,8 +27,9 @@ type Reply = ready(Text) | once_saved(version: Int, deadline: MonotonicTime)
 
 type Session {
   sender: SignIn,
-  shown: Int? = none,            // The version of the board that the handheld has.
-  owed: Deque<Reply> = Deque(),  // Oldest first, which is the order that they're sent in.
+  shown: Int? = none,              // The version of the board that the handheld has.
+  owed: Deque<Reply> = Deque(),    // Oldest first, which is the order that they're sent in.
+  is_out_of_memory: Bool = false,  // If so, it gets no more updates, and ends after its replies.
 }
 
 // A clearance outlasts its handler's connection, since the dog may still be on its way.
@@ -72,7 +73,7 @@ fn Session.run(edit self, edit connection: listener.Connection) {
   var failure: listener.EndReason? = none
   @take_commands(edit connection) catch reason {
     // A client that will send no more may still be reading.
-    if reason is :closed | :too_long | :draining { failure = reason } else { fail reason }
+    if reason is :closed | :too_long | :draining | :full { failure = reason } else { fail reason }
   }
 
   @send_every_reply(edit connection)
@@ -87,6 +88,8 @@ fn Session.is_replaced(self) -> Bool { live.is_replaced(@sender) }
 fn Session.take_commands(edit self, edit connection: listener.Connection) {
   while not @is_replaced() {
     @send_news(edit connection)
+    if @is_out_of_memory { fail listener.EndReason.full }
+
     line = @next_line(edit connection) else continue
     match @carry_out(line.utf8_lossy()) {
       :reply(reply) => @owed.push_back(reply)
@@ -151,14 +154,7 @@ fn Session.send_every_reply(edit self, edit connection: listener.Connection) {
 
 // The updates go first, so a handheld that has its reply shows what the command did.
 fn Session.send_news(edit self, edit connection: listener.Connection) {
-  // Copies of a large board mustn't use up the memory that a report needs. Building one takes up to
-  // three times its size.
-  needed = 3 * live.max_catch_up_size(@shown)
-  if needed > options.memory_per_connection { connection.reserve_memory(needed) }
-
-  news = live.catch_up(@shown)
-  @shown = news.version
-  connection.send(news.lines)
+  if not @is_out_of_memory { @send_updates(edit connection) }
 
   while @due_reply() is some(text) {
     _ = @owed.pop_front()
@@ -169,7 +165,25 @@ fn Session.send_news(edit self, edit connection: listener.Connection) {
   if @owed.is_empty() { connection.mark_idle() }
 }
 
-fn Session.has_news(self) -> Bool { live.version() != @shown or @due_reply() is not none }
+fn Session.send_updates(edit self, edit connection: listener.Connection) {
+  // Copies of a large board mustn't use up the memory that a report needs. Building one takes up to
+  // three times its size.
+  needed = 3 * live.max_catch_up_size(@shown)
+  if needed > options.memory_per_connection {
+    connection.reserve_memory(needed) catch _ {
+      @is_out_of_memory = true
+      return
+    }
+  }
+
+  news = live.catch_up(@shown)
+  @shown = news.version
+  connection.send(news.lines)
+}
+
+fn Session.has_news(self) -> Bool {
+  (live.version() != @shown and not @is_out_of_memory) or @due_reply() is not none
+}
 
 // The next reply, unless it's still waiting for the disk.
 fn Session.due_reply(self) -> Text? {
