@@ -144,6 +144,17 @@ with running_server() as server:
     server.terminate()
     assert server.wait(20) == 0
 
+# A handler's old connections hold all the spare memory, or are waiting for it, and none is reading.
+# The listener cuts off some of those by itself, depending on just how much is left.
+for limit in ["32M", "33M", "34M", "35M"]:
+    with running_server(STET_MEMORY=limit), contextlib.ExitStack() as slow_handhelds:
+        for _ in range(4):
+            slow_handhelds.enter_context(sign_in_without_reading(handlers[0]))
+            time.sleep(0.1)  # so that each board is built before the next is asked for
+        start = time.monotonic()
+        Handheld(handlers[0]).do("PING")
+        assert time.monotonic() - start < 15
+
 # There's memory for a few copies of the board, and far more handhelds than that are slow to read it.
 with running_server(STET_MEMORY="64M"), contextlib.ExitStack() as slow_handhelds:
     desk, walker = Handheld(handlers[0]), Handheld(handlers[-1])
