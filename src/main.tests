@@ -787,3 +787,30 @@ test "a report that races a sign-in is either on the new board and gets OK, or c
     expect board.ends_with("READY\n") and receive("new") == "" and receive("ben") == update
   })
 }
+
+test "a large board is given up 2 s after its connection is replaced, and only then" {
+  set_time_limit(120s)
+  with_server(() => {
+    kennels = List.filled_by(1900, i => "\{\"name\": \"{i.zero_pad(32)}\", \"capacity\": 1},")
+    gates = List.filled_by(1900, i => "\{\"name\": \"g{i}\", \"between\": [\"k1\", \"hall\"]},")
+    site = example.site_file.utf8_lossy()
+      .replace(`"kennels": [`, `"kennels": [` + kennels.join(""))
+      .replace(`"gates": [`, `"gates": [` + gates.join(""))
+    write_file("site.json", site)
+    start([])
+
+    // Ann doesn't read her board, which is more than the connection holds.
+    _ = write_bytes("ann", "HELLO ann-0123456789abcdef\n", 0s)
+    (newcomer, pause) = (each("ann", "ben"), each(1s, 3s))
+    expect sign_in_on("new", newcomer).ends_with("READY\n")
+    wait(pause)
+
+    if newcomer == "ben" {
+      expect receive("ann").ends_with("READY\n")
+    } else if pause < 2s {
+      expect last_words("ann").ends_with("READY\nERR replaced\n")
+    } else {
+      expect last_words("ann") == ""
+    }
+  })
+}
