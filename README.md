@@ -86,7 +86,7 @@ Updates go to every handheld, at any time:
 
 **A handler is cleared only while their handheld is connected and shows their route.** A handheld that's cut off can't hear a cancellation, so it should `PING` every few seconds, and tell its handler to stop if there's no reply. After it reconnects, it should send any report that's still true and had no reply, or had `OK unsaved`.
 
-**A handler has one connection at a time, and the latest sign-in wins.** Once it has had `OK name`, nothing more from their older connections is carried out, even if it has already arrived. What they had carried out stands, and the handler keeps their route. The old connection gets the replies to those commands, then `ERR replaced`, and is closed. If it isn't reading, it's closed within about a minute, since the server gives up on a handheld that takes nothing for 60 s.
+**A handler has one connection at a time, and the latest sign-in wins.** Once it has had `OK name`, nothing more from their older connections is carried out, even if it has already arrived. What they had carried out stands, and the handler keeps their route. The old connection gets the replies to those commands, then `ERR replaced`, and is closed. If it isn't reading, it's closed within about a minute, since the server gives up on a handheld that takes nothing for 60 s. One that's partway through a large board (over about 3,000 lines) has only 2 s to take the rest, since the new connection may need that memory.
 - A handheld that gets `ERR replaced` shouldn't sign in again by itself, or two devices would keep replacing each other.
 - A second device, such as a desk screen, needs a name of its own in `TOKENS`.
 - The server goes by the order of arrival. So one handler's late report can still overwrite another's newer one. A late `HELLO` counts as the latest too, so a handheld should wait for `OK name` before it reports.

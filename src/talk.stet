@@ -10,6 +10,10 @@ import ./site { Name }
 const max_line_size = 512
 const max_wait_for_save = 1s
 
+// How much longer a large board may take once its connection has been replaced. The new connection
+// may need that memory.
+const grace_for_large_board = 2s
+
 // A client that's owed this much has no more lines read until it has been answered.
 const max_owed_replies = 256
 const max_owed_bytes = 64 << 10
@@ -169,13 +173,24 @@ fn Session.send_updates(edit self, edit connection: listener.Connection) {
   // Copies of a large board mustn't use up the memory that a report needs. Building one takes up to
   // three times its size.
   needed = 3 * live.max_catch_up_size(@shown)
-  if needed > options.memory_per_connection {
-    connection.reserve_memory(needed) catch _ {
-      @is_out_of_memory = true
-      return
-    }
+  if needed <= options.memory_per_connection { return @catch_up(edit connection) }
+
+  cancel_when_replaced(@sender, 0s, () => connection.reserve_memory(needed)) catch _ {
+    @is_out_of_memory = true
+    return
   }
 
+  cancel_when_replaced(copy @sender, grace_for_large_board, () => @catch_up(edit connection))
+}
+
+fn cancel_when_replaced(sender: SignIn, grace: Duration, work: fn() fails listener.EndReason) {
+  tasks.cancel_when(work, () => {
+    _ = live.changed.wait_until(forever, () => live.is_replaced(sender))
+    _ = tasks.sleep(grace)
+  })
+}
+
+fn Session.catch_up(edit self, edit connection: listener.Connection) {
   news = live.catch_up(@shown)
   @shown = news.version
   connection.send(news.lines)
