@@ -115,6 +115,9 @@ Give the server 2 MB of memory for each connection, and at least 32 MB.
 **Panics.** After signing in, no line but a `MOVE` can cause a panic while it's parsed, carried out and turned into updates, and nor can writing out the whole board. That leaves out the search for a route, and the code that answers `PING`, shares the board, sends it and saves it.
 
 **Signing in.** A connection doesn't read or change the board until its token has been accepted, and then sends commands only in the name of that token's owner. Checking the token is a library's job.
+- A sign-in replaces all of that handler's earlier ones and nobody else's, and changes nothing on the board.
+- A command from a replaced connection changes nothing, and nor does one that's refused.
+- Unless a write to it has failed, a connection is owed no reply by the time it gets `ERR replaced`, `ERR try_later` or `ERR too_long`. What the replies say is only tested, and so are closing the old connection, and replacing it before `OK name` is sent.
 
 The proofs take the site as it was read, and the positions that staff have reported. They assume that Stet's libraries keep their own claims, and that memory doesn't run out.
 
@@ -126,8 +129,8 @@ The proofs take the site as it was read, and the positions that staff have repor
   - that the `FIRST` lines are exactly what blocks a route that needs the fewest moves, and that doing as they say unblocks it
   - that a saved board reads back the same
 - By examples: the obstacle in a `CANCELED` line, bad commands, bad or edited site files, and choosing the longest possible route.
-- On a simulated network and disk: signing in, handlers who work at once and all see the same board, a handheld that stops reading, that a slow or failing disk holds up no report and no shutdown, and that what got `OK` survives a crash.
-- With the built server: all of the limits at once, and that a report gets through while slow handhelds use up the connections and the spare memory.
+- On a simulated network and disk: signing in, signing in again while commands are held up or waiting their turn, twenty sign-ins at once, handlers who work at once and all see the same board, a handheld that stops reading, that a slow or failing disk holds up no report and no shutdown, and that what got `OK` survives a crash.
+- With the built server: all of the limits at once, and that a report gets through while slow handhelds use up the connections and the spare memory. While memory is short, a report still gets its `OK`, and a handler's old connections don't lock them out.
 
 Nothing tests what happens when the board itself nearly fills the memory. A command can then end its connection with no reply.
 

@@ -50,7 +50,25 @@ pub fn sign_in(handler: Name) -> SignIn {
   shared_state.change(Live, (state, tx) => state.sign_in(edit tx, handler))
 }
 
+spec fn State.has_issued(self, sender: SignIn) -> Bool {
+  sender.number <= @sign_in_count(sender.handler)
+}
+
 fn State.sign_in(edit self, edit tx: Tx, handler: Name) -> SignIn {
+  claim result.handler == handler and @has_issued(result) and not @has_replaced(result)
+
+  // It replaces all of this handler's earlier sign-ins, and nobody else's.
+  claim every earlier: SignIn {
+    if (old self).has_issued(earlier) {
+      @has_issued(earlier)
+        and @has_replaced(earlier)
+          == ((old self).has_replaced(earlier) or earlier.handler == handler)
+    }
+  }
+
+  // No route is canceled, and there's no update to send.
+  claim identical(self, State { ..old self, sign_in_counts: @sign_in_counts })
+
   number = @sign_in_count(handler) + 1
   @sign_in_counts.put(handler, number)
   tx.wake_all(changed)
@@ -76,6 +94,10 @@ pub fn submit(sender: SignIn, line: Str) -> Answer {
 }
 
 fn State.submit(edit self, edit tx: Tx, sender: SignIn, line: Str) -> Answer {
+  claim (result is :replaced) == (old self).has_replaced(sender)
+  claim result is :accepted(_) or identical(self, old self)
+  claim identical(@sign_in_counts, old @sign_in_counts)
+
   if @has_replaced(sender) { return :replaced }
 
   match take commands.run(@board.value, sender.handler, line) {

@@ -59,6 +59,10 @@ pub fn handle_connection(edit connection: listener.Connection, tokens: config.To
     live.save_status,
   ]
 
+  // A connection has one sign-in, so it can't get around being replaced.
+  claim live.sign_in.calls.size <= 1
+  claim before live.submit(sender, _) { last live.sign_in returned own and own == sender }
+
   handler = check_token(edit connection, tokens) else return
   connection.idle_timeout = forever  // A handheld may only listen. TCP keepalive drops a dead one.
 
