@@ -1,13 +1,14 @@
 # Notes
 
-## Open questions about the spec
-- **What is "understaffed"?** The spec gives no measure. Each yard has a number of dogs that one handler may watch, and it's understaffed when it has more dogs than its handlers may. So the only handler in a yard can't take one of two dogs home until someone else has come.
-- **Who may do what?** The spec names no roles. Anyone who has signed in may report on any dog or handler, cancel any clearance, and say which dogs must stay apart.
-- **Is a report of a dog that nobody checked in accepted?** Yes. It joins the board, and is kept from every other dog until someone says that it may mix. So a misspelled name adds a dog, which `HOME` removes. Nothing limits their number, so a faulty handheld could slow the server and in the end fill its memory. A limit would mean refusing a true report.
-- **Should clearances outlast a restart?** They do. But if a report got `OK unsaved` and the server then crashed, a route that it canceled is shown again until the report is resent. The alternative is to cancel every route at each start, which frees spaces that a dog may be halfway into.
-- **Is a `PASSED` with an unknown or wrong gate a report of where a dog really is?** It's refused and cancels nothing, since either the gate or the space is wrong, and the handler can send `DOG`. The alternative is to believe the space.
-- **When may a pair of foes be forgotten?** Only at `ALLOW`, so the pairs of dogs that have gone home add up. At 10,000, `APART` is refused, and staff have to use `SOLO` or remove old pairs. Forgetting the oldest would leave a returning dog unprotected.
-- **How large is a real site, and how late may a cancellation be?** Every report checks every route again, which is simple and proved, but slow near the limits. README.md has the times. The alternatives are lower limits, or checking only the routes that a report touches.
+## Questions about the spec
+None is open. The owner has settled these:
+- A yard is understaffed when it has more dogs than its handlers may watch. So the only handler in a yard can't take one of two dogs home until someone else has come.
+- There are no roles. Anyone who has signed in may report on any dog or handler, cancel any clearance, and say which dogs must stay apart.
+- A report of an unknown dog checks it in as solo, and dogs have no limit. So a misspelled name adds a dog, which `HOME` removes.
+- Clearances outlast a restart, and the handheld resends a report that got `OK unsaved`. After a crash, a route that such a report canceled is shown again until then.
+- A `PASSED` with an unknown or wrong gate is refused, and cancels nothing.
+- A pair of foes is forgotten only at `ALLOW`, so the pairs of dogs that have gone home count toward the limit of 10,000.
+- A large real site has 50 handlers on routes of 20 gates. The limits and times in README.md will do.
 
 ## Rules that must always hold
 1. No cleared route takes a dog into a space where a dog that it must stay apart from is, or is cleared to go.
