@@ -41,7 +41,7 @@ None is open. The owner has settled these:
 - A handheld's lines aren't read while it's owed 256 replies, or 64 KB of them, or while it isn't taking what the server sends.
 - A replaced connection is still sent updates while its last replies wait for the disk. Its lines that weren't carried out get no replies of their own.
 - Two tokens with the same name are one handler, so a sign-in with either replaces the other's connection.
-- If memory is short, a handheld that needs a large board waits for it, and may get `ERR try_later`, or be cut off if it stops reading. Before that `ERR`, it gets the replies that it's owed, without their updates.
+- If memory is short, a handheld that needs a large board waits for it, and may get `ERR try_later`, or be cut off if it stops reading. Before that `ERR`, it gets the replies that it's owed, without their updates. If it has had `OK name`, it has still replaced the older connection.
 - A handler starts outside. One who is removed from `TOKENS` leaves the board at the next start.
 - If the site file is edited, the next start drops any route that's no longer possible or safe, and puts a handler whose space has gone outside. It refuses to start if a dog's space has gone.
 - A shutdown gives the disk 5 s to save the latest changes. If it can't, the server says so and exits with 1.

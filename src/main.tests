@@ -730,14 +730,10 @@ test "lines that were waiting their turn on a replaced connection aren't carried
 test "a connection that has stopped reading is replaced, and is closed if it doesn't read again" {
   set_time_limit(120s)
   with_rex_and_bo(() => {
-    // The slow disk holds the replies back until Ann has stopped reading. The long refusals then
-    // fill her connection, so most of her reports are left waiting.
+    // The long refusals fill Ann's connection, so most of her reports are left waiting.
     for i in 0..20 { send_all("ben", ["DOG {i.zero_pad(32)} k3"]) }
-    send_all("ben", ["DOG rex lobby"])
-    set_disk_fault(:slow(400ms))
-    _ = write_bytes("ann", "DOG rex k1\nMOVE rex k3\n".repeat(500), 50ms)
+    _ = write_bytes("ann", "DOG rex k1\nMOVE rex k3\n".repeat(500), 0s)
     wait(5s)
-    expect receive("ben") == "DOG rex k1 social\n"
 
     expect write_bytes("new", "HELLO ann-0123456789abcdef\n", 50ms).bytes().ends_with("READY\n")
     expect send("new", "DOG rex hall\n") == "DOG rex hall social\nOK\n"

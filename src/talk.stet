@@ -24,7 +24,7 @@ pub const options: listener.Options = listener.Options {
   write_timeout: 60s,  // This also ends a replaced connection that isn't reading.
   shutdown_timeout: 4s,
   files_per_connection: 0,
-  memory_per_connection: 1 << 20,  // A large board takes more, which `send_news` waits for.
+  memory_per_connection: 1 << 20,  // A large board takes more, which `send_updates` waits for.
 }
 
 type Reply = ready(Text) | once_saved(version: Int, deadline: MonotonicTime)
