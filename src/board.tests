@@ -87,21 +87,21 @@ fn walking_rex() -> Board {
 
 test "each gate that's passed frees the space behind it, and the last one ends the clearance" {
   var board = walking_rex()
-  expect board.record(:handler_at("ann", at("hall"), "rex")) == []
+  expect board.record(:handler_at("ann", at("hall"), ["rex"])) == []
   expect board.admit(route("ben", "bo", "k2 hall alley")) == [:foe_inside(at("hall"), "rex")]
 
-  expect board.record(:handler_at("ann", at("lobby"), "rex")) == []
+  expect board.record(:handler_at("ann", at("lobby"), ["rex"])) == []
   expect board.clearances == [route("ann", "rex", "lobby meadow")]
   expect board.admit(route("ben", "bo", "k2 hall alley")) == []
 
-  expect board.record(:handler_at("ann", at("meadow"), "rex")) == ended("ann", :arrived)
+  expect board.record(:handler_at("ann", at("meadow"), ["rex"])) == ended("ann", :arrived)
   expect board.clearances == [route("ben", "bo", "k2 hall alley")]
 }
 
 test "a gate's report may be skipped or repeated" {
   var board = walking_rex()
   for _ in 0..2 {
-    expect board.record(:handler_at("ann", at("lobby"), "rex")) == []
+    expect board.record(:handler_at("ann", at("lobby"), ["rex"])) == []
   }
 
   expect board.clearances == [route("ann", "rex", "lobby meadow")]
@@ -109,9 +109,9 @@ test "a gate's report may be skipped or repeated" {
 
 test "a wrong turn, or turning back, is recorded and ends the clearance" {
   var board = walking_rex()
-  expect board.record(:handler_at("ann", at("hall"), "rex")) == []
+  expect board.record(:handler_at("ann", at("hall"), ["rex"])) == []
   space = at(each("alley", "k1"))
-  expect board.record(:handler_at("ann", space, "rex")) == ended("ann", :off_route)
+  expect board.record(:handler_at("ann", space, ["rex"])) == ended("ann", :off_route)
   expect board.facts.dogs["rex"].space == space and board.clearances == []
 }
 
@@ -119,9 +119,9 @@ test "a clearance ends if the handler and the dog are parted" {
   var board = walking_rex()
   report: Report = each(
     :dog_at("rex", at("hall")),
-    :handler_at("ann", at("hall"), none),
-    :handler_at("ann", at("meadow"), "pip"),
-    :handler_at("ben", at("hall"), "rex"),
+    :handler_at("ann", at("hall"), []),
+    :handler_at("ann", at("meadow"), ["pip"]),
+    :handler_at("ben", at("hall"), ["rex"]),
     :gone_home("rex"),
   )
   expect board.record(report) == ended("ann", :separated)
@@ -157,7 +157,7 @@ test "a clearance to leave a yard is canceled if the yard turns out to need that
     [("ann", "meadow"), ("ben", "meadow")],
   )
   expect board.admit(route("ann", none, "meadow lobby")) == []
-  report: Report = each(:handler_at("ben", at("porch"), none), :dog_at("dot", at("meadow")))
+  report: Report = each(:handler_at("ben", at("porch"), []), :dog_at("dot", at("meadow")))
   expect board.record(report) == ended("ann", :blocked(:understaffed(at("meadow"), 1)))
 }
 

@@ -106,10 +106,10 @@ fn parse(site: Site, sender: Name, line: Str) -> Command {
   match line.words().list() {
     ["MOVE", dog, to] => :move(name_or_none(dog), space(site, to))
     ["CANCEL", handler] => :cancel(name(handler))
-    ["PASSED", gate, into, dog] =>
-      :report(:handler_at(sender, space_behind(site, gate, into), name_or_none(dog)))
+    ["PASSED", gate, into, dogs] =>
+      :report(:handler_at(sender, space_behind(site, gate, into), names(dogs)))
     ["DOG", dog, at] => :report(:dog_at(name(dog), space(site, at)))
-    ["STAFF", handler, at] => :report(:handler_at(name(handler), space(site, at), none))
+    ["STAFF", handler, at] => :report(:handler_at(name(handler), space(site, at), []))
     ["HOME", dog] => :report(:gone_home(name(dog)))
     ["SOLO", dog] => :report(:solo(name(dog), true))
     ["SOCIAL", dog] => :report(:solo(name(dog), false))
@@ -129,6 +129,10 @@ fn name(word: Str) -> Name { Name.of(word) else fail Refusal.bad_name }
 
 fn name_or_none(word: Str) -> Name? {
   if word == "-" { none } else { name(word) }
+}
+
+fn names(word: Str) -> List<Name> {
+  if word == "-" { [] } else { word.split(',').map(name) }
 }
 
 fn space(site: Site, word: Str) -> SpaceId { site.find(word) else fail Refusal.no_such_space }

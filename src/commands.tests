@@ -80,6 +80,37 @@ test "a new dog is accepted, and stops its foe, however many are on the board" {
     .starts_with("CANCELED ann blocked hall foe_inside stray\nDOG stray hall solo\n")
 }
 
+test "a gate's report is accepted for any number of dogs, even repeated or unknown ones" {
+  var board = board_with([("rex", "suite"), ("bo", "suite")], [("ann", "suite")])
+  expect send(edit board, "ann", "PASSED back-door alley rex,bo,rex,a,b,c").lines() == [
+    "DOG rex alley social",
+    "DOG bo alley social",
+    "DOG a alley solo",
+    "DOG b alley solo",
+    "DOG c alley solo",
+    "STAFF ann alley",
+  ]
+}
+
+test "a gate's report adds no dog to a clearance" {
+  var board = rex_and_bo()
+  _ = send(edit board, "ann", "MOVE rex lobby")
+  expect send(edit board, "ann", "PASSED k1-door hall bo,rex").lines() == [
+    "DOG rex hall social",
+    "DOG bo hall social",
+    "STAFF ann hall",
+    "ROUTE ann rex hall fire-door lobby",
+  ]
+}
+
+test "clearances are judged only once all of a report's dogs have moved" {
+  var board =
+    board_with([("rex", "meadow"), ("pip", "meadow")], [("ann", "meadow"), ("ben", "meadow")])
+  expect send(edit board, "ben", "MOVE - porch") == "ROUTE ben - meadow side-gate porch\n"
+  expect send(edit board, "ann", "PASSED green-gate lobby rex,pip")
+    == "DOG rex lobby social\nDOG pip lobby social\nSTAFF ann lobby\n"
+}
+
 test "a refused command is told why" {
   var board = rex_and_bo()
   for (line, reason) in [
@@ -89,6 +120,9 @@ test "a refused command is told why" {
     ("PASSED k1-door hall", "arguments"),
     ("DOG Rex hall", "bad_name"),
     ("DOG - hall", "bad_name"),
+    ("DOG rex,bo hall", "bad_name"),
+    ("PASSED k1-door hall rex,", "bad_name"),
+    ("PASSED k1-door hall rex,-", "bad_name"),
     ("DOG rex attic", "no_such_space"),
     ("PASSED trapdoor hall rex", "no_such_gate"),
     ("PASSED k1-door lobby rex", "wrong_gate"),

@@ -128,11 +128,12 @@ fn Day.pass_next_gate(edit self, handler: Name, walk: Walk) {
   expect walk.dog == "-" or @shown.dogs[walk.dog] == walk.path[1]
 }
 
-// The handler goes through any gate, with any dog or none, whatever they're cleared to do.
+// The handler goes through any gate, with any dogs or none, whatever they're cleared to do.
 fn Day.stray(edit self, handler: Name, dog: Text) {
+  several = List.filled_by(2 + @rng.below(4), _ => @pick_dog()).join(",")
   gate = @pick(@shown.gates.keys())
   (one, other) = @shown.gates[gate]
-  @report(handler, "PASSED {gate} {@pick([one, other])} {@pick([dog, dog, "-"])}")
+  @report(handler, "PASSED {gate} {@pick([one, other])} {@pick([dog, dog, "-", several])}")
 }
 
 fn Day.cancel(edit self, handler: Name) {

@@ -22,7 +22,7 @@ pub data Facts {
 
 pub type Report =
   | dog_at(dog: Name, space: SpaceId)
-  | handler_at(handler: Name, space: SpaceId, with_dog: Name?)
+  | handler_at(handler: Name, space: SpaceId, with_dogs: List<Name>)
   | gone_home(dog: Name)
   | solo(dog: Name, is_solo: Bool)
   | keep_apart(one: Name, other: Name)
@@ -38,9 +38,9 @@ pub fn Facts.record(edit self, report: Report) {
 
   match report {
     :dog_at(dog, space) => @place_dog(dog, space)
-    :handler_at(handler, space, with_dog) => {
+    :handler_at(handler, space, with_dogs) => {
       if not @handlers.has(handler) { fail Refusal.no_such_handler }
-      if with_dog is some(dog) { @place_dog(dog, space) }
+      for dog in with_dogs { @place_dog(dog, space) }
       @handlers[handler] = space
     }
     :gone_home(dog) => if @dogs.swap_remove(dog) is none { fail Refusal.no_such_dog }

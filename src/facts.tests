@@ -38,14 +38,14 @@ test "a pair holds in both directions, and is still there when a dog comes back"
 test "a handler starts outside, and takes only the dog that the report names" {
   var facts = two_dogs()
   expect facts.handlers["ann"] == site.outside
-  facts.record(:handler_at("ann", yard, "rex"))
+  facts.record(:handler_at("ann", yard, ["rex"]))
   expect facts.handlers["ann"] == yard
   expect facts.dogs["rex"].space == yard and facts.dogs["bo"].space == hall
 }
 
 test "a report about nobody is refused, and changes nothing" {
   var facts = two_dogs()
-  expect facts.record(:handler_at("zed", yard, "rex")) fails :no_such_handler
+  expect facts.record(:handler_at("zed", yard, ["rex"])) fails :no_such_handler
   expect facts.record(:keep_apart("rex", "boo")) fails :no_such_dog
   expect facts.record(:keep_apart("boo", "rex")) fails :no_such_dog
   expect facts.record(:keep_apart("rex", "rex")) fails :same_dog

@@ -18,9 +18,11 @@ pub fn Ledger.write_down(edit self, sender: Str, line: Str) -> Bool {
   match line.words().list() {
     ["DOG", dog, space] => @put_dog(dog, space)
     ["STAFF", handler, space] if @staff.has(handler) => @staff[handler] = space
-    ["PASSED", _, space, dog] => {
+    ["PASSED", _, space, dogs] => {
       @staff[sender] = space
-      if dog != "-" { @put_dog(dog, space) }
+      if dogs != "-" {
+        for dog in dogs.split(',') { @put_dog(dog, space) }
+      }
     }
     ["HOME", dog] if @dogs.has(dog) => {
       @dogs.swap_remove(dog)

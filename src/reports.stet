@@ -44,7 +44,7 @@ pub spec fn dog_after(facts: Facts, report: Report, name: Name) -> Dog? {
   before = facts.dogs.get(name)
   match report {
     :dog_at(dog, space) if dog == name => moved(before, space)
-    :handler_at(_, space, dog) if dog == name => moved(before, space)
+    :handler_at(_, space, dogs) if dogs.has(name) => moved(before, space)
     :gone_home(dog) if dog == name => none
     :solo(dog, is_solo) if dog == name => Dog { space: try before?.space, is_solo }
     else => before

@@ -37,7 +37,7 @@ test "a board reads back as it was last written, with nothing left of an earlier
 
   _ = board.record(:gone_home("pip"))
   _ = board.record(:allow_together("rex", "bo"))
-  _ = board.record(:handler_at("ann", at("hall"), "rex"))
+  _ = board.record(:handler_at("ann", at("hall"), ["rex"]))
   state.write(board)
   expect state.read(example.site(), roster) == board
 }

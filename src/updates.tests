@@ -43,7 +43,7 @@ test "the whole board is no larger than expected" (yards: Few, gates_each: Few, 
   path = List.filled_by(yards, i => SpaceId(i + 1))
   var board = Board(Site(plan), Facts(names))
   for name in names {
-    _ = board.record(:handler_at(name, path[0], name))
+    _ = board.record(:handler_at(name, path[0], [name]))
     _ = board.record(:solo(name, false))
     expect board.admit(Clearance(name, name, path)) == []
   }
