@@ -810,3 +810,36 @@ test "a large board is given up 2 s after its connection is replaced, and only t
     }
   })
 }
+
+// ## Groups
+
+// The last version without groups wrote these, and was then killed. Their padding is cut off.
+const old_state_0: [u8] = embed "../test/before-groups/state.0"
+const old_state_1: [u8] = embed "../test/before-groups/state.1"
+
+test "a board that was saved before there were groups still opens, with its route" {
+  scenarios.run(
+    main,
+    settings: ["--listen", "127.0.0.1:8090", "--site", "site.json", tokens],
+    files: [
+      ("site.json", example.site_file),
+      ("data/state.0", old_state_0),
+      ("data/state.1", old_state_1),
+    ],
+    () => {
+      expect sign_in("ann").ends_with("""
+        GATE side-gate porch meadow
+        DOG bo suite social
+        DOG max meadow social
+        DOG rex suite social
+        DOG zed paddock solo
+        STAFF ann suite
+        STAFF ben outside
+        STAFF cat outside
+        ROUTE ann rex suite suite-door hall
+        READY
+
+        """)
+    },
+  )
+}
