@@ -28,33 +28,36 @@ pub fn Board.new(take site: Site, take facts: Facts) -> Board {
 
 // ## What's in the way
 
-// What stops a dog from being taken into a space. Handlers walk at their own pace, so a dog that's
+// What stops dogs from being taken into a space. Handlers walk at their own pace, so a dog that's
 // cleared into a space counts as being there already, and one that's cleared out as still there.
-pub fn Board.obstacles_to_entering(self, space: SpaceId, dog: Name) -> List<Obstacle> {
+pub fn Board.obstacles_to_entering(self, space: SpaceId, dogs: [Name]) -> List<Obstacle> {
   proved require site.has_space(@site.value.spaces, space)
   claim never panics
-  claim result.is_empty() == safety.may_enter(@site.value, @facts, @clearances, space, dog)
+  claim result.is_empty() == safety.may_enter(@site.value, @facts, @clearances, space, dogs)
   claim every obstacle in result { safety.is_obstacle_on_site(@site.value, obstacle) }
 
-  var obstacles = List<Obstacle>(), dog_count = 1
+  if dogs.is_empty() { return [] }
+
+  var obstacles = List<Obstacle>(), dog_count: Int = dogs.size
   for name, other in @facts.dogs {
     invariant obstacles.is_empty() == every seen, found in @facts.dogs {
-      _rest.has(seen) or found.space != space or not safety.are_foes(@facts, dog, seen)
+      _rest.has(seen) or found.space != space or not safety.has_foe(@facts, dogs, seen)
     }
 
     if other.space != space { continue }
     dog_count += 1
-    if @facts.must_stay_apart(dog, name) { obstacles.push(:foe_inside(space, name)) }
+    if @facts.is_foe_of_any(dogs, name) { obstacles.push(:foe_inside(space, name)) }
   }
 
   for at, other in @clearances {
-    invariant dog_count == safety.peak_dogs(@facts, @clearances[..at], space) + 1
-    invariant obstacles.is_empty() == safety.is_free_of_foes(@facts, @clearances[..at], space, dog)
+    invariant dog_count == safety.peak_dogs(@facts, @clearances[..at], space) + dogs.size
+    invariant obstacles.is_empty() == safety.is_free_of_foes(@facts, @clearances[..at], space, dogs)
 
-    name = other.dog else continue
-    if not other.enters(space) { continue }
-    dog_count += 1
-    if @facts.must_stay_apart(dog, name) { obstacles.push(:foe_coming(space, name)) }
+    if other.dogs.is_empty() or not other.enters(space) { continue }
+    dog_count += other.dogs.size
+    for name in other.dogs {
+      if @facts.is_foe_of_any(dogs, name) { obstacles.push(:foe_coming(space, name)) }
+    }
   }
 
   capacity = @site.space(space).capacity
@@ -62,28 +65,28 @@ pub fn Board.obstacles_to_entering(self, space: SpaceId, dog: Name) -> List<Obst
   obstacles
 }
 
-// What stops a handler from leaving a space, with a dog or alone. The worst case is that everyone
+// What stops a handler from leaving a space, with dogs or alone. The worst case is that everyone
 // who is cleared to leave has gone, and nobody who is cleared to come has arrived.
-pub fn Board.obstacle_to_leaving(self, space: SpaceId, handler: Name, dog: Name?) -> Obstacle? {
+pub fn Board.obstacle_to_leaving(self, space: SpaceId, handler: Name, dogs: [Name]) -> Obstacle? {
   proved require site.has_space(@site.value.spaces, space)
   claim never panics
   claim if result is some(obstacle) { safety.is_obstacle_on_site(@site.value, obstacle) }
   claim every route: Clearance {
-    if route.handler == handler and route.dog == dog {
+    if route.handler == handler and route.dogs == dogs {
       (result is none) == safety.stays_staffed(@site.value, @facts, @clearances + [route], space)
     }
   }
 
   :yard(dogs_per_handler) = @site.space(space).kind else return none
-  dogs = @facts.dogs.count((name, other) => {
-    other.space == space and dog != name and not @is_led(name)
+  staying = @facts.dogs.count((name, other) => {
+    other.space == space and not dogs.has(name) and not @is_led(name)
   })
 
   handlers = @facts.handlers.count((name, at) => {
     at == space and name != handler and not @is_cleared(name)
   })
 
-  missing = dogs.ceil_div(dogs_per_handler) - handlers
+  missing = staying.ceil_div(dogs_per_handler) - handlers
   if missing > 0 { :understaffed(space, missing) } else { none }
 }
 
@@ -95,7 +98,7 @@ pub fn Board.obstacles(self, wanted: Clearance) -> List<Obstacle> {
   claim every obstacle in result { safety.is_obstacle_on_site(@site.value, obstacle) }
 
   var obstacles = List<Obstacle>()
-  if @obstacle_to_leaving(wanted.from, wanted.handler, wanted.dog) is some(obstacle) {
+  if @obstacle_to_leaving(wanted.from, wanted.handler, wanted.dogs) is some(obstacle) {
     obstacles.push(obstacle)
   }
 
@@ -103,24 +106,24 @@ pub fn Board.obstacles(self, wanted: Clearance) -> List<Obstacle> {
     invariant obstacles.is_empty()
       == (safety.stays_staffed(@site.value, @facts, @clearances + [wanted], wanted.from)
         and every passed in wanted.through[..at] {
-          safety.may_enter(@site.value, @facts, @clearances, passed, wanted.dog)
+          safety.may_enter(@site.value, @facts, @clearances, passed, wanted.dogs)
             and safety.stays_staffed(@site.value, @facts, @clearances + [wanted], passed)
         })
 
-    if wanted.dog is some(dog) { obstacles.append(@obstacles_to_entering(space, dog)) }
-    if @obstacle_to_leaving(space, wanted.handler, wanted.dog) is some(obstacle) {
+    obstacles.append(@obstacles_to_entering(space, wanted.dogs))
+    if @obstacle_to_leaving(space, wanted.handler, wanted.dogs) is some(obstacle) {
       obstacles.push(obstacle)
     }
   }
 
-  if wanted.dog is some(dog) { obstacles.append(@obstacles_to_entering(wanted.to, dog)) }
+  obstacles.append(@obstacles_to_entering(wanted.to, wanted.dogs))
   obstacles
 }
 
 // The dogs that count toward a space's capacity.
 pub fn Board.dogs_using(self, space: SpaceId) -> List<Name> {
   inside = @facts.dogs.filter((_, dog) => dog.space == space).keys()
-  coming = @clearances.filter_map(other => if other.enters(space) { other.dog } else { none })
+  coming = @clearances.flat_map(other => if other.enters(space) { other.dogs } else { [] })
   inside.sorted() + coming
 }
 
@@ -128,15 +131,17 @@ pub fn Board.is_cleared(self, handler: Name) -> Bool {
   @clearances.any(clearance => clearance.handler == handler)
 }
 
-pub fn Board.is_led(self, dog: Name) -> Bool { @clearances.any(clearance => clearance.leads(dog)) }
+pub fn Board.is_led(self, dog: Name) -> Bool {
+  @clearances.any(clearance => clearance.dogs.has(dog))
+}
 
 // ## Changes
 
-// Returns where a move would start. The handler has to be with the dog, and both have to be free.
-pub fn Board.start_of_move(self, handler: Name, dog: Name?) -> SpaceId {
+// Returns where a move would start. The handler has to be with the dogs, and all have to be free.
+pub fn Board.start_of_move(self, handler: Name, dogs: [Name]) -> SpaceId {
   space = @facts.handlers.get(handler) else fail Refusal.no_such_handler
   if @is_cleared(handler) { fail Refusal.already_cleared }
-  if dog is some(name) {
+  for name in dogs {
     found = @facts.dogs.get(name) else fail Refusal.no_such_dog
     if @is_led(name) { fail Refusal.dog_taken }
     if found.space != space { fail Refusal.not_with_dog }
@@ -165,7 +170,7 @@ pub fn Board.admit(edit self, wanted: Clearance) -> List<Obstacle> {
   claim identical(@facts, old @facts) and identical(@site, old @site)
   claim never panics
 
-  if @start_of_move(wanted.handler, wanted.dog) != wanted.from { fail Refusal.not_at_start }
+  if @start_of_move(wanted.handler, wanted.dogs) != wanted.from { fail Refusal.not_at_start }
   if not wanted.can_be_walked(@site.value) { fail Refusal.no_route }
 
   obstacles = @obstacles(wanted)
@@ -279,7 +284,7 @@ fn Board.renew(edit self, clearance: Clearance) -> EndReason? {
   }
 }
 
-// The handler and the dog stay where they were last reported.
+// The handler and the dogs stay where they were last reported.
 pub fn Board.cancel(edit self, handler: Name) {
   claim succeeds == (old @clearances).any(clearance => clearance.handler == handler)
   claim @clearances == (old @clearances).filter(clearance => clearance.handler != handler)

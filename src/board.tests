@@ -2,20 +2,20 @@ import ./example { at, board_with, route }
 
 test "a dog isn't cleared into a space where its foe is, or is cleared to go" {
   var board = board_with([("rex", "k1"), ("bo", "lobby")], [("ann", "k1"), ("ben", "lobby")])
-  expect board.admit(route("ben", "bo", "lobby meadow")) == []
-  expect board.admit(route("ann", "rex", "k1 hall lobby meadow"))
+  expect board.admit(route("ben", ["bo"], "lobby meadow")) == []
+  expect board.admit(route("ann", ["rex"], "k1 hall lobby meadow"))
     == [:foe_inside(at("lobby"), "bo"), :foe_coming(at("meadow"), "bo")]
   expect not board.is_cleared("ann")
 
-  expect board.admit(route("ann", "rex", "k1 hall alley")) == []
+  expect board.admit(route("ann", ["rex"], "k1 hall alley")) == []
   expect board.is_cleared("ann") and board.is_led("rex")
 }
 
 test "two foes that have got together can be led apart, by different gates" {
   var board = board_with([("rex", "hall"), ("bo", "hall")], [("ann", "hall"), ("ben", "hall")])
-  expect board.admit(route("ann", "rex", "hall lobby")) == []
-  expect board.admit(route("ben", "bo", "hall lobby")) == [:foe_coming(at("lobby"), "rex")]
-  expect board.admit(route("ben", "bo", "hall k2")) == []
+  expect board.admit(route("ann", ["rex"], "hall lobby")) == []
+  expect board.admit(route("ben", ["bo"], "hall lobby")) == [:foe_coming(at("lobby"), "rex")]
+  expect board.admit(route("ben", ["bo"], "hall k2")) == []
 }
 
 test "dogs that are on their way count toward a capacity, and a handler alone doesn't" {
@@ -23,53 +23,53 @@ test "dogs that are on their way count toward a capacity, and a handler alone do
     [("rex", "k1"), ("pip", "k2"), ("dot", "hall")],
     [("ann", "k1"), ("ben", "k2"), ("cat", "k3")],
   )
-  expect board.admit(route("cat", none, "k3 hall")) == []
-  expect board.admit(route("ann", "rex", "k1 hall lobby")) == []
-  expect board.admit(route("ben", "pip", "k2 hall lobby")) == [:full(at("hall"), 1)]
+  expect board.admit(route("cat", [], "k3 hall")) == []
+  expect board.admit(route("ann", ["rex"], "k1 hall lobby")) == []
+  expect board.admit(route("ben", ["pip"], "k2 hall lobby")) == [:full(at("hall"), 1)]
 }
 
 test "a handler may leave a yard only if those who stay can watch the dogs that stay" {
   dogs = [("rex", "meadow"), ("pip", "meadow"), ("dot", "meadow")]
   var board = board_with(dogs, [("ann", "meadow"), ("ben", "meadow")])
-  expect board.admit(route("ann", none, "meadow lobby")) == [:understaffed(at("meadow"), 1)]
-  expect board.admit(route("ann", "rex", "meadow lobby")) == []
+  expect board.admit(route("ann", [], "meadow lobby")) == [:understaffed(at("meadow"), 1)]
+  expect board.admit(route("ann", ["rex"], "meadow lobby")) == []
 
   // Ann is still in the meadow, but may go at any moment.
-  expect board.admit(route("ben", "pip", "meadow porch")) == [:understaffed(at("meadow"), 1)]
+  expect board.admit(route("ben", ["pip"], "meadow porch")) == [:understaffed(at("meadow"), 1)]
 }
 
 test "the last handler may leave with the last dog" {
   var board = board_with([("rex", "meadow")], [("ann", "meadow")])
-  expect board.admit(route("ann", "rex", "meadow lobby")) == []
+  expect board.admit(route("ann", ["rex"], "meadow lobby")) == []
 }
 
 test "a relief who hasn't arrived doesn't count" {
   var board = board_with([("rex", "meadow")], [("ann", "meadow"), ("ben", "lobby")])
-  expect board.admit(route("ben", none, "lobby meadow")) == []
-  expect board.admit(route("ann", none, "meadow porch")) == [:understaffed(at("meadow"), 1)]
+  expect board.admit(route("ben", [], "lobby meadow")) == []
+  expect board.admit(route("ann", [], "meadow porch")) == [:understaffed(at("meadow"), 1)]
 }
 
 test "a handler may go to an understaffed yard, but not through it" {
   var board = board_with([("rex", "meadow")], [("ann", "lobby")])
-  expect board.admit(route("ann", none, "lobby meadow porch")) == [:understaffed(at("meadow"), 1)]
-  expect board.admit(route("ann", none, "lobby meadow")) == []
+  expect board.admit(route("ann", [], "lobby meadow porch")) == [:understaffed(at("meadow"), 1)]
+  expect board.admit(route("ann", [], "lobby meadow")) == []
 }
 
 test "a move needs a free handler who is with a free dog" {
   var board = board_with([("rex", "k1"), ("pip", "k2")], [("ann", "k1"), ("ben", "k1")])
-  expect board.admit(route("ann", "rex", "k1 hall")) == []
-  expect board.admit(route("ann", none, "k1 hall")) fails :already_cleared
-  expect board.admit(route("ben", "rex", "k1 hall")) fails :dog_taken
-  expect board.admit(route("ben", "pip", "k1 hall")) fails :not_with_dog
-  expect board.admit(route("ben", "zed", "k1 hall")) fails :no_such_dog
-  expect board.admit(route("ben", none, "k2 hall")) fails :not_at_start
-  expect board.admit(route("zed", none, "k1 hall")) fails :no_such_handler
+  expect board.admit(route("ann", ["rex"], "k1 hall")) == []
+  expect board.admit(route("ann", [], "k1 hall")) fails :already_cleared
+  expect board.admit(route("ben", ["rex"], "k1 hall")) fails :dog_taken
+  expect board.admit(route("ben", ["pip"], "k1 hall")) fails :not_with_dog
+  expect board.admit(route("ben", ["zed"], "k1 hall")) fails :no_such_dog
+  expect board.admit(route("ben", [], "k2 hall")) fails :not_at_start
+  expect board.admit(route("zed", [], "k1 hall")) fails :no_such_handler
 }
 
 test "a route can't skip a space, or cut through a kennel" {
   var board = board_with([("rex", "k1"), ("bo", "hall")], [("ann", "k1"), ("ben", "lobby")])
-  expect board.admit(route("ann", "rex", "k1 lobby meadow")) fails :no_route
-  expect board.admit(route("ben", none, "lobby hall k2 hall alley")) fails :no_route
+  expect board.admit(route("ann", ["rex"], "k1 lobby meadow")) fails :no_route
+  expect board.admit(route("ben", [], "lobby hall k2 hall alley")) fails :no_route
   expect board.clearances == []
 }
 
@@ -81,21 +81,21 @@ fn walking_rex() -> Board {
     [("rex", "k1"), ("bo", "k2"), ("pip", "k3"), ("dot", "suite")],
     [("ann", "k1"), ("ben", "k2"), ("cat", "k3")],
   )
-  expect board.admit(route("ann", "rex", "k1 hall lobby meadow")) == []
+  expect board.admit(route("ann", ["rex"], "k1 hall lobby meadow")) == []
   board
 }
 
 test "each gate that's passed frees the space behind it, and the last one ends the clearance" {
   var board = walking_rex()
   expect board.record(:handler_at("ann", at("hall"), ["rex"])) == []
-  expect board.admit(route("ben", "bo", "k2 hall alley")) == [:foe_inside(at("hall"), "rex")]
+  expect board.admit(route("ben", ["bo"], "k2 hall alley")) == [:foe_inside(at("hall"), "rex")]
 
   expect board.record(:handler_at("ann", at("lobby"), ["rex"])) == []
-  expect board.clearances == [route("ann", "rex", "lobby meadow")]
-  expect board.admit(route("ben", "bo", "k2 hall alley")) == []
+  expect board.clearances == [route("ann", ["rex"], "lobby meadow")]
+  expect board.admit(route("ben", ["bo"], "k2 hall alley")) == []
 
   expect board.record(:handler_at("ann", at("meadow"), ["rex"])) == ended("ann", :arrived)
-  expect board.clearances == [route("ben", "bo", "k2 hall alley")]
+  expect board.clearances == [route("ben", ["bo"], "k2 hall alley")]
 }
 
 test "a gate's report may be skipped or repeated" {
@@ -104,7 +104,7 @@ test "a gate's report may be skipped or repeated" {
     expect board.record(:handler_at("ann", at("lobby"), ["rex"])) == []
   }
 
-  expect board.clearances == [route("ann", "rex", "lobby meadow")]
+  expect board.clearances == [route("ann", ["rex"], "lobby meadow")]
 }
 
 test "a wrong turn, or turning back, is recorded and ends the clearance" {
@@ -138,7 +138,7 @@ test "a foe that turns up ahead cancels a clearance, and one that turns up elsew
 
 test "news that two dogs must stay apart cancels the newer of their clearances" {
   var board = walking_rex()
-  expect board.admit(route("cat", "pip", "k3 hall alley")) == []
+  expect board.admit(route("cat", ["pip"], "k3 hall alley")) == []
   report: Report = each(:keep_apart("pip", "rex"), :solo("pip", true), :solo("rex", true))
   expect board.record(report) == ended("cat", :blocked(:foe_coming(at("hall"), "rex")))
   expect board.is_cleared("ann")
@@ -146,7 +146,7 @@ test "news that two dogs must stay apart cancels the newer of their clearances" 
 
 test "if there's now room for only one of two clearances, the older one goes on" {
   var board = walking_rex()
-  expect board.admit(route("cat", "pip", "k3 hall alley")) == []
+  expect board.admit(route("cat", ["pip"], "k3 hall alley")) == []
   expect board.record(:dog_at("dot", at("hall"))) == ended("cat", :blocked(:full(at("hall"), 1)))
   expect board.is_cleared("ann")
 }
@@ -156,7 +156,7 @@ test "a clearance to leave a yard is canceled if the yard turns out to need that
     [("rex", "meadow"), ("pip", "meadow"), ("dot", "k1")],
     [("ann", "meadow"), ("ben", "meadow")],
   )
-  expect board.admit(route("ann", none, "meadow lobby")) == []
+  expect board.admit(route("ann", [], "meadow lobby")) == []
   report: Report = each(:handler_at("ben", at("porch"), []), :dog_at("dot", at("meadow")))
   expect board.record(report) == ended("ann", :blocked(:understaffed(at("meadow"), 1)))
 }
@@ -175,5 +175,38 @@ test "canceling frees the route, and a refused report cancels nothing" {
   expect board.is_cleared("ann")
 
   board.cancel("ann")
-  expect board.admit(route("ben", "bo", "k2 hall lobby meadow")) == []
+  expect board.admit(route("ben", ["bo"], "k2 hall lobby meadow")) == []
+}
+
+// ## Groups
+
+// Ann is cleared to take Pip and Rex from the suite to the meadow.
+fn walking_two() -> Board {
+  var board = board_with(
+    [("rex", "suite"), ("pip", "suite"), ("bo", "k2"), ("dot", "k3")],
+    [("ann", "suite"), ("ben", "k2"), ("cat", "k3")],
+  )
+  expect board.admit(route("ann", ["pip", "rex"], "suite hall lobby meadow")) == []
+  board
+}
+
+test "every member of a group takes room, and keeps its foes out" {
+  var board = walking_two()
+  expect board.admit(route("cat", ["dot"], "k3 hall")) == [:full(at("hall"), 1)]
+  expect board.admit(route("ben", ["bo"], "k2 hall"))
+    == [:foe_coming(at("hall"), "rex"), :full(at("hall"), 1)]
+}
+
+test "a foe of any member stops a group" {
+  var board = walking_two()
+  expect board.record(:dog_at("bo", at("meadow")))
+    == ended("ann", :blocked(:foe_inside(at("meadow"), "bo")))
+}
+
+test "a group's whole clearance ends if any member is parted from it" {
+  var board = walking_two()
+  dog: Name = each("pip", "rex")
+  report: Report =
+    each(:handler_at("ann", at("hall"), [dog]), :dog_at(dog, at("hall")), :gone_home(dog))
+  expect board.record(report) == ended("ann", :separated)
 }

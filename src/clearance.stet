@@ -4,16 +4,22 @@ import ./renewal
 import ./safety
 import ./site { Name, Site, SpaceId }
 
-// Permission for a handler to go from where they are to another space, with a dog or alone. It
+// Permission for a handler to go from where they are to another space, with dogs or alone. It
 // holds what's left of the route, so a space is free for others as soon as it's been left behind.
-pub data Clearance { handler: Name, dog: Name?, from: SpaceId, through: List<SpaceId>, to: SpaceId }
+pub data Clearance {
+  handler: Name,
+  dogs: List<Name>,  // In the order of the request.
+  from: SpaceId,
+  through: List<SpaceId>,
+  to: SpaceId,
+}
 
 // `path` is the route's spaces, from first to last.
-pub fn Clearance.new(handler: Name, dog: Name?, path: [SpaceId]) -> Clearance {
+pub fn Clearance.new(handler: Name, dogs: [Name], path: [SpaceId]) -> Clearance {
   require path.size >= 2
 
   last = path.size - 1
-  Clearance { handler, dog, from: path[0], through: path[1..last], to: path[last] }
+  Clearance { handler, dogs, from: path[0], through: path[1..last], to: path[last] }
 }
 
 pub fn Clearance.enters(self, space: SpaceId) -> Bool { space == @to or @through.has(space) }
@@ -35,8 +41,6 @@ pub fn Clearance.can_be_walked(self, site: Site) -> Bool {
   not @through.any(space => site.space(space).kind is :kennel)
 }
 
-pub fn Clearance.leads(self, name: Name) -> Bool { @dog is some(dog) and dog == name }
-
 // Something that has to change before a route can go into a space, or out of it.
 pub type Obstacle =
   | foe_inside(space: SpaceId, dog: Name)
@@ -49,7 +53,7 @@ pub data Ending { handler: Name, reason: EndReason }
 pub type EndReason =
   | arrived
   | off_route  // The handler is somewhere that isn't on what was left of the route.
-  | separated  // The dog isn't where the handler is.
+  | separated  // A dog isn't where the handler is.
   | blocked(Obstacle)
   | called_off(by: Name)
 
@@ -65,7 +69,7 @@ pub fn Clearance.progress(self, facts: Facts) -> Progress {
   }
 
   here = facts.handlers.get(@handler) else panic("a handler never leaves the roster")
-  if @dog is some(dog) and facts.dogs.get(dog)?.space != here { return :ended(:separated) }
+  if @dogs.any(dog => facts.dogs.get(dog)?.space != here) { return :ended(:separated) }
   if here == @from { return :under_way(self) }
   if here == @to { return :ended(:arrived) }
 

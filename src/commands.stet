@@ -9,7 +9,7 @@ import ./routes
 import ./site { Name, Site, SpaceId }
 import ./updates
 
-type Command = report(Report) | move(dog: Name?, to: SpaceId) | cancel(handler: Name)
+type Command = report(Report) | move(dogs: List<Name>, to: SpaceId) | cancel(handler: Name)
 
 pub type Outcome = done(board: Board, updates: Text) | refused(reason: Refusal, details: Text)
 
@@ -27,10 +27,10 @@ spec fn is_outcome(before: Board, sender: Name, command: Command, outcome: Outco
   identical(after.site, before.site) and match command {
     :report(report) => reports.is_recorded(before.facts, report, after.facts)
       and after.clearances == renewal.going_on(after.site.value, after.facts, before.clearances)
-    :move(dog, to) => identical(after.facts, before.facts)
+    :move(dogs, to) => identical(after.facts, before.facts)
       and after.clearances.last() is some(added)
       and after.clearances == before.clearances + [added]
-      and (added.handler, added.dog, added.to) == (sender, dog, to)
+      and (added.handler, added.dogs, added.to) == (sender, dogs, to)
     :cancel(handler) => identical(after.facts, before.facts)
       and after.clearances == before.clearances.filter(other => other.handler != handler)
   }
@@ -59,7 +59,7 @@ pub fn a_report_never_panics(before: Board, sender: Name, line: Str) {
 fn carry_out(before: Board, sender: Name, line: Str) -> Outcome {
   match parse(before.site.value, sender, line) {
     :report(report) => record(before, report)
-    :move(dog, to) => request(before, routes.best(before, sender, dog, to))
+    :move(dogs, to) => request(before, routes.best(before, sender, dogs, to))
     :cancel(handler) => cancel(before, handler, sender)
   }
 }
@@ -127,8 +127,8 @@ fn is_command(word: Str) -> Bool {
 
 fn name(word: Str) -> Name { Name.of(word) else fail Refusal.bad_name }
 
-fn name_or_none(word: Str) -> Name? {
-  if word == "-" { none } else { name(word) }
+fn name_or_none(word: Str) -> List<Name> {
+  if word == "-" { [] } else { [name(word)] }
 }
 
 fn names(word: Str) -> List<Name> {
@@ -204,7 +204,7 @@ pub proof fn a_move_is_for_what_it_names(
   claim if run(before, sender, line) returns outcome and outcome is :done(after, _) {
     after.clearances.last() is some(added)
       and added.handler == sender
-      and added.dog == dog
+      and added.dogs == [dog]
       and added.to == to
   }
 }

@@ -32,6 +32,6 @@ pub fn board_with(dogs: [(Str, Str)], handlers: [(Str, Str)]) -> Board {
 }
 
 // `path` is the names of the spaces, from first to last.
-pub fn route(handler: Name, dog: Name?, path: Str) -> Clearance {
-  Clearance(handler, dog, path.words().map(at))
+pub fn route(handler: Name, dogs: [Name], path: Str) -> Clearance {
+  Clearance(handler, dogs, path.words().map(at))
 }

@@ -84,4 +84,8 @@ pub fn Facts.must_stay_apart(self, one: Name, other: Name) -> Bool {
     and (@is_solo(one) or @is_solo(other) or @apart.has((one, other)) or @apart.has((other, one)))
 }
 
+pub fn Facts.is_foe_of_any(self, dogs: [Name], other: Name) -> Bool {
+  dogs.any(dog => @must_stay_apart(dog, other))
+}
+
 fn Facts.is_solo(self, name: Name) -> Bool { @dogs.get(name) is some(dog) and dog.is_solo }

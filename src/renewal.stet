@@ -5,19 +5,17 @@ import ./facts { Facts }
 import ./safety
 import ./site { Site, SpaceId }
 
-pub spec fn is_with_dog(facts: Facts, route: Clearance) -> Bool {
-  if route.dog is some(dog) {
+pub spec fn is_with_dogs(facts: Facts, route: Clearance) -> Bool {
+  every dog in route.dogs {
     facts.dogs.get(dog)?.space == facts.handlers.get(route.handler)
-  } else {
-    true
   }
 }
 
-// The same handler's route with the same dog, from where they are now to the same end. It's none if
-// they've arrived, left the route or been parted.
+// The same handler's route with the same dogs, from where they are now to the same end. It's none
+// if they've arrived, left the route or been parted.
 pub spec fn rest_of(facts: Facts, route: Clearance) -> Clearance? {
   here = try facts.handlers.get(route.handler)
-  if not is_with_dog(facts, route) { return none }
+  if not is_with_dogs(facts, route) { return none }
   if here == route.from { return route }
   if here == route.to { return none }
   passed = try route.through.find(here)
@@ -35,9 +33,9 @@ pub spec fn going_on(site: Site, facts: Facts, routes: [Clearance]) -> [Clearanc
 // Whether a handler whose clearance a report has ended is given a true reason.
 pub spec fn is_reason(facts: Facts, route: Clearance, reason: EndReason) -> Bool {
   facts.handlers.get(route.handler) is some(here) and match reason {
-    :arrived => is_with_dog(facts, route) and here == route.to
+    :arrived => is_with_dogs(facts, route) and here == route.to
     :off_route => here != route.from and not safety.goes_into(route, here)
-    :separated => not is_with_dog(facts, route)
+    :separated => not is_with_dogs(facts, route)
     :blocked(_) => rest_of(facts, route) is not none
     :called_off(_) => false
   }

@@ -10,12 +10,12 @@ const cost_of_a_move = site.max_shared_spaces + 2
 
 // Returns the clear route with the fewest gates. If none is clear, it returns the one that needs
 // the least to be moved first.
-pub fn best(board: Board, handler: Name, dog: Name?, to: SpaceId) -> Clearance {
+pub fn best(board: Board, handler: Name, dogs: [Name], to: SpaceId) -> Clearance {
   claim if succeeds {
-    result.handler == handler and result.dog == dog and result.to == to
+    result.handler == handler and result.dogs == dogs and result.to == to
   }
 
-  from = board.start_of_move(handler, dog)
+  from = board.start_of_move(handler, dogs)
   if from == to { fail Refusal.already_there }
 
   // Nobody takes a short cut through a kennel, so only those at the ends are on the map.
@@ -23,15 +23,15 @@ pub fn best(board: Board, handler: Name, dog: Name?, to: SpaceId) -> Clearance {
   for index, space in board.site.spaces {
     id = SpaceId(index)
     if id != from and id != to and space.kind is :kennel { continue }
-    entering = if dog is some(name) { board.obstacles_to_entering(id, name) } else { [] }
-    leaving = if id != to { board.obstacle_to_leaving(id, handler, dog) } else { none }
+    entering = board.obstacles_to_entering(id, dogs)
+    leaving = if id != to { board.obstacle_to_leaving(id, handler, dogs) } else { none }
     costs[id] = u32(1 + cost_of_a_move * moves_to_clear(entering, leaving))
   }
 
   path = cheapest_path(board.site.value, costs, from, to) else fail Refusal.no_route
 
   // The ends are taken from the request, so that a route can't be for any other move.
-  Clearance { handler, dog, from, through: path[1..path.size - 1], to }
+  Clearance { handler, dogs, from, through: path[1..path.size - 1], to }
 }
 
 // How many dogs and handlers have to move before one space can be used.

@@ -4,12 +4,12 @@ import ./site { GatePlan, Plan, RoomPlan }
 
 // The route for Ann to take Rex from k1 to the meadow, with these other dogs about.
 fn to_the_meadow(others: [(Str, Str)]) -> Clearance {
-  best(board_with(others + [("rex", "k1")], [("ann", "k1")]), "ann", "rex", at("meadow"))
+  best(board_with(others + [("rex", "k1")], [("ann", "k1")]), "ann", ["rex"], at("meadow"))
 }
 
 test "the shortest clear route is chosen" {
-  short = route("ann", "rex", "k1 hall lobby meadow")
-  long = route("ann", "rex", "k1 hall alley porch meadow")
+  short = route("ann", ["rex"], "k1 hall lobby meadow")
+  long = route("ann", ["rex"], "k1 hall alley porch meadow")
   expect to_the_meadow([]) == short
   expect to_the_meadow([("pip", "lobby")]) == short
   expect to_the_meadow([("bo", "lobby")]) == long
@@ -17,8 +17,8 @@ test "the shortest clear route is chosen" {
 }
 
 test "if every route is blocked, the one that needs the least to move is chosen" {
-  short = route("ann", "rex", "k1 hall lobby meadow")
-  long = route("ann", "rex", "k1 hall alley porch meadow")
+  short = route("ann", ["rex"], "k1 hall lobby meadow")
+  long = route("ann", ["rex"], "k1 hall alley porch meadow")
   expect to_the_meadow([("bo", "lobby"), ("pip", "alley")]) == short
   expect to_the_meadow([("a", "lobby"), ("b", "lobby"), ("c", "lobby"), ("d", "alley")]) == long
 
@@ -44,32 +44,32 @@ test "the longest route that a site can have is chosen over one gate with a foe 
     handlers: Map.of_pairs([("ann", k0)]),
   }
 
-  expect best(Board(ring, facts), "ann", "rex", k1).through.size == 199
+  expect best(Board(ring, facts), "ann", ["rex"], k1).through.size == 199
 }
 
 test "each handler who has to come counts as a move" {
   // The meadow needs two handlers, and the other way only needs Bo to leave the alley.
   in_meadow = [("a", "meadow"), ("b", "meadow"), ("c", "meadow")]
   board = board_with(in_meadow + [("rex", "lobby"), ("bo", "alley")], [("ann", "lobby")])
-  expect best(board, "ann", "rex", at("porch")) == route("ann", "rex", "lobby hall alley porch")
+  expect best(board, "ann", ["rex"], at("porch")) == route("ann", ["rex"], "lobby hall alley porch")
 }
 
 test "a route may start or end in a kennel, but doesn't cut through one" {
   board = board_with([("rex", "hall"), ("bo", "lobby")], [("ann", "hall"), ("ben", "suite")])
-  expect best(board, "ann", "rex", at("paddock")) == route("ann", "rex", "hall lobby paddock")
-  expect best(board, "ben", none, at("paddock")) == route("ben", none, "suite paddock")
+  expect best(board, "ann", ["rex"], at("paddock")) == route("ann", ["rex"], "hall lobby paddock")
+  expect best(board, "ben", [], at("paddock")) == route("ben", [], "suite paddock")
 }
 
 test "a handler goes around an understaffed yard" {
-  expect best(board_with([], [("ann", "lobby")]), "ann", none, at("porch"))
-    == route("ann", none, "lobby meadow porch")
-  expect best(board_with([("rex", "meadow")], [("ann", "lobby")]), "ann", none, at("porch"))
-    == route("ann", none, "lobby hall alley porch")
+  expect best(board_with([], [("ann", "lobby")]), "ann", [], at("porch"))
+    == route("ann", [], "lobby meadow porch")
+  expect best(board_with([("rex", "meadow")], [("ann", "lobby")]), "ann", [], at("porch"))
+    == route("ann", [], "lobby hall alley porch")
 }
 
 test "there's no route to where you are, or where no gates lead" {
   board = board_with([], [("ann", "hall"), ("ben", "outside")])
-  expect best(board, "ann", none, at("hall")) fails :already_there
-  expect best(board, "ann", none, at("outside")) fails :no_route
-  expect best(board, "ben", none, at("hall")) fails :no_route
+  expect best(board, "ann", [], at("hall")) fails :already_there
+  expect best(board, "ann", [], at("outside")) fails :no_route
+  expect best(board, "ben", [], at("hall")) fails :no_route
 }

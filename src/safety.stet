@@ -21,20 +21,31 @@ pub spec fn are_foes(facts: Facts, one: Name, other: Name) -> Bool {
       or (facts.dogs.get(other) is some(second) and second.is_solo))
 }
 
-// No foe of the dog is in the space, or is cleared to go into it.
-pub spec fn is_free_of_foes(facts: Facts, routes: [Clearance], space: SpaceId, dog: Name) -> Bool {
+pub spec fn has_foe(facts: Facts, dogs: [Name], other: Name) -> Bool {
+  any dog in dogs { are_foes(facts, dog, other) }
+}
+
+// No foe of any of the dogs is in the space, or is cleared to go into it.
+pub spec fn is_free_of_foes(
+  facts: Facts,
+  routes: [Clearance],
+  space: SpaceId,
+  dogs: [Name],
+) -> Bool {
   (every name, other in facts.dogs {
-    if other.space == space { not are_foes(facts, dog, name) }
+    if other.space == space { not has_foe(facts, dogs, name) }
   })
     and every route in routes {
-      if route.dog is some(name) and goes_into(route, space) { not are_foes(facts, dog, name) }
+      if goes_into(route, space) {
+        every name in route.dogs { not has_foe(facts, dogs, name) }
+      }
     }
 }
 
 // The most dogs that could be in the space at once.
 pub spec fn peak_dogs(facts: Facts, routes: [Clearance], space: SpaceId) -> Int {
   facts.dogs.count((_, dog) => dog.space == space)
-    + routes.count(route => route.dog is not none and goes_into(route, space))
+    + routes.sum(route => if goes_into(route, space) { route.dogs.size } else { 0 })
 }
 
 pub spec fn has_room(site: Site, space: SpaceId, dogs: Int) -> Bool {
@@ -42,7 +53,9 @@ pub spec fn has_room(site: Site, space: SpaceId, dogs: Int) -> Bool {
 }
 
 pub spec fn dogs_staying(facts: Facts, routes: [Clearance], space: SpaceId) -> Int {
-  facts.dogs.count((name, dog) => dog.space == space and not routes.any(route => route.dog == name))
+  facts.dogs.count(
+    (name, dog) => dog.space == space and not routes.any(route => route.dogs.has(name))
+  )
 }
 
 pub spec fn handlers_staying(facts: Facts, routes: [Clearance], space: SpaceId) -> Int {
@@ -60,7 +73,7 @@ pub spec fn stays_staffed(site: Site, facts: Facts, routes: [Clearance], space: 
 
 pub spec fn starts_in_place(facts: Facts, route: Clearance) -> Bool {
   facts.handlers.get(route.handler) == route.from
-    and if route.dog is some(name) { facts.dogs.get(name)?.space == route.from }
+    and every name in route.dogs { facts.dogs.get(name)?.space == route.from }
 }
 
 pub spec fn are_on_site(site: Site, facts: Facts) -> Bool {
@@ -94,12 +107,12 @@ pub spec fn can_be_walked(site: Site, route: Clearance) -> Bool {
 }
 
 pub spec fn are_separate(one: Clearance, other: Clearance) -> Bool {
-  one.handler != other.handler and (one.dog is none or one.dog != other.dog)
+  one.handler != other.handler and every dog in one.dogs { not other.dogs.has(dog) }
 }
 
 // ## The rules
 
-// Each route starts where its handler and its dog are, and nobody has two.
+// Each route starts where its handler and its dogs are, and nobody has two.
 pub spec fn are_in_place(facts: Facts, routes: [Clearance]) -> Bool {
   every i in 0..routes.size {
     starts_in_place(facts, routes[i]) and every j in 0..i { are_separate(routes[j], routes[i]) }
@@ -109,9 +122,7 @@ pub spec fn are_in_place(facts: Facts, routes: [Clearance]) -> Bool {
 pub spec fn keep_foes_apart(facts: Facts, routes: [Clearance]) -> Bool {
   every route in routes {
     every space: SpaceId {
-      if route.dog is some(dog) and goes_into(route, space) {
-        is_free_of_foes(facts, routes, space, dog)
-      }
+      if goes_into(route, space) { is_free_of_foes(facts, routes, space, route.dogs) }
     }
   }
 }
@@ -119,7 +130,7 @@ pub spec fn keep_foes_apart(facts: Facts, routes: [Clearance]) -> Bool {
 pub spec fn fit(site: Site, facts: Facts, routes: [Clearance]) -> Bool {
   every route in routes {
     every space: SpaceId {
-      if route.dog is not none and goes_into(route, space) {
+      if route.dogs.size > 0 and goes_into(route, space) {
         has_room(site, space, peak_dogs(facts, routes, space))
       }
     }
@@ -151,19 +162,16 @@ pub spec fn may_enter(
   facts: Facts,
   routes: [Clearance],
   space: SpaceId,
-  with_dog: Name?,
+  dogs: [Name],
 ) -> Bool {
-  if with_dog is some(dog) {
-    is_free_of_foes(facts, routes, space, dog)
-      and has_room(site, space, peak_dogs(facts, routes, space) + 1)
-  } else {
-    true
-  }
+  dogs.size == 0
+    or (is_free_of_foes(facts, routes, space, dogs)
+      and has_room(site, space, peak_dogs(facts, routes, space) + dogs.size))
 }
 
 pub spec fn is_clear(site: Site, facts: Facts, routes: [Clearance], wanted: Clearance) -> Bool {
   every space: SpaceId {
-    (if goes_into(wanted, space) { may_enter(site, facts, routes, space, wanted.dog) })
+    (if goes_into(wanted, space) { may_enter(site, facts, routes, space, wanted.dogs) })
       and if goes_out_of(wanted, space) { stays_staffed(site, facts, routes + [wanted], space) }
   }
 }
@@ -237,9 +245,7 @@ pub proof fn walked_foes_never_meet(
   space: SpaceId,
 ) {
   require board.clearances.has(one), board.clearances.has(other)
-  require one.dog is some(first)
-    and other.dog is some(second)
-    and are_foes(board.facts, first, second)
+  require any dog in other.dogs { has_foe(board.facts, one.dogs, dog) }
   claim if goes_into(one, space) { space != other.from and not goes_into(other, space) }
 }
 
@@ -248,7 +254,7 @@ pub proof fn no_dog_is_left_alone(board: Board, route: Clearance, yard: SpaceId,
   require board.clearances.has(route), goes_out_of(route, yard)
   require board.site.spaces.get(Int(yard)) is some(room) and room.kind is :yard(_)
   require board.facts.dogs.get(name)?.space == yard
-  require every other in board.clearances { other.dog != name }
+  require every other in board.clearances { not other.dogs.has(name) }
   claim any handler, space in board.facts.handlers {
     space == yard and every other in board.clearances { other.handler != handler }
   }

@@ -10,7 +10,21 @@ import ./site { Name, Site }
 data DogRow { space: Name, is_solo: Bool }
 data HandlerRow { space: Name }
 data PairRow {}
-data RouteRow { handler: Name, dog: Name?, path: List<Name> }
+data RouteRow { handler: Name, dogs: List<Name>, path: List<Name> }
+
+RouteRow is store.Row {
+  version = 2
+
+  fn upgrade(take old: RouteRowV1) -> RouteRow {
+    dogs: List<Name> = if old.dog is some(dog) { [dog] } else { [] }
+    RouteRow { handler: old.handler, dogs, path: old.path }
+  }
+}
+
+// A route as it was saved before there were groups.
+data RouteRowV1 { handler: Name, dog: Name?, path: List<Name> }
+
+RouteRowV1 is store.Row
 
 pub type State {
   dogs: store.Table<Name, DogRow> = store.Table(),
@@ -44,7 +58,7 @@ pub fn State.write(edit self, board: Board) {
   for pair in board.facts.apart { apart[pair] = PairRow {} }
   for position, clearance in board.clearances {
     path = clearance.path().map(space => copy site.space(space).name)
-    routes[position] = RouteRow { handler: clearance.handler, dog: clearance.dog, path }
+    routes[position] = RouteRow { handler: clearance.handler, dogs: clearance.dogs, path }
   }
 
   replace_rows(edit @dogs, dogs)
@@ -100,6 +114,6 @@ fn restore_route(edit board: Board, row: RouteRow) -> Bool {
   if path.size != row.path.size { return false }
 
   // This fails if the handler is no longer there, or the route can no longer be walked.
-  obstacles = board.admit(Clearance(row.handler, row.dog, path)) catch _ { return false }
+  obstacles = board.admit(Clearance(row.handler, row.dogs, path)) catch _ { return false }
   obstacles.is_empty()
 }

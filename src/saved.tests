@@ -11,8 +11,8 @@ fn busy_board() -> Board {
     [("ann", "k1"), ("ben", "k3")],
   )
   _ = board.record(:solo("bo", true))
-  expect board.admit(route("ben", "pip", "k3 hall alley porch")) == []
-  expect board.admit(route("ann", "rex", "k1 hall lobby meadow")) == []
+  expect board.admit(route("ben", ["pip"], "k3 hall alley porch")) == []
+  expect board.admit(route("ann", ["rex"], "k1 hall lobby meadow")) == []
   board
 }
 
@@ -87,4 +87,10 @@ test "a space can't be removed while a dog is in it" {
   }
 
   expect read_after_edit(plan => remove_kennel(edit plan, "suite")).facts.dogs.size == 4
+}
+
+test "a route that was saved before there were groups keeps its dog, or has none" {
+  walk = RouteRowV1 { handler: "ann", dog: "rex", path: ["k1", "hall"] }
+  expect RouteRow.upgrade(walk) == RouteRow { handler: "ann", dogs: ["rex"], path: ["k1", "hall"] }
+  expect RouteRow.upgrade(RouteRowV1 { ..walk, dog: none }).dogs == []
 }

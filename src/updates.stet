@@ -26,7 +26,8 @@ pub fn max_whole_board_size(board: Board) -> Int {
     + facts.apart.size
     + board.clearances.size
   gates_on_routes = board.clearances.sum(clearance => clearance.through.size + 1)
-  lines * ("ROUTE ".size + 3 * word) + gates_on_routes * 2 * word
+  further_dogs = board.clearances.sum(clearance => max(clearance.dogs.size - 1, 0))
+  lines * ("ROUTE ".size + 3 * word) + (gates_on_routes * 2 + further_dogs) * word
 }
 
 // What one command changed. The endings come first, since they're what tells a handler to stop.
@@ -128,7 +129,8 @@ fn route_line(site: Site, clearance: Clearance) -> Text {
   proved require safety.can_be_walked(site, clearance)
   claim never panics
 
-  var line = "ROUTE {clearance.handler} {clearance.dog else "-"} {site.name_of(clearance.from)}"
+  dogs: Text = if clearance.dogs.is_empty() { "-" } else { clearance.dogs.join(",") }
+  var line = "ROUTE {clearance.handler} {dogs} {site.name_of(clearance.from)}"
   path = clearance.path()
   for i in 1..path.size {
     gate = site.gate_between(path[i - 1], path[i]) else panic("a route follows the gates")

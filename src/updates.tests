@@ -4,8 +4,8 @@ import ./site { GatePlan, Name, Plan, SpaceId, YardPlan }
 test "the whole board has the dogs, the handlers, the pairs and the routes" {
   var board = board_with([("rex", "k1")], [("ann", "k1"), ("ben", "lobby")])
   _ = board.record(:dog_at("stray", at("outside")))
-  _ = board.admit(route("ann", "rex", "k1 hall lobby"))
-  _ = board.admit(route("ben", none, "lobby hall"))
+  _ = board.admit(route("ann", ["rex"], "k1 hall lobby"))
+  _ = board.admit(route("ben", [], "lobby hall"))
   expect whole_board(board).ends_with("""
     GATE side-gate porch meadow
     DOG rex k1 social
@@ -42,10 +42,12 @@ test "the whole board is no larger than expected" (yards: Few, gates_each: Few, 
   names = List.filled_by(walks, longest_name)
   path = List.filled_by(yards, i => SpaceId(i + 1))
   var board = Board(Site(plan), Facts(names))
-  for name in names {
-    _ = board.record(:handler_at(name, path[0], [name]))
-    _ = board.record(:solo(name, false))
-    expect board.admit(Clearance(name, name, path)) == []
+  group_size = each(1..=4)
+  for walk, name in names {
+    dogs = List.filled_by(group_size, i => longest_name(walk * group_size + i))
+    _ = board.record(:handler_at(name, path[0], dogs))
+    for dog in dogs { _ = board.record(:solo(dog, false)) }
+    expect board.admit(Clearance(name, dogs, path)) == []
   }
 
   size = whole_board(board).size
@@ -54,8 +56,8 @@ test "the whole board is no larger than expected" (yards: Few, gates_each: Few, 
 
 test "an update has only what changed, and begins with who has to stop" {
   var board = board_with([("rex", "k1"), ("bo", "k2")], [("ann", "k1"), ("ben", "lobby")])
-  _ = board.admit(route("ann", "rex", "k1 hall lobby"))
-  _ = board.admit(route("ben", none, "lobby hall"))
+  _ = board.admit(route("ann", ["rex"], "k1 hall lobby"))
+  _ = board.admit(route("ben", [], "lobby hall"))
   before = board
   endings = board.record(:dog_at("bo", at("hall")))
   expect between(before, board, endings)
@@ -66,7 +68,7 @@ test "an update has only what changed, and begins with who has to stop" {
 test "a full space lists the dogs that could make room" {
   var board =
     board_with([("rex", "k1"), ("bo", "k2"), ("pip", "hall")], [("ann", "k1"), ("ben", "k2")])
-  _ = board.admit(route("ben", "bo", "k2 hall alley"))
-  expect must_move_first(board, board.obstacles(route("ann", "rex", "k1 hall lobby")))
+  _ = board.admit(route("ben", ["bo"], "k2 hall alley"))
+  expect must_move_first(board, board.obstacles(route("ann", ["rex"], "k1 hall lobby")))
     == "FIRST hall foe_coming bo\nFIRST hall full 1 pip bo\n"
 }
