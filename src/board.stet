@@ -8,6 +8,8 @@ import ./reports
 import ./safety
 import ./site { Name, Site, SpaceId }
 
+const max_group_size = 4
+
 pub type Board {
   pub readonly site: Frozen<Site>,
   pub readonly facts: Facts,
@@ -137,16 +139,20 @@ pub fn Board.is_led(self, dog: Name) -> Bool {
 
 // ## Changes
 
-// Returns where a move would start. The handler has to be with the dogs, and all have to be free.
+// Returns where a move would start. The handler has to be with the dogs, and all have to be free
+// and able to go together.
 pub fn Board.start_of_move(self, handler: Name, dogs: [Name]) -> SpaceId {
   space = @facts.handlers.get(handler) else fail Refusal.no_such_handler
   if @is_cleared(handler) { fail Refusal.already_cleared }
-  for name in dogs {
+  if dogs.size > max_group_size { fail Refusal.too_many }
+  for at, name in dogs {
+    if dogs[..at].has(name) { fail Refusal.same_dog }
     found = @facts.dogs.get(name) else fail Refusal.no_such_dog
     if @is_led(name) { fail Refusal.dog_taken }
     if found.space != space { fail Refusal.not_with_dog }
   }
 
+  if @facts.has_foes_among(dogs) { fail Refusal.foes }
   space
 }
 

@@ -210,3 +210,28 @@ test "a group's whole clearance ends if any member is parted from it" {
     each(:handler_at("ann", at("hall"), [dog]), :dog_at(dog, at("hall")), :gone_home(dog))
   expect board.record(report) == ended("ann", :separated)
 }
+
+test "a group is up to four free dogs that are with their handler, and get along" {
+  var board = board_with(
+    [("a", "k1"), ("b", "k1"), ("c", "k1"), ("rex", "k1"), ("bo", "k1"), ("pip", "k2")],
+    [("ann", "k1"), ("ben", "k1")],
+  )
+  expect board.start_of_move("ann", ["a", "b", "c", "rex"]) == at("k1")
+  expect board.start_of_move("ann", ["a", "b", "c", "rex", "bo"]) fails :too_many
+  expect board.start_of_move("ann", ["a", "b", "a"]) fails :same_dog
+  expect board.start_of_move("ann", ["a", "zed"]) fails :no_such_dog
+  expect board.start_of_move("ann", ["a", "pip"]) fails :not_with_dog
+  expect board.start_of_move("ann", ["a", "rex", "b", "bo"]) fails :foes
+
+  _ = board.record(:solo("b", true))
+  expect board.start_of_move("ann", ["a", "b"]) fails :foes
+  expect board.admit(route("ben", ["a", "c"], "k1 hall")) == []
+  expect board.start_of_move("ann", ["rex", "c"]) fails :dog_taken
+}
+
+test "a group's clearance ends when two members become foes, even if that also blocks it" {
+  var board = walking_two()
+  expect board.record(:dog_at("dot", at("meadow"))) == []
+  report: Report = each(:keep_apart("rex", "pip"), :solo("pip", true), :solo("rex", true))
+  expect board.record(report) == ended("ann", :foes)
+}

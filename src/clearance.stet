@@ -54,12 +54,13 @@ pub type EndReason =
   | arrived
   | off_route  // The handler is somewhere that isn't on what was left of the route.
   | separated  // A dog isn't where the handler is.
+  | foes       // Two of its dogs must now stay apart.
   | blocked(Obstacle)
   | called_off(by: Name)
 
 pub type Progress = under_way(Clearance) | ended(EndReason)
 
-// Compares the route with where the handler and the dog are now. They may be several gates further
+// Compares the route with where the handler and the dogs are now. They may be several gates further
 // on, since a report can be forgotten.
 pub fn Clearance.progress(self, facts: Facts) -> Progress {
   claim match result {
@@ -70,6 +71,7 @@ pub fn Clearance.progress(self, facts: Facts) -> Progress {
 
   here = facts.handlers.get(@handler) else panic("a handler never leaves the roster")
   if @dogs.any(dog => facts.dogs.get(dog)?.space != here) { return :ended(:separated) }
+  if facts.has_foes_among(@dogs) { return :ended(:foes) }
   if here == @from { return :under_way(self) }
   if here == @to { return :ended(:arrived) }
 

@@ -88,4 +88,8 @@ pub fn Facts.is_foe_of_any(self, dogs: [Name], other: Name) -> Bool {
   dogs.any(dog => @must_stay_apart(dog, other))
 }
 
+pub fn Facts.has_foes_among(self, dogs: [Name]) -> Bool {
+  dogs.any(dog => @is_foe_of_any(dogs, dog))
+}
+
 fn Facts.is_solo(self, name: Name) -> Bool { @dogs.get(name) is some(dog) and dog.is_solo }

@@ -12,10 +12,10 @@ pub spec fn is_with_dogs(facts: Facts, route: Clearance) -> Bool {
 }
 
 // The same handler's route with the same dogs, from where they are now to the same end. It's none
-// if they've arrived, left the route or been parted.
+// if they've arrived, left the route or been parted, or if two of the dogs are now foes.
 pub spec fn rest_of(facts: Facts, route: Clearance) -> Clearance? {
   here = try facts.handlers.get(route.handler)
-  if not is_with_dogs(facts, route) { return none }
+  if not is_with_dogs(facts, route) or not safety.get_along(facts, route.dogs) { return none }
   if here == route.from { return route }
   if here == route.to { return none }
   passed = try route.through.find(here)
@@ -36,6 +36,7 @@ pub spec fn is_reason(facts: Facts, route: Clearance, reason: EndReason) -> Bool
     :arrived => is_with_dogs(facts, route) and here == route.to
     :off_route => here != route.from and not safety.goes_into(route, here)
     :separated => not is_with_dogs(facts, route)
+    :foes => not safety.get_along(facts, route.dogs)
     :blocked(_) => rest_of(facts, route) is not none
     :called_off(_) => false
   }

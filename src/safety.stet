@@ -25,6 +25,17 @@ pub spec fn has_foe(facts: Facts, dogs: [Name], other: Name) -> Bool {
   any dog in dogs { are_foes(facts, dog, other) }
 }
 
+pub spec fn get_along(facts: Facts, dogs: [Name]) -> Bool {
+  every dog in dogs { not has_foe(facts, dogs, dog) }
+}
+
+// A handler leads four dogs at most, and names each once.
+pub spec fn can_be_led(dogs: [Name]) -> Bool {
+  dogs.size <= 4 and every i in 0..dogs.size {
+    every j in 0..i { dogs[j] != dogs[i] }
+  }
+}
+
 // No foe of any of the dogs is in the space, or is cleared to go into it.
 pub spec fn is_free_of_foes(
   facts: Facts,
@@ -73,6 +84,7 @@ pub spec fn stays_staffed(site: Site, facts: Facts, routes: [Clearance], space: 
 
 pub spec fn starts_in_place(facts: Facts, route: Clearance) -> Bool {
   facts.handlers.get(route.handler) == route.from
+    and can_be_led(route.dogs)
     and every name in route.dogs { facts.dogs.get(name)?.space == route.from }
 }
 
@@ -154,7 +166,9 @@ pub spec fn are_safe(site: Site, facts: Facts, routes: [Clearance]) -> Bool {
 // ## Adding a route
 
 pub spec fn can_start(facts: Facts, routes: [Clearance], wanted: Clearance) -> Bool {
-  starts_in_place(facts, wanted) and every route in routes { are_separate(route, wanted) }
+  starts_in_place(facts, wanted)
+    and get_along(facts, wanted.dogs)
+    and every route in routes { are_separate(route, wanted) }
 }
 
 pub spec fn may_enter(

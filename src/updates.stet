@@ -145,6 +145,7 @@ fn ending_line(site: Site, ending: Ending) -> Text {
     :arrived => return "ARRIVED {ending.handler}\n"
     :off_route => "off_route"
     :separated => "separated"
+    :foes => "foes"
     :blocked(obstacle) => "blocked {obstacle_words(site, obstacle)}"
     :called_off(by) => "by {by}"
   }
