@@ -1,12 +1,12 @@
 // The facts, and the clearances that are safe given those facts. `Board.admit` is the only way for
 // a clearance to get onto the board, or to stay there after a report.
-import ./clearance { Clearance, Ending, EndReason, Obstacle }
+import ./clearance { Clearance, Ending, EndReason, Obstacle, Visit }
 import ./facts { Facts, Report }
 import ./refusal { Refusal }
 import ./renewal
 import ./reports
 import ./safety
-import ./site { Name, Site, SpaceId }
+import ./site { DogCount, Name, Site, SpaceId }
 
 const max_group_size = 4
 
@@ -20,7 +20,7 @@ pub type Board {
   claim every clearance in @clearances { safety.can_be_walked(@site.value, clearance) }
   claim safety.keep_foes_apart(@facts, @clearances)
   claim safety.fit(@site.value, @facts, @clearances)
-  claim safety.leave_yards_staffed(@site.value, @facts, @clearances)
+  claim safety.keep_yards_staffed(@site.value, @facts, @clearances)
 
 pub fn Board.new(take site: Site, take facts: Facts) -> Board {
   proved require safety.are_on_site(site, facts)
@@ -67,19 +67,38 @@ pub fn Board.obstacles_to_entering(self, space: SpaceId, dogs: [Name]) -> List<O
   obstacles
 }
 
-// What stops a handler from leaving a space, with dogs or alone. The worst case is that everyone
-// who is cleared to leave has gone, and nobody who is cleared to come has arrived.
-pub fn Board.obstacle_to_leaving(self, space: SpaceId, handler: Name, dogs: [Name]) -> Obstacle? {
+// Whether a yard has too few staff for a handler's visit, with dogs or alone. The worst case is
+// that everyone who is cleared to leave has gone, and nobody who is cleared to come has arrived,
+// except that each group with extra dogs is there.
+pub fn Board.lack_of_staff(
+  self,
+  space: SpaceId,
+  visit: Visit,
+  handler: Name,
+  dogs: [Name],
+) -> Obstacle? {
   proved require site.has_space(@site.value.spaces, space)
   claim never panics
   claim if result is some(obstacle) { safety.is_obstacle_on_site(@site.value, obstacle) }
   claim every route: Clearance {
-    if route.handler == handler and route.dogs == dogs {
-      (result is none) == safety.stays_staffed(@site.value, @facts, @clearances + [route], space)
+    if route.handler == handler and route.dogs == dogs and safety.visits(route, space) {
+      routes = @clearances + [route]
+      (result is none)
+        == ((visit is :ending or safety.may_leave_yard(@site.value, @facts, routes, space, dogs))
+          and (visit is :starting
+            or safety.may_enter_yard(@site.value, @facts, routes, space, dogs)))
     }
   }
 
   :yard(dogs_per_handler) = @site.space(space).kind else return none
+  own_extra = if visit is :starting { 0 } else { extra_dogs(dogs, dogs_per_handler) }
+  if visit is :ending and own_extra == 0 { return none }
+
+  others_extra = @clearances.sum(other => {
+    extra = extra_dogs(other.dogs, dogs_per_handler)
+    if extra > 0 and (other.from == space or other.enters(space)) { extra } else { 0 }
+  })
+
   staying = @facts.dogs.count((name, other) => {
     other.space == space and not dogs.has(name) and not @is_led(name)
   })
@@ -88,8 +107,13 @@ pub fn Board.obstacle_to_leaving(self, space: SpaceId, handler: Name, dogs: [Nam
     at == space and name != handler and not @is_cleared(name)
   })
 
-  missing = staying.ceil_div(dogs_per_handler) - handlers
+  missing = (staying + others_extra + own_extra).ceil_div(dogs_per_handler) - handlers
   if missing > 0 { :understaffed(space, missing) } else { none }
+}
+
+// How many of these dogs their own handler may not watch.
+fn extra_dogs(dogs: [Name], dogs_per_handler: DogCount) -> Int {
+  max(dogs.size - dogs_per_handler, 0)
 }
 
 // Everything that's in the way of a route, in the order that the handler would meet it.
@@ -99,26 +123,32 @@ pub fn Board.obstacles(self, wanted: Clearance) -> List<Obstacle> {
   claim result.is_empty() == safety.is_clear(@site.value, @facts, @clearances, wanted)
   claim every obstacle in result { safety.is_obstacle_on_site(@site.value, obstacle) }
 
+  spec routes = @clearances + [wanted]
   var obstacles = List<Obstacle>()
-  if @obstacle_to_leaving(wanted.from, wanted.handler, wanted.dogs) is some(obstacle) {
+  if @lack_of_staff(wanted.from, :starting, wanted.handler, wanted.dogs) is some(obstacle) {
     obstacles.push(obstacle)
   }
 
   for at, space in wanted.through {
     invariant obstacles.is_empty()
-      == (safety.stays_staffed(@site.value, @facts, @clearances + [wanted], wanted.from)
+      == (safety.may_leave_yard(@site.value, @facts, routes, wanted.from, wanted.dogs)
         and every passed in wanted.through[..at] {
           safety.may_enter(@site.value, @facts, @clearances, passed, wanted.dogs)
-            and safety.stays_staffed(@site.value, @facts, @clearances + [wanted], passed)
+            and safety.may_enter_yard(@site.value, @facts, routes, passed, wanted.dogs)
+            and safety.may_leave_yard(@site.value, @facts, routes, passed, wanted.dogs)
         })
 
     obstacles.append(@obstacles_to_entering(space, wanted.dogs))
-    if @obstacle_to_leaving(space, wanted.handler, wanted.dogs) is some(obstacle) {
+    if @lack_of_staff(space, :passing, wanted.handler, wanted.dogs) is some(obstacle) {
       obstacles.push(obstacle)
     }
   }
 
   obstacles.append(@obstacles_to_entering(wanted.to, wanted.dogs))
+  if @lack_of_staff(wanted.to, :ending, wanted.handler, wanted.dogs) is some(obstacle) {
+    obstacles.push(obstacle)
+  }
+
   obstacles
 }
 

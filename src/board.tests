@@ -235,3 +235,52 @@ test "a group's clearance ends when two members become foes, even if that also b
   report: Report = each(:keep_apart("rex", "pip"), :solo("pip", true), :solo("rex", true))
   expect board.record(report) == ended("ann", :foes)
 }
+
+const trio: List<Name> = ["a", "b", "c"]
+
+// Ann is with three dogs, which is one more than she may watch in the meadow.
+fn three_in(space: Str, other_dogs: [(Str, Str)], other_handlers: [(Str, Str)]) -> Board {
+  dogs = other_dogs + [("a", space), ("b", space), ("c", space)]
+  board_with(dogs, other_handlers + [("ann", space)], example.wide_plan())
+}
+
+test "extra dogs go into a yard only if those who stay can watch them and the dogs that stay" {
+  wanted = route("ann", trio, "lobby meadow")
+  needs_one: List<Obstacle> = [:understaffed(at("meadow"), 1)]
+  var board = three_in("lobby", [("pip", "meadow")], [("ben", "meadow")])
+  expect board.obstacles(wanted) == []
+  _ = board.record(:dog_at("rex", at("meadow")))
+  _ = board.record(:solo("rex", false))
+  expect board.obstacles(wanted) == needs_one
+
+  board = three_in("lobby", [], [("ben", "meadow")])
+  expect board.admit(route("ben", [], "meadow porch")) == []
+  expect board.obstacles(wanted) == needs_one
+}
+
+test "a group's extra dogs keep others from passing through a yard, but not from going to it" {
+  (start, path) = each(("lobby", "lobby meadow"), ("meadow", "meadow lobby"))
+  var board = three_in(start, [], [("ben", "meadow"), ("cat", "porch")])
+  expect board.admit(route("ann", trio, path)) == []
+  expect board.admit(route("ben", [], "meadow porch")) == [:understaffed(at("meadow"), 1)]
+  expect board.obstacles(route("cat", [], "porch meadow lobby")) == []
+
+  // Only a group that has yet to get there needs Ben.
+  endings = board.record(:handler_at("ben", at("outside"), []))
+  if start == "lobby" {
+    expect endings == ended("ann", :blocked(:understaffed(at("meadow"), 1)))
+  } else {
+    expect endings == []
+    expect board.admit(route("cat", [], "porch meadow lobby")) == [:understaffed(at("meadow"), 1)]
+    expect board.admit(route("cat", [], "porch meadow")) == []
+  }
+}
+
+test "if a yard has staff for a group's arrival or a handler's leaving, the older one goes on" {
+  var board = three_in("lobby", [], [("ben", "meadow"), ("cat", "meadow")])
+  (arriving, leaving) = (route("ann", trio, "lobby meadow"), route("ben", [], "meadow porch"))
+  (older, newer) = each((arriving, leaving), (leaving, arriving))
+  expect board.admit(older) == [] and board.admit(newer) == []
+  expect board.record(:handler_at("cat", at("outside"), []))
+    == ended(newer.handler, :blocked(:understaffed(at("meadow"), 1)))
+}

@@ -24,6 +24,9 @@ pub fn Clearance.new(handler: Name, dogs: [Name], path: [SpaceId]) -> Clearance 
 
 pub fn Clearance.enters(self, space: SpaceId) -> Bool { space == @to or @through.has(space) }
 
+// What a route does in one of its spaces.
+pub type Visit = starting | passing | ending
+
 pub fn Clearance.path(self) -> List<SpaceId> { [@from] + @through + [@to] }
 
 // Whether the route follows the gates, without cutting through a kennel.

@@ -1,7 +1,7 @@
 // Looks for the best route for a move. This only proposes one, and `Board.admit` decides.
 import graph
 import ./board { Board }
-import ./clearance { Clearance, Obstacle }
+import ./clearance { Clearance, Obstacle, Visit }
 import ./refusal { Refusal }
 import ./site { Name, Site, SpaceId }
 
@@ -24,8 +24,9 @@ pub fn best(board: Board, handler: Name, dogs: [Name], to: SpaceId) -> Clearance
     id = SpaceId(index)
     if id != from and id != to and space.kind is :kennel { continue }
     entering = board.obstacles_to_entering(id, dogs)
-    leaving = if id != to { board.obstacle_to_leaving(id, handler, dogs) } else { none }
-    costs[id] = u32(1 + cost_of_a_move * moves_to_clear(entering, leaving))
+    visit: Visit = if id == from { :starting } else if id == to { :ending } else { :passing }
+    staffing = board.lack_of_staff(id, visit, handler, dogs)
+    costs[id] = u32(1 + cost_of_a_move * moves_to_clear(entering, staffing))
   }
 
   path = cheapest_path(board.site.value, costs, from, to) else fail Refusal.no_route
@@ -35,10 +36,10 @@ pub fn best(board: Board, handler: Name, dogs: [Name], to: SpaceId) -> Clearance
 }
 
 // How many dogs and handlers have to move before one space can be used.
-fn moves_to_clear(entering: [Obstacle], leaving: Obstacle?) -> Int {
+fn moves_to_clear(entering: [Obstacle], staffing: Obstacle?) -> Int {
   foes = entering.count(obstacle => obstacle is :foe_inside(_, _) | :foe_coming(_, _))
   excess = entering.sum(obstacle => if obstacle is :full(_, dogs) { dogs } else { 0 })
-  missing = if leaving is some(:understaffed(_, handlers)) { handlers } else { 0 }
+  missing = if staffing is some(:understaffed(_, handlers)) { handlers } else { 0 }
 
   // Moving a foe also makes room.
   max(foes, excess) + missing

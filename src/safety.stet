@@ -13,6 +13,10 @@ pub spec fn goes_out_of(route: Clearance, space: SpaceId) -> Bool {
   route.from == space or route.through.has(space)
 }
 
+pub spec fn visits(route: Clearance, space: SpaceId) -> Bool {
+  route.from == space or goes_into(route, space)
+}
+
 pub spec fn are_foes(facts: Facts, one: Name, other: Name) -> Bool {
   one != other
     and (facts.apart.has((one, other))
@@ -73,13 +77,61 @@ pub spec fn handlers_staying(facts: Facts, routes: [Clearance], space: SpaceId) 
   facts.handlers.count((name, at) => at == space and not routes.any(route => route.handler == name))
 }
 
-// If the space is a yard, the handlers who stay can watch the dogs that stay.
-pub spec fn stays_staffed(site: Site, facts: Facts, routes: [Clearance], space: SpaceId) -> Bool {
-  if site.spaces.get(Int(space)) is some(room) and room.kind is :yard(dogs_per_handler) {
-    dogs_staying(facts, routes, space) <= dogs_per_handler * handlers_staying(facts, routes, space)
-  } else {
-    true
-  }
+// The dogs beyond those that one handler may watch.
+spec fn extra_dogs(dogs: [Name], ratio: Int) -> Int {
+  if dogs.size > ratio { dogs.size - ratio } else { 0 }
+}
+
+spec fn extra_dogs_visiting(routes: [Clearance], yard: SpaceId, ratio: Int) -> Int {
+  routes.sum(route => if visits(route, yard) { extra_dogs(route.dogs, ratio) } else { 0 })
+}
+
+// How many more dogs the handlers who stay could watch, beyond the dogs that stay and the extra
+// dogs of every group whose route has the yard.
+spec fn spare_watch(facts: Facts, routes: [Clearance], yard: SpaceId, ratio: Int) -> Int {
+  ratio * handlers_staying(facts, routes, yard)
+    - dogs_staying(facts, routes, yard)
+    - extra_dogs_visiting(routes, yard, ratio)
+}
+
+// How many dogs one handler may watch, if the space is a yard.
+spec fn dogs_per_handler(site: Site, space: SpaceId) -> Int? {
+  :yard(ratio) = (try site.spaces.get(Int(space))).kind else return none
+  ratio
+}
+
+// `dogs` are those of one of the routes. Its own extra dogs don't keep it from leaving.
+pub spec fn may_leave_yard(
+  site: Site,
+  facts: Facts,
+  routes: [Clearance],
+  space: SpaceId,
+  dogs: [Name],
+) -> Bool {
+  ratio = dogs_per_handler(site, space) else return true
+  spare_watch(facts, routes, space, ratio) + extra_dogs(dogs, ratio) >= 0
+}
+
+pub spec fn may_enter_yard(
+  site: Site,
+  facts: Facts,
+  routes: [Clearance],
+  space: SpaceId,
+  dogs: [Name],
+) -> Bool {
+  ratio = dogs_per_handler(site, space) else return true
+  dogs.size <= ratio or spare_watch(facts, routes, space, ratio) >= 0
+}
+
+spec fn is_staffed_for(
+  site: Site,
+  facts: Facts,
+  routes: [Clearance],
+  route: Clearance,
+  space: SpaceId,
+) -> Bool {
+  (if goes_out_of(route, space) { may_leave_yard(site, facts, routes, space, route.dogs) })
+    and if goes_into(route, space) { may_enter_yard(site, facts, routes, space, route.dogs) }
 }
 
 pub spec fn starts_in_place(facts: Facts, route: Clearance) -> Bool {
@@ -149,18 +201,16 @@ pub spec fn fit(site: Site, facts: Facts, routes: [Clearance]) -> Bool {
   }
 }
 
-pub spec fn leave_yards_staffed(site: Site, facts: Facts, routes: [Clearance]) -> Bool {
+pub spec fn keep_yards_staffed(site: Site, facts: Facts, routes: [Clearance]) -> Bool {
   every route in routes {
-    every space: SpaceId {
-      if goes_out_of(route, space) { stays_staffed(site, facts, routes, space) }
-    }
+    every space: SpaceId { is_staffed_for(site, facts, routes, route, space) }
   }
 }
 
 pub spec fn are_safe(site: Site, facts: Facts, routes: [Clearance]) -> Bool {
   keep_foes_apart(facts, routes)
     and fit(site, facts, routes)
-    and leave_yards_staffed(site, facts, routes)
+    and keep_yards_staffed(site, facts, routes)
 }
 
 // ## Adding a route
@@ -186,7 +236,7 @@ pub spec fn may_enter(
 pub spec fn is_clear(site: Site, facts: Facts, routes: [Clearance], wanted: Clearance) -> Bool {
   every space: SpaceId {
     (if goes_into(wanted, space) { may_enter(site, facts, routes, space, wanted.dogs) })
-      and if goes_out_of(wanted, space) { stays_staffed(site, facts, routes + [wanted], space) }
+      and is_staffed_for(site, facts, routes + [wanted], wanted, space)
   }
 }
 
@@ -210,7 +260,8 @@ pub proof fn fewer_routes_are_safe(site: Site, facts: Facts, routes: [Clearance]
   canceling_keeps_yards_staffed(site, facts, routes, index)
 }
 
-// The handler who now stays can watch the one dog that stays with them.
+// The handler who now stays can watch the dogs that stay with them, except for extra ones, which
+// were already counted.
 pub proof fn canceling_keeps_yards_staffed(
   site: Site,
   facts: Facts,
@@ -218,12 +269,13 @@ pub proof fn canceling_keeps_yards_staffed(
   index: Int,
 ) {
   require 0 <= index < routes.size
-  require are_in_place(facts, routes), leave_yards_staffed(site, facts, routes)
-  claim leave_yards_staffed(site, facts, routes.without(index))
+  require are_in_place(facts, routes), keep_yards_staffed(site, facts, routes)
+  claim keep_yards_staffed(site, facts, routes.without(index))
 
   prove every space: SpaceId {
-    if stays_staffed(site, facts, routes, space) {
-      stays_staffed(site, facts, routes.without(index), space)
+    if dogs_per_handler(site, space) is some(ratio) {
+      spare_watch(facts, routes.without(index), space, ratio)
+        >= spare_watch(facts, routes, space, ratio)
     }
   } by {
     one_more_handler_stays(facts, routes, index, space)
