@@ -104,7 +104,7 @@ fn parse(site: Site, sender: Name, line: Str) -> Command {
   claim never panics
 
   match line.words().list() {
-    ["MOVE", dog, to] => :move(name_or_none(dog), space(site, to))
+    ["MOVE", dogs, to] => :move(names(dogs), space(site, to))
     ["CANCEL", handler] => :cancel(name(handler))
     ["PASSED", gate, into, dogs] =>
       :report(:handler_at(sender, space_behind(site, gate, into), names(dogs)))
@@ -126,10 +126,6 @@ fn is_command(word: Str) -> Bool {
 }
 
 fn name(word: Str) -> Name { Name.of(word) else fail Refusal.bad_name }
-
-fn name_or_none(word: Str) -> List<Name> {
-  if word == "-" { [] } else { [name(word)] }
-}
 
 fn names(word: Str) -> List<Name> {
   if word == "-" { [] } else { word.split(',').map(name) }

@@ -137,3 +137,112 @@ test "a refused command is told why" {
 }
 
 test "any line gets an answer" (line: Text) { _ = run(rex_and_bo(), "ann", line) }
+
+// ## Groups
+
+// Rex and Bo get along, and are in the suite with Ann. Ben is in k1.
+fn pair_in_suite(other_dogs: [(Str, Str)]) -> Board {
+  dogs = other_dogs + [("rex", "suite"), ("bo", "suite")]
+  var board = board_with(dogs, [("ann", "suite"), ("ben", "k1")])
+  _ = send(edit board, "ann", "ALLOW rex bo")
+  board
+}
+
+test "a group is never sent through a space that's too small for it, or told to clear one" {
+  var board = pair_in_suite([("max", "lobby")])
+  for warning in ["APART bo max", "SOLO max"] {
+    _ = send(edit board, "ann", warning)
+    expect send(edit board, "ann", "MOVE rex,bo meadow")
+      == "FIRST lobby foe_inside max\nFIRST lobby full 1 max\nERR blocked"
+  }
+
+  expect send(edit board, "ann", "MOVE rex,bo porch") == "ERR too_narrow"
+  expect send(edit board, "ann", "MOVE rex,bo outside") == "ERR no_route"
+  expect send(edit board, "ann", "MOVE bo meadow")
+    == "ROUTE ann bo suite suite-door hall back-door alley screen-door porch side-gate meadow\n"
+}
+
+test "a group may leave a space that's too small for it" {
+  var board = pair_in_suite([])
+  _ = send(edit board, "ann", "PASSED back-door alley rex,bo")
+  expect send(edit board, "ann", "MOVE rex,bo hall") == "ROUTE ann rex,bo alley back-door hall\n"
+}
+
+test "a refused group is told why" {
+  var board = pair_in_suite([("max", "k1"), ("a", "suite"), ("b", "suite"), ("c", "suite")])
+  for (dogs, reason) in [
+    ("rex,rex", "same_dog"),
+    ("rex,", "bad_name"),
+    (",rex", "bad_name"),
+    ("rex,,bo", "bad_name"),
+    ("rex,-", "bad_name"),
+    ("rex,zed", "no_such_dog"),
+    ("rex,max", "not_with_dog"),
+    ("rex,bo,a,b,c", "too_many"),
+  ] {
+    expect send(edit board, "ann", "MOVE {dogs} hall") == "ERR {reason}"
+  }
+
+  _ = send(edit board, "ann", "APART rex bo")
+  expect send(edit board, "ann", "MOVE rex,bo hall") == "ERR foes"
+}
+
+test "a group's clearance holds its route, and follows what's reported" {
+  var board = pair_in_suite([("max", "k1")])
+  _ = send(edit board, "ann", "DOG zed paddock")
+  expect send(edit board, "ann", "MOVE rex,bo meadow")
+    == "ROUTE ann rex,bo suite suite-door hall fire-door lobby green-gate meadow\n"
+  expect send(edit board, "ben", "MOVE max hall") == "FIRST hall full 1 rex bo\nERR blocked"
+
+  (line, changes) = each(
+    ("SOLO bo", "CANCELED ann foes\nDOG bo suite solo\n"),
+    ("APART rex bo", "CANCELED ann foes\nAPART bo rex\n"),
+    ("PASSED suite-door hall rex", "CANCELED ann separated\nDOG rex hall social\nSTAFF ann hall\n"),
+    ("HOME bo", "CANCELED ann separated\nHOME bo\n"),
+    ("DOG max lobby", "CANCELED ann blocked lobby full 1\nDOG max lobby social\n"),
+    (
+      "PASSED fire-door lobby rex,bo",
+      """
+        DOG rex lobby social
+        DOG bo lobby social
+        STAFF ann lobby
+        ROUTE ann rex,bo lobby green-gate meadow
+
+        """,
+    ),
+  )
+  expect send(edit board, "ann", line) == changes
+}
+
+// On the wide site, Ann is with Rex, Bo and Max, who get along.
+fn three_in(space: Str, ben_at: Str) -> Board {
+  var board = board_with(
+    [("rex", space), ("bo", space), ("max", space)],
+    [("ann", space), ("ben", ben_at)],
+    example.wide_plan(),
+  )
+  _ = send(edit board, "ann", "ALLOW rex bo")
+  board
+}
+
+test "a group with an extra dog needs a handler to wait for it in the yard" {
+  var board = three_in("hall", "outside")
+  refusal = "FIRST meadow understaffed 1\nERR blocked"
+  expect send(edit board, "ann", "MOVE rex,bo,max meadow") == refusal
+  _ = send(edit board, "ann", "STAFF ben meadow")
+  expect send(edit board, "ann", "MOVE rex,bo,max meadow")
+    == "ROUTE ann rex,bo,max hall fire-door lobby green-gate meadow\n"
+  expect send(edit board, "ben", "MOVE - porch") == refusal
+  expect send(edit board, "ann", "STAFF ben outside")
+    == "CANCELED ann blocked meadow understaffed 1\nSTAFF ben outside\n"
+}
+
+test "a group with an extra dog may leave a yard, and others have to wait until it has" {
+  route = "ROUTE ann rex,bo,max meadow green-gate lobby fire-door hall\n"
+  var alone = three_in("meadow", "outside"), board = three_in("meadow", "meadow")
+  expect send(edit alone, "ann", "MOVE rex,bo,max hall") == route
+  expect send(edit board, "ann", "MOVE rex,bo,max hall") == route
+  expect send(edit board, "ben", "MOVE - porch") == "FIRST meadow understaffed 1\nERR blocked"
+  _ = send(edit board, "ann", "PASSED green-gate lobby rex,bo,max")
+  expect send(edit board, "ben", "MOVE - porch") == "ROUTE ben - meadow side-gate porch\n"
+}

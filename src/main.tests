@@ -1,4 +1,5 @@
 // These tests run the real main on a simulated network, disk and clock.
+import json
 import random
 import tasks
 import server/scenarios {
@@ -840,6 +841,49 @@ test "a board that was saved before there were groups still opens, with its rout
         READY
 
         """)
+      send_all("ann", ["CANCEL ann"])
+      expect send("ann", "MOVE rex,bo meadow\n")
+        == "ROUTE ann rex,bo suite suite-door hall fire-door lobby green-gate meadow\nOK\n"
+
+      power_loss()
+      start([])
+      expect sign_in("ben").contains("\nROUTE ann rex,bo suite ")
     },
   )
+}
+
+test "a handler takes two dogs out and home, and their clearance outlasts a crash" {
+  with_server(() => {
+    _ = sign_in("ann")
+    send_all("ann", ["DOG rex suite", "DOG bo suite", "SOCIAL rex", "SOCIAL bo", "STAFF ann suite"])
+    expect send("ann", "MOVE rex,rex hall\nMOVE rex, hall\nMOVE rex,bo porch\n")
+      == "ERR same_dog\nERR bad_name\nERR too_narrow\n"
+    expect send("ann", "MOVE rex,bo paddock\n")
+      == "ROUTE ann rex,bo suite suite-hatch paddock\nOK\n"
+    expect send("ann", "PASSED suite-hatch paddock bo,rex\n")
+      == "ARRIVED ann\nDOG rex paddock social\nDOG bo paddock social\nSTAFF ann paddock\nOK\n"
+    expect send("ann", "MOVE rex suite\n") == "FIRST paddock understaffed 1\nERR blocked\n"
+    route = "ROUTE ann bo,rex paddock suite-hatch suite\n"
+    expect send("ann", "MOVE bo,rex suite\n") == "{route}OK\n"
+
+    power_loss()
+    start([])
+    expect sign_in("ben").ends_with("{route}READY\n")
+  })
+}
+
+test "when a group asks for a yard as its only handler asks to leave, one has to wait" {
+  with_server(() => {
+    write_file("site.json", json.encode(example.wide_plan()))
+    start([])
+    _ = sign_in("ann")
+    send_all("ann", ["PASSED fire-door lobby a,b,c", "SOCIAL a", "SOCIAL b", "SOCIAL c"])
+    send_all("ann", ["STAFF ben meadow"])
+    _ = sign_in("ben")
+
+    requests = [("ann", "MOVE a,b,c meadow\n"), ("ben", "MOVE - porch\n")]
+    replies = simulate(only: [], () => tasks.map(requests, ((name, line)) => send(name, line)))
+    expect replies.count(reply => reply.contains("OK\n")) == 1
+    expect replies.count(reply => reply.contains("FIRST meadow understaffed 1\n")) == 1
+  })
 }

@@ -18,5 +18,6 @@ pub type Refusal =
   | not_at_start     // The route doesn't start where the handler is.
   | not_cleared      // The handler has no clearance to cancel.
   | already_there
-  | no_route  // No gates lead there, however much is moved.
-  | blocked   // Something has to move first.
+  | no_route    // No gates lead there, however much is moved.
+  | too_narrow  // Every route there has a space that's too small for the group.
+  | blocked     // Something has to move first.

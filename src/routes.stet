@@ -29,7 +29,11 @@ pub fn best(board: Board, handler: Name, dogs: [Name], to: SpaceId) -> Clearance
     costs[id] = u32(1 + cost_of_a_move * moves_to_clear(entering, staffing))
   }
 
-  path = cheapest_path(board.site.value, costs, from, to) else fail Refusal.no_route
+  wide_enough = costs.filter((id, _) => board.site.space(id).capacity >= dogs.size)
+  path = cheapest_path(board.site.value, wide_enough, from, to) else {
+    if cheapest_path(board.site.value, costs, from, to) is none { fail Refusal.no_route }
+    fail Refusal.too_narrow
+  }
 
   // The ends are taken from the request, so that a route can't be for any other move.
   Clearance { handler, dogs, from, through: path[1..path.size - 1], to }
