@@ -5,17 +5,18 @@ import ./commands
 import ./example
 import ./facts { Facts }
 import ./ledger { Ledger }
-import ./model { Handheld, Room, Walk }
+import ./model { Handheld, Room, Walk, list_of }
 import ./site { GatePlan, Name, Plan, RoomPlan, Site, YardPlan }
 import ./updates
 
 const handlers: List<Name> = ["ann", "ben", "cat"]
-const reliefs: List<Name> = ["r0", "r1", "r2", "r3", "r4", "r5"]
+const reliefs: List<Name> = List.filled_by(12, i => "r{i}")
 const dogs: List<Text> = ["rex", "bo", "pip", "dot", "max", "ivy"]
 
 type Day {
   board: Board,
   usual_places: List<Text>,
+  has_groups: Bool,
   told: Ledger,
   shown: Handheld = Handheld {},
   rng: random.Rng,
@@ -26,7 +27,7 @@ fn Day.pick(edit self, choices: [Text]) -> Text { choices[@rng.below(choices.siz
 
 // News about a dog matters most while it's being walked, so those are picked more often.
 fn Day.pick_dog(edit self) -> Text {
-  walked = @shown.walks.values().map(walk => copy walk.dog).filter(dog => dog != "-")
+  walked = @shown.walks.values().flat_map(walk => copy walk.dogs)
   @pick(if walked.size >= 2 { walked + walked + dogs } else { dogs })
 }
 
@@ -54,19 +55,25 @@ fn Day.send(edit self, sender: Name, line: Str) -> Text {
 
 // A move is cleared exactly when a safe route exists, and then by one of the shortest. Otherwise
 // the handler is told just what's in the way of a route that needs the fewest moves.
-fn Day.ask_to_move(edit self, handler: Name, dog: Str, to: Str) {
+fn Day.ask_to_move(edit self, handler: Name, group: [Text], to: Str) {
   walks = @shown.walks.values()
   paths = @shown.paths([@shown.staff[handler]], to)
-  safe = paths.filter(path => @shown.is_safe(walks + [Walk { handler, dog, path }]))
-  answer = @send(handler, "MOVE {dog} {to}")
-  if safe.min_by(path => path.size) is some(shortest) {
+  wide = paths.filter(path => path[1..].all(space => @shown.rooms[space].capacity >= group.size))
+  safe = paths.filter(path => @shown.is_safe(walks + [Walk { handler, dogs: group, path }]))
+  answer = @send(handler, "MOVE {list_of(group)} {to}")
+  if @shown.has_foes(group) {
+    expect answer == "ERR foes\n"
+  } else if safe.min_by(path => path.size) is some(shortest) {
     path = @shown.walks[handler].path
+    expect @shown.walks[handler].dogs == group
     expect safe.has(path) and path.size == shortest.size
   } else if paths.is_empty() {
     expect answer == "ERR no_route\n"
+  } else if wide.is_empty() {
+    expect answer == "ERR too_narrow\n"
   } else {
     expect answer.starts_with("FIRST ") and answer.ends_with("ERR blocked\n")
-    options = paths.map(path => @shown.in_the_way(Walk { handler, dog, path }))
+    options = wide.map(path => @shown.in_the_way(Walk { handler, dogs: group, path }))
     told = answer.lines().filter(line => line != "ERR blocked").map(model.with_dogs_sorted).sorted()
     expect options.any(option => {
       option.lines.sorted() == told and options.all(other => option.moves <= other.moves)
@@ -74,7 +81,7 @@ fn Day.ask_to_move(edit self, handler: Name, dog: Str, to: Str) {
 
     var trial = copy self
     trial.do_as_told(answer)
-    expect trial.send(handler, "MOVE {dog} {to}").starts_with("ROUTE")
+    expect trial.send(handler, "MOVE {list_of(group)} {to}").starts_with("ROUTE")
   }
 }
 
@@ -100,7 +107,7 @@ fn Day.report(edit self, sender: Name, line: Str) {
   answer = @send(sender, line)
   for walk in earlier {
     here = @shown.staff[walk.handler]
-    is_together = walk.dog == "-" or @shown.dogs.get(walk.dog) == here
+    is_together = walk.dogs.all(dog => @shown.dogs.get(dog) == here)
     reached = if is_together { walk.path.find(here) } else { none }
     step = reached else {
       expect answer.contains("CANCELED {walk.handler}")
@@ -110,6 +117,8 @@ fn Day.report(edit self, sender: Name, line: Str) {
     rest = Walk { ..walk, path: walk.path[step..] }
     if rest.path.size == 1 {
       expect answer.contains("ARRIVED {walk.handler}")
+    } else if @shown.has_foes(walk.dogs) {
+      expect answer.contains("CANCELED {walk.handler} foes")
     } else if @shown.walks.get(walk.handler) != rest {
       expect answer.contains("CANCELED {walk.handler} blocked")
       expect not @shown.is_safe(@shown.walks.values() + [rest])
@@ -122,10 +131,10 @@ fn Day.pass_next_gate(edit self, handler: Name, walk: Walk) {
   gate = @shown.gates.keys().first_where(gate => @shown.across(gate, walk.path[0]) == walk.path[1])
     else panic("no gate")
   heard_before = @heard.size
-  @report(handler, "PASSED {gate} {walk.path[1]} {walk.dog}")
+  @report(handler, "PASSED {gate} {walk.path[1]} {list_of(walk.dogs.reversed())}")
   expect not @heard[heard_before..].contains("CANCELED")
   expect @shown.staff[handler] == walk.path[1]
-  expect walk.dog == "-" or @shown.dogs[walk.dog] == walk.path[1]
+  expect walk.dogs.all(dog => @shown.dogs[dog] == walk.path[1])
 }
 
 // The handler goes through any gate, with any dogs or none, whatever they're cleared to do.
@@ -171,16 +180,31 @@ fn Day.take_a_step(edit self) {
 fn Day.work(edit self, handler: Name, dog: Text, to: Text) {
   if @shown.walks.get(handler) is some(walk) { return @pass_next_gate(handler, walk) }
 
-  var companion = "-"
-  if @shown.dogs.get(dog) is some(space)
-      and not @shown.walks.any((_, walk) => walk.dog == dog)
-      and @rng.below(4) > 0 {
+  var group = List<Text>()
+  if @shown.dogs.get(dog) is some(space) and not @is_led(dog) and @rng.below(4) > 0 {
     @report(handler, "STAFF {handler} {space}")
-    companion = dog
+    group.push(dog)
+    if @has_groups { @gather(edit group, handler) }
   }
 
-  if @shown.staff[handler] != to { @ask_to_move(handler, companion, to) }
+  if @shown.staff[handler] != to { @ask_to_move(handler, group, to) }
 }
+
+// Brings up to three more dogs to the handler. Most of them may mix.
+fn Day.gather(edit self, edit group: List<Text>, handler: Name) {
+  for _ in 0..@rng.below(4) {
+    dog = @pick(dogs)
+    if @is_led(dog) or group.has(dog) { continue }
+    @report(handler, "DOG {dog} {@shown.staff[handler]}")
+    group.push(dog)
+  }
+
+  for dog in group {
+    if @shown.solo.has(dog) and @rng.below(8) > 0 { @report(handler, "SOCIAL {dog}") }
+  }
+}
+
+fn Day.is_led(self, dog: Text) -> Bool { @shown.walks.any((_, walk) => walk.dogs.has(dog)) }
 
 // The map on the handheld is the one in the site file.
 fn Day.check_map(self, plan: Plan) {
@@ -206,12 +230,19 @@ fn Day.check_map(self, plan: Plan) {
 }
 
 // Returns all that the server said.
-pub fn play(plan: Plan, seed: u64, steps: Size, after_step: fn(Board)) -> Text {
+pub fn play(
+  plan: Plan,
+  seed: u64,
+  steps: Size,
+  has_groups: Bool = false,
+  after_step: fn(Board),
+) -> Text {
   // If dogs were left in the passages too often, few walks would be under way together.
   yards = plan.yards.map(yard => "{yard.name}")
   var day = Day {
     board: Board(Site(plan), Facts(handlers + reliefs)),
     usual_places: plan.kennels.map(kennel => "{kennel.name}") + yards + [yards[0]],
+    has_groups,
     told: Ledger { staff: Map.of(handlers + reliefs, name => ("{name}", "outside")) },
     rng: random.new(seed),
   }
@@ -232,13 +263,15 @@ pub fn play(plan: Plan, seed: u64, steps: Size, after_step: fn(Board)) -> Text {
 }
 
 // A small site, which may have several gates between two spaces, and parts that none leads to.
-pub fn random_plan(seed: u64) -> Plan {
+pub fn random_plan(seed: u64, more_room: Size = 0) -> Plan {
   var rng = random.new(seed)
-  kennels = List.filled_by(3, i => RoomPlan { name: "k{i}", capacity: 1 + rng.below(2) })
-  passages = List.filled_by(3, i => RoomPlan { name: "p{i}", capacity: 1 + rng.below(3) })
+  kennels =
+    List.filled_by(3, i => RoomPlan { name: "k{i}", capacity: 1 + rng.below(2 + more_room) })
+  passages =
+    List.filled_by(3, i => RoomPlan { name: "p{i}", capacity: 1 + rng.below(3 + more_room) })
   yards = List.filled_by(3, i => YardPlan {
     name: "y{i}",
-    capacity: 1 + rng.below(4),
+    capacity: 1 + rng.below(4 + more_room),
     dogs_per_handler: 1 + rng.below(3),
   })
 
@@ -272,4 +305,23 @@ test "a long day agrees with the model, and has every kind of refusal and ending
   for word in ["ARRIVED", "off_route", "separated", "no_route", "ALLOW"] {
     expect heard.any(line => line.contains(word))
   }
+}
+
+test "with groups, on any small site, the server agrees with the model" (
+  site_seed: u64,
+  seed: u64,
+) {
+  set_time_limit(120s)
+  _ = play(random_plan(site_seed, more_room: 4), seed, 150, has_groups: true, _ => {})
+}
+
+test "a long day with groups agrees with the model, and has their refusals and endings" {
+  set_time_limit(120s)
+  var plan = example.wide_plan()
+  for edit kennel in plan.kennels { kennel.capacity = 4 }
+  for edit yard in plan.yards { yard.capacity = 6 }
+  plan.yards[0].dogs_per_handler = each(1, 3)
+  heard = play(plan, 1, 15_000, has_groups: true, _ => {}).lines()
+  expect heard.has("ERR foes") and heard.has("ERR too_narrow") and heard.has("CANCELED ann foes")
+  expect heard.any(line => line.starts_with("ROUTE") and line.count(",") == 3)
 }

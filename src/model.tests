@@ -2,7 +2,12 @@
 // judges routes by trying every order in which the handlers could walk them.
 
 pub data Room { kind: Text, capacity: Int, dogs_per_handler: Int? }
-pub data Walk { handler: Text, dog: Text, path: List<Text> }  // The dog is "-" if there's none.
+pub data Walk { handler: Text, dogs: List<Text>, path: List<Text> }
+
+// How a command names these dogs.
+pub fn list_of(dogs: [Text]) -> Text {
+  if dogs.is_empty() { "-" } else { dogs.join(",") }
+}
 
 pub data Handheld {
   rooms: Map<Text, Room> = Map(),
@@ -39,14 +44,15 @@ pub fn Handheld.receive(edit self, lines: Str) {
       ["STAFF", handler, space] => @staff[handler] = space
       ["APART", one, other] => @apart.add("{one} {other}")
       ["ALLOW", one, other] => @apart.swap_remove("{one} {other}")
-      ["ROUTE", handler, dog, start, ..] => {
+      ["ROUTE", handler, list, start, ..] => {
         var path: List<Text> = [start]
         for i in 4..words.size by 2 {
           expect @across(words[i], words[i - 1]) == words[i + 1]
           path.push(words[i + 1])
         }
 
-        @walks[handler] = Walk { handler, dog, path }
+        dogs: List<Text> = if list == "-" { [] } else { list.split(',').map(dog => copy dog) }
+        @walks[handler] = Walk { handler, dogs, path }
       }
       ["ARRIVED" | "CANCELED", handler, ..] => expect @walks.swap_remove(handler) is not none
       else => panic("a handheld can't read {line}")
@@ -82,7 +88,7 @@ pub fn Handheld.is_safe(self, walks: [Walk]) -> Bool {
       digits /= walk.path.size
       steps.push(step)
       staff[walk.handler] = walk.path[step]
-      if walk.dog != "-" { dogs[walk.dog] = walk.path[step] }
+      for dog in walk.dogs { dogs[dog] = walk.path[step] }
     }
 
     // Any handler who isn't at the start may be the one who has just gone through a gate.
@@ -102,15 +108,37 @@ fn Handheld.did_harm(
   step: Int,
 ) -> Bool {
   (left, entered) = (walk.path[step - 1], walk.path[step])
-  if @rooms[left].dogs_per_handler is some(each_may_watch) {
-    watchers = staff.count((_, space) => space == left)
-    if dogs.count((_, space) => space == left) > each_may_watch * watchers { return true }
-  }
+  if @is_understaffed(dogs, staff, left) { return true }
 
-  if walk.dog == "-" { return false }
-  company = dogs.filter((dog, space) => space == entered and dog != walk.dog).keys()
-  company.size >= @rooms[entered].capacity or company.any(dog => @would_fight(dog, walk.dog))
+  // A handler who may watch all of their own dogs makes no yard worse by coming in.
+  if @extra_dogs(walk, entered) > 0 and @is_understaffed(dogs, staff, entered) { return true }
+
+  if walk.dogs.is_empty() { return false }
+  company = dogs.filter((_, space) => space == entered).keys()
+  company.size > @rooms[entered].capacity or company.any(dog => @has_foe_in(walk.dogs, dog))
 }
+
+fn Handheld.is_understaffed(
+  self,
+  dogs: Map<Text, Text>,
+  staff: Map<Text, Text>,
+  yard: Str,
+) -> Bool {
+  each_may_watch = @rooms[yard].dogs_per_handler else return false
+  watchers = staff.count((_, space) => space == yard)
+  dogs.count((_, space) => space == yard) > each_may_watch * watchers
+}
+
+fn Handheld.extra_dogs(self, walk: Walk, space: Str) -> Int {
+  each_may_watch = @rooms[space].dogs_per_handler else return 0
+  max(walk.dogs.size - each_may_watch, 0)
+}
+
+fn Handheld.has_foe_in(self, group: [Text], dog: Str) -> Bool {
+  group.any(member => member != dog and @would_fight(member, dog))
+}
+
+pub fn Handheld.has_foes(self, group: [Text]) -> Bool { group.any(dog => @has_foe_in(group, dog)) }
 
 fn Handheld.would_fight(self, one: Str, other: Str) -> Bool {
   @solo.has_any(Set.of([copy one, copy other]))
@@ -125,21 +153,20 @@ pub fn Handheld.in_the_way(self, wanted: Walk) -> InTheWay {
   var found = InTheWay {}
   walks = @walks.values() + [wanted]
   for step, space in wanted.path {
-    if step > 0 and wanted.dog != "-" {
+    if step > 0 and not wanted.dogs.is_empty() {
       inside = @dogs.filter((_, at) => at == space).keys()
-      coming = @walks.values()
-        .filter(walk => walk.dog != "-" and walk.path[1..].has(space))
-        .map(walk => copy walk.dog)
+      coming =
+        @walks.values().filter(walk => walk.path[1..].has(space)).flat_map(walk => copy walk.dogs)
       var foes = 0
       for (problem, company) in [("foe_inside", inside), ("foe_coming", coming)] {
-        for dog in company.filter(dog => @would_fight(dog, wanted.dog)) {
+        for dog in company.filter(dog => @has_foe_in(wanted.dogs, dog)) {
           found.lines.push("FIRST {space} {problem} {dog}")
           foes += 1
         }
       }
 
       all = inside + coming
-      excess = all.size + 1 - @rooms[space].capacity
+      excess = all.size + wanted.dogs.size - @rooms[space].capacity
       if excess > 0 {
         found.lines.push("FIRST {space} full {excess} {all.sorted().join(" ")}")
       }
@@ -147,8 +174,12 @@ pub fn Handheld.in_the_way(self, wanted: Walk) -> InTheWay {
       found.moves += max(foes, excess)
     }
 
-    if step < wanted.path.size - 1 and @rooms[space].dogs_per_handler is some(each_may_watch) {
-      dogs = @dogs.count((dog, at) => at == space and walks.all(walk => walk.dog != dog))
+    own_extra = if step > 0 { @extra_dogs(wanted, space) } else { 0 }
+    needs_staff = step < wanted.path.size - 1 or own_extra > 0
+    if needs_staff and @rooms[space].dogs_per_handler is some(each_may_watch) {
+      dogs = @dogs.count((dog, at) => at == space and walks.all(walk => not walk.dogs.has(dog)))
+        + @walks.values().filter(walk => walk.path.has(space)).sum(walk => @extra_dogs(walk, space))
+        + own_extra
       staff = @staff.count((name, at) => at == space and walks.all(walk => walk.handler != name))
       var missing = 0
       while dogs > each_may_watch * (staff + missing) { missing += 1 }

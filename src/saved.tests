@@ -45,7 +45,8 @@ test "a board reads back as it was last written, with nothing left of an earlier
 test "a restart at any point in a day loses nothing" (site_seed: u64, seed: u64) {
   set_time_limit(120s)
   var state = State {}
-  _ = day.play(day.random_plan(site_seed), seed, 60, board => {
+  (has_groups, more_room) = each((false, 0), (true, 4))
+  _ = day.play(day.random_plan(site_seed, more_room), seed, 60, has_groups, board => {
     state.write(board)
     expect state.read(board.site.value, board.facts.handlers.keys()) == board
   })
