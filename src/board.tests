@@ -284,3 +284,20 @@ test "if a yard has staff for a group's arrival or a handler's leaving, the olde
   expect board.record(:handler_at("cat", at("outside"), []))
     == ended(newer.handler, :blocked(:understaffed(at("meadow"), 1)))
 }
+
+test "a group's extra dogs hold a handler in a yard that it goes through, until it has left" {
+  var plan = example.wide_plan()
+  for edit passage in plan.passages { passage.capacity = 4 }
+  dogs = [("a", "lobby"), ("b", "lobby"), ("c", "lobby")]
+  var board = board_with(dogs, [("ann", "lobby"), ("ben", "meadow")], plan)
+  expect board.admit(route("ann", trio, "lobby meadow porch alley")) == []
+
+  leaving = route("ben", [], "meadow lobby")
+  for space in ["lobby", "meadow"] {
+    expect board.record(:handler_at("ann", at(space), trio)) == []
+    expect board.obstacles(leaving) == [:understaffed(at("meadow"), 1)]
+  }
+
+  expect board.record(:handler_at("ann", at("porch"), trio)) == []
+  expect board.obstacles(leaving) == []
+}
