@@ -30,10 +30,30 @@ pub fn Board.new(take site: Site, take facts: Facts) -> Board {
 
 // ## What's in the way
 
+// For each clearance, whether it leads a foe of these dogs. Comparing two groups is too slow to do
+// again in each space of a route.
+pub fn Board.rivals_of(self, dogs: [Name]) -> List<Bool> {
+  claim @are_rivals(dogs, result)
+  claim never panics
+
+  @clearances.map(other => other.dogs.any(name => @facts.is_foe_of_any(dogs, name)))
+}
+
+spec fn Board.are_rivals(self, dogs: [Name], rivals: [Bool]) -> Bool {
+  rivals.size == @clearances.size and every at, other in @clearances {
+    rivals[at] == any name in other.dogs { safety.has_foe(@facts, dogs, name) }
+  }
+}
+
 // What stops dogs from being taken into a space. Handlers walk at their own pace, so a dog that's
 // cleared into a space counts as being there already, and one that's cleared out as still there.
-pub fn Board.obstacles_to_entering(self, space: SpaceId, dogs: [Name]) -> List<Obstacle> {
-  proved require site.has_space(@site.value.spaces, space)
+pub fn Board.obstacles_to_entering(
+  self,
+  space: SpaceId,
+  dogs: [Name],
+  rivals: [Bool],
+) -> List<Obstacle> {
+  proved require site.has_space(@site.value.spaces, space), @are_rivals(dogs, rivals)
   claim never panics
   claim result.is_empty() == safety.may_enter(@site.value, @facts, @clearances, space, dogs)
   claim every obstacle in result { safety.is_obstacle_on_site(@site.value, obstacle) }
@@ -57,6 +77,7 @@ pub fn Board.obstacles_to_entering(self, space: SpaceId, dogs: [Name]) -> List<O
 
     if other.dogs.is_empty() or not other.enters(space) { continue }
     dog_count += other.dogs.size
+    if not rivals[at] { continue }
     for name in other.dogs {
       if @facts.is_foe_of_any(dogs, name) { obstacles.push(:foe_coming(space, name)) }
     }
@@ -124,6 +145,7 @@ pub fn Board.obstacles(self, wanted: Clearance) -> List<Obstacle> {
   claim every obstacle in result { safety.is_obstacle_on_site(@site.value, obstacle) }
 
   spec routes = @clearances + [wanted]
+  rivals = @rivals_of(wanted.dogs)
   var obstacles = List<Obstacle>()
   if @lack_of_staff(wanted.from, :starting, wanted.handler, wanted.dogs) is some(obstacle) {
     obstacles.push(obstacle)
@@ -138,13 +160,13 @@ pub fn Board.obstacles(self, wanted: Clearance) -> List<Obstacle> {
             and safety.may_leave_yard(@site.value, @facts, routes, passed, wanted.dogs)
         })
 
-    obstacles.append(@obstacles_to_entering(space, wanted.dogs))
+    obstacles.append(@obstacles_to_entering(space, wanted.dogs, rivals))
     if @lack_of_staff(space, :passing, wanted.handler, wanted.dogs) is some(obstacle) {
       obstacles.push(obstacle)
     }
   }
 
-  obstacles.append(@obstacles_to_entering(wanted.to, wanted.dogs))
+  obstacles.append(@obstacles_to_entering(wanted.to, wanted.dogs, rivals))
   if @lack_of_staff(wanted.to, :ending, wanted.handler, wanted.dogs) is some(obstacle) {
     obstacles.push(obstacle)
   }

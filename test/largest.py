@@ -1,7 +1,8 @@
 #!/usr/bin/env python3
 # Runs the built server at all of its limits at once: the largest site, the longest names and
 # routes, and every handler connected and cleared. Then it kills the server and starts it again,
-# and last of all starts it with little memory. The test runner sets PROGRAM and PORT.
+# then with little memory, and last of all with every handler leading a group. The test runner sets
+# PROGRAM and PORT.
 import contextlib, json, os, socket, subprocess, time
 
 PORT = int(os.environ["PORT"])
@@ -180,3 +181,33 @@ with running_server(STET_MEMORY="64M"), contextlib.ExitStack() as slow_handhelds
     replies = [text.split()[0] for text in behind.makefile("r") if text.startswith(("OK", "ERR"))]
     assert desk.read_until("DOG") == [f"DOG late {line[0]} solo"]
     assert replies[:2] == ["OK", "OK"], replies
+
+# Every handler leads four dogs along the whole line.
+groups = [",".join(dogs[4 * i:4 * i + 4]) for i in range(len(handlers))]
+with running_server():
+    handhelds = [Handheld(handler) for handler in handlers]
+    desk = handhelds[0]
+    for dog in ["stray", "late", dogs[-1]]:
+        desk.do(f"DOG {dog} outside")
+    with timed("200 groups of four, on routes of 199 gates"):
+        for handheld, group in zip(handhelds, groups):
+            handheld.do(f"PASSED {gates[0]} {line[0]} {group}")
+        for handheld, group in zip(handhelds, groups):
+            handheld.do(f"MOVE {group} {line[-1]}")
+    for handheld in handhelds:
+        handheld.do("PING")
+
+    with timed("a group's report, with all of those under way"):
+        assert count(desk.do(f"PASSED {gates[0]} {line[1]} {groups[0]}"), "CANCELED") == 0
+    while desk.do(f"SOCIAL {dogs[0]}")[-1] != "OK":
+        time.sleep(0.1)
+    shown = Handheld(handlers[0]).board
+
+with running_server(STET_MEMORY="32M"):
+    desk = Handheld(handlers[0])
+    assert desk.board == shown and shown.count("ROUTE") == 200
+
+    # This is the longest list that fits on a line. Its dogs are new, and so are everyone's foes.
+    with timed("a report of 13 dogs that cancels every group"):
+        news = desk.do(f"PASSED {gates[198]} {line[-1]} {','.join(names('n', 13))}")
+    assert count(news, "DOG") == 13 and count(news, "CANCELED") == 200
