@@ -78,7 +78,11 @@ pub fn Board.obstacles_to_entering(
     if other.dogs.is_empty() or not other.enters(space) { continue }
     dog_count += other.dogs.size
     if not rivals[at] { continue }
-    for name in other.dogs {
+    for member, name in other.dogs {
+      invariant obstacles.is_empty()
+        == (safety.is_free_of_foes(@facts, @clearances[..at], space, dogs)
+          and every seen in other.dogs[..member] { not safety.has_foe(@facts, dogs, seen) })
+
       if @facts.is_foe_of_any(dogs, name) { obstacles.push(:foe_coming(space, name)) }
     }
   }
@@ -232,7 +236,11 @@ pub fn Board.admit(edit self, wanted: Clearance) -> List<Obstacle> {
   if not wanted.can_be_walked(@site.value) { fail Refusal.no_route }
 
   obstacles = @obstacles(wanted)
-  if obstacles.is_empty() { @clearances.push(wanted) }
+  if obstacles.is_empty() {
+    proof safety.a_clear_route_is_safe(@site.value, @facts, @clearances, wanted)
+    @clearances.push(wanted)
+  }
+
   obstacles
 }
 
@@ -319,6 +327,7 @@ pub fn Board.record(edit self, report: Report) -> List<Ending> {
 fn Board.renew(edit self, clearance: Clearance) -> EndReason? {
   proved require @facts.handlers.has(clearance.handler),
     safety.can_be_walked(@site.value, clearance)
+  proved require safety.can_be_led(clearance.dogs)
   proved require every kept in @clearances { safety.are_separate(kept, clearance) }
   claim if renewal.rest_of(@facts, clearance) is some(rest)
       and safety.is_clear(@site.value, @facts, old @clearances, rest) {

@@ -128,6 +128,12 @@ fn is_command(word: Str) -> Bool {
 fn name(word: Str) -> Name { Name.of(word) else fail Refusal.bad_name }
 
 fn names(word: Str) -> List<Name> {
+  claim every dogs: List<Name> {
+    if lists(word, dogs) { succeeds and result == dogs }
+  }
+
+  claim never panics
+
   if word == "-" { [] } else { word.split(',').map(name) }
 }
 
@@ -140,6 +146,21 @@ fn space_behind(site: Site, gate_word: Str, space_word: Str) -> SpaceId {
   into = space(site, space_word)
   if not gate.opens_on(into) { fail Refusal.wrong_gate }
   into
+}
+
+// Whether the word is these dogs' names with commas between them, or "-" if there are none.
+pub spec fn lists(word: Str, dogs: [Name]) -> Bool {
+  if dogs.size == 0 { return word == "-" }
+  parts = word.parts(',')
+  parts.size == dogs.size and every i in 0..dogs.size { parts[i] == dogs[i] }
+}
+
+// So the claims about a list cover a line that names one dog.
+pub proof fn a_name_is_a_list(word: Str, dog: Name) {
+  require word == dog
+  claim lists(word, [dog])
+
+  parts_one(word, ',')
 }
 
 // ## A report of where a dog is always gets accepted
@@ -165,42 +186,42 @@ pub proof fn a_passing_is_accepted(
   sender: Name,
   line: Str,
   gate: Name,
-  dog: Name,
+  dogs: [Name],
   at: SpaceId,
 ) {
   require before.site.spaces.get(Int(at)) is some(room)
-    and line.words().list() is ["PASSED", gate_word, space_word, dog_word]
+    and line.words().list() is ["PASSED", gate_word, space_word, dogs_word]
     and gate_word == gate
-    and dog_word == dog
+    and lists(dogs_word, dogs)
     and space_word == room.name
   require before.site.gates.get(gate) is some(sides)
     and (sides.one_side == at or sides.other_side == at)
   require before.facts.handlers.has(sender)
   claim if run(before, sender, line) returns outcome {
     outcome is :done(after, _)
-      and after.facts.dogs.get(dog)?.space == at
       and after.facts.handlers.get(sender) == at
+      and every dog in dogs { after.facts.dogs.get(dog)?.space == at }
   }
 }
 
 // ## MOVE and CANCEL are about whoever their line names
 
-// If the dog were left out, its handler would be cleared to walk it into a foe.
+// If a dog were left out, its handler would be cleared to walk it into a foe.
 pub proof fn a_move_is_for_what_it_names(
   before: Board,
   sender: Name,
   line: Str,
-  dog: Name,
+  dogs: [Name],
   to: SpaceId,
 ) {
   require before.site.spaces.get(Int(to)) is some(room)
-    and line.words().list() is ["MOVE", dog_word, space_word]
-    and dog_word == dog
+    and line.words().list() is ["MOVE", dogs_word, space_word]
+    and lists(dogs_word, dogs)
     and space_word == room.name
   claim if run(before, sender, line) returns outcome and outcome is :done(after, _) {
     after.clearances.last() is some(added)
       and added.handler == sender
-      and added.dogs == [dog]
+      and added.dogs == dogs
       and added.to == to
   }
 }

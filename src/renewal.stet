@@ -44,15 +44,16 @@ pub spec fn is_reason(facts: Facts, route: Clearance, reason: EndReason) -> Bool
 
 // ## The harm of canceling too much
 
-spec fn are_all_separate(routes: [Clearance]) -> Bool {
+spec fn can_all_be_led(routes: [Clearance]) -> Bool {
   every i in 0..routes.size {
-    every j in 0..i { safety.are_separate(routes[j], routes[i]) }
+    safety.can_be_led(routes[i].dogs)
+      and every j in 0..i { safety.are_separate(routes[j], routes[i]) }
   }
 }
 
 // If the rest of a route doesn't go on, it would have broken a rule beside those that do.
 pub proof fn no_safe_route_is_canceled(site: Site, facts: Facts, routes: [Clearance]) {
-  require are_all_separate(routes)
+  require can_all_be_led(routes)
   claim every route in routes {
     if rest_of(facts, route) is some(rest) {
       going_on(site, facts, routes).has(rest)
@@ -70,7 +71,7 @@ proof fn goes_on_if_safe(
   route: Clearance,
   rest: Clearance,
 ) {
-  require are_all_separate(routes), routes.has(route), rest_of(facts, route) == rest
+  require can_all_be_led(routes), routes.has(route), rest_of(facts, route) == rest
   claim going_on(site, facts, routes).has(rest)
     or not safety.are_safe(site, facts, going_on(site, facts, routes) + [rest])
 
@@ -91,7 +92,7 @@ proof fn goes_on_if_safe(
 }
 
 proof fn those_going_on_are_in_place(site: Site, facts: Facts, routes: [Clearance]) {
-  require are_all_separate(routes)
+  require can_all_be_led(routes)
   claim safety.are_in_place(facts, going_on(site, facts, routes))
   claim every kept in going_on(site, facts, routes) {
     any route in routes { rest_of(facts, route) == kept }

@@ -251,6 +251,34 @@ pub proof fn a_safe_route_is_clear(
   claim is_clear(site, facts, routes, wanted)
 }
 
+// It asks no less, either.
+pub proof fn a_clear_route_is_safe(
+  site: Site,
+  facts: Facts,
+  routes: [Clearance],
+  wanted: Clearance,
+) {
+  require are_in_place(facts, routes), are_safe(site, facts, routes)
+  require can_start(facts, routes, wanted), is_clear(site, facts, routes, wanted)
+  claim are_in_place(facts, routes + [wanted])
+  claim keep_foes_apart(facts, routes + [wanted])
+  claim fit(site, facts, routes + [wanted])
+  claim keep_yards_staffed(site, facts, routes + [wanted])
+
+  spec all = routes + [wanted]
+  prove are_in_place(facts, all)
+  prove all.without(routes.size) == routes
+  prove every route in routes {
+    every space: SpaceId { is_staffed_for(site, facts, all, route, space) }
+  } by {
+    prove is_staffed_for(site, facts, routes, route, space)
+    prove is_staffed_for(site, facts, all, wanted, space)
+    if dogs_per_handler(site, space) is some(ratio) {
+      what_a_route_takes(facts, all, routes.size, space, ratio)
+    }
+  }
+}
+
 // ## Removing a route
 
 pub proof fn fewer_routes_are_safe(site: Site, facts: Facts, routes: [Clearance], index: Int) {
@@ -278,15 +306,37 @@ pub proof fn canceling_keeps_yards_staffed(
         >= spare_watch(facts, routes, space, ratio)
     }
   } by {
-    one_more_handler_stays(facts, routes, index, space)
-    at_most_one_more_dog_stays(facts, routes, index, space)
+    if dogs_per_handler(site, space) is some(ratio) {
+      what_a_route_takes(facts, routes, index, space, ratio)
+    }
   }
 }
 
-proof fn one_more_handler_stays(facts: Facts, routes: [Clearance], index: Int, space: SpaceId) {
+// How much of a yard's spare watch one route uses. A group with extra dogs uses none where it
+// starts, which is why it can be let out of there without harm to an older route.
+proof fn what_a_route_takes(
+  facts: Facts,
+  routes: [Clearance],
+  index: Int,
+  yard: SpaceId,
+  ratio: Int,
+) {
+  require 0 <= index < routes.size, are_in_place(facts, routes)
+
+  spec route = routes[index]
+  claim spare_watch(facts, routes.without(index), yard, ratio)
+      - spare_watch(facts, routes, yard, ratio)
+    == (if route.from == yard { ratio - route.dogs.size } else { 0 })
+      + if visits(route, yard) { extra_dogs(route.dogs, ratio) } else { 0 }
+
+  its_handler_would_stay(facts, routes, index, yard)
+  its_dogs_would_stay(facts, routes, index, yard)
+}
+
+proof fn its_handler_would_stay(facts: Facts, routes: [Clearance], index: Int, space: SpaceId) {
   require 0 <= index < routes.size, are_in_place(facts, routes)
   claim handlers_staying(facts, routes.without(index), space)
-    >= handlers_staying(facts, routes, space) + if routes[index].from == space { 1 } else { 0 }
+    == handlers_staying(facts, routes, space) + if routes[index].from == space { 1 } else { 0 }
 
   spec handler = routes[index].handler
   prove every name: Name {
@@ -295,10 +345,33 @@ proof fn one_more_handler_stays(facts: Facts, routes: [Clearance], index: Int, s
   }
 }
 
-proof fn at_most_one_more_dog_stays(facts: Facts, routes: [Clearance], index: Int, space: SpaceId) {
+proof fn its_dogs_would_stay(facts: Facts, routes: [Clearance], index: Int, space: SpaceId) {
   require 0 <= index < routes.size, are_in_place(facts, routes)
+
+  spec dogs = routes[index].dogs
   claim dogs_staying(facts, routes.without(index), space)
-    <= dogs_staying(facts, routes, space) + if routes[index].from == space { 1 } else { 0 }
+    == dogs_staying(facts, routes, space) + if routes[index].from == space { dogs.size } else { 0 }
+
+  prove every name: Name {
+    routes.without(index).any(route => route.dogs.has(name))
+      == (not dogs.has(name) and routes.any(route => route.dogs.has(name)))
+  }
+
+  each_member_counts_once(facts, dogs)
+}
+
+proof fn each_member_counts_once(facts: Facts, dogs: [Name]) {
+  require can_be_led(dogs), every dog in dogs { facts.dogs.has(dog) }
+  claim facts.dogs.count((name, _) => dogs.has(name)) == dogs.size
+
+  if dogs.last() is some(last) {
+    each_member_counts_once(facts, dogs[..dogs.size - 1])
+    prove every name: Name {
+      dogs.has(name) == (name == last or dogs[..dogs.size - 1].has(name))
+    }
+
+    prove facts.dogs.count((name, _) => name == last) == 1
+  }
 }
 
 // ## The harm that these rules are there to prevent
@@ -315,6 +388,19 @@ pub proof fn walked_foes_never_meet(
   claim if goes_into(one, space) { space != other.from and not goes_into(other, space) }
 }
 
+// No member of a group is led into a space with a foe, whether that's beside it or waiting there.
+pub proof fn no_member_meets_a_foe(
+  board: Board,
+  route: Clearance,
+  space: SpaceId,
+  member: Name,
+  foe: Name,
+) {
+  require board.clearances.has(route), goes_into(route, space)
+  require route.dogs.has(member), are_foes(board.facts, member, foe)
+  claim not route.dogs.has(foe) and board.facts.dogs.get(foe)?.space != space
+}
+
 // If a dog is staying in a yard that someone is cleared to leave, a handler is staying with it.
 pub proof fn no_dog_is_left_alone(board: Board, route: Clearance, yard: SpaceId, name: Name) {
   require board.clearances.has(route), goes_out_of(route, yard)
@@ -323,5 +409,101 @@ pub proof fn no_dog_is_left_alone(board: Board, route: Clearance, yard: SpaceId,
   require every other in board.clearances { not other.dogs.has(name) }
   claim any handler, space in board.facts.handlers {
     space == yard and every other in board.clearances { other.handler != handler }
+  }
+}
+
+// ## The same, at any moment while the routes are being walked
+
+// `inside` is the cleared handlers who are in the space at that moment, with their dogs.
+pub spec fn could_be_inside(routes: [Clearance], space: SpaceId, inside: Set<Name>) -> Bool {
+  every route in routes {
+    if inside.has(route.handler) { visits(route, space) }
+  }
+}
+
+pub spec fn dogs_then(facts: Facts, routes: [Clearance], space: SpaceId, inside: Set<Name>) -> Int {
+  dogs_staying(facts, routes, space)
+    + routes.sum(route => if inside.has(route.handler) { route.dogs.size } else { 0 })
+}
+
+pub spec fn handlers_then(
+  facts: Facts,
+  routes: [Clearance],
+  space: SpaceId,
+  inside: Set<Name>,
+) -> Int {
+  handlers_staying(facts, routes, space) + routes.count(route => inside.has(route.handler))
+}
+
+// Wherever the others have got to, a yard has enough handlers once a route has left it, and once
+// one has come in with more dogs than its own handler may watch. No other step can make a yard
+// worse.
+pub proof fn no_walk_understaffs_a_yard(
+  board: Board,
+  index: Int,
+  yard: SpaceId,
+  ratio: Int,
+  inside: Set<Name>,
+) {
+  require 0 <= index < board.clearances.size, could_be_inside(board.clearances, yard, inside)
+  require board.site.spaces.get(Int(yard)) is some(room)
+    and room.kind is :yard(limit)
+    and limit == ratio
+
+  spec route = board.clearances[index]
+  spec has_left = goes_out_of(route, yard) and not inside.has(route.handler)
+  claim if has_left or (goes_into(route, yard) and route.dogs.size > ratio) {
+    dogs_then(board.facts, board.clearances, yard, inside)
+      <= ratio * handlers_then(board.facts, board.clearances, yard, inside)
+  }
+
+  prove is_staffed_for(board.site.value, board.facts, board.clearances, route, yard)
+  only_extra_dogs_need_help(board.clearances, yard, ratio, inside)
+  only_extra_dogs_need_help(board.clearances.without(index), yard, ratio, inside)
+}
+
+proof fn only_extra_dogs_need_help(
+  routes: [Clearance],
+  yard: SpaceId,
+  ratio: Int,
+  inside: Set<Name>,
+) {
+  require could_be_inside(routes, yard, inside)
+  claim routes.sum(route => if inside.has(route.handler) { route.dogs.size } else { 0 })
+    <= ratio * routes.count(route => inside.has(route.handler))
+      + extra_dogs_visiting(routes, yard, ratio)
+
+  if routes.size > 0 {
+    only_extra_dogs_need_help(routes[..routes.size - 1], yard, ratio, inside)
+  }
+}
+
+// Wherever the others have got to, a space that dogs are cleared into isn't over its capacity.
+pub proof fn no_walk_overfills_a_space(
+  board: Board,
+  route: Clearance,
+  space: SpaceId,
+  inside: Set<Name>,
+) {
+  require board.clearances.has(route), route.dogs.size > 0, goes_into(route, space)
+  require could_be_inside(board.clearances, space, inside)
+  claim has_room(board.site.value, space, dogs_then(board.facts, board.clearances, space, inside))
+
+  the_peak_is_never_passed(board.facts, board.clearances, space, inside)
+}
+
+proof fn the_peak_is_never_passed(
+  facts: Facts,
+  routes: [Clearance],
+  space: SpaceId,
+  inside: Set<Name>,
+) {
+  require are_in_place(facts, routes), could_be_inside(routes, space, inside)
+  claim dogs_then(facts, routes, space, inside) <= peak_dogs(facts, routes, space)
+  decreases routes.size
+
+  if routes.size > 0 {
+    the_peak_is_never_passed(facts, routes.without(routes.size - 1), space, inside)
+    its_dogs_would_stay(facts, routes, routes.size - 1, space)
   }
 }
