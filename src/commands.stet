@@ -159,8 +159,6 @@ pub spec fn lists(word: Str, dogs: [Name]) -> Bool {
 pub proof fn a_name_is_a_list(word: Str, dog: Name) {
   require word == dog
   claim lists(word, [dog])
-
-  parts_one(word, ',')
 }
 
 // ## A report of where a dog is always gets accepted

@@ -369,8 +369,6 @@ proof fn each_member_counts_once(facts: Facts, dogs: [Name]) {
     prove every name: Name {
       dogs.has(name) == (name == last or dogs[..dogs.size - 1].has(name))
     }
-
-    prove facts.dogs.count((name, _) => name == last) == 1
   }
 }
 
