@@ -42,15 +42,50 @@ Connect with any line-based client, and send `HELLO` and Ann's token. After the 
     DOG bo lobby solo
     OK
 
+Dogs that get along can be walked together. Here Rex is in k1 with Ann, Bo is in k2, and both are social. She gathers them in the hall, and then takes them out:
+
+    > MOVE rex hall
+    ROUTE ann rex k1 k1-door hall
+    OK
+    > PASSED k1-door hall rex
+    ARRIVED ann
+    DOG rex hall social
+    STAFF ann hall
+    OK
+    > MOVE - k2
+    ROUTE ann - hall k2-door k2
+    OK
+    > PASSED k2-door k2 -
+    ARRIVED ann
+    STAFF ann k2
+    OK
+    > MOVE bo hall
+    ROUTE ann bo k2 k2-door hall
+    OK
+    > PASSED k2-door hall bo
+    ARRIVED ann
+    DOG bo hall social
+    STAFF ann hall
+    OK
+    > MOVE rex,bo meadow
+    ROUTE ann rex,bo hall fire-door lobby green-gate meadow
+    OK
+    > PASSED fire-door lobby rex,bo
+    DOG rex lobby social
+    DOG bo lobby social
+    STAFF ann lobby
+    ROUTE ann rex,bo lobby green-gate meadow
+    OK
+
 ## The protocol
 
-Each message is one line of words. Where a command or a route has no dog, it has `-`.
+Each message is one line of words. Below, `dogs` is one name, several joined by commas, or `-` for none.
 
 | Command | Meaning |
 |-|-|
 | `HELLO token` | Signs in, and has to come first. The reply is `OK name`, and then the board. It replaces that handler's older connection. |
-| `MOVE dog space` | Asks to take a dog from the space that you're both in. |
-| `PASSED gate space dog` | Reports that you've gone through a gate into that space, with that dog. |
+| `MOVE dogs space` | Asks to take up to four dogs from the space that you're all in. |
+| `PASSED gate space dogs` | Reports that you've gone through a gate into that space, with those dogs. They may be in any order, and as many as fit on the line. It adds none to your clearance. |
 | `DOG dog space`, `STAFF handler space` | Reports where a dog or a handler really is. A new dog is checked in. |
 | `CANCEL handler` | Cancels that handler's clearance. |
 | `HOME dog` | Checks a dog out. |
@@ -72,6 +107,12 @@ Before `ERR blocked` comes a line for each thing that must move:
 | `FIRST space full n dog…` | Any n of those dogs have to be out of the space. |
 | `FIRST yard understaffed n` | n more handlers have to come and stay. |
 
+**A group** of two to four dogs gets one clearance. A foe of any member blocks it, and every member counts toward capacity.
+- It gets `ERR too_many` if there are more than four, `ERR same_dog` if one is repeated, and `ERR foes` if two are foes or one is solo.
+- Its route never enters a space whose capacity is less than the group. If there's no other way, it gets `ERR too_narrow`.
+- Its *extra dogs* in a yard are those beyond the number that one handler may watch there. If it has any, it's cleared into or through that yard only if the handlers who stay can watch those and all the other dogs that stay. They never keep it from leaving the yard where it is.
+- For everyone else's route, its extra dogs count as staying in each yard on what's left of its route, including the first and the last.
+
 Updates go to every handheld, at any time:
 
 | Update | Meaning |
@@ -80,9 +121,9 @@ Updates go to every handheld, at any time:
 | `SPACE name kind capacity [dogs-per-handler]`, `GATE name space space` | The map. |
 | `DOG dog space solo`, `DOG dog space social`, `HOME dog`, `STAFF handler space` | Where everyone is. |
 | `APART dog dog`, `ALLOW dog dog` | A pair of foes was added or removed. |
-| `ROUTE handler dog space gate space …` | A clearance, or what's left of one. |
+| `ROUTE handler dogs space gate space …` | A clearance, or what's left of one. Its dogs are in the request's order. |
 | `ARRIVED handler` | That route is finished. |
-| `CANCELED handler why` | Stop. The reason is `off_route`, `separated` (from the dog), `by handler`, or `blocked` and the words of a `FIRST` line, without a full space's dogs. |
+| `CANCELED handler why` | Stop. The reason is `off_route`, `separated` (from any of the dogs), `foes` (two of them must now stay apart), `by handler`, or `blocked` and the words of a `FIRST` line, without a full space's dogs. |
 
 **A handler is cleared only while their handheld is connected and shows their route.** A handheld that's cut off can't hear a cancellation, so it should `PING` every few seconds, and tell its handler to stop if there's no reply. After it reconnects, it should send any report that's still true and had no reply, or had `OK unsaved`.
 
@@ -91,26 +132,29 @@ Updates go to every handheld, at any time:
 - A second device, such as a desk screen, needs a name of its own in `TOKENS`.
 - The server goes by the order of arrival. So one handler's late report can still overwrite another's newer one. A late `HELLO` counts as the latest too, so a handheld should wait for `OK name` before it reports.
 
-The limits are 2,000 spaces, of which 200 may be passages or yards, 5,000 gates, 200 handlers and 10,000 pairs of foes. Dogs have no limit, since a report of one is always accepted. At all of the limits at once, with 1,000 dogs and every handler on a route of 200 gates, a report takes about 0.3 s. Reports take turns, so if all 200 handlers then report at once, a cancellation can be 50 s late. With 50 handlers on routes of 20 gates, that's 0.15 s.
+The limits are 2,000 spaces, of which 200 may be passages or yards, 5,000 gates, 200 handlers and 10,000 pairs of foes. Dogs have no limit, since a report of one is always accepted. At all of the limits at once, with 1,000 dogs and every handler leading one to four of them on a route of 200 gates, a report takes up to about 0.3 s. Reports take turns, so if all 200 handlers then report at once, a cancellation can be 50 s late. With 50 handlers on routes of 20 gates, that's 0.15 s.
 
 Give the server 2 MB of memory for each connection, and at least 32 MB.
+
+Data from the version without groups opens as it is. That version can't open it again afterward, so keep a copy if you may need to go back.
 
 ## What's proved
 
 **Routes.** These hold for every board that the server can have, including one that it has read back after a restart:
-- No cleared route goes into a space where a foe of its dog is, or is cleared to go. A solo dog counts as every dog's foe.
+- No cleared route goes into a space where a foe of any of its dogs is, or is cleared to go, and no group has two foes in it. A solo dog counts as every dog's foe.
 - No cleared route takes a dog into a space that would be over capacity, counting every dog that's there or is cleared into it.
 - Every yard that a cleared route leaves has enough handlers staying for the dogs that stay. So no dog is left alone there.
-- A route starts where its handler and dog are, and neither has two. It follows the gates, and cuts through no kennel.
-- A proposed route is refused only if it would break one of these rules. Finding one to propose is only tested.
+- Wherever the others have got to on their routes, a yard has enough handlers once a route has left it, and once a group has come in with extra dogs.
+- A route starts where its handler and dogs are, and none of them has two. It has four dogs at most, follows the gates, and cuts through no kennel.
+- A proposed route is refused only if it would break one of these rules. Finding one to propose is only tested, and so is which `ERR` a refused one gets.
 
 **Reports.** A report is any command but `HELLO`, `PING`, `MOVE` and `CANCEL`.
-- A `DOG` or `PASSED` line that names a dog and a real space is accepted, and puts the dog there, whatever that breaks. The dog may be new. For `PASSED`, the gate has to open on that space, and the sender has to be on the roster.
+- A `DOG` or `PASSED` line that names a dog and a real space is accepted, and puts the dog there, whatever that breaks. The dog may be new. A `PASSED` does that for its sender and every dog in its list at once. Its gate has to open on that space, and the sender has to be on the roster.
 - A report that has been parsed is refused only if it's about an unknown dog, handler or pair, pairs a dog with itself, or would go over the limit on pairs.
 - It changes just what it says. So two boarded foes stay foes until `SOCIAL` names one of them or `ALLOW` names both, and a new dog is everyone's foe.
-- Each clearance then goes on along the rest of the same route, or else is listed as ended. It ends only if its handler has arrived, left the route or been parted from the dog, or if it would break a rule beside the older ones that go on. It's listed with the right one of those reasons, but which obstacle that names is only tested.
+- Each clearance then goes on along the rest of the same route, or else is listed as ended. It ends only if its handler has arrived, left the route or been parted from a dog, if two of its dogs are now foes, or if it would break a rule beside the older ones that go on. It's listed with the right one of those reasons, but which obstacle that names is only tested.
 
-**Other commands.** A `MOVE` that's accepted adds one clearance, for that handler, dog and space. `CANCEL` removes the named handler's if they have one. Neither changes anything else on the board. Parsing a `MOVE` that has no dog is only tested.
+**Other commands.** A `MOVE` that's accepted adds one clearance, for that handler and space, and just those dogs in that order. `CANCEL` removes the named handler's if they have one. Neither changes anything else on the board.
 
 **Panics.** After signing in, no line but a `MOVE` can cause a panic while it's parsed, carried out and turned into updates, and nor can writing out the whole board. That leaves out the search for a route, and the code that answers `PING`, shares the board, sends it and saves it.
 
@@ -123,14 +167,14 @@ The proofs take the site as it was read, and the positions that staff have repor
 
 ## What's only tested
 
-- On random days, at the example site and at random small ones:
+- On random days, with and without groups, at the example site and at random small ones:
   - against a ledger of what staff said, that each line is parsed as the right report, and that handhelds show the map, the positions and the foes
   - against a model that tries every order in which handlers could walk, that the shortest clear route is found whenever there is one, and that the updates add up to the server's board
   - that the `FIRST` lines are exactly what blocks a route that needs the fewest moves, and that doing as they say unblocks it
   - that a saved board reads back the same
-- By examples: the obstacle in a `CANCELED` line, bad commands, bad or edited site files, and choosing the longest possible route.
+- By examples: the obstacle in a `CANCELED` line, bad commands, bad or edited site files, opening data that was saved before there were groups, and choosing the longest possible route.
 - On a simulated network and disk: signing in, signing in again while commands are held up or waiting their turn, twenty sign-ins at once, handlers who work at once and all see the same board, a handheld that stops reading, that a slow or failing disk holds up no report and no shutdown, and that what got `OK` survives a crash.
-- With the built server: all of the limits at once, and that a report gets through while slow handhelds use up the connections and the spare memory. While memory is short, a report still gets its `OK`, and a handler's old connections don't lock them out.
+- With the built server: all of the limits at once, with single dogs and with groups of four, and that a report gets through while slow handhelds use up the connections and the spare memory. While memory is short, a report still gets its `OK`, and a handler's old connections don't lock them out.
 
 Nothing tests what happens when the board itself nearly fills the memory. A command can then end its connection with no reply.
 

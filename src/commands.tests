@@ -162,6 +162,24 @@ test "a group is never sent through a space that's too small for it, or told to 
     == "ROUTE ann bo suite suite-door hall back-door alley screen-door porch side-gate meadow\n"
 }
 
+test "two kennels' dogs are gathered in a passage and walked together" {
+  var board = rex_and_bo()
+  for line in [
+    "ALLOW rex bo",
+    "MOVE rex hall",
+    "PASSED k1-door hall rex",
+    "MOVE - k2",
+    "PASSED k2-door k2 -",
+    "MOVE bo hall",
+    "PASSED k2-door hall bo",
+  ] {
+    expect not send(edit board, "ann", line).contains("ERR")
+  }
+
+  expect send(edit board, "ann", "MOVE rex,bo meadow")
+    == "ROUTE ann rex,bo hall fire-door lobby green-gate meadow\n"
+}
+
 test "a group may leave a space that's too small for it" {
   var board = pair_in_suite([])
   _ = send(edit board, "ann", "PASSED back-door alley rex,bo")
