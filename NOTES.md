@@ -1,7 +1,10 @@
 # Notes
 
 ## Questions about the spec
-None is open. The owner has settled these:
+One is open:
+- What should `RENAME` do if the new name still has pairs from a dog that has gone home, and they make a cleared route unsafe? The ticket says that the clearance goes on, but rule 1 forbids that. For now the rename is accepted, those pairs apply to the dog, and it cancels the unsafe clearances as any report does, whether they're the dog's own or a foe's. If only one of two can go on, it's the older.
+
+The owner has settled these:
 - A yard is understaffed when it has more dogs than its handlers may watch. So the only handler in a yard can take two dogs home together, but can't take just one of them until someone else has come.
 - There are no roles. Anyone who has signed in may report on any dog or handler, cancel any clearance, and say which dogs must stay apart.
 - A report of an unknown dog checks it in as solo, and dogs have no limit. So a misspelled name adds a dog, which `HOME` removes.
@@ -28,6 +31,8 @@ None is open. The owner has settled these:
 14. A command that was carried out is never answered with `ERR`.
 15. Leading a group along its cleared route never makes a yard understaffed, whichever cleared moves happen first.
 16. A gate's report of several dogs is accepted for all of them at once.
+17. A rename moves no dog or handler, and leaves as many dogs boarded as before.
+18. A refused rename changes nothing.
 
 ## Other rules
 - A clearance holds all that's left of its route, and frees each space when the handler reports the next. It doesn't expire, and outlasts a lost connection or a restart.
@@ -43,6 +48,8 @@ None is open. The owner has settled these:
 - A dog that's reported apart from its handler ends their whole clearance, even if it's further along the route. `STAFF` moves only the handler.
 - A report is refused if it names a space that isn't in the site.
 - A pair of foes is remembered after a dog goes home, until `ALLOW`. A dog that comes back is solo again.
+- A renamed dog stays solo or social, and keeps its foes and its clearance, which is as old as it was. The old name's pairs stay listed too.
+- A dog that takes the name of one of its own foes, who has gone home, isn't paired with itself. A pair that the new name already has isn't sent again, or counted again toward the limit.
 - A handheld's lines aren't read while it's owed 256 replies, or 64 KB of them, or while it isn't taking what the server sends.
 - A replaced connection is still sent updates while its last replies wait for the disk. Its lines that weren't carried out get no replies of their own.
 - Two tokens with the same name are one handler, so a sign-in with either replaces the other's connection.
