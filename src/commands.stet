@@ -111,6 +111,7 @@ fn parse(site: Site, sender: Name, line: Str) -> Command {
     ["DOG", dog, at] => :report(:dog_at(name(dog), space(site, at)))
     ["STAFF", handler, at] => :report(:handler_at(name(handler), space(site, at), []))
     ["HOME", dog] => :report(:gone_home(name(dog)))
+    ["RENAME", dog, new_name] => :report(:renamed(name(dog), name(new_name)))
     ["SOLO", dog] => :report(:solo(name(dog), true))
     ["SOCIAL", dog] => :report(:solo(name(dog), false))
     ["APART", one, other] => :report(:keep_apart(name(one), name(other)))
@@ -122,7 +123,7 @@ fn parse(site: Site, sender: Name, line: Str) -> Command {
 
 fn is_command(word: Str) -> Bool {
   word is "MOVE" | "CANCEL" | "PASSED" | "DOG" | "STAFF" | "HOME" | "SOLO" | "SOCIAL" | "APART"
-    | "ALLOW"
+    | "ALLOW" | "RENAME"
 }
 
 fn name(word: Str) -> Name { Name.of(word) else fail Refusal.bad_name }

@@ -264,3 +264,87 @@ test "a group with an extra dog may leave a yard, and others have to wait until 
   _ = send(edit board, "ann", "PASSED green-gate lobby rex,bo,max")
   expect send(edit board, "ben", "MOVE - porch") == "ROUTE ben - meadow side-gate porch\n"
 }
+
+// ## Renaming
+
+// Rxe and Bo are in the suite with Ann, and Max is in k1 with Ben. All get along until Ann sends
+// these lines.
+fn mistyped(lines: [Str]) -> Board {
+  dogs = [("rxe", "suite"), ("bo", "suite"), ("max", "k1")]
+  var board = board_with(dogs, [("ann", "suite"), ("ben", "k1")])
+  _ = send(edit board, "ann", "ALLOW rex bo")
+  for line in lines { expect not send(edit board, "ann", line).contains("ERR") }
+
+  board
+}
+
+const rxe_is_rex = "HOME rxe\nDOG rex suite social\n"
+
+test "a renamed dog keeps its place and its temper, and its old name is free" {
+  var board = mistyped([])
+  for (line, changes) in [
+    ("RENAME rxe rex", rxe_is_rex),
+    ("MOVE rxe hall", "ERR no_such_dog"),
+    ("DOG rxe k2", "DOG rxe k2 solo\n"),
+    ("RENAME rxe zed", "HOME rxe\nDOG zed k2 solo\n"),
+  ] {
+    expect send(edit board, "ann", line) == changes
+  }
+}
+
+test "a renamed dog keeps its foes, and so does its old name" {
+  var board = mistyped(["APART rxe max"])
+  expect send(edit board, "ann", "RENAME rxe rex") == "{rxe_is_rex}APART max rex\n"
+  expect updates.whole_board(board).ends_with("\nAPART max rxe\nAPART max rex\nREADY\n")
+  _ = send(edit board, "ann", "DOG max hall")
+  expect send(edit board, "ann", "MOVE rex hall") == "FIRST hall foe_inside max\nERR blocked"
+}
+
+test "a renamed dog keeps a foe that has gone home" {
+  var board = mistyped(["APART rxe max", "HOME max"])
+  expect send(edit board, "ann", "RENAME rxe ace")
+    == "HOME rxe\nDOG ace suite social\nAPART ace max\n"
+}
+
+test "a dog that takes the name of its foe isn't paired with itself" {
+  var board = mistyped(["APART rxe max", "HOME max"])
+  expect send(edit board, "ann", "RENAME rxe max") == "HOME rxe\nDOG max suite social\n"
+  expect board.facts.apart.keys() == [("max", "rxe")]
+}
+
+test "a refused rename is told the first reason that applies" {
+  var board = mistyped([])
+  for (words, reason) in [
+    ("rxe", "arguments"),
+    ("Rxe rex extra", "arguments"),
+    ("rxe Rex", "bad_name"),
+    ("rxe -", "bad_name"),
+    ("rxe,bo rex", "bad_name"),
+    ("rxe rex,ace", "bad_name"),
+    ("zed Rex", "bad_name"),
+    ("zed rex", "no_such_dog"),
+    ("zed bo", "no_such_dog"),
+    ("rxe bo", "name_taken"),
+    ("rxe rxe", "name_taken"),
+  ] {
+    expect send(edit board, "ann", "RENAME {words}") == "ERR {reason}"
+  }
+}
+
+test "at the limit on pairs, a rename is refused only if it adds one" {
+  start = mistyped(["APART rxe max"])
+  var facts = copy start.facts
+  for i in 2..=10_000 { facts.apart.add(("d1", "d{i}")) }
+
+  var board = Board(start.site.value, facts)
+  for (line, changes) in [
+    ("RENAME rxe rex", "ERR too_many"),
+    ("RENAME rxe bo", "ERR name_taken"),
+    ("RENAME bo bob", "HOME bo\nDOG bob suite social\n"),
+    ("ALLOW d1 d2", "ALLOW d1 d2\n"),
+    ("RENAME rxe rex", "HOME rxe\nDOG rex suite social\nAPART max rex\n"),
+    ("RENAME rex rxe", "HOME rex\nDOG rxe suite social\n"),
+  ] {
+    expect send(edit board, "ann", line) == changes
+  }
+}

@@ -24,6 +24,7 @@ pub type Report =
   | dog_at(dog: Name, space: SpaceId)
   | handler_at(handler: Name, space: SpaceId, with_dogs: List<Name>)
   | gone_home(dog: Name)
+  | renamed(dog: Name, new_name: Name)
   | solo(dog: Name, is_solo: Bool)
   | keep_apart(one: Name, other: Name)
   | allow_together(one: Name, other: Name)
@@ -44,6 +45,7 @@ pub fn Facts.record(edit self, report: Report) {
       @handlers[handler] = space
     }
     :gone_home(dog) => if @dogs.swap_remove(dog) is none { fail Refusal.no_such_dog }
+    :renamed(dog, new_name) => @rename(dog, new_name)
     :solo(name, is_solo) => {
       edit dog = @dogs.get(name) else fail Refusal.no_such_dog
       dog.is_solo = is_solo
@@ -63,6 +65,24 @@ fn Facts.place_dog(edit self, name: Name, space: SpaceId) {
   }
 
   @dogs[name] = Dog { space }
+}
+
+fn Facts.rename(edit self, name: Name, new_name: Name) {
+  dog = @dogs.get(name) else fail Refusal.no_such_dog
+  if @dogs.has(new_name) { fail Refusal.name_taken }
+
+  // The new name may have pairs from an earlier stay, even one with this dog.
+  var added = Set<Pair>()
+  for (one, other) in @apart {
+    foe = if one == name { other } else if other == name { one } else { continue }
+    pair = pair_of(new_name, foe)
+    if foe != new_name and not @apart.has(pair) { added.add(pair) }
+  }
+
+  if @apart.size + added.size > max_pairs { fail Refusal.too_many }
+  @apart.add_all(added)
+  @dogs.swap_remove(name)
+  @dogs[new_name] = dog
 }
 
 fn Facts.keep_apart(edit self, one: Name, other: Name) {

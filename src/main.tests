@@ -175,6 +175,7 @@ test "every command may have spaces around its words, and is only refused for an
     "DOG bo k3",
     "STAFF cat k3",
     "HOME bo",
+    "RENAME bo bob",
     "SOLO bo",
     "SOCIAL bo",
     "APART rex bo",

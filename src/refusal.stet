@@ -8,9 +8,10 @@ pub type Refusal =
   | no_such_space
   | no_such_gate
   | no_such_pair
+  | name_taken       // A boarded dog already has the new name.
   | wrong_gate       // The gate doesn't lead into that space.
   | same_dog         // A dog can't be kept apart from itself, or be in a group twice.
-  | too_many         // There's no room for another pair, or a group has more than four dogs.
+  | too_many         // There's no room for the new pairs, or a group has more than four dogs.
   | foes             // Two of a group's dogs must stay apart.
   | already_cleared  // A handler has one clearance at a time.
   | dog_taken        // Another handler is cleared to move the dog.

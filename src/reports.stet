@@ -21,12 +21,26 @@ pub spec fn is_listed(facts: Facts, one: Name, other: Name) -> Bool {
   facts.apart.has(if one <= other { (one, other) } else { (other, one) })
 }
 
+// The pair that a dog's new name gets for one that its old name is in. No dog is its own foe.
+pub spec fn carried_pair(pair: Pair, dog: Name, new_name: Name) -> Pair? {
+  if pair.0 != dog and pair.1 != dog { return none }
+  foe = if pair.0 == dog { pair.1 } else { pair.0 }
+  if foe == new_name { none } else if foe < new_name { (foe, new_name) } else { (new_name, foe) }
+}
+
+pub spec fn pairs_after_rename(facts: Facts, dog: Name, new_name: Name) -> Set<Pair> {
+  facts.apart.union(Set.of(facts.apart.filter_map(pair => carried_pair(pair, dog, new_name))))
+}
+
 // Whether a report has to be accepted. That never depends on whether it's good news.
 pub spec fn is_acceptable(facts: Facts, report: Report) -> Bool {
   match report {
     :dog_at(_, _) => true
     :handler_at(handler, _, _) => facts.handlers.has(handler)
     :gone_home(dog) | :solo(dog, _) => facts.dogs.has(dog)
+    :renamed(dog, new_name) => facts.dogs.has(dog)
+      and not facts.dogs.has(new_name)
+      and pairs_after_rename(facts, dog, new_name).size <= 10_000
     :keep_apart(one, other) => facts.dogs.has(one)
       and facts.dogs.has(other)
       and one != other
@@ -45,7 +59,8 @@ pub spec fn dog_after(facts: Facts, report: Report, name: Name) -> Dog? {
   match report {
     :dog_at(dog, space) if dog == name => moved(before, space)
     :handler_at(_, space, dogs) if dogs.has(name) => moved(before, space)
-    :gone_home(dog) if dog == name => none
+    :gone_home(dog) | :renamed(dog, _) if dog == name => none
+    :renamed(dog, new_name) if new_name == name => facts.dogs.get(dog)
     :solo(dog, is_solo) if dog == name => Dog { space: try before?.space, is_solo }
     else => before
   }
@@ -62,6 +77,7 @@ pub spec fn has_pair_after(facts: Facts, report: Report, pair: Pair) -> Bool {
   match report {
     :keep_apart(one, other) if is_pair_of(pair, one, other) => true
     :allow_together(one, other) if is_pair_of(pair, one, other) => false
+    :renamed(dog, new_name) => pairs_after_rename(facts, dog, new_name).has(pair)
     else => facts.apart.has(pair)
   }
 }
