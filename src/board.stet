@@ -296,8 +296,13 @@ pub fn Board.record(edit self, report: Report) -> List<Ending> {
 
   var facts = @facts
   facts.record(report)
-  earlier = replace(edit @clearances, [])
+  var earlier = replace(edit @clearances, [])
   @facts = facts
+
+  // Even a rename can make a route unsafe, since the new name may have foes from an earlier stay.
+  if report is :renamed(dog, new_name) {
+    earlier = earlier.map(clearance => clearance.with_dog_renamed(dog, new_name))
+  }
 
   var endings = List<Ending>()
   for at, clearance in earlier {

@@ -24,6 +24,10 @@ pub fn Clearance.new(handler: Name, dogs: [Name], path: [SpaceId]) -> Clearance 
 
 pub fn Clearance.enters(self, space: SpaceId) -> Bool { space == @to or @through.has(space) }
 
+pub fn Clearance.with_dog_renamed(self, dog: Name, new_name: Name) -> Clearance {
+  Clearance { ..self, dogs: @dogs.map(name => if name == dog { copy new_name } else { copy name }) }
+}
+
 // What a route does in one of its spaces.
 pub type Visit = starting | passing | ending
 

@@ -348,3 +348,62 @@ test "at the limit on pairs, a rename is refused only if it adds one" {
     expect send(edit board, "ann", line) == changes
   }
 }
+
+test "a clearance goes on under the new name, with its dogs in the same order" {
+  (asked, shown) = each(("rxe", "rex"), ("rxe,bo", "rex,bo"), ("bo,rxe", "bo,rex"))
+  var board = mistyped(["MOVE {asked} lobby", "PASSED suite-door hall {asked}"])
+  expect send(edit board, "ben", "RENAME rxe rex")
+    == "HOME rxe\nDOG rex hall social\nROUTE ann {shown} hall fire-door lobby\n"
+}
+
+test "a renamed dog's clearance is as old as it was" {
+  var board = mistyped(["MOVE rxe hall"])
+  _ = send(edit board, "ben", "MOVE max hall")
+  expect send(edit board, "ann", "RENAME rxe rex")
+    == "{rxe_is_rex}ROUTE ann rex suite suite-door hall\n"
+  expect send(edit board, "ann", "DOG bo hall")
+    == "CANCELED ben blocked hall full 1\nDOG bo hall social\n"
+}
+
+test "a gate's report with the old name checks in a new dog" {
+  var board = mistyped(["MOVE rxe hall", "RENAME rxe rex"])
+  expect send(edit board, "ann", "PASSED suite-door hall rxe")
+    == "CANCELED ann separated\nDOG rxe hall solo\nSTAFF ann hall\n"
+}
+
+// The same, after a stay by a Rex who had this foe.
+fn after_an_earlier_rex(foe: Str, lines: [Str]) -> Board {
+  warning = "APART rex {foe}"
+  stay: List<Str> = ["DOG rex k2", warning, "HOME rex"]
+  mistyped(stay + lines)
+}
+
+test "a rename cancels the dog's route if the new name has a foe on it, or in its group" {
+  var alone = after_an_earlier_rex("max", ["DOG max hall", "MOVE rxe hall"])
+  expect send(edit alone, "ann", "RENAME rxe rex")
+    == "CANCELED ann blocked hall foe_inside max\n{rxe_is_rex}"
+
+  var group = after_an_earlier_rex("bo", ["MOVE rxe,bo hall"])
+  expect send(edit group, "ann", "RENAME rxe rex") == "CANCELED ann foes\n{rxe_is_rex}"
+}
+
+test "a rename cancels the route of the new name's foe, if it leads to the dog" {
+  var board = after_an_earlier_rex("max", ["HOME bo"])
+  _ = send(edit board, "ben", "MOVE max suite")
+  expect send(edit board, "ann", "RENAME rxe rex")
+    == "CANCELED ben blocked suite foe_inside rex\n{rxe_is_rex}"
+}
+
+test "if a rename makes foes of two dogs whose routes meet, the older route goes on" {
+  var board = after_an_earlier_rex("max", ["MOVE rxe hall"])
+  _ = send(edit board, "ben", "MOVE max hall")
+  is_ann_older = each(true, false)
+  if is_ann_older {
+    expect send(edit board, "ann", "RENAME rxe rex")
+      == "CANCELED ben blocked hall foe_coming rex\n{rxe_is_rex}ROUTE ann rex suite suite-door hall\n"
+  } else {
+    for line in ["CANCEL ann", "MOVE rxe hall"] { _ = send(edit board, "ann", line) }
+    expect send(edit board, "ann", "RENAME rxe rex")
+      == "CANCELED ann blocked hall foe_coming max\n{rxe_is_rex}"
+  }
+}
