@@ -888,3 +888,55 @@ test "when a group asks for a yard as its only handler asks to leave, one has to
     expect replies.count(reply => reply.contains("FIRST meadow understaffed 1\n")) == 1
   })
 }
+
+// ## Renaming
+
+// Rxe and Bo are in the suite with Ann, and Max is in k1 with Ben. All of the dogs get along.
+fn with_mistyped_dog(scenario: fn()) {
+  with_server(() => {
+    _ = sign_in("ann")
+    send_all("ann", ["DOG rxe suite", "DOG bo suite", "DOG max k1"])
+    send_all("ann", ["SOCIAL rxe", "SOCIAL bo", "SOCIAL max", "STAFF ann suite", "STAFF ben k1"])
+    _ = sign_in("ben")
+    scenario()
+  })
+}
+
+test "every handheld hears of a rename, and only its sender hears of a refused one" {
+  with_mistyped_dog(() => {
+    expect send("ann", "RENAME rxe\nRENAME rxe Rex\nRENAME zed bo\nRENAME rxe bo\n")
+      == "ERR arguments\nERR bad_name\nERR no_such_dog\nERR name_taken\n"
+    expect receive("ben") == ""
+
+    news = "HOME rxe\nDOG rex suite social\n"
+    expect send("ann", "RENAME rxe rex\n") == "{news}OK\n" and receive("ben") == news
+  })
+}
+
+test "a renamed dog's pairs and route outlast a crash" {
+  with_mistyped_dog(() => {
+    send_all("ann", ["APART rxe max", "MOVE rxe,bo hall"])
+    _ = receive("ben")
+    route = "ROUTE ann rex,bo suite suite-door hall\n"
+    expect send("ben", "RENAME rxe rex\n")
+      == "HOME rxe\nDOG rex suite social\nAPART max rex\n{route}OK\n"
+
+    power_loss()
+    start([])
+    close("ann")
+    board = sign_in("ann")
+    expect board.ends_with("\nAPART max rex\nAPART max rxe\n{route}READY\n")
+    expect board.count("rxe") == 1
+    expect send("ann", "PASSED suite-door hall rex,bo\n").starts_with("ARRIVED ann\n")
+  })
+}
+
+test "when two handlers give two dogs one name at once, only one dog gets it" {
+  with_mistyped_dog(() => {
+    requests = [("ann", "RENAME rxe rex\n"), ("ben", "RENAME max rex\n")]
+    replies = simulate(only: [], () => tasks.map(requests, ((name, line)) => send(name, line)))
+    expect replies.count(reply => reply.contains("OK\n")) == 1
+    expect replies.count(reply => reply.contains("ERR name_taken\n")) == 1
+    expect shown_after(sign_in("cat")).dogs.values().sorted() == ["k1", "suite", "suite"]
+  })
+}
