@@ -103,8 +103,14 @@ fn Day.do_as_told(edit self, refusal: Str) {
 
 // A walk that a report cancels couldn't safely have gone on.
 fn Day.report(edit self, sender: Name, line: Str) {
-  earlier = @shown.walks.values()
+  var earlier = @shown.walks.values()
   answer = @send(sender, line)
+  if line.words().list() is ["RENAME", old_name, new_name] and not answer.contains("ERR") {
+    for edit walk in earlier {
+      if walk.dogs.find(old_name) is some(at) { walk.dogs[at] = new_name }
+    }
+  }
+
   for walk in earlier {
     here = @shown.staff[walk.handler]
     is_together = walk.dogs.all(dog => @shown.dogs.get(dog) == here)
@@ -153,11 +159,18 @@ fn Day.cancel(edit self, handler: Name) {
   expect @shown.walks == others
 }
 
+// Few names are free, so one is often freed first. It may still have pairs.
+fn Day.rename(edit self, handler: Name, dog: Text) {
+  new_name = @pick(dogs)
+  if not @is_led(new_name) and @rng.below(2) == 0 { @report(handler, "HOME {new_name}") }
+  @report(handler, "RENAME {dog} {new_name}")
+}
+
 fn Day.take_a_step(edit self) {
   handler = handlers[@rng.below(handlers.size)]
   (dog, other) = (@pick_dog(), @pick_dog())
   space = @pick(if @rng.below(3) == 0 { @shown.rooms.keys() + ["outside"] } else { @usual_places })
-  match @rng.below(26) {
+  match @rng.below(27) {
     0 | 1 => {
       @report(handler, "DOG {dog} {space}")
       expect @shown.dogs[dog] == space
@@ -172,6 +185,7 @@ fn Day.take_a_step(edit self) {
     10..=12 => @report(handler, "ALLOW {dog} {other}")
     13 => @cancel(handler)
     14 => @stray(handler, dog)
+    15 => @rename(handler, dog)
     else => @work(handler, dog, space)
   }
 }
@@ -304,6 +318,13 @@ test "a long day agrees with the model, and has every kind of refusal and ending
 
   for word in ["ARRIVED", "off_route", "separated", "no_route", "ALLOW"] {
     expect heard.any(line => line.contains(word))
+  }
+
+  // Only a rename both sends a HOME and puts a foe on a route.
+  expect any i in 1..heard.size {
+    heard[i - 1].contains(" blocked ")
+      and heard[i - 1].contains(" foe_")
+      and heard[i].starts_with("HOME")
   }
 }
 

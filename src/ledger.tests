@@ -28,6 +28,7 @@ pub fn Ledger.write_down(edit self, sender: Str, line: Str) -> Bool {
       @dogs.swap_remove(dog)
       @solo.swap_remove(dog)
     }
+    ["RENAME", dog, name] if @dogs.has(dog) and not @dogs.has(name) => @rename(dog, name)
     ["SOLO", dog] if @dogs.has(dog) => @solo.add(dog)
     ["SOCIAL", dog] if @dogs.has(dog) => @solo.swap_remove(dog)
     ["APART", one, other] if one != other and @dogs.has(one) and @dogs.has(other) =>
@@ -42,6 +43,18 @@ pub fn Ledger.write_down(edit self, sender: Str, line: Str) -> Bool {
 fn Ledger.put_dog(edit self, dog: Str, space: Str) {
   if not @dogs.has(dog) { @solo.add(dog) }
   @dogs[dog] = space
+}
+
+fn Ledger.rename(edit self, dog: Str, name: Str) {
+  space = @dogs.swap_remove(dog) else panic("the dog is boarded")
+  @dogs[name] = space
+  if @solo.swap_remove(dog) { @solo.add(name) }
+  for listed in @apart.keys() {
+    both = listed.words().list()
+    if both.has(dog) and not both.has(name) {
+      @apart.add(pair(name, if both[0] == dog { both[1] } else { both[0] }))
+    }
+  }
 }
 
 fn pair(one: Str, other: Str) -> Text {
