@@ -2,7 +2,8 @@
 # Runs the built server at all of its limits at once: the largest site, the longest names and
 # routes, and every handler connected and cleared. Then it kills the server and starts it again,
 # then with little memory, and last of all with every handler leading a group. The test runner sets
-# PROGRAM and PORT.
+# PROGRAM and PORT. Give it --thorough, since the quick build's code is 2 MB larger, and the last
+# board then doesn't fit in 32 MB.
 import contextlib, json, os, socket, subprocess, time
 
 PORT = int(os.environ["PORT"])
@@ -199,6 +200,13 @@ with running_server():
 
     with timed("a group's report, with all of those under way"):
         assert count(desk.do(f"PASSED {gates[0]} {line[1]} {groups[0]}"), "CANCELED") == 0
+
+    # The first dog has pairs, which there's no room to copy. The last one that's led has none.
+    [new_name] = names("r", 1)
+    assert desk.send(f"RENAME {dogs[0]} {new_name}") == ["ERR too_many"]
+    with timed("a rename, with all of those under way"):
+        news = desk.do(f"RENAME {dogs[799]} {new_name}")
+    assert [text.split()[0] for text in news] == ["HOME", "DOG", "ROUTE", "OK"]
     while desk.do(f"SOCIAL {dogs[0]}")[-1] != "OK":
         time.sleep(0.1)
     shown = Handheld(handlers[0]).board
