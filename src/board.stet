@@ -254,13 +254,12 @@ pub fn Board.record(edit self, report: Report) -> List<Ending> {
   claim if succeeds { reports.is_recorded(old @facts, report, @facts) }
 
   // The same routes go on from where their handlers are now, oldest first.
-  claim if succeeds {
-    @clearances == renewal.going_on(@site.value, @facts, old @clearances)
-  }
+  spec routes = renewal.with_new_names(report, old @clearances)
+  claim if succeeds { @clearances == renewal.going_on(@site.value, @facts, routes) }
 
   // What's left of a route is canceled only if it would break a rule beside those that go on.
   claim if succeeds {
-    every clearance in old @clearances {
+    every clearance in routes {
       if renewal.rest_of(@facts, clearance) is some(rest) {
         @clearances.has(rest) or not safety.are_safe(@site.value, @facts, @clearances + [rest])
       }
@@ -277,7 +276,7 @@ pub fn Board.record(edit self, report: Report) -> List<Ending> {
 
   claim if succeeds {
     every ending in result {
-      any clearance in old @clearances {
+      any clearance in routes {
         clearance.handler == ending.handler and renewal.is_reason(@facts, clearance, ending.reason)
       }
     }

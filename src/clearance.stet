@@ -25,6 +25,8 @@ pub fn Clearance.new(handler: Name, dogs: [Name], path: [SpaceId]) -> Clearance 
 pub fn Clearance.enters(self, space: SpaceId) -> Bool { space == @to or @through.has(space) }
 
 pub fn Clearance.with_dog_renamed(self, dog: Name, new_name: Name) -> Clearance {
+  claim result == renewal.renamed(self, dog, new_name)
+
   Clearance { ..self, dogs: @dogs.map(name => if name == dog { copy new_name } else { copy name }) }
 }
 

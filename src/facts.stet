@@ -71,18 +71,36 @@ fn Facts.rename(edit self, name: Name, new_name: Name) {
   dog = @dogs.get(name) else fail Refusal.no_such_dog
   if @dogs.has(new_name) { fail Refusal.name_taken }
 
-  // The new name may have pairs from an earlier stay, even one with this dog.
-  var added = Set<Pair>()
-  for (one, other) in @apart {
-    foe = if one == name { other } else if other == name { one } else { continue }
-    pair = pair_of(new_name, foe)
-    if foe != new_name and not @apart.has(pair) { added.add(pair) }
-  }
-
-  if @apart.size + added.size > max_pairs { fail Refusal.too_many }
-  @apart.add_all(added)
+  pairs = @pairs_with_new_name(name, new_name)
+  if pairs.size > max_pairs { fail Refusal.too_many }
+  @apart = pairs
   @dogs.swap_remove(name)
   @dogs[new_name] = dog
+}
+
+// Every pair, and each of this dog's again under its new name. That name may already have some from
+// an earlier stay, even one with this dog.
+fn Facts.pairs_with_new_name(self, name: Name, new_name: Name) -> Set<Pair> {
+  spec expected = reports.pairs_after_rename(self, name, new_name)
+  claim every pair: Pair { result.has(pair) == expected.has(pair) }
+  claim result.size == expected.size()
+
+  var pairs = @apart
+  for (one, other) in @apart {
+    invariant every pair: Pair {
+      pairs.has(pair)
+        == (@apart.has(pair) or any seen in @apart {
+          not _rest.has(seen) and reports.carried_pair(seen, name, new_name) == pair
+        })
+    }
+
+    foe = if one == name { other } else if other == name { one } else { continue }
+    if foe != new_name { pairs.add(pair_of(new_name, foe)) }
+  }
+
+  proof pigeonhole(pairs.keys(), pair => pair, expected.keys())
+  proof pigeonhole(expected.keys(), pair => pair, pairs.keys())
+  pairs
 }
 
 fn Facts.keep_apart(edit self, one: Name, other: Name) {

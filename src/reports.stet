@@ -28,8 +28,17 @@ pub spec fn carried_pair(pair: Pair, dog: Name, new_name: Name) -> Pair? {
   if foe == new_name { none } else if foe < new_name { (foe, new_name) } else { (new_name, foe) }
 }
 
-pub spec fn pairs_after_rename(facts: Facts, dog: Name, new_name: Name) -> Set<Pair> {
-  facts.apart.union(Set.of(facts.apart.filter_map(pair => carried_pair(pair, dog, new_name))))
+pub spec fn pairs_after_rename(facts: Facts, dog: Name, new_name: Name) -> SpecSet<Pair> {
+  opaque
+
+  claim every pair: Pair {
+    result.has(pair)
+      == (facts.apart.has(pair)
+        or any listed in facts.apart { carried_pair(listed, dog, new_name) == pair })
+  }
+
+  pairs = facts.apart.keys()
+  SpecSet.of(pairs + pairs.filter_map(pair => carried_pair(pair, dog, new_name)))
 }
 
 // Whether a report has to be accepted. That never depends on whether it's good news.
@@ -40,7 +49,7 @@ pub spec fn is_acceptable(facts: Facts, report: Report) -> Bool {
     :gone_home(dog) | :solo(dog, _) => facts.dogs.has(dog)
     :renamed(dog, new_name) => facts.dogs.has(dog)
       and not facts.dogs.has(new_name)
-      and pairs_after_rename(facts, dog, new_name).size <= 10_000
+      and pairs_after_rename(facts, dog, new_name).size() <= 10_000
     :keep_apart(one, other) => facts.dogs.has(one)
       and facts.dogs.has(other)
       and one != other
@@ -88,6 +97,7 @@ pub spec fn is_recorded(before: Facts, report: Report, after: Facts) -> Bool {
     and (every name: Name {
       after.handlers.get(name) == handler_after(before, report, name)
     })
+    and (if report is :renamed(_, _) { after.dogs.size == before.dogs.size })
     and every pair: Pair {
       after.apart.has(pair) == has_pair_after(before, report, pair)
     }
@@ -97,8 +107,8 @@ pub spec fn is_recorded(before: Facts, report: Report, after: Facts) -> Bool {
 
 // Two boarded foes are still foes, unless the report was `SOCIAL` for one or `ALLOW` for both.
 pub proof fn foes_stay_foes(before: Facts, report: Report, after: Facts, one: Name, other: Name) {
-  require is_recorded(before, report, after), are_foes(before, one, other)
-  require after.dogs.has(one), after.dogs.has(other)
+  require is_acceptable(before, report), is_recorded(before, report, after)
+  require are_foes(before, one, other), after.dogs.has(one), after.dogs.has(other)
   claim are_foes(after, one, other)
     or (report is :solo(dog, false) and (dog == one or dog == other))
     or (report is :allow_together(a, b) and ((a, b) == (one, other) or (b, a) == (one, other)))
@@ -115,6 +125,20 @@ pub proof fn warnings_make_foes(
   require is_acceptable(before, report), is_recorded(before, report, after), one != other
   require report == :keep_apart(one, other)
     or report == :solo(one, true)
-    or (after.dogs.has(one) and not before.dogs.has(one))
+    or (after.dogs.has(one) and not before.dogs.has(one) and report is not :renamed(_, _))
   claim are_foes(after, one, other) and are_foes(after, other, one)
+}
+
+// A foe of the old name, even one that has gone home, is a foe of the new one.
+pub proof fn a_rename_loses_no_foe(
+  before: Facts,
+  dog: Name,
+  new_name: Name,
+  after: Facts,
+  foe: Name,
+) {
+  require is_acceptable(before, :renamed(dog, new_name)),
+    is_recorded(before, :renamed(dog, new_name), after)
+  require are_foes(before, dog, foe), foe != new_name
+  claim are_foes(after, new_name, foe)
 }
