@@ -3,6 +3,7 @@ import ./board { Board }
 import ./clearance { Clearance, Ending }
 import ./facts { Report }
 import ./refusal { Refusal }
+import ./renaming
 import ./renewal
 import ./reports
 import ./routes
@@ -262,5 +263,31 @@ pub proof fn a_rename_moves_nobody(
       and every handler: Name {
         after.facts.handlers.get(handler) == before.facts.handlers.get(handler)
       }
+  }
+}
+
+// Every clearance goes on, with its route, its order of dogs and its age.
+pub proof fn a_rename_stops_nobody(
+  before: Board,
+  sender: Name,
+  line: Str,
+  dog: Name,
+  new_name: Name,
+) {
+  require line.words().list() is ["RENAME", dog_word, new_word]
+    and dog_word == dog
+    and new_word == new_name
+  require renaming.adds_no_foe(before.facts, dog, new_name)
+  claim if run(before, sender, line) returns outcome and outcome is :done(after, _) {
+    after.clearances == before.clearances.map(route => renewal.renamed(route, dog, new_name))
+  }
+
+  if run(before, sender, line) returns outcome and outcome is :done(after, _) {
+    renaming.every_route_goes_on(before, renaming.Rename {
+      before: before.facts,
+      dog,
+      new_name,
+      after: after.facts,
+    })
   }
 }

@@ -97,7 +97,9 @@ pub spec fn is_recorded(before: Facts, report: Report, after: Facts) -> Bool {
     and (every name: Name {
       after.handlers.get(name) == handler_after(before, report, name)
     })
-    and (if report is :renamed(_, _) { after.dogs.size == before.dogs.size })
+    and (if report is :renamed(_, _) {
+      after.dogs.size == before.dogs.size and identical(after.handlers, before.handlers)
+    })
     and every pair: Pair {
       after.apart.has(pair) == has_pair_after(before, report, pair)
     }
