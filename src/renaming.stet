@@ -104,10 +104,6 @@ proof fn yards_stay_staffed(site: Site, rename: Rename, earlier: [Clearance]) {
     )
   }
 
-  prove every name: Name {
-    routes.any(route => route.handler == name) == earlier.any(route => route.handler == name)
-  }
-
   prove every space: SpaceId {
     safety.handlers_staying(rename.after, routes, space)
       == safety.handlers_staying(rename.before, earlier, space)
@@ -149,10 +145,8 @@ proof fn safe_routes_all_go_on(site: Site, facts: Facts, routes: [Clearance]) {
 
   if routes.last() is some(newest) {
     spec older = routes[..routes.size - 1]
-    prove older == routes.without(routes.size - 1) and routes == older + [newest]
     safety.fewer_routes_are_safe(site, facts, routes, routes.size - 1)
     safe_routes_all_go_on(site, facts, older)
-    safety.a_safe_route_is_clear(site, facts, older, newest)
     prove safety.is_free_of_foes(facts, routes, newest.to, newest.dogs)
   }
 }
