@@ -89,6 +89,7 @@ Each message is one line of words. Below, `dogs` is one name, several joined by 
 | `DOG dog space`, `STAFF handler space` | Reports where a dog or a handler really is. A new dog is checked in. |
 | `CANCEL handler` | Cancels that handler's clearance. |
 | `HOME dog` | Checks a dog out. |
+| `RENAME dog name` | Corrects a boarded dog's name. |
 | `SOLO dog`, `SOCIAL dog` | A solo dog is kept from all others, and a social one only from its foes. A new dog is solo. |
 | `APART dog dog`, `ALLOW dog dog` | Makes two boarded dogs foes, or undoes that. |
 | `PING` | Checks that the connection is alive. |
@@ -112,6 +113,11 @@ Before `ERR blocked` comes a line for each thing that must move:
 - Its route never enters a space whose capacity is less than the group. If there's no other way, it gets `ERR too_narrow`.
 - Its *extra dogs* in a yard are those beyond the number that one handler may watch there. If it has any, it's cleared into or through that yard only if the handlers who stay can watch those and all the other dogs that stay. They never keep it from leaving the yard where it is.
 - For everyone else's route, its extra dogs count as staying in each yard on what's left of its route, including the first and the last.
+
+**A renamed dog** keeps its place, its foes and its clearance, and stays solo or social. Handhelds get `HOME` for the old name, `DOG` for the new one, an `APART` for each added pair, and then the `ROUTE` if the dog is being led.
+- It gets `ERR no_such_dog` if the dog isn't boarded, `ERR name_taken` if a boarded dog has the new name, even the dog itself, and `ERR too_many` if there would be more than 10,000 pairs.
+- The old name's pairs stay listed, as after `HOME`. A `DOG` or `PASSED` with the old name checks in a new dog.
+- If the new name still has pairs from a dog that has gone home, they apply to this dog. Any clearance that they make unsafe is canceled, and those `CANCELED` lines come first.
 
 Updates go to every handheld, at any time:
 
@@ -150,9 +156,14 @@ Data from the version without groups opens as it is. That version can't open it 
 
 **Reports.** A report is any command but `HELLO`, `PING`, `MOVE` and `CANCEL`.
 - A `DOG` or `PASSED` line that names a dog and a real space is accepted, and puts the dog there, whatever that breaks. The dog may be new. A `PASSED` does that for its sender and every dog in its list at once. Its gate has to open on that space, and the sender has to be on the roster.
-- A report that has been parsed is refused only if it's about an unknown dog, handler or pair, pairs a dog with itself, or would go over the limit on pairs.
+- A report that has been parsed is refused only if it's about an unknown dog, handler or pair, pairs a dog with itself, gives a dog a name that's taken, or would go over the limit on pairs.
 - It changes just what it says. So two boarded foes stay foes until `SOCIAL` names one of them or `ALLOW` names both, and a new dog is everyone's foe.
 - Each clearance then goes on along the rest of the same route, or else is listed as ended. It ends only if its handler has arrived, left the route or been parted from a dog, if two of its dogs are now foes, or if it would break a rule beside the older ones that go on. It's listed with the right one of those reasons, but which obstacle that names is only tested.
+
+**Renaming.** A `RENAME` is a report too.
+- It moves no dog or handler, leaves each dog solo or social as it was, and leaves as many boarded as before. One that's refused changes nothing.
+- Every foe of the old name is a foe of the new one, apart from that name itself.
+- Every clearance goes on, with the same route, order of dogs and age, unless the new name's earlier pairs give the dog a new foe who is boarded.
 
 **Other commands.** A `MOVE` that's accepted adds one clearance, for that handler and space, and just those dogs in that order. `CANCEL` removes the named handler's if they have one. Neither changes anything else on the board.
 
@@ -172,9 +183,9 @@ The proofs take the site as it was read, and the positions that staff have repor
   - against a model that tries every order in which handlers could walk, that the shortest clear route is found whenever there is one, and that the updates add up to the server's board
   - that the `FIRST` lines are exactly what blocks a route that needs the fewest moves, and that doing as they say unblocks it
   - that a saved board reads back the same
-- By examples: the obstacle in a `CANCELED` line, bad commands, bad or edited site files, opening data that was saved before there were groups, and choosing the longest possible route.
+- By examples: the order of a rename's updates and of its refusals, the obstacle in a `CANCELED` line, bad commands, bad or edited site files, opening data that was saved before there were groups, and choosing the longest possible route.
 - On a simulated network and disk: signing in, signing in again while commands are held up or waiting their turn, twenty sign-ins at once, handlers who work at once and all see the same board, a handheld that stops reading, that a slow or failing disk holds up no report and no shutdown, and that what got `OK` survives a crash.
-- With the built server: all of the limits at once, with single dogs and with groups of four, and that a report gets through while slow handhelds use up the connections and the spare memory. While memory is short, a report still gets its `OK`, and a handler's old connections don't lock them out.
+- With the built server: all of the limits at once, with single dogs, with groups of four and with a rename, and that a report gets through while slow handhelds use up the connections and the spare memory. While memory is short, a report still gets its `OK`, and a handler's old connections don't lock them out.
 
 Nothing tests what happens when the board itself nearly fills the memory. A command can then end its connection with no reply.
 
@@ -182,4 +193,4 @@ Nothing tests what happens when the board itself nearly fills the memory. A comm
 
 In src/, `site` is the building and `facts` is what staff have reported. `board` holds the `clearance`s. `routes` proposes a route, `commands` carries out a line, and `updates` writes the lines that go out. `live` shares the board among connections and has it written to `saved`, and `talk` handles one connection.
 
-The claims use the definitions in `safety` (the rules for routes), `reports` (what a report does to the facts) and `renewal` (what it does to the clearances), none of which runs.
+The claims use the definitions in `safety` (the rules for routes), `reports` (what a report does to the facts), `renewal` (what it does to the clearances) and `renaming` (why a rename keeps them), none of which runs.
