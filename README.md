@@ -146,33 +146,38 @@ Data from the version without groups opens as it is. That version can't open it 
 
 ## What's proved
 
+The proofs cover how the server works out the new board after a command. That it then keeps that board, saves it and sends the right updates, including `CANCELED`, is only tested.
+
 **Routes.** These hold for every board that the server can have, including one that it has read back after a restart:
 - No cleared route goes into a space where a foe of any of its dogs is, or is cleared to go, and no group has two foes in it. A solo dog counts as every dog's foe.
 - No cleared route takes a dog into a space that would be over capacity, counting every dog that's there or is cleared into it.
 - Every yard that a cleared route leaves has enough handlers staying for the dogs that stay. So no dog is left alone there.
-- Wherever the others have got to on their routes, a yard has enough handlers once a route has left it, and once a group has come in with extra dogs.
-- A route starts where its handler and dogs are, and none of them has two. It has four dogs at most, follows the gates, and cuts through no kennel.
-- A proposed route is refused only if it would break one of these rules. Finding one to propose is only tested, and so is which `ERR` a refused one gets.
+- A yard has enough handlers after a cleared handler leaves it or brings in extra dogs, whichever of the other cleared moves happen first.
+- A route starts where its handler and dogs are, has four dogs at most, follows the gates, and cuts through no kennel. No handler or dog has two routes.
+- The route that the server finds for a `MOVE` is refused only if it would break one of these rules. That it finds a clear one whenever there is one is only tested, and so are a refusal's `FIRST` and `ERR` lines.
 
 **Reports.** A report is any command but `HELLO`, `PING`, `MOVE` and `CANCEL`.
 - A `DOG` or `PASSED` line that names a dog and a real space is accepted, and puts the dog there, whatever that breaks. The dog may be new. A `PASSED` does that for its sender and every dog in its list at once. Its gate has to open on that space, and the sender has to be on the roster.
-- A report that has been parsed is refused only if it's about an unknown dog, handler or pair, pairs a dog with itself, gives a dog a name that's taken, or would go over the limit on pairs.
+
+The next four rules assume that the line was read correctly, so that `SOLO` isn't taken for `SOCIAL`, say. That's only tested.
+- A report is refused only if it's about an unknown dog, handler or pair, pairs a dog with itself, gives a dog a name that's taken, or would go over the limit on pairs.
 - It changes just what it says. So two boarded foes stay foes until `SOCIAL` names one of them or `ALLOW` names both, and a new dog is everyone's foe.
-- Each clearance then goes on along the rest of the same route, or else is listed as ended. It ends only if its handler has arrived, left the route or been parted from a dog, if two of its dogs are now foes, or if it would break a rule beside the older ones that go on. It's listed with the right one of those reasons, but which obstacle that names is only tested.
+- It ends a clearance only if the handler has arrived, left the route or been parted from a dog, if two of its dogs are now foes, or if it's no longer safe beside the older clearances that go on. Every other clearance keeps what's left of its route.
+- The reason that's recorded for an ending is true. Which obstacle a `blocked` one names is only tested.
 
 **Renaming.** A `RENAME` is a report too.
 - It moves no dog or handler, leaves each dog solo or social as it was, and leaves as many boarded as before. One that's refused changes nothing.
-- Every foe of the old name is a foe of the new one, apart from that name itself.
-- Every clearance goes on, with the same route, order of dogs and age, unless the new name's earlier pairs give the dog a new foe who is boarded.
+- The dog keeps its foes, unless it takes the name of one who has gone home. That foe isn't carried over, so after a second rename the two may no longer be kept apart ([REVIEWS.md](REVIEWS.md)).
+- Every clearance goes on, with the same route, order of dogs and age, unless the new name was already paired with a boarded dog that wasn't this dog's foe.
 
 **Other commands.** A `MOVE` that's accepted adds one clearance, for that handler and space, and just those dogs in that order. `CANCEL` removes the named handler's if they have one. Neither changes anything else on the board.
 
 **Panics.** After signing in, no line but a `MOVE` can cause a panic while it's parsed, carried out and turned into updates, and nor can writing out the whole board. That leaves out the search for a route, and the code that answers `PING`, shares the board, sends it and saves it.
 
 **Signing in.** A connection doesn't read or change the board until its token has been accepted, and then sends commands only in the name of that token's owner. Checking the token is a library's job.
-- A sign-in replaces all of that handler's earlier ones and nobody else's, and changes nothing on the board.
+- A sign-in replaces all of that handler's earlier ones and nobody else's, and changes nothing on the board. That it does so before `OK name` is sent, and that the old connection is closed, are only tested.
 - A command from a replaced connection changes nothing, and nor does one that's refused.
-- Unless a write to it has failed, a connection is owed no reply by the time it gets `ERR replaced`, `ERR try_later` or `ERR too_long`. What the replies say is only tested, and so are closing the old connection, and replacing it before `OK name` is sent.
+- A connection gets the replies that it's owed before `ERR replaced`, `ERR try_later` or `ERR too_long`. The proof shows only that none is left waiting at the end, unless a write has failed. That the right replies are sent, and sent first, is only tested.
 
 The proofs take the site as it was read, and the positions that staff have reported. They assume that Stet's libraries keep their own claims, and that memory doesn't run out.
 
