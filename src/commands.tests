@@ -407,3 +407,56 @@ test "if a rename makes foes of two dogs whose routes meet, the older route goes
       == "CANCELED ann blocked hall foe_coming max\n{rxe_is_rex}"
   }
 }
+
+// ## Picking up a dog
+
+// Rex and Pip are in the suite with Ann, who is cleared to take Rex to the lobby. Bo is solo.
+fn pip_left_behind() -> Board {
+  var board = board_with(
+    [("rex", "suite"), ("pip", "suite"), ("bo", "paddock")],
+    [("ann", "suite"), ("ben", "k1")],
+  )
+  _ = send(edit board, "ann", "SOLO bo")
+  expect send(edit board, "ann", "MOVE rex lobby")
+    == "ROUTE ann rex suite suite-door hall fire-door lobby\n"
+  board
+}
+
+test "a handler who picks up a dog has to ask again, even with no foe ahead" {
+  var board = pip_left_behind()
+  expect send(edit board, "ann", "PASSED suite-door hall rex,pip")
+    == "CANCELED ann joined\nDOG rex hall social\nDOG pip hall social\nSTAFF ann hall\n"
+  expect send(edit board, "ann", "MOVE rex,pip lobby") == "ROUTE ann rex,pip hall fire-door lobby\n"
+}
+
+test "being parted from a dog, arriving and leaving the route all come before joined" {
+  var board = pip_left_behind()
+  (words, ending) = each(
+    ("suite-door hall pip", "CANCELED ann separated"),
+    ("fire-door lobby rex,pip", "ARRIVED ann"),
+    ("suite-hatch paddock rex,pip", "CANCELED ann off_route"),
+    ("suite-door hall rex,zed", "CANCELED ann joined"),
+    ("suite-door suite rex,pip", "CANCELED ann joined"),
+  )
+  expect send(edit board, "ann", "PASSED {words}").starts_with("{ending}\n")
+}
+
+test "joined comes before blocked" {
+  var board = board_with([("rex", "porch")], [("ann", "porch")])
+  expect send(edit board, "ann", "MOVE - lobby")
+    == "ROUTE ann - porch side-gate meadow green-gate lobby\n"
+  expect send(edit board, "ann", "PASSED side-gate meadow rex").starts_with("CANCELED ann joined\n")
+}
+
+test "only a handler's own PASSED says that a dog has joined them" {
+  var board = pip_left_behind()
+  _ = send(edit board, "ann", "PASSED suite-door hall rex")
+  if each(true, false) {
+    expect send(edit board, "ben", "PASSED suite-door hall pip")
+      == "DOG pip hall social\nSTAFF ben hall\n"
+  } else {
+    expect send(edit board, "ann", "DOG pip hall") == "DOG pip hall social\n"
+  }
+
+  expect send(edit board, "ann", "STAFF ann hall") == ""
+}

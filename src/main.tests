@@ -940,3 +940,22 @@ test "when two handlers give two dogs one name at once, only one dog gets it" {
     expect shown_after(sign_in("cat")).dogs.values().sorted() == ["k1", "suite", "suite"]
   })
 }
+
+// ## Picking up a dog
+
+test "a handler who picks up a dog is stopped short of its foe, and stays stopped after a crash" {
+  with_server(() => {
+    _ = sign_in("ann")
+    send_all("ann", ["DOG rex k1", "DOG bo lobby", "STAFF ann k1", "MOVE - meadow"])
+    _ = sign_in("ben")
+    news = "CANCELED ann joined\nDOG rex hall solo\nSTAFF ann hall\n"
+    expect send("ann", "PASSED k1-door hall rex\n") == "{news}OK\n" and receive("ben") == news
+
+    power_loss()
+    start([])
+    close("ann")
+    expect not sign_in("ann").contains("ROUTE")
+    expect send("ann", "MOVE rex meadow\n")
+      == "ROUTE ann rex hall back-door alley screen-door porch side-gate meadow\nOK\n"
+  })
+}
