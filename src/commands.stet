@@ -208,6 +208,23 @@ pub proof fn a_passing_is_accepted(
   }
 }
 
+// The rules for routes protect only the dogs in a clearance, so it mustn't lead any other.
+pub proof fn a_clearance_covers_every_dog_that_passes(
+  before: Board,
+  sender: Name,
+  line: Str,
+  dogs: [Name],
+) {
+  require line.words().list() is ["PASSED", _, _, dogs_word] and lists(dogs_word, dogs)
+  claim if run(before, sender, line) returns outcome and outcome is :done(after, _) {
+    every route in after.clearances {
+      if route.handler == sender {
+        every dog in dogs { route.dogs.has(dog) }
+      }
+    }
+  }
+}
+
 // ## MOVE and CANCEL are about whoever their line names
 
 // If a dog were left out, its handler would be cleared to walk it into a foe.

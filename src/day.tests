@@ -111,6 +111,11 @@ fn Day.report(edit self, sender: Name, line: Str) {
     }
   }
 
+  brought: List<Text> = match line.words().list() {
+    ["PASSED", _, _, list] if list != "-" => list.split(',').map(dog => copy dog)
+    else => []
+  }
+
   for walk in earlier {
     here = @shown.staff[walk.handler]
     is_together = walk.dogs.all(dog => @shown.dogs.get(dog) == here)
@@ -125,6 +130,8 @@ fn Day.report(edit self, sender: Name, line: Str) {
       expect answer.contains("ARRIVED {walk.handler}")
     } else if @shown.has_foes(walk.dogs) {
       expect answer.contains("CANCELED {walk.handler} foes")
+    } else if walk.handler == sender and brought.any(dog => not walk.dogs.has(dog)) {
+      expect answer.contains("CANCELED {walk.handler} joined")
     } else if @shown.walks.get(walk.handler) != rest {
       expect answer.contains("CANCELED {walk.handler} blocked")
       expect not @shown.is_safe(@shown.walks.values() + [rest])
@@ -316,7 +323,7 @@ test "a long day agrees with the model, and has every kind of refusal and ending
     }
   }
 
-  for word in ["ARRIVED", "off_route", "separated", "no_route", "ALLOW"] {
+  for word in ["ARRIVED", "off_route", "separated", "joined", "no_route", "ALLOW"] {
     expect heard.any(line => line.contains(word))
   }
 
