@@ -33,6 +33,7 @@ The owner has settled these:
 16. A gate's report of several dogs is accepted for all of them at once.
 17. A rename moves no dog or handler, and leaves as many dogs boarded as before.
 18. A refused rename changes nothing.
+19. A clearance never goes on after its handler reports passing a gate with a dog that it doesn't cover.
 
 ## Other rules
 - A clearance holds all that's left of its route, and frees each space when the handler reports the next. It doesn't expire, and outlasts a lost connection or a restart.

@@ -85,7 +85,7 @@ Each message is one line of words. Below, `dogs` is one name, several joined by 
 |-|-|
 | `HELLO token` | Signs in, and has to come first. The reply is `OK name`, and then the board. It replaces that handler's older connection. |
 | `MOVE dogs space` | Asks to take up to four dogs from the space that you're all in. |
-| `PASSED gate space dogs` | Reports that you've gone through a gate into that space, with those dogs. They may be in any order, and as many as fit on the line. It adds none to your clearance. |
+| `PASSED gate space dogs` | Reports that you've gone through a gate into that space, with those dogs. They may be in any order, and as many as fit on the line. If one isn't in your clearance, that ends the clearance. |
 | `DOG dog space`, `STAFF handler space` | Reports where a dog or a handler really is. A new dog is checked in. |
 | `CANCEL handler` | Cancels that handler's clearance. |
 | `HOME dog` | Checks a dog out. |
@@ -129,7 +129,9 @@ Updates go to every handheld, at any time:
 | `APART dog dog`, `ALLOW dog dog` | A pair of foes was added or removed. |
 | `ROUTE handler dogs space gate space …` | A clearance, or what's left of one. Its dogs are in the request's order. |
 | `ARRIVED handler` | That route is finished. |
-| `CANCELED handler why` | Stop. The reason is `off_route`, `separated` (from any of the dogs), `foes` (two of them must now stay apart), `by handler`, or `blocked` and the words of a `FIRST` line, without a full space's dogs. |
+| `CANCELED handler why` | Stop. The reason is `off_route`, `separated` (from any of the dogs), `foes` (two of them must now stay apart), `joined` (by another dog), `by handler`, or `blocked` and the words of a `FIRST` line, without a full space's dogs. |
+
+**A handler who picks up a dog has to ask again.** If their own `PASSED` lists a dog that's outside their clearance, they get `joined` even with no foe ahead, since nothing holds the route for that dog. `separated`, `ARRIVED` and `off_route` take precedence over `joined`, and `joined` over `blocked`.
 
 **A handler is cleared only while their handheld is connected and shows their route.** A handheld that's cut off can't hear a cancellation, so it should `PING` every few seconds, and tell its handler to stop if there's no reply. After it reconnects, it should send any report that's still true and had no reply, or had `OK unsaved`.
 
@@ -158,11 +160,12 @@ The proofs cover how the server works out the new board after a command. That it
 
 **Reports.** A report is any command but `HELLO`, `PING`, `MOVE` and `CANCEL`.
 - A `DOG` or `PASSED` line that names a dog and a real space is accepted, and puts the dog there, whatever that breaks. The dog may be new. A `PASSED` does that for its sender and every dog in its list at once. Its gate has to open on that space, and the sender has to be on the roster.
+- After an accepted `PASSED`, its sender has no clearance that leaves out a dog in its list.
 
 The next four rules assume that the line was read correctly, so that `SOLO` isn't taken for `SOCIAL`, say. That's only tested.
 - A report is refused only if it's about an unknown dog, handler or pair, pairs a dog with itself, gives a dog a name that's taken, or would go over the limit on pairs.
 - It changes just what it says. So two boarded foes stay foes until `SOCIAL` names one of them or `ALLOW` names both, and a new dog is everyone's foe.
-- It ends a clearance only if the handler has arrived, left the route or been parted from a dog, if two of its dogs are now foes, or if it's no longer safe beside the older clearances that go on. Every other clearance keeps what's left of its route.
+- It ends a clearance only if the handler has arrived, left the route, been parted from a dog or brought another through a gate, if two of its dogs are now foes, or if it's no longer safe beside the older clearances that go on. Every other clearance keeps what's left of its route.
 - The reason that's recorded for an ending is true. Which obstacle a `blocked` one names is only tested.
 
 **Renaming.** A `RENAME` is a report too.

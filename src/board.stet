@@ -255,12 +255,14 @@ pub fn Board.record(edit self, report: Report) -> List<Ending> {
 
   // The same routes go on from where their handlers are now, oldest first.
   spec routes = renewal.with_new_names(report, old @clearances)
-  claim if succeeds { @clearances == renewal.going_on(@site.value, @facts, routes) }
+  claim if succeeds {
+    @clearances == renewal.going_on(@site.value, @facts, report, routes)
+  }
 
   // What's left of a route is canceled only if it would break a rule beside those that go on.
   claim if succeeds {
     every clearance in routes {
-      if renewal.rest_of(@facts, clearance) is some(rest) {
+      if renewal.rest_of(@facts, report, clearance) is some(rest) {
         @clearances.has(rest) or not safety.are_safe(@site.value, @facts, @clearances + [rest])
       }
     }
@@ -277,7 +279,8 @@ pub fn Board.record(edit self, report: Report) -> List<Ending> {
   claim if succeeds {
     every ending in result {
       any clearance in routes {
-        clearance.handler == ending.handler and renewal.is_reason(@facts, clearance, ending.reason)
+        clearance.handler == ending.handler
+          and renewal.is_reason(@facts, report, clearance, ending.reason)
       }
     }
   }
@@ -306,7 +309,7 @@ pub fn Board.record(edit self, report: Report) -> List<Ending> {
   var endings = List<Ending>()
   for at, clearance in earlier {
     // The clearances so far have been judged as if there were no newer ones.
-    invariant @clearances == renewal.going_on(@site.value, @facts, earlier[..at])
+    invariant @clearances == renewal.going_on(@site.value, @facts, report, earlier[..at])
     invariant every later in earlier[at..] {
       @facts.handlers.has(later.handler)
         and (every kept in @clearances { safety.are_separate(kept, later) })
@@ -318,27 +321,27 @@ pub fn Board.record(edit self, report: Report) -> List<Ending> {
         != endings.any(ending => ending.handler == done.handler)
     }
 
-    if @renew(clearance) is some(reason) {
+    if @renew(report, clearance) is some(reason) {
       endings.push(Ending { handler: clearance.handler, reason })
     }
   }
 
-  proof renewal.no_safe_route_is_canceled(@site.value, @facts, earlier)
+  proof renewal.no_safe_route_is_canceled(@site.value, @facts, report, earlier)
   endings
 }
 
 // Admits what's left of a clearance, or returns why it has ended.
-fn Board.renew(edit self, clearance: Clearance) -> EndReason? {
+fn Board.renew(edit self, report: Report, clearance: Clearance) -> EndReason? {
   proved require @facts.handlers.has(clearance.handler),
     safety.can_be_walked(@site.value, clearance)
   proved require safety.can_be_led(clearance.dogs)
   proved require every kept in @clearances { safety.are_separate(kept, clearance) }
-  claim if renewal.rest_of(@facts, clearance) is some(rest)
+  claim if renewal.rest_of(@facts, report, clearance) is some(rest)
       and safety.is_clear(@site.value, @facts, old @clearances, rest) {
     result is none and @clearances == old @clearances + [rest]
   } else {
     result is some(reason)
-      and renewal.is_reason(@facts, clearance, reason)
+      and renewal.is_reason(@facts, report, clearance, reason)
       and @clearances == old @clearances
   }
 
@@ -346,7 +349,7 @@ fn Board.renew(edit self, clearance: Clearance) -> EndReason? {
   claim identical(@facts, old @facts) and identical(@site, old @site)
   claim never panics
 
-  match clearance.progress(@facts) {
+  match clearance.progress(@facts, report) {
     :ended(reason) => reason
     :under_way(rest) => {
       obstacles = @admit(rest) catch _ { panic("the rest of a route is valid, as the route was") }

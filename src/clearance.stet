@@ -1,5 +1,5 @@
 // A clearance, what can stand in its way, and how it can end.
-import ./facts { Facts }
+import ./facts { Facts, Report }
 import ./renewal
 import ./safety
 import ./site { Name, Site, SpaceId }
@@ -64,26 +64,37 @@ pub type EndReason =
   | off_route  // The handler is somewhere that isn't on what was left of the route.
   | separated  // A dog isn't where the handler is.
   | foes       // Two of its dogs must now stay apart.
+  | joined     // The handler has brought a dog through a gate that isn't one of its dogs.
   | blocked(Obstacle)
   | called_off(by: Name)
 
 pub type Progress = under_way(Clearance) | ended(EndReason)
 
-// Compares the route with where the handler and the dogs are now. They may be several gates further
-// on, since a report can be forgotten.
-pub fn Clearance.progress(self, facts: Facts) -> Progress {
+// Compares the route with where the handler and the dogs are after the report. They may be several
+// gates further on, since a report can be forgotten.
+pub fn Clearance.progress(self, facts: Facts, report: Report) -> Progress {
   claim match result {
-    :under_way(rest) => renewal.rest_of(facts, self) == rest
-    :ended(reason) =>
-      renewal.rest_of(facts, self) is none and renewal.is_reason(facts, self, reason)
+    :under_way(rest) => renewal.rest_of(facts, report, self) == rest
+    :ended(reason) => renewal.rest_of(facts, report, self) is none
+      and renewal.is_reason(facts, report, self, reason)
   }
 
   here = facts.handlers.get(@handler) else panic("a handler never leaves the roster")
   if @dogs.any(dog => facts.dogs.get(dog)?.space != here) { return :ended(:separated) }
   if facts.has_foes_among(@dogs) { return :ended(:foes) }
-  if here == @from { return :under_way(self) }
-  if here == @to { return :ended(:arrived) }
 
-  reached = @through.find(here) else return :ended(:off_route)
-  :under_way(Clearance { ..self, from: here, through: @through[reached + 1..] })
+  var rest = self
+  if here != @from {
+    if here == @to { return :ended(:arrived) }
+    reached = @through.find(here) else return :ended(:off_route)
+    rest = Clearance { ..self, from: here, through: @through[reached + 1..] }
+  }
+
+  if @is_joined(report) { :ended(:joined) } else { :under_way(rest) }
+}
+
+// Nothing holds the route for a dog that has been picked up, so it's unsafe even with no foe ahead.
+fn Clearance.is_joined(self, report: Report) -> Bool {
+  :handler_at(handler, _, with_dogs) = report else return false
+  handler == @handler and with_dogs.any(dog => not @dogs.has(dog))
 }

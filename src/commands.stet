@@ -30,6 +30,7 @@ spec fn is_outcome(before: Board, sender: Name, command: Command, outcome: Outco
       and after.clearances == renewal.going_on(
         after.site.value,
         after.facts,
+        report,
         renewal.with_new_names(report, before.clearances),
       )
     :move(dogs, to) => identical(after.facts, before.facts)

@@ -92,15 +92,11 @@ test "a gate's report is accepted for any number of dogs, even repeated or unkno
   ]
 }
 
-test "a gate's report adds no dog to a clearance" {
+test "a gate's report adds no dog to a clearance, and ends it instead" {
   var board = rex_and_bo()
   _ = send(edit board, "ann", "MOVE rex lobby")
-  expect send(edit board, "ann", "PASSED k1-door hall bo,rex").lines() == [
-    "DOG rex hall social",
-    "DOG bo hall social",
-    "STAFF ann hall",
-    "ROUTE ann rex hall fire-door lobby",
-  ]
+  expect send(edit board, "ann", "PASSED k1-door hall bo,rex").lines()
+    == ["CANCELED ann joined", "DOG rex hall social", "DOG bo hall social", "STAFF ann hall"]
 }
 
 test "clearances are judged only once all of a report's dogs have moved" {

@@ -39,13 +39,13 @@ pub proof fn every_route_goes_on(board: Board, rename: Rename) {
     adds_no_foe(rename.before, rename.dog, rename.new_name)
 
   spec routes = rename.routes_after(board.clearances)
-  claim renewal.going_on(board.site.value, rename.after, routes) == routes
+  claim renewal.going_on(board.site.value, rename.after, rename.report(), routes) == routes
 
   routes_stay_in_place(rename, board.clearances)
   foes_stay_apart(rename, board.clearances)
   dogs_still_fit(board.site.value, rename, board.clearances)
   yards_stay_staffed(board.site.value, rename, board.clearances)
-  safe_routes_all_go_on(board.site.value, rename.after, routes)
+  safe_routes_all_go_on(board.site.value, rename.after, rename.report(), routes)
 }
 
 proof fn routes_stay_in_place(rename: Rename, earlier: [Clearance]) {
@@ -139,14 +139,15 @@ proof fn no_count_rises(
   pigeonhole(now, entry => entry.key, names)
 }
 
-proof fn safe_routes_all_go_on(site: Site, facts: Facts, routes: [Clearance]) {
+proof fn safe_routes_all_go_on(site: Site, facts: Facts, report: Report, routes: [Clearance]) {
+  require report is :renamed(_, _)
   require safety.are_in_place(facts, routes), safety.are_safe(site, facts, routes)
-  claim renewal.going_on(site, facts, routes) == routes
+  claim renewal.going_on(site, facts, report, routes) == routes
 
   if routes.last() is some(newest) {
     spec older = routes[..routes.size - 1]
     safety.fewer_routes_are_safe(site, facts, routes, routes.size - 1)
-    safe_routes_all_go_on(site, facts, older)
+    safe_routes_all_go_on(site, facts, report, older)
     prove safety.is_free_of_foes(facts, routes, newest.to, newest.dogs)
   }
 }

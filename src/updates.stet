@@ -146,6 +146,7 @@ fn ending_line(site: Site, ending: Ending) -> Text {
     :off_route => "off_route"
     :separated => "separated"
     :foes => "foes"
+    :joined => "joined"
     :blocked(obstacle) => "blocked {obstacle_words(site, obstacle)}"
     :called_off(by) => "by {by}"
   }
