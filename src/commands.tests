@@ -330,12 +330,14 @@ test "a refused rename is told the first reason that applies" {
 test "at the limit on pairs, a rename is refused only if it adds one" {
   start = mistyped(["APART rxe max"])
   var facts = copy start.facts
-  for i in 2..=10_000 { facts.apart.add(("d1", "d{i}")) }
+  facts.apart.add(("d1", "max"))
+  for i in 2..10_000 { facts.apart.add(("d1", "d{i}")) }
 
   var board = Board(start.site.value, facts)
   for (line, changes) in [
     ("RENAME rxe rex", "ERR too_many"),
     ("RENAME rxe bo", "ERR name_taken"),
+    ("RENAME max d1", "ERR foes"),
     ("RENAME bo bob", "HOME bo\nDOG bob suite social\n"),
     ("ALLOW d1 d2", "ALLOW d1 d2\n"),
     ("RENAME rxe rex", "HOME rxe\nDOG rex suite social\nAPART max rex\n"),

@@ -941,6 +941,24 @@ test "when two handlers give two dogs one name at once, only one dog gets it" {
   })
 }
 
+test "a dog can't take the name of a foe who has gone home, until the two are allowed together" {
+  with_server(() => {
+    _ = sign_in("ann")
+    send_all("ann", ["DOG max k1", "DOG mack k2", "SOCIAL max", "SOCIAL mack", "APART max mack"])
+    expect send("ann", "RENAME mack max\n") == "ERR name_taken\n"
+    send_all("ann", ["HOME max"])
+    _ = sign_in("ben")
+    expect send("ann", "RENAME mack max\n") == "ERR foes\n" and receive("ben") == ""
+
+    expect send("ann", "RENAME mack mac\n") == "HOME mack\nDOG mac k2 social\nAPART mac max\nOK\n"
+    send_all("ann", ["DOG max hall", "SOCIAL max", "STAFF ann k2"])
+    expect send("ann", "MOVE mac hall\n") == "FIRST hall foe_inside max\nERR blocked\n"
+
+    send_all("ann", ["HOME max", "ALLOW mac max"])
+    expect send("ann", "RENAME mac max\n") == "HOME mac\nDOG max k2 social\nOK\n"
+  })
+}
+
 // ## Picking up a dog
 
 test "a handler who picks up a dog is stopped short of its foe, and stays stopped after a crash" {
