@@ -144,3 +144,22 @@ pub proof fn a_rename_loses_no_foe(
   require are_foes(before, dog, foe), foe != new_name
   claim are_foes(after, new_name, foe)
 }
+
+// Two dogs that were paired are paired under the names that they now have, whichever was renamed
+// and whether the other is boarded or not. So they still are after any series of renames.
+pub proof fn a_pair_outlasts_a_rename(
+  before: Facts,
+  dog: Name,
+  new_name: Name,
+  after: Facts,
+  one: Name,
+  other: Name,
+) {
+  require is_acceptable(before, :renamed(dog, new_name)),
+    is_recorded(before, :renamed(dog, new_name), after)
+  require one != other, is_listed(before, one, other)
+
+  spec one_now = if one == dog { new_name } else { one }
+  spec other_now = if other == dog { new_name } else { other }
+  claim is_listed(after, one_now, other_now) and are_foes(after, one_now, other_now)
+}
