@@ -1,10 +1,7 @@
 # Notes
 
 ## Questions about the spec
-One is open:
-- What should `RENAME` do if the new name still has pairs from a dog that has gone home, and they make a cleared route unsafe? The ticket says that the clearance goes on, but rule 1 forbids that. For now the rename is accepted, those pairs apply to the dog, and it cancels the unsafe clearances as any report does, whether they're the dog's own or a foe's. If only one of two can go on, it's the older.
-
-The owner has settled these:
+None is open. The owner has settled these:
 - A yard is understaffed when it has more dogs than its handlers may watch. So the only handler in a yard can take two dogs home together, but can't take just one of them until someone else has come.
 - There are no roles. Anyone who has signed in may report on any dog or handler, cancel any clearance, and say which dogs must stay apart.
 - A report of an unknown dog checks it in as solo, and dogs have no limit. So a misspelled name adds a dog, which `HOME` removes.
@@ -13,6 +10,9 @@ The owner has settled these:
 - A pair of foes is forgotten only at `ALLOW`, so the pairs of dogs that have gone home count toward the limit of 10,000.
 - A large real site has 50 handlers on routes of 20 gates. The limits and times in README.md will do.
 - A replaced connection has 2 s to finish a large board, and the new one may have to wait that long for the memory.
+- If a dog's new name still has pairs from a dog that has gone home, the rename is accepted, and those pairs apply to it. It cancels the clearances that they make unsafe, whether they're the dog's own or a foe's.
+- A resent `RENAME` is a new command. So it can act twice, or get `ERR` while the first is still unsaved.
+- A mistyped `--data` starts an empty board.
 
 ## Rules that must always hold
 1. No cleared route takes a dog into a space where a dog that it must stay apart from is, or is cleared to go, whether that foe is in its own group or not.
@@ -34,6 +34,7 @@ The owner has settled these:
 17. A rename moves no dog or handler, and leaves as many dogs boarded as before.
 18. A refused rename changes nothing.
 19. A clearance never goes on after its handler reports passing a gate with a dog that it doesn't cover.
+20. No series of renames makes a dog lose a foe.
 
 ## Other rules
 - A clearance holds all that's left of its route, and frees each space when the handler reports the next. It doesn't expire, and outlasts a lost connection or a restart.
@@ -50,7 +51,7 @@ The owner has settled these:
 - A report is refused if it names a space that isn't in the site.
 - A pair of foes is remembered after a dog goes home, until `ALLOW`. A dog that comes back is solo again.
 - A renamed dog stays solo or social, and keeps its foes and its clearance, which is as old as it was. The old name's pairs stay listed too.
-- A dog that takes the name of one of its own foes, who has gone home, isn't paired with itself. A pair that the new name already has isn't sent again, or counted again toward the limit.
+- A pair that a dog's new name already has isn't sent again, or counted again toward the limit.
 - A handheld's lines aren't read while it's owed 256 replies, or 64 KB of them, or while it isn't taking what the server sends.
 - A replaced connection is still sent updates while its last replies wait for the disk. Its lines that weren't carried out get no replies of their own.
 - Two tokens with the same name are one handler, so a sign-in with either replaces the other's connection.

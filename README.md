@@ -115,7 +115,8 @@ Before `ERR blocked` comes a line for each thing that must move:
 - For everyone else's route, its extra dogs count as staying in each yard on what's left of its route, including the first and the last.
 
 **A renamed dog** keeps its place, its foes and its clearance, and stays solo or social. Handhelds get `HOME` for the old name, `DOG` for the new one, an `APART` for each added pair, and then the `ROUTE` if the dog is being led.
-- It gets `ERR no_such_dog` if the dog isn't boarded, `ERR name_taken` if a boarded dog has the new name, even the dog itself, and `ERR too_many` if there would be more than 10,000 pairs.
+- It gets `ERR no_such_dog` if the dog isn't boarded, `ERR name_taken` if a boarded dog has the new name, even the dog itself, `ERR foes` if its present name is paired with the new one, and `ERR too_many` if there would be more than 10,000 pairs. The first that applies is sent.
+- So a dog can't take the name of one of its own foes, even one who has gone home. `ALLOW` for the two names lifts that limit.
 - The old name's pairs stay listed, as after `HOME`. A `DOG` or `PASSED` with the old name checks in a new dog.
 - If the new name still has pairs from a dog that has gone home, they apply to this dog. Any clearance that they make unsafe is canceled, and those `CANCELED` lines come first.
 
@@ -163,14 +164,14 @@ The proofs cover how the server works out the new board after a command. That it
 - After an accepted `PASSED`, its sender has no clearance that leaves out a dog in its list.
 
 The next four rules assume that the line was read correctly, so that `SOLO` isn't taken for `SOCIAL`, say. That's only tested.
-- A report is refused only if it's about an unknown dog, handler or pair, pairs a dog with itself, gives a dog a name that's taken, or would go over the limit on pairs.
+- A report is refused only if it's about an unknown dog, handler or pair, pairs a dog with itself, gives a dog a name that's taken or that it's paired with, or would go over the limit on pairs.
 - It changes just what it says. So two boarded foes stay foes until `SOCIAL` names one of them or `ALLOW` names both, and a new dog is everyone's foe.
 - It ends a clearance only if the handler has arrived, left the route, been parted from a dog or brought another through a gate, if two of its dogs are now foes, or if it's no longer safe beside the older clearances that go on. Every other clearance keeps what's left of its route.
 - The reason that's recorded for an ending is true. Which obstacle a `blocked` one names is only tested.
 
 **Renaming.** A `RENAME` is a report too.
 - It moves no dog or handler, leaves each dog solo or social as it was, and leaves as many boarded as before. One that's refused changes nothing.
-- The dog keeps its foes, unless it takes the name of one who has gone home. That foe isn't carried over, so after a second rename the two may no longer be kept apart ([REVIEWS.md](REVIEWS.md)).
+- Two dogs that were paired are still paired under the names that they now have, even if one has gone home. So no series of renames makes a dog lose a foe.
 - Every clearance goes on, with the same route, order of dogs and age, unless the new name was already paired with a boarded dog that wasn't this dog's foe.
 
 **Other commands.** A `MOVE` that's accepted adds one clearance, for that handler and space, and just those dogs in that order. `CANCEL` removes the named handler's if they have one. Neither changes anything else on the board.

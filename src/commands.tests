@@ -302,9 +302,11 @@ test "a renamed dog keeps a foe that has gone home" {
     == "HOME rxe\nDOG ace suite social\nAPART ace max\n"
 }
 
-test "a dog that takes the name of its foe isn't paired with itself" {
-  var board = mistyped(["APART rxe max", "HOME max"])
-  expect send(edit board, "ann", "RENAME rxe max") == "HOME rxe\nDOG max suite social\n"
+test "a dog can't take the name of its foe" {
+  (dog, foe) = each(("rxe", "max"), ("max", "rxe"))
+  var board = mistyped(["APART rxe max"])
+  _ = send(edit board, "ann", "HOME {foe}")
+  expect send(edit board, "ann", "RENAME {dog} {foe}") == "ERR foes"
   expect board.facts.apart.keys() == [("max", "rxe")]
 }
 

@@ -71,6 +71,9 @@ fn Facts.rename(edit self, name: Name, new_name: Name) {
   dog = @dogs.get(name) else fail Refusal.no_such_dog
   if @dogs.has(new_name) { fail Refusal.name_taken }
 
+  // A dog can't be paired with its own name, so it would lose that foe.
+  if @apart.has(pair_of(name, new_name)) { fail Refusal.foes }
+
   pairs = @pairs_with_new_name(name, new_name)
   if pairs.size > max_pairs { fail Refusal.too_many }
   @apart = pairs
@@ -79,7 +82,7 @@ fn Facts.rename(edit self, name: Name, new_name: Name) {
 }
 
 // Every pair, and each of this dog's again under its new name. That name may already have some from
-// an earlier stay, even one with this dog.
+// an earlier stay.
 fn Facts.pairs_with_new_name(self, name: Name, new_name: Name) -> Set<Pair> {
   spec expected = reports.pairs_after_rename(self, name, new_name)
   claim every pair: Pair { result.has(pair) == expected.has(pair) }
@@ -95,7 +98,7 @@ fn Facts.pairs_with_new_name(self, name: Name, new_name: Name) -> Set<Pair> {
     }
 
     foe = if one == name { other } else if other == name { one } else { continue }
-    if foe != new_name { pairs.add(pair_of(new_name, foe)) }
+    pairs.add(pair_of(new_name, foe))
   }
 
   proof pigeonhole(pairs.keys(), pair => pair, expected.keys())

@@ -28,6 +28,7 @@ pub fn Ledger.write_down(edit self, sender: Str, line: Str) -> Bool {
       @dogs.swap_remove(dog)
       @solo.swap_remove(dog)
     }
+    ["RENAME", dog, name] if @apart.has(pair(dog, name)) => return false
     ["RENAME", dog, name] if @dogs.has(dog) and not @dogs.has(name) => @rename(dog, name)
     ["SOLO", dog] if @dogs.has(dog) => @solo.add(dog)
     ["SOCIAL", dog] if @dogs.has(dog) => @solo.swap_remove(dog)
@@ -51,7 +52,7 @@ fn Ledger.rename(edit self, dog: Str, name: Str) {
   if @solo.swap_remove(dog) { @solo.add(name) }
   for listed in @apart.keys() {
     both = listed.words().list()
-    if both.has(dog) and not both.has(name) {
+    if both.has(dog) {
       @apart.add(pair(name, if both[0] == dog { both[1] } else { both[0] }))
     }
   }

@@ -12,7 +12,7 @@ pub type Refusal =
   | wrong_gate       // The gate doesn't lead into that space.
   | same_dog         // A dog can't be kept apart from itself, or be in a group twice.
   | too_many         // There's no room for the new pairs, or a group has more than four dogs.
-  | foes             // Two of a group's dogs must stay apart.
+  | foes             // Two of a group's dogs must stay apart, or a dog is paired with its new name.
   | already_cleared  // A handler has one clearance at a time.
   | dog_taken        // Another handler is cleared to move the dog.
   | not_with_dog     // The handler and the dog are in different spaces.

@@ -57,12 +57,22 @@ proof fn foes_stay_apart(rename: Rename, earlier: [Clearance]) {
   require rename.was_recorded(), adds_no_foe(rename.before, rename.dog, rename.new_name)
   require safety.are_in_place(rename.before, earlier),
     safety.keep_foes_apart(rename.before, earlier)
-  claim safety.keep_foes_apart(rename.after, rename.routes_after(earlier))
+
+  spec routes = rename.routes_after(earlier)
+  claim safety.keep_foes_apart(rename.after, routes)
 
   prove every one, _ in rename.before.dogs {
     every other, _ in rename.before.dogs {
       if safety.are_foes(rename.after, rename.name_after(one), rename.name_after(other)) {
         safety.are_foes(rename.before, one, other)
+      }
+    }
+  }
+
+  prove every at, route in earlier {
+    every other, _ in rename.before.dogs {
+      if safety.has_foe(rename.after, routes[at].dogs, rename.name_after(other)) {
+        safety.has_foe(rename.before, route.dogs, other)
       }
     }
   }

@@ -21,11 +21,11 @@ pub spec fn is_listed(facts: Facts, one: Name, other: Name) -> Bool {
   facts.apart.has(if one <= other { (one, other) } else { (other, one) })
 }
 
-// The pair that a dog's new name gets for one that its old name is in. No dog is its own foe.
+// The pair that a dog's new name gets for one that its old name is in.
 pub spec fn carried_pair(pair: Pair, dog: Name, new_name: Name) -> Pair? {
   if pair.0 != dog and pair.1 != dog { return none }
   foe = if pair.0 == dog { pair.1 } else { pair.0 }
-  if foe == new_name { none } else if foe < new_name { (foe, new_name) } else { (new_name, foe) }
+  if foe < new_name { (foe, new_name) } else { (new_name, foe) }
 }
 
 pub spec fn pairs_after_rename(facts: Facts, dog: Name, new_name: Name) -> SpecSet<Pair> {
@@ -49,6 +49,7 @@ pub spec fn is_acceptable(facts: Facts, report: Report) -> Bool {
     :gone_home(dog) | :solo(dog, _) => facts.dogs.has(dog)
     :renamed(dog, new_name) => facts.dogs.has(dog)
       and not facts.dogs.has(new_name)
+      and not is_listed(facts, dog, new_name)
       and pairs_after_rename(facts, dog, new_name).size() <= 10_000
     :keep_apart(one, other) => facts.dogs.has(one)
       and facts.dogs.has(other)
