@@ -1,95 +1,16 @@
 #!/usr/bin/env python3
 # Runs the built server at all of its limits at once: the largest site, the longest names and
 # routes, and every handler connected and cleared. Then it kills the server and starts it again,
-# then with little memory, and last of all with every handler leading a group. The test runner sets
-# PROGRAM and PORT. Give it --thorough, since the quick build's code is 2 MB larger, and the last
-# board then doesn't fit in 32 MB.
-import contextlib, json, os, socket, subprocess, time
+# then with little memory, and last of all with every handler leading a group. Give the test runner
+# --thorough, since the quick build's code is 2 MB larger, and the last board then doesn't fit in
+# 32 MB.
+import contextlib, socket, time
+from harness import Handheld, count, running_server, sign_in_without_reading, timed
+from largest_site import dogs, gates, handlers, kennels, line, names, write_site
 
-PORT = int(os.environ["PORT"])
+write_site()
 
-
-def names(prefix, count):
-    return [f"{prefix}{i:04}".ljust(32, "x") for i in range(count)]
-
-
-kennels, passages, yards = names("k", 1800), names("p", 100), names("y", 100)
-gates, dogs, handlers = names("g", 5000), names("d", 1000), names("h", 200)
-
-# The passages and yards form one line. Every kennel opens on its start, by two or three doors.
-line = passages + yards
-joins = list(zip(line, line[1:]))
-joins += [(kennels[i % len(kennels)], line[0]) for i in range(len(gates) - len(joins))]
-with open("site.json", "w") as file:
-    json.dump({
-        "kennels": [{"name": name, "capacity": 1} for name in kennels],
-        "passages": [{"name": name, "capacity": 1000} for name in passages],
-        "yards": [{"name": name, "capacity": 1000, "dogs_per_handler": 5} for name in yards],
-        "gates": [{"name": name, "between": join} for name, join in zip(gates, joins)],
-    }, file)
-
-
-@contextlib.contextmanager
-def running_server(**settings):
-    tokens = ",".join(f"{name}:token-{name}" for name in handlers)
-    server = subprocess.Popen(
-        [os.environ["PROGRAM"], "--listen", f"127.0.0.1:{PORT}", "--site", "site.json"],
-        env={**os.environ, "TOKENS": tokens, **settings}, stdout=subprocess.PIPE)
-    try:
-        assert server.stdout.readline().startswith(b"listening")
-        yield server
-    finally:
-        server.kill()
-        server.wait()
-
-
-@contextlib.contextmanager
-def timed(what):
-    start = time.monotonic()
-    yield
-    print(f"{what}: {time.monotonic() - start:.3f} s", flush=True)
-
-
-class Handheld:
-    def __init__(self, handler):
-        self.socket = socket.create_connection(("127.0.0.1", PORT), timeout=60)
-        self.input = self.socket.makefile("r")
-        assert self.send(f"HELLO token-{handler}") == [f"OK {handler}"]
-        self.board = "\n".join(sorted(self.read_until("READY")))
-
-    def read_until(self, start):
-        lines = []
-        while not lines or not lines[-1].startswith(start):
-            lines.append(self.input.readline().rstrip("\n"))
-            assert lines[-1], "the server closed the connection"
-        return lines
-
-    def send(self, command):
-        self.socket.sendall(f"{command}\n".encode())
-        return self.read_until(("OK", "ERR"))
-
-    def do(self, command):
-        lines = self.send(command)
-        assert lines[-1].startswith("OK"), (command, lines[-1])
-        return lines
-
-
-def sign_in_without_reading(handler):
-    slow = socket.socket()
-    slow.settimeout(60)
-    slow.setsockopt(socket.SOL_SOCKET, socket.SO_RCVBUF, 4096)
-    with contextlib.suppress(ConnectionError):  # A full server may turn it away.
-        slow.connect(("127.0.0.1", PORT))
-        slow.sendall(f"HELLO token-{handler}\n".encode())
-    time.sleep(0.01)
-    return slow
-
-
-def count(lines, start):
-    return sum(line.startswith(start) for line in lines)
-
-
-with running_server():
+with running_server(handlers):
     desk = Handheld(handlers[0])
     with timed("1,000 dogs"):
         for dog, kennel in zip(dogs, kennels):
@@ -125,7 +46,7 @@ with running_server():
         time.sleep(0.1)
     shown = Handheld(handlers[0]).board
 
-with running_server() as server:
+with running_server(handlers) as server:
     handhelds = [Handheld(handler) for handler in handlers[:20]]
     assert handhelds[0].board == shown and shown.count("ROUTE") == 200
 
@@ -149,7 +70,7 @@ with running_server() as server:
 # A handler's old connections hold all the spare memory, or are waiting for it, and none is reading.
 # The listener cuts off some of those by itself, depending on just how much is left.
 for limit in ["32M", "33M", "34M", "35M"]:
-    with running_server(STET_MEMORY=limit), contextlib.ExitStack() as slow_handhelds:
+    with running_server(handlers, STET_MEMORY=limit), contextlib.ExitStack() as slow_handhelds:
         for _ in range(4):
             slow_handhelds.enter_context(sign_in_without_reading(handlers[0]))
             time.sleep(0.1)  # so that each board is built before the next is asked for
@@ -158,7 +79,7 @@ for limit in ["32M", "33M", "34M", "35M"]:
         assert time.monotonic() - start < 15
 
 # There's memory for a few copies of the board, and far more handhelds than that are slow to read it.
-with running_server(STET_MEMORY="64M"), contextlib.ExitStack() as slow_handhelds:
+with running_server(handlers, STET_MEMORY="64M"), contextlib.ExitStack() as slow_handhelds:
     desk, walker = Handheld(handlers[0]), Handheld(handlers[-1])
     for handler in handlers[1:-1]:
         slow_handhelds.enter_context(sign_in_without_reading(handler))
@@ -169,7 +90,7 @@ with running_server(STET_MEMORY="64M"), contextlib.ExitStack() as slow_handhelds
 
 # A handheld's report is carried out when it's so far behind that it needs the whole board again, and
 # there's no memory for that. It has closed its sending side, so the server doesn't wait for any.
-with running_server(STET_MEMORY="64M"), contextlib.ExitStack() as slow_handhelds:
+with running_server(handlers, STET_MEMORY="64M"), contextlib.ExitStack() as slow_handhelds:
     desk = Handheld(handlers[0])
     behind = slow_handhelds.enter_context(sign_in_without_reading(handlers[-1]))
     behind.sendall(f"DOG late {line[0]}\n".encode())
@@ -185,7 +106,7 @@ with running_server(STET_MEMORY="64M"), contextlib.ExitStack() as slow_handhelds
 
 # Every handler leads four dogs along the whole line.
 groups = [",".join(dogs[4 * i:4 * i + 4]) for i in range(len(handlers))]
-with running_server():
+with running_server(handlers):
     handhelds = [Handheld(handler) for handler in handlers]
     desk = handhelds[0]
     for dog in ["stray", "late", dogs[-1]]:
@@ -211,7 +132,7 @@ with running_server():
         time.sleep(0.1)
     shown = Handheld(handlers[0]).board
 
-with running_server(STET_MEMORY="32M"):
+with running_server(handlers, STET_MEMORY="32M"):
     desk = Handheld(handlers[0])
     assert desk.board == shown and shown.count("ROUTE") == 200
 

@@ -1,0 +1,68 @@
+# What the scripts use to run the built server and talk to it. The test runner sets PROGRAM and PORT.
+import contextlib, os, socket, subprocess, time
+
+PORT = int(os.environ["PORT"])
+
+
+def token(handler):
+    return f"{handler}-0123456789abcdef"
+
+
+@contextlib.contextmanager
+def running_server(handlers, **settings):
+    tokens = ",".join(f"{name}:{token(name)}" for name in handlers)
+    server = subprocess.Popen(
+        [os.environ["PROGRAM"], "--listen", f"127.0.0.1:{PORT}", "--site", "site.json"],
+        env={**os.environ, "TOKENS": tokens, **settings}, stdout=subprocess.PIPE)
+    try:
+        assert server.stdout.readline().startswith(b"listening")
+        yield server
+    finally:
+        server.kill()
+        server.wait()
+
+
+@contextlib.contextmanager
+def timed(what):
+    start = time.monotonic()
+    yield
+    print(f"{what}: {time.monotonic() - start:.3f} s", flush=True)
+
+
+class Handheld:
+    def __init__(self, handler):
+        self.socket = socket.create_connection(("127.0.0.1", PORT), timeout=60)
+        self.input = self.socket.makefile("r")
+        assert self.send(f"HELLO {token(handler)}") == [f"OK {handler}"]
+        self.board = "\n".join(sorted(self.read_until("READY")))
+
+    def read_until(self, start):
+        lines = []
+        while not lines or not lines[-1].startswith(start):
+            lines.append(self.input.readline().rstrip("\n"))
+            assert lines[-1], "the server closed the connection"
+        return lines
+
+    def send(self, command):
+        self.socket.sendall(f"{command}\n".encode())
+        return self.read_until(("OK", "ERR"))
+
+    def do(self, command):
+        lines = self.send(command)
+        assert lines[-1].startswith("OK"), (command, lines[-1])
+        return lines
+
+
+def sign_in_without_reading(handler):
+    slow = socket.socket()
+    slow.settimeout(60)
+    slow.setsockopt(socket.SOL_SOCKET, socket.SO_RCVBUF, 4096)
+    with contextlib.suppress(ConnectionError):  # A full server may turn it away.
+        slow.connect(("127.0.0.1", PORT))
+        slow.sendall(f"HELLO {token(handler)}\n".encode())
+    time.sleep(0.01)
+    return slow
+
+
+def count(lines, start):
+    return sum(line.startswith(start) for line in lines)
