@@ -1,7 +1,11 @@
 # What the scripts use to run the built server and talk to it. The test runner sets PROGRAM and PORT.
-import contextlib, os, socket, subprocess, time
+import contextlib, os, pathlib, shutil, signal, socket, subprocess, time
 
 PORT = int(os.environ["PORT"])
+
+
+def use_example_site():
+    shutil.copy(pathlib.Path(__file__).parent.parent / "site.json", "site.json")
 
 
 def token(handler):
@@ -27,6 +31,19 @@ def timed(what):
     start = time.monotonic()
     yield
     print(f"{what}: {time.monotonic() - start:.3f} s", flush=True)
+
+
+@contextlib.contextmanager
+def within(seconds):
+    def give_up(*_):
+        raise AssertionError(f"it took over {seconds} s")
+
+    signal.signal(signal.SIGALRM, give_up)
+    signal.alarm(seconds)
+    try:
+        yield
+    finally:
+        signal.alarm(0)
 
 
 class Handheld:

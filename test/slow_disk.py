@@ -1,0 +1,62 @@
+#!/usr/bin/env python3
+# Runs the built server while strace holds up its calls to the disk. A scene can't show this, since
+# all of its cores share one thread.
+import contextlib, os, pathlib, shutil, subprocess, sys, time
+from harness import Handheld, running_server, use_example_site, within
+
+handlers = ["ann", "ben", "cat"]
+
+
+def skip(reason):
+    pathlib.Path(os.environ["SKIP_FILE"]).write_text(reason)
+    sys.exit()
+
+
+@contextlib.contextmanager
+def slow_disk(server, calls, seconds):
+    if not shutil.which("strace"):
+        skip("it needs strace")
+    folder = pathlib.Path("data").resolve()
+    tracer = subprocess.Popen(
+        ["strace", "-f", "-o", "trace.txt", "-p", str(server.pid),
+         *(f"--trace-path={path}" for path in [folder, *folder.iterdir()]),
+         f"--inject={calls}:delay_enter={seconds}s"], stderr=subprocess.PIPE)
+    try:
+        if b"attached" not in tracer.stderr.readline():
+            skip("strace can't attach to the server")
+        yield
+    finally:
+        tracer.terminate()
+        tracer.wait()
+    assert "DELAYED" in pathlib.Path("trace.txt").read_text()
+
+
+def wait_until_saved(handheld):
+    with within(20):
+        while handheld.do("STAFF cat outside")[-1] != "OK":
+            time.sleep(0.1)
+
+
+use_example_site()
+
+with running_server(handlers) as server:
+    ann = Handheld("ann")
+    for command in ["DOG rex k1", "STAFF ann k1", "MOVE rex meadow"]:
+        ann.do(command)
+    ben = Handheld("ben")
+    with slow_disk(server, "pwrite64", 8):
+        ben.socket.sendall(b"DOG bo k2\n")
+        time.sleep(0.2)
+        with within(1):
+            ben.socket.sendall(b"DOG bo lobby\n")
+            assert ann.read_until("CANCELED")[-1] == "CANCELED ann blocked lobby foe_inside bo"
+        with within(1):
+            assert ann.send("PING")[-1] == "OK"
+        with within(1):
+            assert "DOG bo lobby solo" in Handheld("cat").board
+        assert [ben.read_until("OK")[-1] for _ in range(2)] == ["OK unsaved"] * 2
+        time.sleep(8)
+    wait_until_saved(ben)
+
+with running_server(handlers):
+    assert "DOG bo lobby solo" in Handheld("ann").board
