@@ -55,6 +55,10 @@ fn read_board(site: Site, handlers: [Name]) -> Board {
 }
 
 fn serve(address: net.Address, tokens: config.Tokens) {
+  // A call on a file blocks its whole core, so a slow one here would hold up every handheld.
+  claim never uses files
+  claim never uses saved_state.Store
+
   has_listened = listener.serve(
     address.host,
     address.port,

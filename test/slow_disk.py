@@ -60,3 +60,27 @@ with running_server(handlers) as server:
 
 with running_server(handlers):
     assert "DOG bo lobby solo" in Handheld("ann").board
+
+# Every kind of call to the disk is slow, for as long as several saves take.
+with running_server(handlers) as server:
+    ben = Handheld("ben")
+    with slow_disk(server, "all", 2):
+        for _ in range(60):
+            with within(1):
+                ann = Handheld("ann")
+                ann.socket.sendall(b"PING\nDOG bo k2\nMOVE rex lobby\n")
+                assert "OK" in ann.read_until("ROUTE ann")
+                ben.socket.sendall(b"DOG bo lobby\n")
+                ann.read_until("CANCELED ann")
+            time.sleep(0.2)
+    wait_until_saved(Handheld("ben"))
+
+# A shutdown doesn't wait for a write that's stuck, or say that all was saved.
+with running_server(handlers) as server:
+    ben = Handheld("ben")
+    with slow_disk(server, "pwrite64", 8):
+        assert ben.do("DOG bo k3")[-1] == "OK unsaved"
+        server.terminate()
+        with within(1):
+            assert ben.input.read() == ""
+        assert server.wait(15) == 1
