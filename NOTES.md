@@ -25,7 +25,7 @@ None is open. The owner has settled these:
 8. A report changes only what it says. Foes stay foes until someone says otherwise.
 9. A cleared route follows the gates, and leaves out no space on its way.
 10. A client who hasn't signed in can't see or change the board.
-11. A report and its cancellations don't wait for the disk, unless its sender is owed too many replies (below).
+11. A report and its cancellations don't wait for the disk, and nor do `PING` and `HELLO`. README.md names the waits that remain.
 12. Once a handler has signed in again, nothing from their old connection changes the board.
 13. Only a sign-in with a handler's own token replaces their connection, and it cancels no route.
 14. A command that was carried out is never answered with `ERR`.

@@ -145,6 +145,11 @@ The limits are 2,000 spaces, of which 200 may be passages or yards, 5,000 gates,
 
 Give the server 2 MB of memory for each connection, and at least 32 MB.
 
+**No command, update or sign-in waits for the data folder,** since the board is saved on a thread of its own. These waits for a slow disk remain:
+- A change's reply waits up to 1 s to say whether it was saved, and later replies on that connection, even to `PING`, come after it. A handheld that's owed 256 replies, or 64 KB of them, has no more lines read until it has had them.
+- A start reads the data before it listens. A shutdown gives the latest changes 5 s to be saved, but a call that's stuck in the disk can delay the exit further.
+- The log goes to standard error. If that's a file on a slow disk, a warning from Stet's runtime or libraries holds up every handheld until it's written, so send the log to a pipe or a socket. Keep the program itself and any swap off such a disk too.
+
 Data from the version without groups opens as it is. That version can't open it again afterward, so keep a copy if you may need to go back.
 
 ## What's proved
@@ -183,6 +188,8 @@ The next four rules assume that the line was read correctly, so that `SOLO` isn'
 - A command from a replaced connection changes nothing, and nor does one that's refused.
 - A connection gets the replies that it's owed before `ERR replaced`, `ERR try_later` or `ERR too_long`. The proof shows only that none is left waiting at the end, unless a write has failed. That the right replies are sent, and sent first, is only tested.
 
+**The disk.** The code that serves handhelds never calls the store or opens a file. That it runs on another thread than the saving is only tested.
+
 The proofs take the site as it was read, and the positions that staff have reported. They assume that Stet's libraries keep their own claims, and that memory doesn't run out.
 
 ## What's only tested
@@ -193,13 +200,14 @@ The proofs take the site as it was read, and the positions that staff have repor
   - that the `FIRST` lines are exactly what blocks a route that needs the fewest moves, and that doing as they say unblocks it
   - that a saved board reads back the same
 - By examples: the order of a rename's updates and of its refusals, the obstacle in a `CANCELED` line, bad commands, bad or edited site files, opening data that was saved before there were groups, and choosing the longest possible route.
-- On a simulated network and disk: signing in, signing in again while commands are held up or waiting their turn, twenty sign-ins at once, handlers who work at once and all see the same board, a handheld that stops reading, that a slow or failing disk holds up no report and no shutdown, and that what got `OK` survives a crash.
+- On a simulated network and disk: signing in, signing in again while commands are held up or waiting their turn, twenty sign-ins at once, handlers who work at once and all see the same board, a handheld that stops reading, that a slow sync or a failing disk holds up no report and no shutdown, and that what got `OK` survives a crash.
 - With the built server: all of the limits at once, with single dogs, with groups of four and with a rename, and that a report gets through while slow handhelds use up the connections and the spare memory. While memory is short, a report still gets its `OK`, and a handler's old connections don't lock them out.
+- With the built server, if `strace` is installed: that a slow write, or any other slow call on the data files, holds up no cancellation, `PING` or `HELLO`.
 
 Nothing tests what happens when the board itself nearly fills the memory. A command can then end its connection with no reply.
 
 ## The code
 
-In src/, `site` is the building and `facts` is what staff have reported. `board` holds the `clearance`s. `routes` proposes a route, `commands` carries out a line, and `updates` writes the lines that go out. `live` shares the board among connections and has it written to `saved`, and `talk` handles one connection.
+In src/, `site` is the building and `facts` is what staff have reported. `board` holds the `clearance`s. `routes` proposes a route, `commands` carries out a line, and `updates` writes the lines that go out. `live` shares the board among connections and has it written to `saved` on another thread, and `talk` handles one connection.
 
 The claims use the definitions in `safety` (the rules for routes), `reports` (what a report does to the facts), `renewal` (what it does to the clearances) and `renaming` (why a rename keeps them), none of which runs.

@@ -19,10 +19,12 @@ const max_recent_updates = 256
 
 const pause_after_failed_save = 1s
 
-// This is woken when the board has a new version, when a handler signs in and when a save ends.
+// This is woken by a new version of the board, a sign-in, a new phase and the end of a save.
 pub const changed = tasks.Notify.new()
 
-pub shared port Live = SharedState<State>
+pub locked port Live = SharedState<State>
+
+type Phase = starting | serving | stopping
 
 pub type State {
   board: Frozen<Board>,
@@ -31,6 +33,7 @@ pub type State {
   // This starts as none, since reading the board back may have dropped a route or a handler.
   saved_version: Int? = none,
   is_disk_failing: Bool = false,
+  phase: Phase = :starting,
   sign_in_counts: Table<Name, Int> = Table(),
 }
 
@@ -181,38 +184,63 @@ pub fn save_status(version: Int) -> SaveStatus {
   })
 }
 
-// Saves the board whenever it has changed, until it's canceled.
+// Nothing is saved before this, so a start that can't listen leaves the data as it was.
+pub fn start_saving() { set_phase(:serving) }
+
+// Waits for the latest board to be saved, and returns whether it was. It mustn't change after this.
+pub fn finish_saving(max_wait: Duration) -> Bool {
+  set_phase(:stopping)
+  changed.wait_until(max_wait, is_all_saved)
+}
+
+fn set_phase(next: Phase) {
+  shared_state.change(Live, (state, tx) => {
+    state.phase = next
+    tx.wake_all(changed)
+  })
+}
+
+fn State.needs_saver(self) -> Bool {
+  match @phase {
+    :starting => false
+    :serving => not @has_saved(@version)
+    :stopping => true
+  }
+}
+
+// Saves the board whenever it has changed, until the last one is saved. Only one task may call
+// this, or an older board could overwrite a newer one.
 pub fn keep_saving() {
-  while changed.wait_until(forever, () => not is_all_saved()) and not tasks.is_canceled() {
+  while changed.wait_until(forever, () => shared_state.read(Live, State.needs_saver)) {
+    if is_all_saved() or tasks.is_canceled() { return }
     if not save() { _ = tasks.sleep(pause_after_failed_save) }
   }
 }
 
-// Returns whether the latest board is now saved. Only one task may call this at a time, or an older
-// board could overwrite a newer one.
-pub fn save() -> Bool {
-  if is_all_saved() { return true }
-
-  (board, version) = shared_state.read(Live, state => (state.board, state.version))
+// Returns whether it succeeded. Handhelds wait while `Live` is locked, so that's never held for a
+// write, even one to the log.
+fn save() -> Bool {
+  (board, version, was_failing) =
+    shared_state.read(Live, state => (state.board, state.version, state.is_disk_failing))
   database.change(rules.no_caller(), (tables, tx) => {
     tx.allow_when_full()
     tables.write(board.value)
   }) catch e {
     shared_state.change(Live, (state, tx) => {
-      if not state.is_disk_failing { tx.log_after_commit("can't save the board: {e}") }
       state.is_disk_failing = true
       tx.wake_all(changed)
     })
 
+    if not was_failing { Log.line("can't save the board: {e}") }
     return false
   }
 
   shared_state.change(Live, (state, tx) => {
-    if state.is_disk_failing { tx.log_after_commit("the board is being saved again") }
     state.is_disk_failing = false
     state.saved_version = version
     tx.wake_all(changed)
   })
 
+  if was_failing { Log.line("the board is being saved again") }
   true
 }

@@ -2,6 +2,7 @@
 //
 // A traffic board for a boarding kennel. README.md has the protocol.
 import cli
+import cores
 import net
 import settings
 import system
@@ -19,7 +20,12 @@ const max_handlers = 200
 const max_wait_for_last_save = 5s
 
 // The board is only reached by a handheld's connection, which has to sign in, and by saving it.
-claim never uses Live except [talk.handle_connection, live.keep_saving, live.save]
+claim never uses Live except [
+  talk.handle_connection,
+  live.start_saving,
+  live.keep_saving,
+  live.finish_saving,
+]
 
 data Options is cli.Cli {
   listen: net.Address,  // where handhelds connect
@@ -63,14 +69,17 @@ fn serve(address: net.Address, tokens: config.Tokens) {
     address.host,
     address.port,
     talk.options,
-    port => Console.line("listening on {address.line_with_port(port)}"),
+    port => {
+      live.start_saving()
+      Console.line("listening on {address.line_with_port(port)}")
+    },
     connection => talk.handle_connection(edit connection, tokens),
     talk.send_goodbye,
-    background: live.keep_saving,
   )
   if not has_listened { tasks.quit(1) }
-  if not tasks.limit_waits(max_wait_for_last_save, live.save) {
-    fail config.exit_error(1, "the latest changes weren't saved")
+  if not live.finish_saving(max_wait_for_last_save) {
+    Log.line("the latest changes weren't saved")
+    tasks.quit(1)  // A failure would wait for the other core, which may be stuck in a write.
   }
 }
 
@@ -85,7 +94,11 @@ fn main() {
   data: Path = options.data?.path() else "data"
   with saved_state.Store = database.open_in(data) {
     with Live = live.new(read_board(site, handlers)) {
-      database.upkeep().run(() => serve(options.listen, tokens))
+      // Saving has a core to itself, even on one processor, since a slow write blocks its core.
+      cores.each(2, core => match core {
+        0 => database.upkeep().run(live.keep_saving)
+        else => serve(options.listen, tokens)
+      })
     }
   }
 }

@@ -535,6 +535,18 @@ test "a route that an edit of the site dropped doesn't come back when the edit i
   })
 }
 
+test "a start that can't listen saves nothing, even if its roster drops a route" {
+  with_rex_and_bo(() => {
+    send_all("ann", ["MOVE rex lobby"])
+    send_sigterm()
+    result = run_command("TOKENS=ben:ben-0123456789abcdef --listen 192.0.2.1:8091 --site site.json")
+    expect result.exit_code == 1
+
+    start([])
+    expect sign_in("cat").contains("\nROUTE ann rex ")
+  })
+}
+
 test "a shutdown saves what couldn't be saved earlier" {
   with_rex_and_bo(() => {
     set_disk_fault(:full)

@@ -12,6 +12,10 @@ def skip(reason):
     sys.exit()
 
 
+def was_held_up(call):
+    return call in pathlib.Path("trace.txt").read_text()
+
+
 @contextlib.contextmanager
 def slow_disk(server, calls, seconds):
     if not shutil.which("strace"):
@@ -28,7 +32,7 @@ def slow_disk(server, calls, seconds):
     finally:
         tracer.terminate()
         tracer.wait()
-    assert "DELAYED" in pathlib.Path("trace.txt").read_text()
+    assert was_held_up("pwrite64")
 
 
 def wait_until_saved(handheld):
@@ -61,18 +65,18 @@ with running_server(handlers) as server:
 with running_server(handlers):
     assert "DOG bo lobby solo" in Handheld("ann").board
 
-# Every kind of call to the disk is slow, for as long as several saves take.
+# Every kind of call to the disk is slow, for as long as a whole save takes.
 with running_server(handlers) as server:
     ben = Handheld("ben")
-    with slow_disk(server, "all", 2):
-        for _ in range(60):
+    with slow_disk(server, "all", 1.2):
+        while not was_held_up("fdatasync"):
             with within(1):
                 ann = Handheld("ann")
                 ann.socket.sendall(b"PING\nDOG bo k2\nMOVE rex lobby\n")
                 assert "OK" in ann.read_until("ROUTE ann")
                 ben.socket.sendall(b"DOG bo lobby\n")
                 ann.read_until("CANCELED ann")
-            time.sleep(0.2)
+            time.sleep(0.1)
     wait_until_saved(Handheld("ben"))
 
 # A shutdown doesn't wait for a write that's stuck, or say that all was saved.
