@@ -1,7 +1,13 @@
 # What the scripts use to run the built server and talk to it. The test runner sets PROGRAM and PORT.
-import contextlib, os, pathlib, shutil, signal, socket, subprocess, time
+import contextlib, ctypes, os, pathlib, shutil, signal, socket, struct, subprocess, time
 
 PORT = int(os.environ["PORT"])
+SO_ATTACH_FILTER = 26
+
+
+# What README.md asks for.
+def memory_for(handlers):
+    return f"{max(2 * len(handlers), 32)}M"
 
 
 def use_example_site():
@@ -79,6 +85,13 @@ def sign_in_without_reading(handler):
         slow.sendall(f"HELLO {token(handler)}\n".encode())
     time.sleep(0.01)
     return slow
+
+
+# From now on, a filter drops every packet that's sent to the socket.
+def lose_link(link):
+    drop_all = ctypes.create_string_buffer(struct.pack("HBBI", 6, 0, 0, 0))
+    program = struct.pack("HP", 1, ctypes.addressof(drop_all))
+    link.setsockopt(socket.SOL_SOCKET, SO_ATTACH_FILTER, program)
 
 
 def count(lines, start):
