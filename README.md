@@ -136,14 +136,14 @@ Updates go to every handheld, at any time:
 
 **A handler is cleared only while their handheld is connected and shows their route.** A handheld that's cut off can't hear a cancellation, so it should `PING` every few seconds, and tell its handler to stop if there's no reply. After it reconnects, it should send any report that's still true and had no reply, or had `OK unsaved`.
 
-**A handler has one connection at a time, and the latest sign-in wins.** Once it has had `OK name`, nothing more from their older connections is carried out, even if it has already arrived. What they had carried out stands, and the handler keeps their route. The old connection gets the replies to those commands, then `ERR replaced`, and is closed. If it isn't reading, it's closed within about a minute, since the server gives up on a handheld that takes nothing for 60 s. One that's partway through a large board (over about 3,000 lines) has only 2 s to take the rest, since the new connection may need that memory.
+**A handler has one connection at a time, and the latest sign-in wins.** Once it has had `OK name`, nothing more from their older connections is carried out, even if it has already arrived. What they had carried out stands, and the handler keeps their route. The old connection gets the replies to those commands, then `ERR replaced`, and is closed. If it isn't reading, it's closed within about a minute, since the server gives up on a handheld that takes nothing for 60 s. One that's partway through a large board (over about 3,000 lines) has only 2 s to take the rest, since the new connection may need that memory. And one that's replaced a second time has only 2 s more to finish, so that dead connections can't pile up.
 - A handheld that gets `ERR replaced` shouldn't sign in again by itself, or two devices would keep replacing each other.
 - A second device, such as a desk screen, needs a name of its own in `TOKENS`.
 - The server goes by the order of arrival. So one handler's late report can still overwrite another's newer one. A late `HELLO` counts as the latest too, so a handheld should wait for `OK name` before it reports.
 
 The limits are 2,000 spaces, of which 200 may be passages or yards, 5,000 gates, 200 handlers and 10,000 pairs of foes. Dogs have no limit, since a report of one is always accepted. At all of the limits at once, with 1,000 dogs and every handler leading one to four of them on a route of 200 gates, a report takes up to about 0.3 s. Reports take turns, so if all 200 handlers then report at once, a cancellation can be 50 s late. With 50 handlers on routes of 20 gates, that's 0.15 s.
 
-Give the server 2 MB of memory for each connection, and at least 32 MB.
+Give the server 2 MB of memory for each handler in `TOKENS`, and at least 32 MB. That has room for three connections each, so a handler who loses their link can sign in again at once, even if everyone else does too. If they all do so several times within 2 s, a sign-in can get `ERR try_later` for that long.
 
 **No command, update or sign-in waits for the data folder,** since the board is saved on a thread of its own. These waits for a slow disk remain:
 - A change's reply waits up to 1 s to say whether it was saved, and later replies on that connection, even to `PING`, come after it. A handheld that's owed 256 replies, or 64 KB of them, has no more lines read until it has had them.
@@ -202,6 +202,7 @@ The proofs take the site as it was read, and the positions that staff have repor
 - By examples: the order of a rename's updates and of its refusals, the obstacle in a `CANCELED` line, bad commands, bad or edited site files, opening data that was saved before there were groups, and choosing the longest possible route.
 - On a simulated network and disk: signing in, signing in again while commands are held up or waiting their turn, twenty sign-ins at once, handlers who work at once and all see the same board, a handheld that stops reading, that a slow sync or a failing disk holds up no report and no shutdown, and that what got `OK` survives a crash.
 - With the built server: all of the limits at once, with single dogs, with groups of four and with a rename, and that a report gets through while slow handhelds use up the connections and the spare memory. While memory is short, a report still gets its `OK`, and a handler's old connections don't lock them out.
+- With the built server and just the memory that's asked for above: that 16, 50 or 200 handlers who keep losing their links can sign in again within 5 s.
 - With the built server, if `strace` is installed: that a slow write, or any other slow call on the data files, holds up no cancellation, `PING` or `HELLO`.
 
 Nothing tests what happens when the board itself nearly fills the memory. A command can then end its connection with no reply.

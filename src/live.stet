@@ -22,6 +22,9 @@ const pause_after_failed_save = 1s
 // This is woken by a new version of the board, a sign-in, a new phase and the end of a save.
 pub const changed = tasks.Notify.new()
 
+// This is woken only by a sign-in.
+pub const signed_in = tasks.Notify.new()
+
 pub locked port Live = SharedState<State>
 
 type Phase = starting | serving | stopping
@@ -75,6 +78,7 @@ fn State.sign_in(edit self, edit tx: Tx, handler: Name) -> SignIn {
   number = @sign_in_count(handler) + 1
   @sign_in_counts.put(handler, number)
   tx.wake_all(changed)
+  tx.wake_all(signed_in)
   SignIn { handler, number }
 }
 
@@ -86,6 +90,11 @@ pub fn is_replaced(sender: SignIn) -> Bool {
 
 fn State.has_replaced(self, sender: SignIn) -> Bool {
   sender.number < @sign_in_count(sender.handler)
+}
+
+// How many times the handler has signed in since.
+pub fn times_replaced(sender: SignIn) -> Int {
+  shared_state.read(Live, state => state.sign_in_count(sender.handler) - sender.number)
 }
 
 pub type Answer = accepted(version: Int) | refused(reason: Refusal, details: Text) | replaced

@@ -764,6 +764,28 @@ test "a connection that has stopped reading is replaced, and is closed if it doe
   })
 }
 
+test "a connection that has stopped reading is given up 2 s after it's replaced a second time" {
+  set_time_limit(120s)
+  with_rex_and_bo(() => {
+    for i in 0..20 { send_all("ben", ["DOG {i.zero_pad(32)} k3"]) }
+    _ = write_bytes("ann", "MOVE rex k3\n".repeat(200), 0s)
+    wait(5s)
+    _ = sign_in_on("second", "ann")
+    wait(10s)
+
+    (newcomer, pause) = (each("ann", "ben"), each(1s, 3s))
+    _ = sign_in_on("third", newcomer)
+    wait(pause)
+    if newcomer == "ben" or pause < 2s {
+      expect last_words("ann").ends_with("ERR blocked\nERR replaced\n")
+    } else {
+      expect last_words("ann") == ""
+    }
+
+    expect send("third", "PING\n") == "OK\n"
+  })
+}
+
 test "of twenty sign-ins at once, exactly one stays" {
   set_time_limit(120s)
   with_server(() => {

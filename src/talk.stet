@@ -10,9 +10,8 @@ import ./site { Name }
 const max_line_size = 512
 const max_wait_for_save = 1s
 
-// How much longer a large board may take once its connection has been replaced. The new connection
-// may need that memory.
-const grace_for_large_board = 2s
+// How much longer a replaced connection may go on once a newer one may need its memory or its slot.
+const grace_when_replaced = 2s
 
 // A client that's owed this much has no more lines read until it has been answered.
 const max_owed_replies = 256
@@ -24,7 +23,10 @@ pub const options: listener.Options = listener.Options {
   write_timeout: 60s,  // This also ends a replaced connection that isn't reading.
   shutdown_timeout: 4s,
   files_per_connection: 0,
-  memory_per_connection: 1 << 20,  // A large board takes more, which `send_updates` waits for.
+  // The listener divides half of the memory into slots, so a handler's 2 MB gives them three. Their
+  // dead connections can keep two, and the third lets them sign in again. A large board takes more
+  // than this, which `send_updates` waits for.
+  memory_per_connection: (1 << 20) / 3,
 }
 
 type Reply = ready(Text) | once_saved(version: Int, deadline: MonotonicTime)
@@ -45,6 +47,7 @@ pub fn handle_connection(edit connection: listener.Connection, tokens: config.To
   }
 
   claim before live.is_replaced(_) { check_token returned some(_) }
+  claim before live.times_replaced(_) { check_token returned some(_) }
   claim before live.catch_up(_) { check_token returned some(_) }
   claim before live.max_catch_up_size(_) { check_token returned some(_) }
   claim before live.version() { check_token returned some(_) }
@@ -53,6 +56,7 @@ pub fn handle_connection(edit connection: listener.Connection, tokens: config.To
     live.sign_in,
     live.submit,
     live.is_replaced,
+    live.times_replaced,
     live.catch_up,
     live.max_catch_up_size,
     live.version,
@@ -69,7 +73,12 @@ pub fn handle_connection(edit connection: listener.Connection, tokens: config.To
   // The older connections are replaced before the handheld hears that it may report.
   var session = Session { sender: live.sign_in(handler) }
   connection.send("OK {handler}\n")
-  session.run(edit connection)
+
+  // A write to a lost link can be stuck for a minute, so a handler's dead connections could pile
+  // up.
+  cancel_when_replaced(copy session.sender, grace_when_replaced, times: 2, () => {
+    session.run(edit connection)
+  })
 }
 
 fn Session.run(edit self, edit connection: listener.Connection) {
@@ -176,26 +185,32 @@ fn Session.send_news(edit self, edit connection: listener.Connection) {
 fn Session.send_updates(edit self, edit connection: listener.Connection) {
   // Copies of a large board mustn't use up the memory that a report needs. Building one takes up to
   // three times its size.
-  needed = 3 * live.max_catch_up_size(@shown)
-  if needed <= options.memory_per_connection { return @catch_up(edit connection) }
+  size = live.max_catch_up_size(@shown)
+  if size <= options.memory_per_connection { return @catch_up(edit connection) }
 
-  cancel_when_replaced(@sender, 0s, () => connection.reserve_memory(needed)) catch _ {
+  cancel_when_replaced(@sender, 0s, () => connection.reserve_memory(3 * size)) catch _ {
     @is_out_of_memory = true
     return
   }
 
-  cancel_when_replaced(copy @sender, grace_for_large_board, () => @catch_up(edit connection))
+  cancel_when_replaced(copy @sender, grace_when_replaced, () => @catch_up(edit connection))
 }
 
-fn cancel_when_replaced(sender: SignIn, grace: Duration, work: fn() fails listener.EndReason) {
+fn cancel_when_replaced(
+  sender: SignIn,
+  grace: Duration,
+  times: Int = 1,
+  work: fn() fails listener.EndReason,
+) {
   tasks.cancel_when(work, () => {
-    _ = live.changed.wait_until(forever, () => live.is_replaced(sender))
+    _ = live.signed_in.wait_until(forever, () => live.times_replaced(sender) >= times)
     _ = tasks.sleep(grace)
   })
 }
 
 fn Session.catch_up(edit self, edit connection: listener.Connection) {
-  news = live.catch_up(@shown)
+  var news = live.catch_up(@shown)
+  news.lines.shrink_to_fit()  // With its spare room, a stuck write could hold two slots' memory.
   @shown = news.version
   connection.send(news.lines)
 }

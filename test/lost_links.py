@@ -23,7 +23,8 @@ for handlers in rosters:
                 handhelds[ann] = Handheld(ann)
             assert f"DOG bo {kennel} solo" in handhelds[ann].board
 
-        for _ in range(3):
+        # A third round this soon would have to wait for a slot, as those below do.
+        for _ in range(2):
             for handheld in handhelds.values():
                 lose_link(lost.enter_context(handheld.socket))
             for handler in handlers:
@@ -65,7 +66,7 @@ for handlers in rosters:
                 lose_link(lost.enter_context(start_signing_in(handler)))
 
         with within(5):
-            time.sleep(3)
+            time.sleep(3)  # The oldest dead connections keep their slots for 2 s.
             ann, ben = map(Handheld, handlers[:2])
         for command in ["DOG bo k2", "DOG rex k1", f"STAFF {handlers[0]} k1", "MOVE rex lobby"]:
             ann.do(command)
