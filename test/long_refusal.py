@@ -1,0 +1,54 @@
+#!/usr/bin/env python3
+# Asks the built server for a move that almost every dog blocks, in every space of the longest route.
+# The server has just the memory that README.md asks for.
+import time
+from harness import Handheld, memory_for, running_server, timed
+from largest_site import dogs, gates, handlers, kennels, line, write_site
+
+write_site()
+groups = [",".join(dogs[4 * i:4 * i + 4]) for i in range(199)]
+solo_dogs = dogs[800:900]
+last, last_dog = handlers[-1], solo_dogs[-1]
+
+
+def do_all(handheld, commands):
+    for start in range(0, len(commands), 200):
+        batch = commands[start:start + 200]
+        handheld.socket.sendall("".join(f"{command}\n" for command in batch).encode())
+        for command in batch:
+            assert handheld.read_until(("OK", "ERR"))[-1].startswith("OK"), command
+    while handheld.do(f"SOCIAL {dogs[0]}")[-1] != "OK":
+        time.sleep(0.1)
+
+
+with running_server(handlers):
+    commands = [f"DOG {dog} {kennel}" for dog, kennel in zip(dogs, kennels)]
+    commands += [f"SOCIAL {dog}" for dog in dogs if dog not in solo_dogs]
+    commands += [f"PASSED {gates[0]} {line[0]} {group}" for group in groups]
+    commands += [f"STAFF {handler} {line[0]}" for handler in handlers]
+    commands += [f"APART {one} {other}" for one in dogs[:100] for other in dogs[-100:]]
+    do_all(Handheld(last), commands)
+    for handler, group in zip(handlers, groups):
+        Handheld(handler).do(f"MOVE {group} {line[-1]}")
+    do_all(Handheld(last), [f"STAFF {last} {kennels[899]}"])
+
+refusal = [f"FIRST {line[0]} foe_inside {dog}" for dog in dogs[:790]] + ["ERR blocked"]
+
+with running_server(handlers, STET_MEMORY=memory_for([last])):
+    handheld = Handheld(last)
+    with timed("a refusal, with 199 groups under way"):
+        assert handheld.send(f"MOVE {last_dog} {line[-1]}") == refusal
+    assert handheld.send("PING") == ["OK"]
+
+with running_server(handlers, STET_MEMORY=memory_for(handlers)):
+    commands = [f"CANCEL {handler}" for handler in handlers[100:199]]
+    commands += [f"STAFF {name} {kennel}" for name, kennel in zip(handlers[100:], kennels[800:])]
+    do_all(Handheld(last), commands)
+    handhelds = [Handheld(handler) for handler in handlers]
+    with timed("100 refusals at once, with 100 groups under way"):
+        for handheld, dog in zip(handhelds[100:], solo_dogs):
+            handheld.socket.sendall(f"MOVE {dog} {line[-1]}\n".encode())
+        for handheld in handhelds[100:]:
+            assert handheld.read_until("ERR") == refusal
+    for handheld in handhelds:
+        assert handheld.send("PING") == ["OK"]
