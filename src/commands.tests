@@ -1,4 +1,7 @@
 import ./example { board_with }
+import ./facts { Dog, Facts }
+import ./model { Handheld, Walk }
+import ./site { GatePlan, Plan, RoomPlan }
 
 // Returns the updates that a command causes, or its refusal.
 fn send(edit board: Board, sender: Name, line: Str) -> Text {
@@ -459,4 +462,75 @@ test "only a handler's own PASSED says that a dog has joined them" {
   }
 
   expect send(edit board, "ann", "STAFF ann hall") == ""
+}
+
+// ## Long refusals
+
+type Length = Int where 1 <= it <= 60
+type NameSize = Int where 3 <= it <= 32
+
+// Ann and a solo dog are at the start of a line of passages, each of which has `crowd` dogs.
+fn crowded_line(length: Length, crowd: Size, name_size: NameSize, has_room: Bool) -> Board {
+  names: List<Name> = List.filled_by(length + 1, i => i.zero_pad(name_size))
+  plan = Plan {
+    kennels: [],
+    passages: names.map(name => RoomPlan { name, capacity: if has_room { 1_000 } else { 1 } }),
+    yards: [],
+    gates: List.filled_by(length, i => GatePlan {
+      name: "g{i}",
+      between: (names[i], names[i + 1]),
+    }),
+  }
+
+  var facts = Facts {}
+  facts.handlers["ann"] = SpaceId(1)
+  facts.dogs["solo-dog"] = Dog { space: SpaceId(1) }
+  for i in 0..length * crowd {
+    facts.dogs[i.to_radix(36, name_size)] = Dog { space: SpaceId(2 + i % length) }
+  }
+
+  Board(Site(plan), facts)
+}
+
+// The model's FIRST lines for the walk, up to the one that brings them to 65,536 bytes.
+fn expected_refusal(board: Board, path: [Text]) -> List<Text> {
+  var shown = Handheld {}, lines = List<Text>(), bytes = 0
+  shown.receive(updates.whole_board(board))
+  for line in shown.in_the_way(Walk { handler: "ann", dogs: ["solo-dog"], path }).lines {
+    if bytes < 65_536 { lines.push(line) }
+    bytes += line.size + 1
+  }
+
+  lines
+}
+
+// Returns the size of the FIRST lines.
+fn check_refusal(take board: Board) -> Int {
+  path = board.site.spaces[1..].map(space => "{space.name}")
+  answer = send(edit board, "ann", "MOVE solo-dog {path[path.size - 1]}")
+  first = answer.strip_suffix("ERR blocked") else panic("the move is blocked")
+  expect first.lines().map(model.with_dogs_sorted) == expected_refusal(board, path)
+  first.size
+}
+
+test "however much is in the way, a refusal has the first 64 KB of it, in order" (
+  length: Length,
+  crowd: Length,
+  name_size: NameSize,
+  has_room: Bool,
+) {
+  set_time_limit(120s)
+  _ = check_refusal(crowded_line(length, crowd, name_size, has_room))
+}
+
+test "a refusal stops at exactly 65,536 bytes, and isn't cut sooner if its lines are short" {
+  expect check_refusal(crowded_line(60, 100, 3, true)) == 65_550
+
+  // With this dog's longer name, a line ends on the limit.
+  board = crowded_line(1, 0, 3, true)
+  var facts = copy board.facts
+  facts.dogs["x".repeat(14)] = Dog { space: SpaceId(2) }
+  for i in 0..3_000 { facts.dogs[i.to_radix(36, 3)] = Dog { space: SpaceId(2) } }
+
+  expect check_refusal(Board(board.site.value, facts)) == 65_536
 }

@@ -40,6 +40,12 @@ with running_server(handlers, STET_MEMORY=memory_for([last])):
         assert handheld.send(f"MOVE {last_dog} {line[-1]}") == refusal
     assert handheld.send("PING") == ["OK"]
 
+    # A report can put just as much in the way of a route that has been cleared.
+    handheld.do(f"SOCIAL {last_dog}")
+    handheld.do(f"MOVE {last_dog} {line[-1]}")
+    news = handheld.do(f"SOLO {last_dog}")
+    assert news[0] == f"CANCELED {last} blocked {line[0]} foe_inside {dogs[0]}"
+
 with running_server(handlers, STET_MEMORY=memory_for(handlers)):
     commands = [f"CANCEL {handler}" for handler in handlers[100:199]]
     commands += [f"STAFF {name} {kennel}" for name, kennel in zip(handlers[100:], kennels[800:])]
