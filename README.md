@@ -108,6 +108,8 @@ Before `ERR blocked` comes a line for each thing that must move:
 | `FIRST space full n dog…` | Any n of those dogs have to be out of the space. |
 | `FIRST yard understaffed n` | n more handlers have to come and stay. |
 
+They're in the order of the route, and stop after the line that brings them to 65,536 bytes or more, counting line ends. So a handler who has moved all of those may be told of more.
+
 **A group** of two to four dogs gets one clearance. A foe of any member blocks it, and every member counts toward capacity.
 - It gets `ERR too_many` if there are more than four, `ERR same_dog` if one is repeated, and `ERR foes` if two are foes or one is solo.
 - Its route never enters a space whose capacity is less than the group. If there's no other way, it gets `ERR too_narrow`.
@@ -199,10 +201,11 @@ The proofs take the site as it was read, and the positions that staff have repor
   - against a model that tries every order in which handlers could walk, that the shortest clear route is found whenever there is one, and that the updates add up to the server's board
   - that the `FIRST` lines are exactly what blocks a route that needs the fewest moves, and that doing as they say unblocks it
   - that a saved board reads back the same
+- On crowded routes of random sizes, that a long refusal has the model's lines up to the limit.
 - By examples: the order of a rename's updates and of its refusals, the obstacle in a `CANCELED` line, bad commands, bad or edited site files, opening data that was saved before there were groups, and choosing the longest possible route.
 - On a simulated network and disk: signing in, signing in again while commands are held up or waiting their turn, twenty sign-ins at once, handlers who work at once and all see the same board, a handheld that stops reading, that a slow sync or a failing disk holds up no report and no shutdown, and that what got `OK` survives a crash.
 - With the built server: all of the limits at once, with single dogs, with groups of four and with a rename, and that a report gets through while slow handhelds use up the connections and the spare memory. While memory is short, a report still gets its `OK`, and a handler's old connections don't lock them out.
-- With the built server and just the memory that's asked for above: that 16, 50 or 200 handlers who keep losing their links can sign in again within 5 s.
+- With the built server and just the memory that's asked for above: that 16, 50 or 200 handlers who keep losing their links can sign in again within 5 s, and that the longest refusals, even 100 at once, leave their connections open.
 - With the built server, if `strace` is installed: that a slow write, or any other slow call on the data files, holds up no cancellation, `PING` or `HELLO`.
 
 Nothing tests what happens when the board itself nearly fills the memory. A command can then end its connection with no reply.

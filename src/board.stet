@@ -10,6 +10,9 @@ import ./site { DogCount, Name, Site, SpaceId }
 
 const max_group_size = 4
 
+// A refusal never names more obstacles than this, however short its lines are.
+const enough_obstacles = refusal.enough_first_bytes.ceil_div("FIRST a full 1\n".size)
+
 pub type Board {
   pub readonly site: Frozen<Site>,
   pub readonly facts: Facts,
@@ -141,7 +144,8 @@ fn extra_dogs(dogs: [Name], dogs_per_handler: DogCount) -> Int {
   max(dogs.size - dogs_per_handler, 0)
 }
 
-// Everything that's in the way of a route, in the order that the handler would meet it.
+// What's in the way of a route, in the order that the handler would meet it. It stops once it has
+// more than they could be told, since every dog can be an obstacle in every space.
 pub fn Board.obstacles(self, wanted: Clearance) -> List<Obstacle> {
   proved require safety.can_be_walked(@site.value, wanted)
   claim never panics
@@ -164,6 +168,7 @@ pub fn Board.obstacles(self, wanted: Clearance) -> List<Obstacle> {
             and safety.may_leave_yard(@site.value, @facts, routes, passed, wanted.dogs)
         })
 
+    if obstacles.size >= enough_obstacles { return obstacles }
     obstacles.append(@obstacles_to_entering(space, wanted.dogs, rivals))
     if @lack_of_staff(space, :passing, wanted.handler, wanted.dogs) is some(obstacle) {
       obstacles.push(obstacle)

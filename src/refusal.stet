@@ -22,3 +22,6 @@ pub type Refusal =
   | no_route    // No gates lead there, however much is moved.
   | too_narrow  // Every route there has a space that's too small for the group.
   | blocked     // Something has to move first.
+
+// The FIRST lines before "ERR blocked" stop after the one that brings them to this size or more.
+pub const enough_first_bytes = 65_536

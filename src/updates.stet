@@ -2,6 +2,7 @@
 import ./board { Board }
 import ./clearance { Clearance, Ending, Obstacle }
 import ./facts { Facts }
+import ./refusal
 import ./safety
 import ./site { Site }
 
@@ -63,6 +64,7 @@ pub fn must_move_first(board: Board, obstacles: [Obstacle]) -> Text {
     }
 
     lines.add("\n")
+    if lines.size >= refusal.enough_first_bytes { break }
   }
 
   lines
