@@ -145,7 +145,7 @@ Updates go to every handheld, at any time:
 
 The limits are 2,000 spaces, of which 200 may be passages or yards, 5,000 gates, 200 handlers and 10,000 pairs of foes. Dogs have no limit, since a report of one is always accepted. At all of the limits at once, with 1,000 dogs and every handler leading one to four of them on a route of 200 gates, a report takes up to about 0.3 s. Reports take turns, so if all 200 handlers then report at once, a cancellation can be 50 s late. With 50 handlers on routes of 20 gates, that's 0.15 s.
 
-Give the server 2 MB of memory for each handler in `TOKENS`, and at least 32 MB. That has room for three connections each, so a handler who loses their link can sign in again at once, even if everyone else does too. If they all do so several times within 2 s, a sign-in can get `ERR try_later` for that long.
+Give the server 2 MB of memory for each handler who connects, and at least 48 MB. That has room for three connections each, so a handler who loses their link can sign in again at once, even if everyone else does too. If they all do so several times within 2 s, a sign-in can get `ERR try_later` for that long. It can also get that after `OK name`, if many links were lost partway through a large board. Either way, the handheld should try again.
 
 **No command, update or sign-in waits for the data folder,** since the board is saved on a thread of its own. These waits for a slow disk remain:
 - A change's reply waits up to 1 s to say whether it was saved, and later replies on that connection, even to `PING`, come after it. A handheld that's owed 256 replies, or 64 KB of them, has no more lines read until it has had them.
@@ -205,8 +205,8 @@ The proofs take the site as it was read, and the positions that staff have repor
 - By examples: the order of a rename's updates and of its refusals, the obstacle in a `CANCELED` line, bad commands, bad or edited site files, opening data that was saved before there were groups, and choosing the longest possible route.
 - On a simulated network and disk: signing in, signing in again while commands are held up or waiting their turn, twenty sign-ins at once, handlers who work at once and all see the same board, a handheld that stops reading, that a slow sync or a failing disk holds up no report and no shutdown, and that what got `OK` survives a crash.
 - With the built server: all of the limits at once, with single dogs, with groups of four and with a rename, and that a report gets through while slow handhelds use up the connections and the spare memory. While memory is short, a report still gets its `OK`, and a handler's old connections don't lock them out.
-- With the built server and just the memory that's asked for above: that 16, 50 or 200 handlers who keep losing their links can sign in again within 5 s, and that the longest refusals, even 100 at once, leave their connections open.
-- With the built server, if `strace` is installed: that a slow write, or any other slow call on the data files, holds up no cancellation, `PING` or `HELLO`.
+- With the built server and no more memory than is asked for above: that 16, 50 or 200 handlers who keep losing their links can sign in again within 5 s, and that the longest refusals, even 100 at once, leave their connections open.
+- With the built server, if `strace` is installed: that a slow write, or any other slow call on the data files, holds up no cancellation, `PING` or `HELLO`. Also that the largest board works in 48 MB with slow writes, lost links and a long refusal at once.
 
 Nothing tests what happens when the board itself nearly fills the memory. A command can then end its connection with no reply.
 

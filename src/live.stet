@@ -138,14 +138,16 @@ pub fn catch_up(shown: Int?) -> CatchUp {
   })
 }
 
-// No less than the size of the lines that `catch_up` would now return.
+// The memory that `catch_up` would now take for its lines.
 pub fn max_catch_up_size(shown: Int?) -> Int {
   shared_state.read(Live, state => state.max_size_after(shown))
 }
 
 fn State.lines_after(self, shown: Int?) -> Text {
-  start = @first_missed(shown) else return updates.whole_board(@board.value)
+  room = @max_size_after(shown)
+  start = @first_missed(shown) else return updates.whole_board(@board.value, room)
   var lines = ""
+  lines.reserve(room)
   for index in start..@recent.size() { lines.add(@recent_lines(index)) }
 
   lines

@@ -183,12 +183,12 @@ fn Session.send_news(edit self, edit connection: listener.Connection) {
 }
 
 fn Session.send_updates(edit self, edit connection: listener.Connection) {
-  // Copies of a large board mustn't use up the memory that a report needs. Building one takes up to
-  // three times its size.
+  // Copies of a large board mustn't use up the memory that a report needs, so one waits until
+  // there's as much again to spare.
   size = live.max_catch_up_size(@shown)
   if size <= options.memory_per_connection { return @catch_up(edit connection) }
 
-  cancel_when_replaced(@sender, 0s, () => connection.reserve_memory(3 * size)) catch _ {
+  cancel_when_replaced(@sender, 0s, () => connection.reserve_memory(2 * size)) catch _ {
     @is_out_of_memory = true
     return
   }
@@ -209,8 +209,7 @@ fn cancel_when_replaced(
 }
 
 fn Session.catch_up(edit self, edit connection: listener.Connection) {
-  var news = live.catch_up(@shown)
-  news.lines.shrink_to_fit()  // With its spare room, a stuck write could hold two slots' memory.
+  news = live.catch_up(@shown)
   @shown = news.version
   connection.send(news.lines)
 }

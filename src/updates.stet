@@ -6,12 +6,20 @@ import ./refusal
 import ./safety
 import ./site { Site }
 
-// The whole board, for a handheld that has just signed in or has fallen behind.
-pub fn whole_board(board: Board) -> Text {
+// The whole board, for a handheld that has just signed in or has fallen behind. It's built in one
+// piece, so it takes no more memory than `room` if it fits in that.
+pub fn whole_board(board: Board, room: Int = 0) -> Text {
   claim never panics
 
   site = board.site.value
-  "BOARD\n{site_map(site)}{news(site, Facts {}, board.facts)}{new_routes(board, [])}READY\n"
+  var lines = ""
+  lines.reserve(room)
+  lines.add("BOARD\n")
+  add_site_map(edit lines, site)
+  add_news(edit lines, site, Facts {}, board.facts)
+  add_new_routes(edit lines, board, [])
+  lines.add("READY\n")
+  lines
 }
 
 // No less than the size of `whole_board`, and much quicker to work out.
@@ -45,7 +53,9 @@ pub fn between(before: Board, after: Board, endings: [Ending]) -> Text {
   var lines = ""
   for ending in endings { lines.add(ending_line(site, ending)) }
 
-  lines + news(site, before.facts, after.facts) + new_routes(after, before.clearances)
+  add_news(edit lines, site, before.facts, after.facts)
+  add_new_routes(edit lines, after, before.clearances)
+  lines
 }
 
 // What must move before a route can be cleared.
@@ -70,8 +80,7 @@ pub fn must_move_first(board: Board, obstacles: [Obstacle]) -> Text {
   lines
 }
 
-fn site_map(site: Site) -> Text {
-  var lines = ""
+fn add_site_map(edit lines: Text, site: Site) {
   for space in site.spaces {
     kind: Text = match space.kind {
       :kennel => "kennel {space.capacity}"
@@ -86,12 +95,9 @@ fn site_map(site: Site) -> Text {
   for name, gate in site.gates {
     lines.add("GATE {name} {site.name_of(gate.one_side)} {site.name_of(gate.other_side)}\n")
   }
-
-  lines
 }
 
-fn news(site: Site, before: Facts, after: Facts) -> Text {
-  var lines = ""
+fn add_news(edit lines: Text, site: Site, before: Facts, after: Facts) {
   for name, _ in before.dogs {
     if not after.dogs.has(name) { lines.add("HOME {name}\n") }
   }
@@ -114,17 +120,12 @@ fn news(site: Site, before: Facts, after: Facts) -> Text {
   for pair in after.apart {
     if not before.apart.has(pair) { lines.add("APART {pair.0} {pair.1}\n") }
   }
-
-  lines
 }
 
-fn new_routes(board: Board, known: [Clearance]) -> Text {
-  var lines = ""
+fn add_new_routes(edit lines: Text, board: Board, known: [Clearance]) {
   for clearance in board.clearances {
     if not known.has(clearance) { lines.add(route_line(board.site.value, clearance)) }
   }
-
-  lines
 }
 
 fn route_line(site: Site, clearance: Clearance) -> Text {

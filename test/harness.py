@@ -1,13 +1,8 @@
 # What the scripts use to run the built server and talk to it. The test runner sets PROGRAM and PORT.
-import contextlib, ctypes, os, pathlib, shutil, signal, socket, struct, subprocess, time
+import contextlib, ctypes, os, pathlib, shutil, signal, socket, struct, subprocess, sys, time
 
 PORT = int(os.environ["PORT"])
 SO_ATTACH_FILTER = 26
-
-
-# What README.md asks for.
-def memory_for(handlers):
-    return f"{max(2 * len(handlers), 32)}M"
 
 
 def use_example_site():
@@ -92,6 +87,34 @@ def lose_link(link):
     drop_all = ctypes.create_string_buffer(struct.pack("HBBI", 6, 0, 0, 0))
     program = struct.pack("HP", 1, ctypes.addressof(drop_all))
     link.setsockopt(socket.SOL_SOCKET, SO_ATTACH_FILTER, program)
+
+
+def skip(reason):
+    pathlib.Path(os.environ["SKIP_FILE"]).write_text(reason)
+    sys.exit()
+
+
+def was_held_up(call):
+    return call in pathlib.Path("trace.txt").read_text()
+
+
+@contextlib.contextmanager
+def slow_disk(server, calls, seconds):
+    if not shutil.which("strace"):
+        skip("it needs strace")
+    folder = pathlib.Path("data").resolve()
+    tracer = subprocess.Popen(
+        ["strace", "-f", "-o", "trace.txt", "-p", str(server.pid),
+         *(f"--trace-path={path}" for path in [folder, *folder.iterdir()]),
+         f"--inject={calls}:delay_enter={seconds}s"], stderr=subprocess.PIPE)
+    try:
+        if b"attached" not in tracer.stderr.readline():
+            skip("strace can't attach to the server")
+        yield
+    finally:
+        tracer.terminate()
+        tracer.wait()
+    assert was_held_up("pwrite64")
 
 
 def count(lines, start):

@@ -1,8 +1,8 @@
 #!/usr/bin/env python3
 # Asks the built server for a move that almost every dog blocks, in every space of the longest route.
-# The server has just the memory that README.md asks for.
-import time
-from harness import Handheld, memory_for, running_server, timed
+# The server has no more memory than README.md asks for.
+import contextlib, shutil, time
+from harness import Handheld, lose_link, running_server, slow_disk, timed, within
 from largest_site import dogs, gates, handlers, kennels, line, write_site
 
 write_site()
@@ -31,10 +31,11 @@ with running_server(handlers):
     for handler, group in zip(handlers, groups):
         Handheld(handler).do(f"MOVE {group} {line[-1]}")
     do_all(Handheld(last), [f"STAFF {last} {kennels[899]}"])
+shutil.copytree("data", "busiest")
 
 refusal = [f"FIRST {line[0]} foe_inside {dog}" for dog in dogs[:790]] + ["ERR blocked"]
 
-with running_server(handlers, STET_MEMORY=memory_for([last])):
+with running_server(handlers, STET_MEMORY="32M"):
     handheld = Handheld(last)
     with timed("a refusal, with 199 groups under way"):
         assert handheld.send(f"MOVE {last_dog} {line[-1]}") == refusal
@@ -46,7 +47,7 @@ with running_server(handlers, STET_MEMORY=memory_for([last])):
     news = handheld.do(f"SOLO {last_dog}")
     assert news[0] == f"CANCELED {last} blocked {line[0]} foe_inside {dogs[0]}"
 
-with running_server(handlers, STET_MEMORY=memory_for(handlers)):
+with running_server(handlers, STET_MEMORY="400M"):
     commands = [f"CANCEL {handler}" for handler in handlers[100:199]]
     commands += [f"STAFF {name} {kennel}" for name, kennel in zip(handlers[100:], kennels[800:])]
     do_all(Handheld(last), commands)
@@ -58,3 +59,24 @@ with running_server(handlers, STET_MEMORY=memory_for(handlers)):
             assert handheld.read_until("ERR") == refusal
     for handheld in handhelds:
         assert handheld.send("PING") == ["OK"]
+
+# A slow disk, lost links and a long refusal all at once, with as many handlers as the least memory
+# is for.
+shutil.rmtree("data")
+shutil.move("busiest", "data")
+with running_server(handlers, STET_MEMORY="48M") as server, contextlib.ExitStack() as lost:
+    for handler in handlers[-24:]:
+        lose_link(lost.enter_context(Handheld(handler).socket))
+    with slow_disk(server, "pwrite64", 8):
+        handhelds = []
+        for handler, kennel in zip(handlers[-24:], kennels):
+            with within(5):
+                handhelds.append(Handheld(handler))
+                handhelds[-1].socket.sendall(f"DOG {dogs[800]} {kennel}\n".encode())
+                handhelds[-1].read_until(f"DOG {dogs[800]} {kennel}")
+        walker, desk = handhelds[-2:]
+        assert desk.read_until("OK") == ["OK unsaved"]
+        assert desk.send(f"MOVE {last_dog} {line[-1]}") == refusal
+        with within(5):
+            desk.do(f"DOG {last_dog} {line[-1]}")
+            walker.read_until(f"CANCELED {handlers[-2]}")

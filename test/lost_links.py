@@ -1,15 +1,19 @@
 #!/usr/bin/env python3
 # Handlers lose their links without closing them, and sign in again. Every handler is connected, and
-# the server has just the memory that README.md asks for, which a scene can't limit.
+# the server has just 2 MB for each. A scene can't limit its memory.
 import contextlib, json, pathlib, resource, socket, time
-from harness import (
-    PORT, Handheld, lose_link, memory_for, running_server, token, use_example_site, within)
+from harness import PORT, Handheld, lose_link, running_server, token, use_example_site, within
 from largest_site import names
 
 _, max_open_files = resource.getrlimit(resource.RLIMIT_NOFILE)
 resource.setrlimit(resource.RLIMIT_NOFILE, (max_open_files, max_open_files))
 
 rosters = [[f"h{i}" for i in range(size)] for size in [16, 50, 200]]
+
+
+def memory_for(handlers):
+    return f"{2 * len(handlers)}M"
+
 
 use_example_site()
 for handlers in rosters:

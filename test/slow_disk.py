@@ -1,38 +1,10 @@
 #!/usr/bin/env python3
 # Runs the built server while strace holds up its calls to the disk. A scene can't show this, since
 # all of its cores share one thread.
-import contextlib, os, pathlib, shutil, subprocess, sys, time
-from harness import Handheld, running_server, use_example_site, within
+import time
+from harness import Handheld, running_server, slow_disk, use_example_site, was_held_up, within
 
 handlers = ["ann", "ben", "cat"]
-
-
-def skip(reason):
-    pathlib.Path(os.environ["SKIP_FILE"]).write_text(reason)
-    sys.exit()
-
-
-def was_held_up(call):
-    return call in pathlib.Path("trace.txt").read_text()
-
-
-@contextlib.contextmanager
-def slow_disk(server, calls, seconds):
-    if not shutil.which("strace"):
-        skip("it needs strace")
-    folder = pathlib.Path("data").resolve()
-    tracer = subprocess.Popen(
-        ["strace", "-f", "-o", "trace.txt", "-p", str(server.pid),
-         *(f"--trace-path={path}" for path in [folder, *folder.iterdir()]),
-         f"--inject={calls}:delay_enter={seconds}s"], stderr=subprocess.PIPE)
-    try:
-        if b"attached" not in tracer.stderr.readline():
-            skip("strace can't attach to the server")
-        yield
-    finally:
-        tracer.terminate()
-        tracer.wait()
-    assert was_held_up("pwrite64")
 
 
 def wait_until_saved(handheld):
