@@ -1,7 +1,7 @@
 #!/usr/bin/env python3
 # Handlers lose their links without closing them, and sign in again. Every handler is connected, and
 # the server has just 2 MB for each. A scene can't limit its memory.
-import contextlib, json, pathlib, resource, socket, time
+import contextlib, json, pathlib, resource, shutil, socket, time
 from harness import PORT, Handheld, lose_link, running_server, token, use_example_site, within
 from largest_site import names
 
@@ -64,6 +64,7 @@ def start_signing_in(handler):
 
 
 for handlers in rosters:
+    shutil.rmtree("data")
     with running_server(handlers, STET_MEMORY=memory_for(handlers)), contextlib.ExitStack() as lost:
         for _ in range(5):
             for handler in handlers:
