@@ -35,7 +35,7 @@ None is open. The owner has settled these:
 18. A refused rename changes nothing.
 19. A clearance never goes on after its handler reports passing a gate with a dog that it doesn't cover.
 20. No series of renames makes a dog lose a foe.
-21. With the memory that README.md asks for, neither a slow disk, a dead old connection nor a long refusal keeps a handler from reporting a dog or hearing a cancellation, apart from the limit on owed replies (below).
+21. With the memory that README.md asks for, neither a slow disk, a dead old connection nor a long refusal keeps a handler from reporting a dog or hearing a cancellation, apart from the limit on owed replies and the wait for a large board (below).
 
 ## Other rules
 - A clearance holds all that's left of its route, and frees each space when the handler reports the next. It doesn't expire, and outlasts a lost connection or a restart.

@@ -190,7 +190,7 @@ The next four rules assume that the line was read correctly, so that `SOLO` isn'
 - A command from a replaced connection changes nothing, and nor does one that's refused.
 - A connection gets the replies that it's owed before `ERR replaced`, `ERR try_later` or `ERR too_long`. The proof shows only that none is left waiting at the end, unless a write has failed. That the right replies are sent, and sent first, is only tested.
 
-**The disk.** The code that serves handhelds never calls the store or opens a file. That it runs on another thread than the saving is only tested.
+**The disk.** The code that serves handhelds never calls the store, and uses no file but the log and standard output. That it runs on another thread than the saving is only tested.
 
 The proofs take the site as it was read, and the positions that staff have reported. They assume that Stet's libraries keep their own claims, and that memory doesn't run out.
 

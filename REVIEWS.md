@@ -1,5 +1,7 @@
 # Reviews
 
+All four bugs below have since been fixed, and so has the route that went on after its handler picked up a dog. The owner has let the other behaviors stand.
+
 ## 2027-01-08, at be33c2e
 
 Two bugs, both in uncommon cases. Each was seen with the program from `stet build`.

@@ -64,7 +64,7 @@ pub type EndReason =
   | off_route  // The handler is somewhere that isn't on what was left of the route.
   | separated  // A dog isn't where the handler is.
   | foes       // Two of its dogs must now stay apart.
-  | joined     // The handler has brought a dog through a gate that isn't one of its dogs.
+  | joined     // The handler has passed a gate with a dog that it doesn't cover.
   | blocked(Obstacle)
   | called_off(by: Name)
 

@@ -74,8 +74,7 @@ pub fn handle_connection(edit connection: listener.Connection, tokens: config.To
   var session = Session { sender: live.sign_in(handler) }
   connection.send("OK {handler}\n")
 
-  // A write to a lost link can be stuck for a minute, so a handler's dead connections could pile
-  // up.
+  // A write to a lost link can be stuck for a minute, so dead connections could pile up.
   cancel_when_replaced(copy session.sender, grace_when_replaced, times: 2, () => {
     session.run(edit connection)
   })
