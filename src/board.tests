@@ -1,7 +1,11 @@
-import ./example { at, board_with, route }
+import ./example { at, board_with, route, trio_in }
 
 test "a dog isn't cleared into a space where its foe is, or is cleared to go" {
-  var board = board_with([("rex", "k1"), ("bo", "lobby")], [("ann", "k1"), ("ben", "lobby")])
+  var board = board_with(
+    [("rex", "k1"), ("bo", "lobby")],
+    [("ann", "k1"), ("ben", "lobby")],
+    foes: [("rex", "bo")],
+  )
   expect board.admit(route("ben", ["bo"], "lobby meadow")) == []
   expect board.admit(route("ann", ["rex"], "k1 hall lobby meadow"))
     == [:foe_inside(at("lobby"), "bo"), :foe_coming(at("meadow"), "bo")]
@@ -12,7 +16,11 @@ test "a dog isn't cleared into a space where its foe is, or is cleared to go" {
 }
 
 test "two foes that have got together can be led apart, by different gates" {
-  var board = board_with([("rex", "hall"), ("bo", "hall")], [("ann", "hall"), ("ben", "hall")])
+  var board = board_with(
+    [("rex", "hall"), ("bo", "hall")],
+    [("ann", "hall"), ("ben", "hall")],
+    foes: [("rex", "bo")],
+  )
   expect board.admit(route("ann", ["rex"], "hall lobby")) == []
   expect board.admit(route("ben", ["bo"], "hall lobby")) == [:foe_coming(at("lobby"), "rex")]
   expect board.admit(route("ben", ["bo"], "hall k2")) == []
@@ -67,7 +75,8 @@ test "a move needs a free handler who is with a free dog" {
 }
 
 test "a route can't skip a space, or cut through a kennel" {
-  var board = board_with([("rex", "k1"), ("bo", "hall")], [("ann", "k1"), ("ben", "lobby")])
+  dogs = [("rex", "k1"), ("bo", "hall")]
+  var board = board_with(dogs, [("ann", "k1"), ("ben", "lobby")], foes: [("rex", "bo")])
   expect board.admit(route("ann", ["rex"], "k1 lobby meadow")) fails :no_route
   expect board.admit(route("ben", [], "lobby hall k2 hall alley")) fails :no_route
   expect board.clearances == []
@@ -80,6 +89,7 @@ fn walking_rex() -> Board {
   var board = board_with(
     [("rex", "k1"), ("bo", "k2"), ("pip", "k3"), ("dot", "suite")],
     [("ann", "k1"), ("ben", "k2"), ("cat", "k3")],
+    foes: [("rex", "bo")],
   )
   expect board.admit(route("ann", ["rex"], "k1 hall lobby meadow")) == []
   board
@@ -185,6 +195,7 @@ fn walking_two() -> Board {
   var board = board_with(
     [("rex", "suite"), ("pip", "suite"), ("bo", "k2"), ("dot", "k3")],
     [("ann", "suite"), ("ben", "k2"), ("cat", "k3")],
+    foes: [("rex", "bo")],
   )
   expect board.admit(route("ann", ["pip", "rex"], "suite hall lobby meadow")) == []
   board
@@ -215,6 +226,7 @@ test "a group is up to four free dogs that are with their handler, and get along
   var board = board_with(
     [("a", "k1"), ("b", "k1"), ("c", "k1"), ("rex", "k1"), ("bo", "k1"), ("pip", "k2")],
     [("ann", "k1"), ("ben", "k1")],
+    foes: [("rex", "bo")],
   )
   expect board.start_of_move("ann", ["a", "b", "c", "rex"]) == at("k1")
   expect board.start_of_move("ann", ["a", "b", "c", "rex", "bo"]) fails :too_many
@@ -238,29 +250,23 @@ test "a group's clearance ends when two members become foes, even if that also b
 
 const trio: List<Name> = ["a", "b", "c"]
 
-// Ann is with three dogs, which is one more than she may watch in the meadow.
-fn three_in(space: Str, other_dogs: [(Str, Str)], other_handlers: [(Str, Str)]) -> Board {
-  dogs = other_dogs + [("a", space), ("b", space), ("c", space)]
-  board_with(dogs, other_handlers + [("ann", space)], example.wide_plan())
-}
-
 test "extra dogs go into a yard only if those who stay can watch them and the dogs that stay" {
   wanted = route("ann", trio, "lobby meadow")
   needs_one: List<Obstacle> = [:understaffed(at("meadow"), 1)]
-  var board = three_in("lobby", [("pip", "meadow")], [("ben", "meadow")])
+  var board = trio_in("lobby", [("pip", "meadow")], [("ben", "meadow")])
   expect board.obstacles(wanted) == []
   _ = board.record(:dog_at("rex", at("meadow")))
   _ = board.record(:solo("rex", false))
   expect board.obstacles(wanted) == needs_one
 
-  board = three_in("lobby", [], [("ben", "meadow")])
+  board = trio_in("lobby", [], [("ben", "meadow")])
   expect board.admit(route("ben", [], "meadow porch")) == []
   expect board.obstacles(wanted) == needs_one
 }
 
 test "a group's extra dogs keep others from passing through a yard, but not from going to it" {
   (start, path) = each(("lobby", "lobby meadow"), ("meadow", "meadow lobby"))
-  var board = three_in(start, [], [("ben", "meadow"), ("cat", "porch")])
+  var board = trio_in(start, [], [("ben", "meadow"), ("cat", "porch")])
   expect board.admit(route("ann", trio, path)) == []
   expect board.admit(route("ben", [], "meadow porch")) == [:understaffed(at("meadow"), 1)]
   expect board.obstacles(route("cat", [], "porch meadow lobby")) == []
@@ -277,7 +283,7 @@ test "a group's extra dogs keep others from passing through a yard, but not from
 }
 
 test "if a yard has staff for a group's arrival or a handler's leaving, the older one goes on" {
-  var board = three_in("lobby", [], [("ben", "meadow"), ("cat", "meadow")])
+  var board = trio_in("lobby", [], [("ben", "meadow"), ("cat", "meadow")])
   (arriving, leaving) = (route("ann", trio, "lobby meadow"), route("ben", [], "meadow porch"))
   (older, newer) = each((arriving, leaving), (leaving, arriving))
   expect board.admit(older) == [] and board.admit(newer) == []

@@ -1,21 +1,11 @@
-import ./example { board_with }
+import ./example { board_with, send, send_all, trio_in }
 import ./facts { Dog, Facts }
 import ./model { Handheld, Walk }
 import ./site { GatePlan, Plan, RoomPlan }
 
-// Returns the updates that a command causes, or its refusal.
-fn send(edit board: Board, sender: Name, line: Str) -> Text {
-  match run(board, sender, line) {
-    :done(after, changes) => {
-      board = after
-      changes
-    }
-    :refused(reason, details) => "{details}ERR {reason.name}"
-  }
-}
-
+// Rex and Bo must stay apart. Ann is with Rex and Ben is with Bo.
 fn rex_and_bo() -> Board {
-  board_with([("rex", "k1"), ("bo", "k2")], [("ann", "k1"), ("ben", "k2")])
+  board_with([("rex", "k1"), ("bo", "k2")], [("ann", "k1"), ("ben", "k2")], foes: [("rex", "bo")])
 }
 
 test "a dog's stay, from arriving to going home" {
@@ -38,17 +28,17 @@ test "a blocked move is cleared once what it named has moved" {
   var board = rex_and_bo()
   expect send(edit board, "ann", "MOVE rex paddock")
     == "ROUTE ann rex k1 k1-door hall fire-door lobby red-gate paddock\n"
-  expect send(edit board, "ben", "MOVE bo meadow") == "FIRST hall foe_coming rex\nERR blocked"
+  expect send(edit board, "ben", "MOVE bo meadow") == "FIRST hall foe_coming rex\nERR blocked\n"
   expect send(edit board, "ann", "PASSED k1-door hall rex")
     == "DOG rex hall social\nSTAFF ann hall\nROUTE ann rex hall fire-door lobby red-gate paddock\n"
-  expect send(edit board, "ben", "MOVE bo meadow") == "FIRST hall foe_inside rex\nERR blocked"
+  expect send(edit board, "ben", "MOVE bo meadow") == "FIRST hall foe_inside rex\nERR blocked\n"
 
   _ = send(edit board, "ann", "PASSED fire-door lobby rex")
   expect send(edit board, "ben", "MOVE bo meadow")
     == "ROUTE ben bo k2 k2-door hall back-door alley screen-door porch side-gate meadow\n"
   expect send(edit board, "ann", "PASSED red-gate paddock rex")
     == "ARRIVED ann\nDOG rex paddock social\nSTAFF ann paddock\n"
-  expect send(edit board, "ann", "MOVE - lobby") == "FIRST paddock understaffed 1\nERR blocked"
+  expect send(edit board, "ann", "MOVE - lobby") == "FIRST paddock understaffed 1\nERR blocked\n"
 }
 
 test "a gate that's passed just after a cancellation still moves the dog, and stops its foe" {
@@ -84,7 +74,8 @@ test "a new dog is accepted, and stops its foe, however many are on the board" {
 }
 
 test "a gate's report is accepted for any number of dogs, even repeated or unknown ones" {
-  var board = board_with([("rex", "suite"), ("bo", "suite")], [("ann", "suite")])
+  var board =
+    board_with([("rex", "suite"), ("bo", "suite")], [("ann", "suite")], foes: [("rex", "bo")])
   expect send(edit board, "ann", "PASSED back-door alley rex,bo,rex,a,b,c").lines() == [
     "DOG rex alley social",
     "DOG bo alley social",
@@ -131,7 +122,7 @@ test "a refused command is told why" {
     ("MOVE rex outside", "no_route"),
     ("CANCEL ann", "not_cleared"),
   ] {
-    expect send(edit board, "ann", line) == "ERR {reason}"
+    expect send(edit board, "ann", line) == "ERR {reason}\n"
   }
 }
 
@@ -142,9 +133,7 @@ test "any line gets an answer" (line: Text) { _ = run(rex_and_bo(), "ann", line)
 // Rex and Bo get along, and are in the suite with Ann. Ben is in k1.
 fn pair_in_suite(other_dogs: [(Str, Str)]) -> Board {
   dogs = other_dogs + [("rex", "suite"), ("bo", "suite")]
-  var board = board_with(dogs, [("ann", "suite"), ("ben", "k1")])
-  _ = send(edit board, "ann", "ALLOW rex bo")
-  board
+  board_with(dogs, [("ann", "suite"), ("ben", "k1")])
 }
 
 test "a group is never sent through a space that's too small for it, or told to clear one" {
@@ -152,18 +141,18 @@ test "a group is never sent through a space that's too small for it, or told to 
   for warning in ["APART bo max", "SOLO max"] {
     _ = send(edit board, "ann", warning)
     expect send(edit board, "ann", "MOVE rex,bo meadow")
-      == "FIRST lobby foe_inside max\nFIRST lobby full 1 max\nERR blocked"
+      == "FIRST lobby foe_inside max\nFIRST lobby full 1 max\nERR blocked\n"
   }
 
-  expect send(edit board, "ann", "MOVE rex,bo porch") == "ERR too_narrow"
-  expect send(edit board, "ann", "MOVE rex,bo outside") == "ERR no_route"
+  expect send(edit board, "ann", "MOVE rex,bo porch") == "ERR too_narrow\n"
+  expect send(edit board, "ann", "MOVE rex,bo outside") == "ERR no_route\n"
   expect send(edit board, "ann", "MOVE bo meadow")
     == "ROUTE ann bo suite suite-door hall back-door alley screen-door porch side-gate meadow\n"
 }
 
 test "two kennels' dogs are gathered in a passage and walked together" {
   var board = rex_and_bo()
-  for line in [
+  send_all(edit board, "ann", [
     "ALLOW rex bo",
     "MOVE rex hall",
     "PASSED k1-door hall rex",
@@ -171,9 +160,7 @@ test "two kennels' dogs are gathered in a passage and walked together" {
     "PASSED k2-door k2 -",
     "MOVE bo hall",
     "PASSED k2-door hall bo",
-  ] {
-    expect not send(edit board, "ann", line).contains("ERR")
-  }
+  ])
 
   expect send(edit board, "ann", "MOVE rex,bo meadow")
     == "ROUTE ann rex,bo hall fire-door lobby green-gate meadow\n"
@@ -197,11 +184,11 @@ test "a refused group is told why" {
     ("rex,max", "not_with_dog"),
     ("rex,bo,a,b,c", "too_many"),
   ] {
-    expect send(edit board, "ann", "MOVE {dogs} hall") == "ERR {reason}"
+    expect send(edit board, "ann", "MOVE {dogs} hall") == "ERR {reason}\n"
   }
 
   _ = send(edit board, "ann", "APART rex bo")
-  expect send(edit board, "ann", "MOVE rex,bo hall") == "ERR foes"
+  expect send(edit board, "ann", "MOVE rex,bo hall") == "ERR foes\n"
 }
 
 test "a group's clearance holds its route, and follows what's reported" {
@@ -209,7 +196,7 @@ test "a group's clearance holds its route, and follows what's reported" {
   _ = send(edit board, "ann", "DOG zed paddock")
   expect send(edit board, "ann", "MOVE rex,bo meadow")
     == "ROUTE ann rex,bo suite suite-door hall fire-door lobby green-gate meadow\n"
-  expect send(edit board, "ben", "MOVE max hall") == "FIRST hall full 1 rex bo\nERR blocked"
+  expect send(edit board, "ben", "MOVE max hall") == "FIRST hall full 1 rex bo\nERR blocked\n"
 
   (line, changes) = each(
     ("SOLO bo", "CANCELED ann foes\nDOG bo suite solo\n"),
@@ -231,36 +218,26 @@ test "a group's clearance holds its route, and follows what's reported" {
   expect send(edit board, "ann", line) == changes
 }
 
-// On the wide site, Ann is with Rex, Bo and Max, who get along.
-fn three_in(space: Str, ben_at: Str) -> Board {
-  var board = board_with(
-    [("rex", space), ("bo", space), ("max", space)],
-    [("ann", space), ("ben", ben_at)],
-    example.wide_plan(),
-  )
-  _ = send(edit board, "ann", "ALLOW rex bo")
-  board
-}
-
 test "a group with an extra dog needs a handler to wait for it in the yard" {
-  var board = three_in("hall", "outside")
-  refusal = "FIRST meadow understaffed 1\nERR blocked"
-  expect send(edit board, "ann", "MOVE rex,bo,max meadow") == refusal
+  var board = trio_in("hall", [], [("ben", "outside")])
+  refusal = "FIRST meadow understaffed 1\nERR blocked\n"
+  expect send(edit board, "ann", "MOVE a,b,c meadow") == refusal
   _ = send(edit board, "ann", "STAFF ben meadow")
-  expect send(edit board, "ann", "MOVE rex,bo,max meadow")
-    == "ROUTE ann rex,bo,max hall fire-door lobby green-gate meadow\n"
+  expect send(edit board, "ann", "MOVE a,b,c meadow")
+    == "ROUTE ann a,b,c hall fire-door lobby green-gate meadow\n"
   expect send(edit board, "ben", "MOVE - porch") == refusal
   expect send(edit board, "ann", "STAFF ben outside")
     == "CANCELED ann blocked meadow understaffed 1\nSTAFF ben outside\n"
 }
 
 test "a group with an extra dog may leave a yard, and others have to wait until it has" {
-  route = "ROUTE ann rex,bo,max meadow green-gate lobby fire-door hall\n"
-  var alone = three_in("meadow", "outside"), board = three_in("meadow", "meadow")
-  expect send(edit alone, "ann", "MOVE rex,bo,max hall") == route
-  expect send(edit board, "ann", "MOVE rex,bo,max hall") == route
-  expect send(edit board, "ben", "MOVE - porch") == "FIRST meadow understaffed 1\nERR blocked"
-  _ = send(edit board, "ann", "PASSED green-gate lobby rex,bo,max")
+  route = "ROUTE ann a,b,c meadow green-gate lobby fire-door hall\n"
+  var alone = trio_in("meadow", [], [("ben", "outside")])
+  var board = trio_in("meadow", [], [("ben", "meadow")])
+  expect send(edit alone, "ann", "MOVE a,b,c hall") == route
+  expect send(edit board, "ann", "MOVE a,b,c hall") == route
+  expect send(edit board, "ben", "MOVE - porch") == "FIRST meadow understaffed 1\nERR blocked\n"
+  _ = send(edit board, "ann", "PASSED green-gate lobby a,b,c")
   expect send(edit board, "ben", "MOVE - porch") == "ROUTE ben - meadow side-gate porch\n"
 }
 
@@ -271,9 +248,7 @@ test "a group with an extra dog may leave a yard, and others have to wait until 
 fn mistyped(lines: [Str]) -> Board {
   dogs = [("rxe", "suite"), ("bo", "suite"), ("max", "k1")]
   var board = board_with(dogs, [("ann", "suite"), ("ben", "k1")])
-  _ = send(edit board, "ann", "ALLOW rex bo")
-  for line in lines { expect not send(edit board, "ann", line).contains("ERR") }
-
+  send_all(edit board, "ann", lines)
   board
 }
 
@@ -283,7 +258,7 @@ test "a renamed dog keeps its place and its temper, and its old name is free" {
   var board = mistyped([])
   for (line, changes) in [
     ("RENAME rxe rex", rxe_is_rex),
-    ("MOVE rxe hall", "ERR no_such_dog"),
+    ("MOVE rxe hall", "ERR no_such_dog\n"),
     ("DOG rxe k2", "DOG rxe k2 solo\n"),
     ("RENAME rxe zed", "HOME rxe\nDOG zed k2 solo\n"),
   ] {
@@ -296,7 +271,7 @@ test "a renamed dog keeps its foes, and so does its old name" {
   expect send(edit board, "ann", "RENAME rxe rex") == "{rxe_is_rex}APART max rex\n"
   expect updates.whole_board(board).ends_with("\nAPART max rxe\nAPART max rex\nREADY\n")
   _ = send(edit board, "ann", "DOG max hall")
-  expect send(edit board, "ann", "MOVE rex hall") == "FIRST hall foe_inside max\nERR blocked"
+  expect send(edit board, "ann", "MOVE rex hall") == "FIRST hall foe_inside max\nERR blocked\n"
 }
 
 test "a renamed dog keeps a foe that has gone home" {
@@ -309,7 +284,7 @@ test "a dog can't take the name of its foe" {
   (dog, foe) = each(("rxe", "max"), ("max", "rxe"))
   var board = mistyped(["APART rxe max"])
   _ = send(edit board, "ann", "HOME {foe}")
-  expect send(edit board, "ann", "RENAME {dog} {foe}") == "ERR foes"
+  expect send(edit board, "ann", "RENAME {dog} {foe}") == "ERR foes\n"
   expect board.facts.apart.keys() == [("max", "rxe")]
 }
 
@@ -328,7 +303,7 @@ test "a refused rename is told the first reason that applies" {
     ("rxe bo", "name_taken"),
     ("rxe rxe", "name_taken"),
   ] {
-    expect send(edit board, "ann", "RENAME {words}") == "ERR {reason}"
+    expect send(edit board, "ann", "RENAME {words}") == "ERR {reason}\n"
   }
 }
 
@@ -340,9 +315,9 @@ test "at the limit on pairs, a rename is refused only if it adds one" {
 
   var board = Board(start.site.value, facts)
   for (line, changes) in [
-    ("RENAME rxe rex", "ERR too_many"),
-    ("RENAME rxe bo", "ERR name_taken"),
-    ("RENAME max d1", "ERR foes"),
+    ("RENAME rxe rex", "ERR too_many\n"),
+    ("RENAME rxe bo", "ERR name_taken\n"),
+    ("RENAME max d1", "ERR foes\n"),
     ("RENAME bo bob", "HOME bo\nDOG bob suite social\n"),
     ("ALLOW d1 d2", "ALLOW d1 d2\n"),
     ("RENAME rxe rex", "HOME rxe\nDOG rex suite social\nAPART max rex\n"),
@@ -418,6 +393,7 @@ fn pip_left_behind() -> Board {
   var board = board_with(
     [("rex", "suite"), ("pip", "suite"), ("bo", "paddock")],
     [("ann", "suite"), ("ben", "k1")],
+    foes: [("rex", "bo")],
   )
   _ = send(edit board, "ann", "SOLO bo")
   expect send(edit board, "ann", "MOVE rex lobby")
@@ -508,7 +484,7 @@ fn expected_refusal(board: Board, path: [Text]) -> List<Text> {
 fn check_refusal(take board: Board) -> Int {
   path = board.site.spaces[1..].map(space => "{space.name}")
   answer = send(edit board, "ann", "MOVE solo-dog {path[path.size - 1]}")
-  first = answer.strip_suffix("ERR blocked") else panic("the move is blocked")
+  first = answer.strip_suffix("ERR blocked\n") else panic("the move is blocked")
   expect first.lines().map(model.with_dogs_sorted) == expected_refusal(board, path)
   first.size
 }

@@ -1,8 +1,7 @@
 // Plays random days at the kennel, and checks every answer against the model.
 import random
 import ./board { Board }
-import ./commands
-import ./example
+import ./example { is_refusal }
 import ./facts { Facts }
 import ./ledger { Ledger }
 import ./model { Handheld, Room, Walk, list_of }
@@ -31,20 +30,14 @@ fn Day.pick_dog(edit self) -> Text {
   @pick(if walked.size >= 2 { walked + walked + dogs } else { dogs })
 }
 
-// Returns the updates, or the refusal.
+// Sends a command, and checks its answer against the ledger.
 fn Day.send(edit self, sender: Name, line: Str) -> Text {
-  answer: Text = match commands.run(@board, sender, line) {
-    :done(board, lines) => {
-      @board = board
-      @shown.receive(lines)
-      lines
-    }
-    :refused(reason, details) => "{details}ERR {reason.name}\n"
-  }
+  answer = example.send(edit @board, sender, line)
+  if not is_refusal(answer) { @shown.receive(answer) }
 
   if not line.starts_with("MOVE") and not line.starts_with("CANCEL") {
     is_acceptable = @told.write_down(sender, line)
-    expect is_acceptable == not answer.contains("ERR")
+    expect is_acceptable == not is_refusal(answer)
   }
 
   // The model judges routes by what's shown, so that has to be what staff really said.
@@ -105,7 +98,7 @@ fn Day.do_as_told(edit self, refusal: Str) {
 fn Day.report(edit self, sender: Name, line: Str) {
   var earlier = @shown.walks.values()
   answer = @send(sender, line)
-  if line.words().list() is ["RENAME", old_name, new_name] and not answer.contains("ERR") {
+  if line.words().list() is ["RENAME", old_name, new_name] and not is_refusal(answer) {
     for edit walk in earlier {
       if walk.dogs.find(old_name) is some(at) { walk.dogs[at] = new_name }
     }

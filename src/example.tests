@@ -1,7 +1,9 @@
-// The site that most tests use, which is the one in README.md, and ways to set up a board on it.
+// The site that most tests use, which is the one in README.md, and ways to set up a board on it and
+// send it commands, with no server.
 import json
 import ./board { Board }
 import ./clearance { Clearance }
+import ./commands
 import ./facts { Dog, Facts }
 import ./site { Name, Plan, Site, SpaceId }
 
@@ -29,19 +31,51 @@ pub fn at(name: Str) -> SpaceId { site().find(name) else panic("no such space") 
 
 fn name_of(text: Str) -> Name { Name.of(text) else panic("not a name") }
 
-// The dogs may mix, except that Rex and Bo must stay apart.
-pub fn board_with(dogs: [(Str, Str)], handlers: [(Str, Str)], layout: Plan = plan()) -> Board {
-  var facts = Facts { apart: Set.of([("bo", "rex")]) }
+// Each dog and handler is given with its space. All of the dogs are social.
+pub fn board_with(
+  dogs: [(Str, Str)],
+  handlers: [(Str, Str)],
+  layout: Plan = plan(),
+  foes: [(Str, Str)] = [],
+) -> Board {
+  var facts = Facts {}
   for (dog, space) in dogs {
     facts.dogs[name_of(dog)] = Dog { space: at(space), is_solo: false }
   }
 
   for (handler, space) in handlers { facts.handlers[name_of(handler)] = at(space) }
+  for (one, other) in foes {
+    names = [name_of(one), name_of(other)].sorted()
+    facts.apart.add((names[0], names[1]))
+  }
 
   Board(site(layout), facts)
+}
+
+// On the wide site, Ann is with a, b and c, which is one dog more than she may watch in the meadow.
+pub fn trio_in(space: Str, other_dogs: [(Str, Str)], other_handlers: [(Str, Str)]) -> Board {
+  dogs = other_dogs + [("a", space), ("b", space), ("c", space)]
+  board_with(dogs, other_handlers + [("ann", space)], wide_plan())
 }
 
 // `path` is the names of the spaces, from first to last.
 pub fn route(handler: Name, dogs: [Name], path: Str) -> Clearance {
   Clearance(handler, dogs, path.words().map(at))
+}
+
+// Returns the updates that a command causes, or its refusal.
+pub fn send(edit board: Board, sender: Name, line: Str) -> Text {
+  match commands.run(board, sender, line) {
+    :done(after, changes) => {
+      board = after
+      changes
+    }
+    :refused(reason, details) => "{details}ERR {reason.name}\n"
+  }
+}
+
+pub fn is_refusal(answer: Str) -> Bool { answer.contains("ERR") }
+
+pub fn send_all(edit board: Board, sender: Name, lines: [Str]) {
+  for line in lines { expect not is_refusal(send(edit board, sender, line)) }
 }

@@ -6,70 +6,16 @@ import server/scenarios {
   checkpoint, close, power_loss, run_command, send_sigterm, set_disk_fault, start, wait,
   write_bytes, write_bytes_until, write_file,
 }
-import ./board { Board }
-import ./commands
 import ./example
-import ./model { Handheld }
+import ./scene {
+  DiskState, board_with_rex_and_bo, busy_commands, hello, is_reply, last_words, receive, reply_to,
+  send, send_all, send_at_once, set_disk, shown_after, sign_in, sign_in_on, token_of,
+  tokens_setting, with_rex_and_bo, with_server,
+}
 import ./site { Name }
 import ./updates
 
 with scenarios
-
-const tokens = "TOKENS=ann:ann-0123456789abcdef,ben:ben-0123456789abcdef,cat:cat-0123456789abcdef"
-
-fn with_server(scenario: fn()) {
-  scenarios.run(
-    main,
-    settings: ["--listen", "127.0.0.1:8090", "--site", "site.json", tokens],
-    files: [("site.json", example.site_file)],
-    scenario,
-  )
-}
-
-// Sends lines on the named connection, which stays open, and returns all that arrives until each
-// has had its reply.
-fn send(connection: Str, text: Str) -> Text {
-  reply = write_bytes_until(connection, text, 3s, so_far => {
-    lines = so_far.bytes().utf8_lossy()
-    lines.lines().count(line => line.starts_with("OK") or line.starts_with("ERR"))
-      >= text.count("\n")
-  })
-
-  reply.bytes().utf8_lossy()
-}
-
-// Opens the connection, and returns the board that it's sent.
-fn sign_in_on(connection: Str, handler: Str) -> Text {
-  send(connection, "HELLO {handler}-0123456789abcdef\n")
-}
-
-// The connection is named after the handler.
-fn sign_in(handler: Str) -> Text { sign_in_on(handler, handler) }
-
-fn receive(connection: Str) -> Text { write_bytes(connection, "", 1s).bytes().utf8_lossy() }
-
-fn send_all(handler: Str, lines: [Str]) {
-  for line in lines { expect send(handler, "{line}\n").ends_with("OK\n") }
-}
-
-// Rex and Bo must stay apart. Ann is with Rex and Ben is with Bo, and both have signed in.
-fn with_rex_and_bo(scenario: fn()) {
-  with_server(() => {
-    _ = sign_in("ann")
-    send_all("ann", ["DOG rex k1", "DOG bo k2", "APART rex bo", "SOCIAL rex", "SOCIAL bo"])
-    send_all("ann", ["STAFF ann k1", "STAFF ben k2"])
-    _ = sign_in("ben")
-    scenario()
-  })
-}
-
-// The board that `with_rex_and_bo` sets up.
-fn board_with_rex_and_bo() -> Board {
-  example.board_with(
-    [("rex", "k1"), ("bo", "k2")],
-    [("ann", "k1"), ("ben", "k2"), ("cat", "outside")],
-  )
-}
 
 test "a handheld that signs in is sent the map" {
   with_server(() => {
@@ -84,7 +30,7 @@ test "a handheld that signs in is sent the map" {
 test "a client without a token is told nothing, and its later lines aren't run" {
   with_server(() => {
     for first_line in ["HELLO guess", "HELLO", "HELLO ann", "PING", ""] {
-      reply = write_bytes("for {first_line}", "{first_line}\nHELLO ann-0123456789abcdef\n", 1s)
+      reply = write_bytes("for {first_line}", "{first_line}\n{hello("ann")}", 1s)
       expect reply.bytes() == "ERR sign_in\n" and reply.is_closed()
     }
   })
@@ -104,7 +50,7 @@ test "the server won't start with a bad site file or a bad handler's name" {
     bad_site = run_command("--listen 127.0.0.1:8091 --site typo.json")
     expect bad_site.exit_code == 2 and bad_site.stderr.contains("isn't in the file")
 
-    bad_name = run_command("TOKENS=Ann:0123456789abcdef --listen 127.0.0.1:8091 --site site.json")
+    bad_name = run_command("TOKENS=Ann:{token_of("ann")} --listen 127.0.0.1:8091 --site site.json")
     expect bad_name.exit_code == 2 and bad_name.stderr.contains("isn't a valid name")
   })
 }
@@ -122,8 +68,8 @@ test "a token isn't logged, wherever it's put in a bad TOKENS" {
 
 test "the server won't start with more than 200 handlers" {
   with_server(() => {
-    many = List.filled_by(201, i => "h{i}:{i}-0123456789abcdef").join(",")
-    result = run_command("TOKENS={many} --listen 127.0.0.1:8091 --site site.json")
+    many = tokens_setting(List.filled_by(201, i => "h{i}"))
+    result = run_command("{many} --listen 127.0.0.1:8091 --site site.json")
     expect result.exit_code == 2 and result.stderr.contains("200 handlers at most")
   })
 }
@@ -201,8 +147,7 @@ test "a route stays held when its handheld drops out, until someone cancels it" 
 
 test "when two foes' handlers ask for the hall at once, only one gets it" {
   with_rex_and_bo(() => {
-    requests = [("ann", "MOVE rex lobby\n"), ("ben", "MOVE bo alley\n")]
-    replies = simulate(only: [], () => tasks.map(requests, ((name, line)) => send(name, line)))
+    replies = send_at_once([("ann", "MOVE rex lobby\n"), ("ben", "MOVE bo alley\n")])
     expect replies.count(reply => reply.contains("OK\n")) == 1
     expect replies.count(reply => reply.contains("ERR blocked\n")) == 1
   })
@@ -212,8 +157,7 @@ test "when two handlers ask to leave a yard at once, one has to stay" {
   with_rex_and_bo(() => {
     send_all("ann", ["DOG rex meadow", "STAFF ann meadow", "STAFF ben meadow"])
     _ = receive("ben")
-    replies =
-      simulate(only: [], () => tasks.map(["ann", "ben"], name => send(name, "MOVE - lobby\n")))
+    replies = send_at_once([("ann", "MOVE - lobby\n"), ("ben", "MOVE - lobby\n")])
     expect replies.count(reply => reply.contains("OK\n")) == 1
     expect replies.count(reply => reply.contains("FIRST meadow understaffed 1\n")) == 1
   })
@@ -221,39 +165,11 @@ test "when two handlers ask to leave a yard at once, one has to stay" {
 
 test "a report that races a request leaves no route standing through the foe" {
   with_rex_and_bo(() => {
-    requests = [("ann", "MOVE rex lobby\n"), ("ben", "DOG bo hall\n")]
-    replies = simulate(only: [], () => tasks.map(requests, ((name, line)) => send(name, line)))
+    replies = send_at_once([("ann", "MOVE rex lobby\n"), ("ben", "DOG bo hall\n")])
     told_ann = replies[0] + receive("ann")
     expect told_ann.contains("CANCELED ann") or told_ann.contains("ERR blocked")
     expect replies[1].contains("OK\n") and not sign_in("cat").contains("ROUTE")
   })
-}
-
-// Commands that handlers send without looking at the board, so many are refused or get in each
-// other's way.
-fn busy_commands(edit rng: random.Rng, handler: Str, dog: Str) -> List<Text> {
-  spaces = ["k1", "k2", "hall", "lobby", "alley", "meadow"]
-  List.filled_by(6, _ => {
-    space = spaces[rng.below(spaces.size)]
-    match rng.below(6) {
-      0 => "DOG pip {space}\n"
-      1 => "PASSED fire-door hall {dog}\n"
-      2 => "CANCEL {handler}\n"
-      else => "MOVE {dog} {space}\n"
-    }
-  })
-}
-
-fn is_reply(line: Str) -> Bool { line.words().first() is some("OK" | "ERR" | "FIRST") }
-
-// What a handheld shows once it has been sent this.
-fn shown_after(received: Str) -> Handheld {
-  var handheld = Handheld {}
-  for line in received.lines() {
-    if not is_reply(line) { handheld.receive(line) }
-  }
-
-  handheld
 }
 
 test "when three handlers work at once, all see the same board, and it's always safe" (seed: u64) {
@@ -276,12 +192,12 @@ test "when three handlers work at once, all see the same board, and it's always 
       received
     }))
 
-    latest = shown_after(send("newcomer", "HELLO cat-0123456789abcdef\n"))
+    latest = shown_after(sign_in_on("newcomer", "cat"))
     for i, (handler, _, _) in shifts { expect shown_after(heard[i] + receive(handler)) == latest }
 
     power_loss()
     start([])
-    expect shown_after(send("restarted", "HELLO cat-0123456789abcdef\n")) == latest
+    expect shown_after(sign_in_on("restarted", "cat")) == latest
   })
 }
 
@@ -361,29 +277,6 @@ test "a report isn't held up while its sender's earlier ones wait for a slow dis
     told_ann = write_bytes("ann", "", 50ms)
     expect told_ann.bytes().contains("CANCELED ann blocked hall foe_inside bo\n")
   })
-}
-
-type DiskState = working | slow | stuck | full
-
-fn set_disk(disk: DiskState) {
-  match disk {
-    :working => {}
-    :slow => set_disk_fault(:slow(400ms), optional: true)
-    :stuck => set_disk_fault(:slow(20s), optional: true)
-    :full => set_disk_fault(:full, optional: true)
-  }
-}
-
-// Carries out a line on a board that no disk or network is behind, and returns its reply.
-fn reply_to(edit board: Board, sender: Name, line: Str, disk: DiskState) -> Text {
-  if line == "PING" { return "OK\n" }
-  match commands.run(board, sender, line) {
-    :refused(reason, details) => "{details}ERR {reason.name}\n"
-    :done(after, _) => {
-      board = after
-      if disk is :working | :slow { "OK\n" } else { "OK unsaved\n" }
-    }
-  }
 }
 
 test "whatever the disk does, each line acts as it arrives, and is answered in order" (seed: u64) {
@@ -539,7 +432,7 @@ test "a start that can't listen saves nothing, even if its roster drops a route"
   with_rex_and_bo(() => {
     send_all("ann", ["MOVE rex lobby"])
     send_sigterm()
-    result = run_command("TOKENS=ben:ben-0123456789abcdef --listen 192.0.2.1:8091 --site site.json")
+    result = run_command("{tokens_setting(["ben"])} --listen 192.0.2.1:8091 --site site.json")
     expect result.exit_code == 1
 
     start([])
@@ -624,7 +517,7 @@ fn open_link(edit links: List<Link>, handler: Name) {
   }
 
   var link = Link { name: "link {links.size}", handler, expected: "OK {handler}\n" }
-  link.write("HELLO {handler}-0123456789abcdef\n")
+  link.write(hello(handler))
   links.push(link)
 }
 
@@ -668,13 +561,6 @@ test "whatever the disk does, the board follows only each handler's latest conne
   })
 }
 
-// All that a connection is sent from now until the server closes it.
-fn last_words(connection: Str, text: Str = "") -> Text {
-  reply = write_bytes_until(connection, text, 3s, _ => false)
-  expect reply.is_closed()
-  reply.bytes().utf8_lossy()
-}
-
 test "a connection that's only listening is replaced, and its handler keeps their route" {
   with_server(() => {
     _ = sign_in("ben")
@@ -697,7 +583,7 @@ test "a connection that's only listening is replaced, and its handler keeps thei
 
 test "neither a refused sign-in nor another handler's replaces a connection" {
   with_rex_and_bo(() => {
-    for token in ["guess", "ann", "ann-0123456789abcdef extra"] {
+    for token in ["guess", "ann", "{token_of("ann")} extra"] {
       expect last_words("with {token}", "HELLO {token}\n") == "ERR sign_in\n"
     }
 
@@ -714,7 +600,7 @@ test "on a stuck disk, a sign-in doesn't wait, and the old connection still gets
     set_disk_fault(:slow(20s))
     expect write_bytes("old", "DOG rex hall\n", 50ms).bytes() == "DOG rex hall solo\n"
 
-    board = write_bytes("new", "HELLO ann-0123456789abcdef\n", 50ms).bytes()
+    board = write_bytes("new", hello("ann"), 50ms).bytes()
     expect board.contains("\nDOG rex hall solo\n") and board.ends_with("READY\n")
     late: Text = each("DOG rex k1\n", "PING\n", "SIT\n", "x".repeat(600))
     expect last_words("old", late) == "OK unsaved\nERR replaced\n"
@@ -749,7 +635,7 @@ test "a connection that has stopped reading is replaced, and is closed if it doe
     _ = write_bytes("ann", "DOG rex k1\nMOVE rex k3\n".repeat(500), 0s)
     wait(5s)
 
-    expect write_bytes("new", "HELLO ann-0123456789abcdef\n", 50ms).bytes().ends_with("READY\n")
+    expect write_bytes("new", hello("ann"), 50ms).bytes().ends_with("READY\n")
     expect send("new", "DOG rex hall\n") == "DOG rex hall social\nOK\n"
     reads_in_time = each(true, false)
     if reads_in_time {
@@ -791,7 +677,7 @@ test "of twenty sign-ins at once, exactly one stays" {
   with_server(() => {
     names = List.filled_by(20, i => "ann {i}")
     replies = simulate(only: [], () => tasks.map(names, name => {
-      write_bytes_until(name, "HELLO ann-0123456789abcdef\n", 3s, _ => false)
+      write_bytes_until(name, hello("ann"), 3s, _ => false)
     }))
 
     expect replies.count(reply => not reply.is_closed()) == 1
@@ -832,7 +718,7 @@ test "a large board is given up 2 s after its connection is replaced, and only t
     start([])
 
     // Ann doesn't read her board, which is more than the connection holds.
-    _ = write_bytes("ann", "HELLO ann-0123456789abcdef\n", 0s)
+    _ = write_bytes("ann", hello("ann"), 0s)
     (newcomer, pause) = (each("ann", "ben"), each(1s, 3s))
     expect sign_in_on("new", newcomer).ends_with("READY\n")
     wait(pause)
@@ -856,7 +742,7 @@ const old_state_1: [u8] = embed "../test/before-groups/state.1"
 test "a board that was saved before there were groups still opens, with its route" {
   scenarios.run(
     main,
-    settings: ["--listen", "127.0.0.1:8090", "--site", "site.json", tokens],
+    settings: scene.settings,
     files: [
       ("site.json", example.site_file),
       ("data/state.0", old_state_0),
@@ -916,8 +802,7 @@ test "when a group asks for a yard as its only handler asks to leave, one has to
     send_all("ann", ["STAFF ben meadow"])
     _ = sign_in("ben")
 
-    requests = [("ann", "MOVE a,b,c meadow\n"), ("ben", "MOVE - porch\n")]
-    replies = simulate(only: [], () => tasks.map(requests, ((name, line)) => send(name, line)))
+    replies = send_at_once([("ann", "MOVE a,b,c meadow\n"), ("ben", "MOVE - porch\n")])
     expect replies.count(reply => reply.contains("OK\n")) == 1
     expect replies.count(reply => reply.contains("FIRST meadow understaffed 1\n")) == 1
   })
@@ -967,8 +852,7 @@ test "a renamed dog's pairs and route outlast a crash" {
 
 test "when two handlers give two dogs one name at once, only one dog gets it" {
   with_mistyped_dog(() => {
-    requests = [("ann", "RENAME rxe rex\n"), ("ben", "RENAME max rex\n")]
-    replies = simulate(only: [], () => tasks.map(requests, ((name, line)) => send(name, line)))
+    replies = send_at_once([("ann", "RENAME rxe rex\n"), ("ben", "RENAME max rex\n")])
     expect replies.count(reply => reply.contains("OK\n")) == 1
     expect replies.count(reply => reply.contains("ERR name_taken\n")) == 1
     expect shown_after(sign_in("cat")).dogs.values().sorted() == ["k1", "suite", "suite"]

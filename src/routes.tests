@@ -4,7 +4,8 @@ import ./site { GatePlan, Plan, RoomPlan }
 
 // The route for Ann to take Rex from k1 to the meadow, with these other dogs about.
 fn to_the_meadow(others: [(Str, Str)]) -> Clearance {
-  best(board_with(others + [("rex", "k1")], [("ann", "k1")]), "ann", ["rex"], at("meadow"))
+  board = board_with(others + [("rex", "k1")], [("ann", "k1")], foes: [("rex", "bo")])
+  best(board, "ann", ["rex"], at("meadow"))
 }
 
 test "the shortest clear route is chosen" {
@@ -50,12 +51,17 @@ test "the longest route that a site can have is chosen over one gate with a foe 
 test "each handler who has to come counts as a move" {
   // The meadow needs two handlers, and the other way only needs Bo to leave the alley.
   in_meadow = [("a", "meadow"), ("b", "meadow"), ("c", "meadow")]
-  board = board_with(in_meadow + [("rex", "lobby"), ("bo", "alley")], [("ann", "lobby")])
+  dogs = in_meadow[..] + [("rex", "lobby"), ("bo", "alley")]
+  board = board_with(dogs, [("ann", "lobby")], foes: [("rex", "bo")])
   expect best(board, "ann", ["rex"], at("porch")) == route("ann", ["rex"], "lobby hall alley porch")
 }
 
 test "a route may start or end in a kennel, but doesn't cut through one" {
-  board = board_with([("rex", "hall"), ("bo", "lobby")], [("ann", "hall"), ("ben", "suite")])
+  board = board_with(
+    [("rex", "hall"), ("bo", "lobby")],
+    [("ann", "hall"), ("ben", "suite")],
+    foes: [("rex", "bo")],
+  )
   expect best(board, "ann", ["rex"], at("paddock")) == route("ann", ["rex"], "hall lobby paddock")
   expect best(board, "ben", [], at("paddock")) == route("ben", [], "suite paddock")
 }

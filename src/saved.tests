@@ -9,6 +9,7 @@ fn busy_board() -> Board {
   var board = board_with(
     [("rex", "k1"), ("bo", "k2"), ("pip", "k3"), ("dot", "lobby")],
     [("ann", "k1"), ("ben", "k3")],
+    foes: [("rex", "bo")],
   )
   _ = board.record(:solo("bo", true))
   expect board.admit(route("ben", ["pip"], "k3 hall alley porch")) == []

@@ -2,7 +2,7 @@ import ./example { at, board_with, route }
 import ./site { GatePlan, Name, Plan, SpaceId, YardPlan }
 
 test "the whole board has the dogs, the handlers, the pairs and the routes" {
-  var board = board_with([("rex", "k1")], [("ann", "k1"), ("ben", "lobby")])
+  var board = board_with([("rex", "k1")], [("ann", "k1"), ("ben", "lobby")], foes: [("rex", "bo")])
   _ = board.record(:dog_at("stray", at("outside")))
   _ = board.admit(route("ann", ["rex"], "k1 hall lobby"))
   _ = board.admit(route("ben", [], "lobby hall"))
@@ -55,7 +55,8 @@ test "the whole board is no larger than expected" (yards: Few, gates_each: Few, 
 }
 
 test "an update has only what changed, and begins with who has to stop" {
-  var board = board_with([("rex", "k1"), ("bo", "k2")], [("ann", "k1"), ("ben", "lobby")])
+  dogs = [("rex", "k1"), ("bo", "k2")]
+  var board = board_with(dogs, [("ann", "k1"), ("ben", "lobby")], foes: [("rex", "bo")])
   _ = board.admit(route("ann", ["rex"], "k1 hall lobby"))
   _ = board.admit(route("ben", [], "lobby hall"))
   before = board
@@ -66,8 +67,11 @@ test "an update has only what changed, and begins with who has to stop" {
 }
 
 test "a full space lists the dogs that could make room" {
-  var board =
-    board_with([("rex", "k1"), ("bo", "k2"), ("pip", "hall")], [("ann", "k1"), ("ben", "k2")])
+  var board = board_with(
+    [("rex", "k1"), ("bo", "k2"), ("pip", "hall")],
+    [("ann", "k1"), ("ben", "k2")],
+    foes: [("rex", "bo")],
+  )
   _ = board.admit(route("ben", ["bo"], "k2 hall alley"))
   expect must_move_first(board, board.obstacles(route("ann", ["rex"], "k1 hall lobby")))
     == "FIRST hall foe_coming bo\nFIRST hall full 1 pip bo\n"
