@@ -1,5 +1,4 @@
-// Helpers for scenes, which are tests that run the real main on a simulated network, disk and
-// clock.
+// Helpers for scenes, which run the real main on a simulated network, disk and clock.
 import random
 import tasks
 import server/scenarios { set_disk_fault, write_bytes, write_bytes_until }
@@ -17,11 +16,15 @@ pub fn tokens_setting(handlers: [Text]) -> Text {
   "TOKENS=" + handlers.map(handler => "{handler}:{token_of(handler)}").join(",")
 }
 
-const tokens = tokens_setting(["ann", "ben", "cat"])
-pub const settings: [Str] = ["--listen", "127.0.0.1:8090", "--site", "site.json", tokens]
-
-pub fn with_server(scenario: fn()) {
-  scenarios.run(main.main, settings: settings, files: [("site.json", example.site_file)], scenario)
+// It has the example site. `data_files` are on the disk before it starts.
+pub fn with_server(data_files: [(Str, [u8])] = [], scenario: fn()) {
+  tokens = tokens_setting(["ann", "ben", "cat"])
+  scenarios.run(
+    main.main,
+    settings: ["--listen", "127.0.0.1:8090", "--site", "site.json", tokens],
+    files: data_files + [("site.json", example.site_file)],
+    scenario,
+  )
 }
 
 // Rex and Bo must stay apart. Ann is with Rex and Ben is with Bo, and both have signed in.
