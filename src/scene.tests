@@ -38,6 +38,17 @@ pub fn with_rex_and_bo(scenario: fn()) {
   })
 }
 
+// Rxe and Bo are in the suite with Ann, and Max is in k1 with Ben. All of the dogs get along.
+pub fn with_mistyped_dog(scenario: fn()) {
+  with_server(() => {
+    _ = sign_in("ann")
+    send_all("ann", ["DOG rxe suite", "DOG bo suite", "DOG max k1"])
+    send_all("ann", ["SOCIAL rxe", "SOCIAL bo", "SOCIAL max", "STAFF ann suite", "STAFF ben k1"])
+    _ = sign_in("ben")
+    scenario()
+  })
+}
+
 // ## Talking to it
 
 // Sends lines on the named connection, which stays open, and returns all that arrives until each
