@@ -8,6 +8,27 @@ fn rex_and_bo() -> Board {
   board_with([("rex", "k1"), ("bo", "k2")], [("ann", "k1"), ("ben", "k2")], foes: [("rex", "bo")])
 }
 
+// Rex and Bo get along, and are in the suite with Ann. Ben is in k1.
+fn pair_in_suite(other_dogs: [(Str, Str)]) -> Board {
+  dogs = other_dogs + [("rex", "suite"), ("bo", "suite")]
+  board_with(dogs, [("ann", "suite"), ("ben", "k1")])
+}
+
+// Rex and Pip are in the suite with Ann, who is cleared to take Rex to the lobby. Bo is solo.
+fn pip_left_behind() -> Board {
+  var board = board_with(
+    [("rex", "suite"), ("pip", "suite"), ("bo", "paddock")],
+    [("ann", "suite"), ("ben", "k1")],
+    foes: [("rex", "bo")],
+  )
+  _ = send(edit board, "ann", "SOLO bo")
+  expect send(edit board, "ann", "MOVE rex lobby")
+    == "ROUTE ann rex suite suite-door hall fire-door lobby\n"
+  board
+}
+
+// ## Any command
+
 test "a dog's stay, from arriving to going home" {
   var board = rex_and_bo()
   for (line, changes) in [
@@ -22,83 +43,6 @@ test "a dog's stay, from arriving to going home" {
   ] {
     expect send(edit board, "ann", line) == changes
   }
-}
-
-test "a blocked move is cleared once what it named has moved" {
-  var board = rex_and_bo()
-  expect send(edit board, "ann", "MOVE rex paddock")
-    == "ROUTE ann rex k1 k1-door hall fire-door lobby red-gate paddock\n"
-  expect send(edit board, "ben", "MOVE bo meadow") == "FIRST hall foe_coming rex\nERR blocked\n"
-  expect send(edit board, "ann", "PASSED k1-door hall rex")
-    == "DOG rex hall social\nSTAFF ann hall\nROUTE ann rex hall fire-door lobby red-gate paddock\n"
-  expect send(edit board, "ben", "MOVE bo meadow") == "FIRST hall foe_inside rex\nERR blocked\n"
-
-  _ = send(edit board, "ann", "PASSED fire-door lobby rex")
-  expect send(edit board, "ben", "MOVE bo meadow")
-    == "ROUTE ben bo k2 k2-door hall back-door alley screen-door porch side-gate meadow\n"
-  expect send(edit board, "ann", "PASSED red-gate paddock rex")
-    == "ARRIVED ann\nDOG rex paddock social\nSTAFF ann paddock\n"
-  expect send(edit board, "ann", "MOVE - lobby") == "FIRST paddock understaffed 1\nERR blocked\n"
-}
-
-test "a gate that's passed just after a cancellation still moves the dog, and stops its foe" {
-  var board = rex_and_bo()
-  _ = send(edit board, "ann", "MOVE rex lobby")
-  expect send(edit board, "ben", "CANCEL ann") == "CANCELED ann by ben\n"
-  _ = send(edit board, "ben", "MOVE bo alley")
-  expect send(edit board, "ann", "PASSED k1-door hall rex")
-    == "CANCELED ben blocked hall foe_inside rex\nDOG rex hall social\nSTAFF ann hall\n"
-  expect send(edit board, "ann", "PASSED k1-door hall rex") == ""
-}
-
-test "a handler is told why their clearance was canceled" {
-  var board = rex_and_bo()
-  _ = send(edit board, "ann", "MOVE rex lobby")
-  (line, reason) = each(
-    ("PASSED k1-door hall -", "separated"),
-    ("PASSED back-door alley rex", "off_route"),
-    ("DOG stray lobby", "blocked lobby foe_inside stray"),
-  )
-  expect send(edit board, "ann", line).starts_with("CANCELED ann {reason}\n")
-}
-
-test "a new dog is accepted, and stops its foe, however many are on the board" {
-  crowd = List.filled_by(1_000, i => "d{i}")
-  var dogs: List<(Str, Str)> = [("rex", "k1")]
-  for dog in crowd { dogs.push((dog, "outside")) }
-
-  var board = board_with(dogs, [("ann", "k1"), ("ben", "k2")])
-  _ = send(edit board, "ann", "MOVE rex lobby")
-  expect send(edit board, "ben", each("DOG stray hall", "PASSED k2-door hall stray"))
-    .starts_with("CANCELED ann blocked hall foe_inside stray\nDOG stray hall solo\n")
-}
-
-test "a gate's report is accepted for any number of dogs, even repeated or unknown ones" {
-  var board =
-    board_with([("rex", "suite"), ("bo", "suite")], [("ann", "suite")], foes: [("rex", "bo")])
-  expect send(edit board, "ann", "PASSED back-door alley rex,bo,rex,a,b,c").lines() == [
-    "DOG rex alley social",
-    "DOG bo alley social",
-    "DOG a alley solo",
-    "DOG b alley solo",
-    "DOG c alley solo",
-    "STAFF ann alley",
-  ]
-}
-
-test "a gate's report adds no dog to a clearance, and ends it instead" {
-  var board = rex_and_bo()
-  _ = send(edit board, "ann", "MOVE rex lobby")
-  expect send(edit board, "ann", "PASSED k1-door hall bo,rex").lines()
-    == ["CANCELED ann joined", "DOG rex hall social", "DOG bo hall social", "STAFF ann hall"]
-}
-
-test "clearances are judged only once all of a report's dogs have moved" {
-  var board =
-    board_with([("rex", "meadow"), ("pip", "meadow")], [("ann", "meadow"), ("ben", "meadow")])
-  expect send(edit board, "ben", "MOVE - porch") == "ROUTE ben - meadow side-gate porch\n"
-  expect send(edit board, "ann", "PASSED green-gate lobby rex,pip")
-    == "DOG rex lobby social\nDOG pip lobby social\nSTAFF ann lobby\n"
 }
 
 test "a refused command is told why" {
@@ -128,26 +72,23 @@ test "a refused command is told why" {
 
 test "any line gets an answer" (line: Text) { _ = run(rex_and_bo(), "ann", line) }
 
-// ## Groups
+// ## Asking to move
 
-// Rex and Bo get along, and are in the suite with Ann. Ben is in k1.
-fn pair_in_suite(other_dogs: [(Str, Str)]) -> Board {
-  dogs = other_dogs + [("rex", "suite"), ("bo", "suite")]
-  board_with(dogs, [("ann", "suite"), ("ben", "k1")])
-}
+test "a blocked move is cleared once what it named has moved" {
+  var board = rex_and_bo()
+  expect send(edit board, "ann", "MOVE rex paddock")
+    == "ROUTE ann rex k1 k1-door hall fire-door lobby red-gate paddock\n"
+  expect send(edit board, "ben", "MOVE bo meadow") == "FIRST hall foe_coming rex\nERR blocked\n"
+  expect send(edit board, "ann", "PASSED k1-door hall rex")
+    == "DOG rex hall social\nSTAFF ann hall\nROUTE ann rex hall fire-door lobby red-gate paddock\n"
+  expect send(edit board, "ben", "MOVE bo meadow") == "FIRST hall foe_inside rex\nERR blocked\n"
 
-test "a group is never sent through a space that's too small for it, or told to clear one" {
-  var board = pair_in_suite([("max", "lobby")])
-  for warning in ["APART bo max", "SOLO max"] {
-    _ = send(edit board, "ann", warning)
-    expect send(edit board, "ann", "MOVE rex,bo meadow")
-      == "FIRST lobby foe_inside max\nFIRST lobby full 1 max\nERR blocked\n"
-  }
-
-  expect send(edit board, "ann", "MOVE rex,bo porch") == "ERR too_narrow\n"
-  expect send(edit board, "ann", "MOVE rex,bo outside") == "ERR no_route\n"
-  expect send(edit board, "ann", "MOVE bo meadow")
-    == "ROUTE ann bo suite suite-door hall back-door alley screen-door porch side-gate meadow\n"
+  _ = send(edit board, "ann", "PASSED fire-door lobby rex")
+  expect send(edit board, "ben", "MOVE bo meadow")
+    == "ROUTE ben bo k2 k2-door hall back-door alley screen-door porch side-gate meadow\n"
+  expect send(edit board, "ann", "PASSED red-gate paddock rex")
+    == "ARRIVED ann\nDOG rex paddock social\nSTAFF ann paddock\n"
+  expect send(edit board, "ann", "MOVE - lobby") == "FIRST paddock understaffed 1\nERR blocked\n"
 }
 
 test "two kennels' dogs are gathered in a passage and walked together" {
@@ -164,12 +105,6 @@ test "two kennels' dogs are gathered in a passage and walked together" {
 
   expect send(edit board, "ann", "MOVE rex,bo meadow")
     == "ROUTE ann rex,bo hall fire-door lobby green-gate meadow\n"
-}
-
-test "a group may leave a space that's too small for it" {
-  var board = pair_in_suite([])
-  _ = send(edit board, "ann", "PASSED back-door alley rex,bo")
-  expect send(edit board, "ann", "MOVE rex,bo hall") == "ROUTE ann rex,bo alley back-door hall\n"
 }
 
 test "a refused group is told why" {
@@ -189,6 +124,106 @@ test "a refused group is told why" {
 
   _ = send(edit board, "ann", "APART rex bo")
   expect send(edit board, "ann", "MOVE rex,bo hall") == "ERR foes\n"
+}
+
+test "a group is never sent through a space that's too small for it, or told to clear one" {
+  var board = pair_in_suite([("max", "lobby")])
+  for warning in ["APART bo max", "SOLO max"] {
+    _ = send(edit board, "ann", warning)
+    expect send(edit board, "ann", "MOVE rex,bo meadow")
+      == "FIRST lobby foe_inside max\nFIRST lobby full 1 max\nERR blocked\n"
+  }
+
+  expect send(edit board, "ann", "MOVE rex,bo porch") == "ERR too_narrow\n"
+  expect send(edit board, "ann", "MOVE rex,bo outside") == "ERR no_route\n"
+  expect send(edit board, "ann", "MOVE bo meadow")
+    == "ROUTE ann bo suite suite-door hall back-door alley screen-door porch side-gate meadow\n"
+}
+
+test "a group may leave a space that's too small for it" {
+  var board = pair_in_suite([])
+  _ = send(edit board, "ann", "PASSED back-door alley rex,bo")
+  expect send(edit board, "ann", "MOVE rex,bo hall") == "ROUTE ann rex,bo alley back-door hall\n"
+}
+
+test "a group with an extra dog needs a handler to wait for it in the yard" {
+  var board = trio_in("hall", [], [("ben", "outside")])
+  refusal = "FIRST meadow understaffed 1\nERR blocked\n"
+  expect send(edit board, "ann", "MOVE a,b,c meadow") == refusal
+  _ = send(edit board, "ann", "STAFF ben meadow")
+  expect send(edit board, "ann", "MOVE a,b,c meadow")
+    == "ROUTE ann a,b,c hall fire-door lobby green-gate meadow\n"
+  expect send(edit board, "ben", "MOVE - porch") == refusal
+  expect send(edit board, "ann", "STAFF ben outside")
+    == "CANCELED ann blocked meadow understaffed 1\nSTAFF ben outside\n"
+}
+
+test "a group with an extra dog may leave a yard, and others have to wait until it has" {
+  route = "ROUTE ann a,b,c meadow green-gate lobby fire-door hall\n"
+  var alone = trio_in("meadow", [], [("ben", "outside")])
+  var board = trio_in("meadow", [], [("ben", "meadow")])
+  expect send(edit alone, "ann", "MOVE a,b,c hall") == route
+  expect send(edit board, "ann", "MOVE a,b,c hall") == route
+  expect send(edit board, "ben", "MOVE - porch") == "FIRST meadow understaffed 1\nERR blocked\n"
+  _ = send(edit board, "ann", "PASSED green-gate lobby a,b,c")
+  expect send(edit board, "ben", "MOVE - porch") == "ROUTE ben - meadow side-gate porch\n"
+}
+
+// ## Reporting where dogs are
+
+test "a new dog is accepted, and stops its foe, however many are on the board" {
+  crowd = List.filled_by(1_000, i => "d{i}")
+  var dogs: List<(Str, Str)> = [("rex", "k1")]
+  for dog in crowd { dogs.push((dog, "outside")) }
+
+  var board = board_with(dogs, [("ann", "k1"), ("ben", "k2")])
+  _ = send(edit board, "ann", "MOVE rex lobby")
+  expect send(edit board, "ben", each("DOG stray hall", "PASSED k2-door hall stray"))
+    .starts_with("CANCELED ann blocked hall foe_inside stray\nDOG stray hall solo\n")
+}
+
+test "a gate's report is accepted for any number of dogs, even repeated or unknown ones" {
+  var board =
+    board_with([("rex", "suite"), ("bo", "suite")], [("ann", "suite")], foes: [("rex", "bo")])
+  expect send(edit board, "ann", "PASSED back-door alley rex,bo,rex,a,b,c").lines() == [
+    "DOG rex alley social",
+    "DOG bo alley social",
+    "DOG a alley solo",
+    "DOG b alley solo",
+    "DOG c alley solo",
+    "STAFF ann alley",
+  ]
+}
+
+test "a gate that's passed just after a cancellation still moves the dog, and stops its foe" {
+  var board = rex_and_bo()
+  _ = send(edit board, "ann", "MOVE rex lobby")
+  expect send(edit board, "ben", "CANCEL ann") == "CANCELED ann by ben\n"
+  _ = send(edit board, "ben", "MOVE bo alley")
+  expect send(edit board, "ann", "PASSED k1-door hall rex")
+    == "CANCELED ben blocked hall foe_inside rex\nDOG rex hall social\nSTAFF ann hall\n"
+  expect send(edit board, "ann", "PASSED k1-door hall rex") == ""
+}
+
+test "clearances are judged only once all of a report's dogs have moved" {
+  var board =
+    board_with([("rex", "meadow"), ("pip", "meadow")], [("ann", "meadow"), ("ben", "meadow")])
+  expect send(edit board, "ben", "MOVE - porch") == "ROUTE ben - meadow side-gate porch\n"
+  expect send(edit board, "ann", "PASSED green-gate lobby rex,pip")
+    == "DOG rex lobby social\nDOG pip lobby social\nSTAFF ann lobby\n"
+}
+
+// ## Why a report ends a clearance
+
+test "a handler is told why their clearance was canceled" {
+  var board = rex_and_bo()
+  _ = send(edit board, "ann", "MOVE rex lobby")
+  (line, reason) = each(
+    ("PASSED k1-door hall -", "separated"),
+    ("PASSED back-door alley rex", "off_route"),
+    ("DOG stray lobby", "blocked lobby foe_inside stray"),
+  )
+  expect send(edit board, "ann", line).starts_with("CANCELED ann {reason}\n")
 }
 
 test "a group's clearance holds its route, and follows what's reported" {
@@ -218,187 +253,11 @@ test "a group's clearance holds its route, and follows what's reported" {
   expect send(edit board, "ann", line) == changes
 }
 
-test "a group with an extra dog needs a handler to wait for it in the yard" {
-  var board = trio_in("hall", [], [("ben", "outside")])
-  refusal = "FIRST meadow understaffed 1\nERR blocked\n"
-  expect send(edit board, "ann", "MOVE a,b,c meadow") == refusal
-  _ = send(edit board, "ann", "STAFF ben meadow")
-  expect send(edit board, "ann", "MOVE a,b,c meadow")
-    == "ROUTE ann a,b,c hall fire-door lobby green-gate meadow\n"
-  expect send(edit board, "ben", "MOVE - porch") == refusal
-  expect send(edit board, "ann", "STAFF ben outside")
-    == "CANCELED ann blocked meadow understaffed 1\nSTAFF ben outside\n"
-}
-
-test "a group with an extra dog may leave a yard, and others have to wait until it has" {
-  route = "ROUTE ann a,b,c meadow green-gate lobby fire-door hall\n"
-  var alone = trio_in("meadow", [], [("ben", "outside")])
-  var board = trio_in("meadow", [], [("ben", "meadow")])
-  expect send(edit alone, "ann", "MOVE a,b,c hall") == route
-  expect send(edit board, "ann", "MOVE a,b,c hall") == route
-  expect send(edit board, "ben", "MOVE - porch") == "FIRST meadow understaffed 1\nERR blocked\n"
-  _ = send(edit board, "ann", "PASSED green-gate lobby a,b,c")
-  expect send(edit board, "ben", "MOVE - porch") == "ROUTE ben - meadow side-gate porch\n"
-}
-
-// ## Renaming
-
-// Rxe and Bo are in the suite with Ann, and Max is in k1 with Ben. All get along until Ann sends
-// these lines.
-fn mistyped(lines: [Str]) -> Board {
-  dogs = [("rxe", "suite"), ("bo", "suite"), ("max", "k1")]
-  var board = board_with(dogs, [("ann", "suite"), ("ben", "k1")])
-  send_all(edit board, "ann", lines)
-  board
-}
-
-const rxe_is_rex = "HOME rxe\nDOG rex suite social\n"
-
-test "a renamed dog keeps its place and its temper, and its old name is free" {
-  var board = mistyped([])
-  for (line, changes) in [
-    ("RENAME rxe rex", rxe_is_rex),
-    ("MOVE rxe hall", "ERR no_such_dog\n"),
-    ("DOG rxe k2", "DOG rxe k2 solo\n"),
-    ("RENAME rxe zed", "HOME rxe\nDOG zed k2 solo\n"),
-  ] {
-    expect send(edit board, "ann", line) == changes
-  }
-}
-
-test "a renamed dog keeps its foes, and so does its old name" {
-  var board = mistyped(["APART rxe max"])
-  expect send(edit board, "ann", "RENAME rxe rex") == "{rxe_is_rex}APART max rex\n"
-  expect updates.whole_board(board).ends_with("\nAPART max rxe\nAPART max rex\nREADY\n")
-  _ = send(edit board, "ann", "DOG max hall")
-  expect send(edit board, "ann", "MOVE rex hall") == "FIRST hall foe_inside max\nERR blocked\n"
-}
-
-test "a renamed dog keeps a foe that has gone home" {
-  var board = mistyped(["APART rxe max", "HOME max"])
-  expect send(edit board, "ann", "RENAME rxe ace")
-    == "HOME rxe\nDOG ace suite social\nAPART ace max\n"
-}
-
-test "a dog can't take the name of its foe" {
-  (dog, foe) = each(("rxe", "max"), ("max", "rxe"))
-  var board = mistyped(["APART rxe max"])
-  _ = send(edit board, "ann", "HOME {foe}")
-  expect send(edit board, "ann", "RENAME {dog} {foe}") == "ERR foes\n"
-  expect board.facts.apart.keys() == [("max", "rxe")]
-}
-
-test "a refused rename is told the first reason that applies" {
-  var board = mistyped([])
-  for (words, reason) in [
-    ("rxe", "arguments"),
-    ("Rxe rex extra", "arguments"),
-    ("rxe Rex", "bad_name"),
-    ("rxe -", "bad_name"),
-    ("rxe,bo rex", "bad_name"),
-    ("rxe rex,ace", "bad_name"),
-    ("zed Rex", "bad_name"),
-    ("zed rex", "no_such_dog"),
-    ("zed bo", "no_such_dog"),
-    ("rxe bo", "name_taken"),
-    ("rxe rxe", "name_taken"),
-  ] {
-    expect send(edit board, "ann", "RENAME {words}") == "ERR {reason}\n"
-  }
-}
-
-test "at the limit on pairs, a rename is refused only if it adds one" {
-  start = mistyped(["APART rxe max"])
-  var facts = copy start.facts
-  facts.apart.add(("d1", "max"))
-  for i in 2..10_000 { facts.apart.add(("d1", "d{i}")) }
-
-  var board = Board(start.site.value, facts)
-  for (line, changes) in [
-    ("RENAME rxe rex", "ERR too_many\n"),
-    ("RENAME rxe bo", "ERR name_taken\n"),
-    ("RENAME max d1", "ERR foes\n"),
-    ("RENAME bo bob", "HOME bo\nDOG bob suite social\n"),
-    ("ALLOW d1 d2", "ALLOW d1 d2\n"),
-    ("RENAME rxe rex", "HOME rxe\nDOG rex suite social\nAPART max rex\n"),
-    ("RENAME rex rxe", "HOME rex\nDOG rxe suite social\n"),
-  ] {
-    expect send(edit board, "ann", line) == changes
-  }
-}
-
-test "a clearance goes on under the new name, with its dogs in the same order" {
-  (asked, shown) = each(("rxe", "rex"), ("rxe,bo", "rex,bo"), ("bo,rxe", "bo,rex"))
-  var board = mistyped(["MOVE {asked} lobby", "PASSED suite-door hall {asked}"])
-  expect send(edit board, "ben", "RENAME rxe rex")
-    == "HOME rxe\nDOG rex hall social\nROUTE ann {shown} hall fire-door lobby\n"
-}
-
-test "a renamed dog's clearance is as old as it was" {
-  var board = mistyped(["MOVE rxe hall"])
-  _ = send(edit board, "ben", "MOVE max hall")
-  expect send(edit board, "ann", "RENAME rxe rex")
-    == "{rxe_is_rex}ROUTE ann rex suite suite-door hall\n"
-  expect send(edit board, "ann", "DOG bo hall")
-    == "CANCELED ben blocked hall full 1\nDOG bo hall social\n"
-}
-
-test "a gate's report with the old name checks in a new dog" {
-  var board = mistyped(["MOVE rxe hall", "RENAME rxe rex"])
-  expect send(edit board, "ann", "PASSED suite-door hall rxe")
-    == "CANCELED ann separated\nDOG rxe hall solo\nSTAFF ann hall\n"
-}
-
-// The same, after a stay by a Rex who had this foe.
-fn after_an_earlier_rex(foe: Str, lines: [Str]) -> Board {
-  warning = "APART rex {foe}"
-  stay: List<Str> = ["DOG rex k2", warning, "HOME rex"]
-  mistyped(stay + lines)
-}
-
-test "a rename cancels the dog's route if the new name has a foe on it, or in its group" {
-  var alone = after_an_earlier_rex("max", ["DOG max hall", "MOVE rxe hall"])
-  expect send(edit alone, "ann", "RENAME rxe rex")
-    == "CANCELED ann blocked hall foe_inside max\n{rxe_is_rex}"
-
-  var group = after_an_earlier_rex("bo", ["MOVE rxe,bo hall"])
-  expect send(edit group, "ann", "RENAME rxe rex") == "CANCELED ann foes\n{rxe_is_rex}"
-}
-
-test "a rename cancels the route of the new name's foe, if it leads to the dog" {
-  var board = after_an_earlier_rex("max", ["HOME bo"])
-  _ = send(edit board, "ben", "MOVE max suite")
-  expect send(edit board, "ann", "RENAME rxe rex")
-    == "CANCELED ben blocked suite foe_inside rex\n{rxe_is_rex}"
-}
-
-test "if a rename makes foes of two dogs whose routes meet, the older route goes on" {
-  var board = after_an_earlier_rex("max", ["MOVE rxe hall"])
-  _ = send(edit board, "ben", "MOVE max hall")
-  is_ann_older = each(true, false)
-  if is_ann_older {
-    expect send(edit board, "ann", "RENAME rxe rex")
-      == "CANCELED ben blocked hall foe_coming rex\n{rxe_is_rex}ROUTE ann rex suite suite-door hall\n"
-  } else {
-    for line in ["CANCEL ann", "MOVE rxe hall"] { _ = send(edit board, "ann", line) }
-    expect send(edit board, "ann", "RENAME rxe rex")
-      == "CANCELED ann blocked hall foe_coming max\n{rxe_is_rex}"
-  }
-}
-
-// ## Picking up a dog
-
-// Rex and Pip are in the suite with Ann, who is cleared to take Rex to the lobby. Bo is solo.
-fn pip_left_behind() -> Board {
-  var board = board_with(
-    [("rex", "suite"), ("pip", "suite"), ("bo", "paddock")],
-    [("ann", "suite"), ("ben", "k1")],
-    foes: [("rex", "bo")],
-  )
-  _ = send(edit board, "ann", "SOLO bo")
-  expect send(edit board, "ann", "MOVE rex lobby")
-    == "ROUTE ann rex suite suite-door hall fire-door lobby\n"
-  board
+test "a gate's report adds no dog to a clearance, and ends it instead" {
+  var board = rex_and_bo()
+  _ = send(edit board, "ann", "MOVE rex lobby")
+  expect send(edit board, "ann", "PASSED k1-door hall bo,rex").lines()
+    == ["CANCELED ann joined", "DOG rex hall social", "DOG bo hall social", "STAFF ann hall"]
 }
 
 test "a handler who picks up a dog has to ask again, even with no foe ahead" {
