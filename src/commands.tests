@@ -107,6 +107,33 @@ test "two kennels' dogs are gathered in a passage and walked together" {
     == "ROUTE ann rex,bo hall fire-door lobby green-gate meadow\n"
 }
 
+test "a command with several faults is told the first that applies" {
+  var board = board_with([], [("ann", "outside"), ("ben", "outside")])
+  send_all(edit board, "ann", ["DOG rex k1", "DOG bo k2", "STAFF ann k1"])
+  for (line, reason) in [
+    ("MOVE Zed attic", "bad_name"),
+    ("MOVE zed attic", "no_such_space"),
+    ("MOVE a,b,c,d,e hall", "too_many"),
+    ("MOVE rex,bo k1", "not_with_dog"),
+  ] {
+    expect send(edit board, "ann", line) == "ERR {reason}\n"
+  }
+
+  send_all(edit board, "ann", ["MOVE rex hall"])
+  expect send(edit board, "ann", "MOVE a,b,c,d,e hall") == "ERR already_cleared\n"
+  expect send(edit board, "ben", "MOVE rex hall") == "ERR dog_taken\n"
+  expect send(edit board, "ann", "CANCEL zed") == "ERR not_cleared\n"
+}
+
+test "a full space names the dogs inside it in alphabetical order, and then those on their way" {
+  dogs = [("zed", "hall"), ("rex", "k1"), ("bo", "k2")]
+  var board = board_with(dogs, [("ann", "k1"), ("ben", "k2")])
+  send_all(edit board, "ben", ["MOVE bo hall"])
+  expect send(edit board, "ann", "MOVE rex hall") == "FIRST hall full 1 zed bo\nERR blocked\n"
+  send_all(edit board, "ann", ["CANCEL ben", "DOG bo hall"])
+  expect send(edit board, "ann", "MOVE rex hall") == "FIRST hall full 1 bo zed\nERR blocked\n"
+}
+
 test "a refused group is told why" {
   var board = pair_in_suite([("max", "k1"), ("a", "suite"), ("b", "suite"), ("c", "suite")])
   for (dogs, reason) in [

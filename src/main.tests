@@ -61,6 +61,30 @@ test "a start that can't listen saves nothing, even if its roster drops a route"
 
 // ## Starting with saved data
 
+test "a second server can't use the same data, and doesn't disturb the first" {
+  with_rex_and_bo(() => {
+    expect run_command("--listen 127.0.0.1:8091 --site site.json").exit_code == 3
+    expect send("ann", "PING\n") == "OK\n"
+  })
+}
+
+test "a mistyped data folder starts an empty board, unless DATA_THERE is set" {
+  with_server(() => {
+    _ = sign_in("ann")
+    send_all("ann", ["DOG rex k1"])
+    mistyped = "--listen 127.0.0.1:8090 --site site.json --data dta"
+    expect run_command("DATA_THERE=1 {mistyped}").exit_code == 2
+    expect scenarios.read_file("dta/state.0") is none
+
+    start(["DATA_THERE=1"])
+    expect sign_in("ben").contains("\nDOG rex k1 solo\n")
+
+    start("DATA_THERE=0 {mistyped}".words().map(word => copy word))
+    board = sign_in("cat")
+    expect board.ends_with("READY\n") and not board.contains("DOG")
+  })
+}
+
 test "a board that was saved before there were groups still opens, with its route" {
   with_server(data_files: [("data/state.0", old_state_0), ("data/state.1", old_state_1)], () => {
     expect sign_in("ann").ends_with("""
@@ -83,6 +107,19 @@ test "a board that was saved before there were groups still opens, with its rout
     power_loss()
     start([])
     expect sign_in("ben").contains("\nROUTE ann rex,bo suite ")
+  })
+}
+
+test "a handler whose space has been taken out of the site starts outside, with no route" {
+  with_server(() => {
+    _ = sign_in("ann")
+    send_all("ann", ["DOG rex k1", "STAFF ann k3", "MOVE - lobby"])
+    send_sigterm()
+    site_text = example.site_file.utf8_lossy()
+    write_file("site.json", site_text.lines().filter(line => not line.contains("k3")).join("\n"))
+    start([])
+    board = sign_in("cat")
+    expect board.contains("\nDOG rex k1 solo\nSTAFF ann outside\n") and not board.contains("ROUTE")
   })
 }
 

@@ -1,5 +1,5 @@
 // Examples of RENAME, which check its updates and refusals as well as what's proved.
-import ./example { board_with, send, send_all }
+import ./example { at, board_with, send, send_all }
 import ./updates
 
 // Rxe and Bo are in the suite with Ann, and Max is in k1 with Ben. All get along until Ann sends
@@ -68,6 +68,16 @@ test "a gate's report with the old name checks in a new dog" {
   var board = mistyped(["MOVE rxe hall", "RENAME rxe rex"])
   expect send(edit board, "ann", "PASSED suite-door hall rxe")
     == "CANCELED ann separated\nDOG rxe hall solo\nSTAFF ann hall\n"
+}
+
+test "renames that swap two names swap them back if they're sent again" {
+  var board = board_with([], [("ann", "outside")])
+  send_all(edit board, "ann", ["DOG rex k1", "DOG max k2"])
+  for (rex_at, max_at) in [("k2", "k1"), ("k1", "k2")] {
+    send_all(edit board, "ann", ["RENAME rex tmp", "RENAME max rex", "RENAME tmp max"])
+    expect board.facts.dogs["rex"].space == at(rex_at)
+    expect board.facts.dogs["max"].space == at(max_at)
+  }
 }
 
 // ## Refusals

@@ -160,6 +160,24 @@ test "a line that's too long closes the connection" {
   })
 }
 
+test "a line may have 512 bytes, not counting its ending" {
+  with_rex_and_bo(() => {
+    ending = each("\n", "\r\n")
+    expect send("ann", "PING".pad_end(512) + ending) == "OK\n"
+    expect last_words("ann", "PING".pad_end(513) + ending) == "ERR too_long\n"
+  })
+}
+
+test "a second HELLO closes the connection, and replaces nobody" {
+  with_server(() => {
+    for handler in ["ben", "ann"] { _ = sign_in(handler) }
+    send_all("ann", ["DOG rex k1", "STAFF ann k1", "MOVE rex hall"])
+    _ = receive("ben")
+    expect last_words("ann", hello("ben")) == "ERR unknown\n"
+    expect send("ben", "CANCEL ann\n") == "CANCELED ann by ben\nOK\n"
+  })
+}
+
 test "a line that isn't a command closes the connection, and the lines after it aren't run" {
   with_rex_and_bo(() => {
     reply = write_bytes("ann", "SIT\nHOME rex\n", 1s)
@@ -211,6 +229,17 @@ test "neither a refused sign-in nor another handler's replaces a connection" {
   })
 }
 
+test "two tokens with the same name are one handler" {
+  with_server(() => {
+    start(["TOKENS=ann:{token_of("first")},ann:{token_of("second")}"])
+    _ = sign_in_on("old", "first")
+    board = sign_in_on("new", "second")
+    expect board.starts_with("OK ann\n")
+    expect board.lines().filter(line => line.starts_with("STAFF")) == ["STAFF ann outside"]
+    expect last_words("old") == "ERR replaced\n"
+  })
+}
+
 test "a report that was held up on an old connection doesn't hide a dog" {
   with_server(() => {
     _ = sign_in("ben")
@@ -247,6 +276,15 @@ test "a connection that was about to be closed for a long line is told that it's
     _ = write_bytes("ann", "DOG rex hall\n{"x".repeat(600)}", 50ms)
     _ = sign_in_on("new", "ann")
     expect last_words("ann") == "OK unsaved\nERR replaced\n"
+  })
+}
+
+test "a connection that's replaced while it's owed ERR unknown gets that reply first" {
+  with_rex_and_bo(() => {
+    set_disk_fault(:slow(20s))
+    _ = write_bytes("ann", "DOG rex hall\nSIT\n", 50ms)
+    _ = sign_in_on("new", "ann")
+    expect last_words("ann") == "OK unsaved\nERR unknown\nERR replaced\n"
   })
 }
 
