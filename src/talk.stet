@@ -5,17 +5,13 @@ import server/auth_throttle
 import server/config
 import server/listener
 import ./live { Live, SignIn }
+import ./replies { Replies }
 import ./site { Name }
 
 const max_line_size = 512
-const max_wait_for_save = 1s
 
 // How much longer a replaced connection may go on once a newer one may need its memory or its slot.
 const grace_when_replaced = 2s
-
-// A client that's owed this much has no more lines read until it has been answered.
-const max_owed_replies = 256
-const max_owed_bytes = 64 << 10
 
 pub const options: listener.Options = listener.Options {
   idle_timeout: 30s,
@@ -29,12 +25,10 @@ pub const options: listener.Options = listener.Options {
   memory_per_connection: (1 << 20) / 3,
 }
 
-type Reply = ready(Text) | once_saved(version: Int, deadline: MonotonicTime)
-
 type Session {
   sender: SignIn,
-  shown: Int? = none,              // The version of the board that the handheld has.
-  owed: Deque<Reply> = Deque(),    // Oldest first, which is the order that they're sent in.
+  shown: Int? = none,  // The version of the board that the handheld has.
+  owed: Replies = Replies(),
   is_out_of_memory: Bool = false,  // If so, it gets no more updates, and ends after its replies.
 }
 
@@ -108,47 +102,41 @@ fn Session.take_commands(edit self, edit connection: listener.Connection) {
 
     line = @next_line(edit connection) else continue
     match @carry_out(line.utf8_lossy()) {
-      :reply(reply) => @owed.push_back(reply)
+      :answered => {}
       // The client may be speaking another protocol, so its later lines mustn't run as commands.
-      :not_a_command => return @owed.push_back(:ready("ERR unknown"))
+      :not_a_command => return @owed.add("ERR unknown")
       :replaced => return
     }
 
-    if @owes_too_much() { @send_every_reply(edit connection) }
+    if @owed.is_full() { @send_every_reply(edit connection) }
   }
 }
 
-type Outcome = reply(Reply) | not_a_command | replaced
+type Outcome = answered | not_a_command | replaced
 
-fn Session.carry_out(self, line: Str) -> Outcome {
+fn Session.carry_out(edit self, line: Str) -> Outcome {
   words = line.words().list()
   if words is ["PING", ..] {
     if @is_replaced() { return :replaced }
-    return :reply(:ready(if words.size == 1 { "OK" } else { "ERR arguments" }))
+    @owed.add(if words.size == 1 { "OK" } else { "ERR arguments" })
+    return :answered
   }
 
   match live.submit(@sender, line) {
-    :accepted(version) => :reply(:once_saved(version, Clock.monotonic() + max_wait_for_save))
-    :refused(:unknown, _) => :not_a_command
-    :refused(reason, details) => :reply(:ready("{details}ERR {reason.name}"))
-    :replaced => :replaced
-  }
-}
-
-fn Session.owes_too_much(self) -> Bool {
-  var bytes = 0
-  for reply in @owed {
-    if reply is :ready(text) { bytes += text.size }
+    :accepted(version) => @owed.add_once_saved(version)
+    :refused(:unknown, _) => return :not_a_command
+    :refused(reason, details) => @owed.add("{details}ERR {reason.name}")
+    :replaced => return :replaced
   }
 
-  @owed.size >= max_owed_replies or bytes >= max_owed_bytes
+  :answered
 }
 
 // Returns none if there may be something else to do before a whole line has arrived.
 fn Session.next_line(self, edit connection: listener.Connection) -> List<u8>? {
   input = connection.buffered()
   may_wait = not input.has('\n') and input.size < max_line_size + "\r\n".size
-  if may_wait and @time_until_reply() is some(time_left) {
+  if may_wait and @owed.time_until_due() is some(time_left) {
     _ = connection.wait_for_more_input_or(live.changed, time_left, () => @needs_attention())
     return none
   }
@@ -162,7 +150,7 @@ fn Session.needs_attention(self) -> Bool { @has_news() or @is_replaced() }
 fn Session.send_every_reply(edit self, edit connection: listener.Connection) {
   loop {
     @send_news(edit connection)
-    time_left = @time_until_reply() else return
+    time_left = @owed.time_until_due() else return
     _ = live.changed.wait_until(time_left, () => @has_news())
     if tasks.is_canceled() { fail listener.EndReason.aborted }
   }
@@ -171,14 +159,7 @@ fn Session.send_every_reply(edit self, edit connection: listener.Connection) {
 // The updates go first, so a handheld that has its reply shows what the command did.
 fn Session.send_news(edit self, edit connection: listener.Connection) {
   if not @is_out_of_memory { @send_updates(edit connection) }
-
-  while @due_reply() is some(text) {
-    _ = @owed.pop_front()
-    connection.send("{text}\n")
-  }
-
-  connection.flush()  // `send` holds its output back while more lines are waiting to be read.
-  if @owed.is_empty() { connection.mark_idle() }
+  @owed.send_due(edit connection)
 }
 
 fn Session.send_updates(edit self, edit connection: listener.Connection) {
@@ -214,25 +195,7 @@ fn Session.catch_up(edit self, edit connection: listener.Connection) {
 }
 
 fn Session.has_news(self) -> Bool {
-  (live.version() != @shown and not @is_out_of_memory) or @due_reply() is not none
-}
-
-// The next reply, unless it's still waiting for the disk.
-fn Session.due_reply(self) -> Text? {
-  match try @owed.first() {
-    :ready(text) => text
-    :once_saved(version, deadline) => match live.save_status(version) {
-      :saved => "OK"
-      :pending if Clock.monotonic() < deadline => none
-      :pending | :failing => "OK unsaved"
-    }
-  }
-}
-
-// How much longer the next reply may wait for the disk, if it's waiting.
-fn Session.time_until_reply(self) -> Duration? {
-  :once_saved(_, deadline) = try @owed.first() else return none
-  deadline - Clock.monotonic()
+  (live.version() != @shown and not @is_out_of_memory) or @owed.is_any_due()
 }
 
 // Returns the handler's name, or refuses the client and returns none.
