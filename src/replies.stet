@@ -1,5 +1,6 @@
 // The replies that a handheld is owed. They're sent in the order of its commands, so one that's
 // waiting for the disk holds up those behind it.
+import tasks
 import server/listener
 import ./live
 
@@ -41,6 +42,16 @@ pub fn Replies.send_due(edit self, edit connection: listener.Connection) {
 
   connection.flush()  // `send` holds its output back while more lines are waiting to be read.
   if @is_empty() { connection.mark_idle() }
+}
+
+// Waits for each reply in turn, and sends nothing else meanwhile.
+pub fn Replies.send_all(edit self, edit connection: listener.Connection) {
+  loop {
+    @send_due(edit connection)
+    time_left = @time_until_due() else return
+    _ = live.changed.wait_until(time_left, () => @is_any_due())
+    if tasks.is_canceled() { fail listener.EndReason.aborted }
+  }
 }
 
 pub fn Replies.is_any_due(self) -> Bool { @next_due() is not none }

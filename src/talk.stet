@@ -1,4 +1,4 @@
-// Handles one handheld's connection.
+// Handles one handheld's connection: it signs in, trades commands for news, and ends.
 import net
 import tasks
 import server/auth_throttle
@@ -9,9 +9,6 @@ import ./replies { Replies }
 import ./site { Name }
 
 const max_line_size = 512
-
-// How much longer a replaced connection may go on once a newer one may need its memory or its slot.
-const grace_when_replaced = 2s
 
 pub const options: listener.Options = listener.Options {
   idle_timeout: 30s,
@@ -29,8 +26,9 @@ type Session {
   sender: SignIn,
   shown: Int? = none,  // The version of the board that the handheld has.
   owed: Replies = Replies(),
-  is_out_of_memory: Bool = false,  // If so, it gets no more updates, and ends after its replies.
 }
+
+// ## Signing in
 
 // A clearance outlasts its handler's connection, since the dog may still be on its way.
 pub fn handle_connection(edit connection: listener.Connection, tokens: config.Tokens) {
@@ -67,135 +65,7 @@ pub fn handle_connection(edit connection: listener.Connection, tokens: config.To
   // The older connections are replaced before the handheld hears that it may report.
   var session = Session { sender: live.sign_in(handler) }
   connection.send("OK {handler}\n")
-
-  // A write to a lost link can be stuck for a minute, so dead connections could pile up.
-  cancel_when_replaced(copy session.sender, grace_when_replaced, times: 2, () => {
-    session.run(edit connection)
-  })
-}
-
-fn Session.run(edit self, edit connection: listener.Connection) {
-  // A handheld would take a closing ERR for the reply to any command that's still owed one.
-  claim if succeeds or fails :full or fails :too_long {
-    @owed.is_empty() or listener.Connection.send failed
-  }
-
-  var failure: listener.EndReason? = none
-  @take_commands(edit connection) catch reason {
-    // A client that will send no more may still be reading.
-    if reason is :closed | :too_long | :draining | :full { failure = reason } else { fail reason }
-  }
-
-  @send_every_reply(edit connection)
-  if @is_replaced() { return connection.send("ERR replaced\n") }
-  if failure is some(reason) { fail reason }
-}
-
-fn Session.is_replaced(self) -> Bool { live.is_replaced(@sender) }
-
-// Carries out each line as it arrives. Only its reply waits for the disk, since the next line may
-// be a report that has to stop someone.
-fn Session.take_commands(edit self, edit connection: listener.Connection) {
-  while not @is_replaced() {
-    @send_news(edit connection)
-    if @is_out_of_memory { fail listener.EndReason.full }
-
-    line = @next_line(edit connection) else continue
-    match @carry_out(line.utf8_lossy()) {
-      :answered => {}
-      // The client may be speaking another protocol, so its later lines mustn't run as commands.
-      :not_a_command => return @owed.add("ERR unknown")
-      :replaced => return
-    }
-
-    if @owed.is_full() { @send_every_reply(edit connection) }
-  }
-}
-
-type Outcome = answered | not_a_command | replaced
-
-fn Session.carry_out(edit self, line: Str) -> Outcome {
-  words = line.words().list()
-  if words is ["PING", ..] {
-    if @is_replaced() { return :replaced }
-    @owed.add(if words.size == 1 { "OK" } else { "ERR arguments" })
-    return :answered
-  }
-
-  match live.submit(@sender, line) {
-    :accepted(version) => @owed.add_once_saved(version)
-    :refused(:unknown, _) => return :not_a_command
-    :refused(reason, details) => @owed.add("{details}ERR {reason.name}")
-    :replaced => return :replaced
-  }
-
-  :answered
-}
-
-// Returns none if there may be something else to do before a whole line has arrived.
-fn Session.next_line(self, edit connection: listener.Connection) -> List<u8>? {
-  input = connection.buffered()
-  may_wait = not input.has('\n') and input.size < max_line_size + "\r\n".size
-  if may_wait and @owed.time_until_due() is some(time_left) {
-    _ = connection.wait_for_more_input_or(live.changed, time_left, () => @needs_attention())
-    return none
-  }
-
-  connection.read_line_or(max_line_size, live.changed, () => @needs_attention())
-}
-
-fn Session.needs_attention(self) -> Bool { @has_news() or @is_replaced() }
-
-// Updates go on being sent meanwhile, since one of them may tell this handler to stop.
-fn Session.send_every_reply(edit self, edit connection: listener.Connection) {
-  loop {
-    @send_news(edit connection)
-    time_left = @owed.time_until_due() else return
-    _ = live.changed.wait_until(time_left, () => @has_news())
-    if tasks.is_canceled() { fail listener.EndReason.aborted }
-  }
-}
-
-// The updates go first, so a handheld that has its reply shows what the command did.
-fn Session.send_news(edit self, edit connection: listener.Connection) {
-  if not @is_out_of_memory { @send_updates(edit connection) }
-  @owed.send_due(edit connection)
-}
-
-fn Session.send_updates(edit self, edit connection: listener.Connection) {
-  // Copies of a large board mustn't use up the memory that a report needs, so one waits until
-  // there's as much again to spare.
-  size = live.max_catch_up_size(@shown)
-  if size <= options.memory_per_connection { return @catch_up(edit connection) }
-
-  cancel_when_replaced(@sender, 0s, () => connection.reserve_memory(2 * size)) catch _ {
-    @is_out_of_memory = true
-    return
-  }
-
-  cancel_when_replaced(copy @sender, grace_when_replaced, () => @catch_up(edit connection))
-}
-
-fn cancel_when_replaced(
-  sender: SignIn,
-  grace: Duration,
-  times: Int = 1,
-  work: fn() fails listener.EndReason,
-) {
-  tasks.cancel_when(work, () => {
-    _ = live.signed_in.wait_until(forever, () => live.times_replaced(sender) >= times)
-    _ = tasks.sleep(grace)
-  })
-}
-
-fn Session.catch_up(edit self, edit connection: listener.Connection) {
-  news = live.catch_up(@shown)
-  @shown = news.version
-  connection.send(news.lines)
-}
-
-fn Session.has_news(self) -> Bool {
-  (live.version() != @shown and not @is_out_of_memory) or @owed.is_any_due()
+  give_up_if_replaced(copy session.sender, :whole_session, () => session.run(edit connection))
 }
 
 // Returns the handler's name, or refuses the client and returns none.
@@ -220,10 +90,169 @@ fn check_token(edit connection: listener.Connection, tokens: config.Tokens) -> N
   none
 }
 
+// ## How a connection ends
+
+// Why a session takes no more commands, though its handheld may still be reading.
+type CloseReason =
+  | replaced       // Its handler has signed in again.
+  | not_a_command  // It may be speaking another protocol, so its later lines mustn't be run.
+  | no_memory_for_updates
+  | no_more_lines(listener.EndReason)
+
+// Takes commands until there's a reason to close, sends the replies that are owed, and says why
+// it's closing. If the link is broken or has timed out, it fails at once and sends nothing more.
+fn Session.run(edit self, edit connection: listener.Connection) {
+  // A handheld would take a closing ERR for the reply to any command that's still owed one.
+  claim if succeeds or fails :full or fails :too_long {
+    @owed.is_empty() or listener.Connection.send failed
+  }
+
+  reason = @take_commands(edit connection) catch failure {
+    match failure {
+      NoMemory(_) => :no_memory_for_updates
+      listener.EndReason(end) if end is :closed | :too_long | :draining | :full =>
+        :no_more_lines(end)
+      listener.EndReason(end) => fail end
+    }
+  }
+
+  @send_last_replies(edit connection, reason)
+
+  // Being replaced outranks any other reason, since it tells a handheld not to sign in again. A
+  // failure's ERR line is sent by `send_goodbye`.
+  match if @is_replaced() { :replaced } else { reason } {
+    :replaced => connection.send("ERR replaced\n")
+    :not_a_command => {}  // Its last reply was ERR unknown.
+    :no_memory_for_updates => fail listener.EndReason.full
+    :no_more_lines(end) => fail end
+  }
+}
+
+// Updates are sent along with them, for as long as there's memory for that.
+fn Session.send_last_replies(edit self, edit connection: listener.Connection, reason: CloseReason) {
+  if reason is :no_memory_for_updates { return @owed.send_all(edit connection) }
+  @send_news_until_answered(edit connection) catch NoMemory(_) { @owed.send_all(edit connection) }
+}
+
+// The listener calls this after `handle_connection` has failed, or if it has no slot for a client.
 pub fn send_goodbye(socket: net.Conn, reason: listener.EndReason) {
   match reason {
     :full => _ = Net.write(socket, "ERR try_later\n")
     :too_long => _ = Net.write(socket, "ERR too_long\n")
     :draining | :idle | :stopped(_) | :closed | :aborted => {}
   }
+}
+
+// A replaced connection may be stuck in a wait, holding what a newer one needs. So each activity is
+// given up once its handler has signed in this many more times, and then its grace has passed.
+table Activity        | sign_ins: Int | grace: Duration {
+  // No grace is given, since it no longer needs a board. It still gets its replies.
+  waiting_for_memory  | 1             | 0s
+  // The new connection may need this board's memory.
+  sending_large_board | 1             | 2s
+  // A write to a lost link can be stuck for a minute, so dead connections could use up the slots.
+  whole_session       | 2             | 2s
+}
+
+fn give_up_if_replaced(sender: SignIn, activity: Activity, work: fn() fails listener.EndReason) {
+  tasks.cancel_when(work, () => {
+    _ = live.signed_in.wait_until(forever, () => live.times_replaced(sender) >= activity.sign_ins)
+    _ = tasks.sleep(activity.grace)
+  })
+}
+
+fn Session.is_replaced(self) -> Bool { live.is_replaced(@sender) }
+
+// ## Taking commands
+
+// Carries out each line as it arrives. Only its reply waits for the disk, since the next line may
+// be a report that has to stop someone.
+fn Session.take_commands(edit self, edit connection: listener.Connection) -> CloseReason {
+  loop {
+    line = @next_line(edit connection) else return :replaced
+    match line.words().list() {
+      ["PING"] => @owed.add("OK")
+      ["PING", ..] => @owed.add("ERR arguments")
+      else => match live.submit(@sender, line) {
+        :accepted(version) => @owed.add_once_saved(version)
+        :refused(reason, details) => {
+          @owed.add("{details}ERR {reason.name}")
+          if reason is :unknown { return :not_a_command }
+        }
+        :replaced => return :replaced
+      }
+    }
+
+    if @owed.is_full() { @send_news_until_answered(edit connection) }
+  }
+}
+
+// Sends the news while it waits. Once the session is replaced, it returns none even if a line has
+// arrived.
+fn Session.next_line(edit self, edit connection: listener.Connection) -> Text? {
+  var line: List<u8>? = none
+  while not @is_replaced() {
+    if line is some(bytes) { return bytes.utf8_lossy() }
+    @send_news(edit connection)
+    line = @wait_for_line(edit connection)
+  }
+
+  none
+}
+
+// Returns none if there may be something else to do before a whole line has arrived.
+fn Session.wait_for_line(self, edit connection: listener.Connection) -> List<u8>? {
+  input = connection.buffered()
+  may_wait = not input.has('\n') and input.size < max_line_size + "\r\n".size
+  if may_wait and @owed.time_until_due() is some(time_left) {
+    _ = connection.wait_for_more_input_or(live.changed, time_left, () => @needs_attention())
+    return none
+  }
+
+  connection.read_line_or(max_line_size, live.changed, () => @needs_attention())
+}
+
+fn Session.needs_attention(self) -> Bool { @has_news() or @is_replaced() }
+
+// ## Sending the news, which is updates and replies
+
+// The failure of a session that needs a large board, and couldn't get the memory for it.
+type NoMemory {}
+
+fn Session.has_news(self) -> Bool { live.version() != @shown or @owed.is_any_due() }
+
+// The updates go first, so a handheld that has its reply shows what the command did.
+fn Session.send_news(edit self, edit connection: listener.Connection) {
+  @send_updates(edit connection)
+  @owed.send_due(edit connection)
+}
+
+// Updates go on being sent while the replies wait, since one of them may tell this handler to stop.
+fn Session.send_news_until_answered(edit self, edit connection: listener.Connection) {
+  loop {
+    @send_news(edit connection)
+    time_left = @owed.time_until_due() else return
+    _ = live.changed.wait_until(time_left, () => @has_news())
+    if tasks.is_canceled() { fail listener.EndReason.aborted }
+  }
+}
+
+fn Session.send_updates(edit self, edit connection: listener.Connection) {
+  size = live.max_catch_up_size(@shown)
+  if size <= options.memory_per_connection { return @catch_up(edit connection) }
+
+  // Copies of a large board mustn't use up the memory that a report needs, so one waits until
+  // there's as much again to spare.
+  @reserve_memory(edit connection, 2 * size) catch _ { fail NoMemory {} }
+  give_up_if_replaced(copy @sender, :sending_large_board, () => @catch_up(edit connection))
+}
+
+fn Session.reserve_memory(self, edit connection: listener.Connection, bytes: Int) {
+  give_up_if_replaced(@sender, :waiting_for_memory, () => connection.reserve_memory(bytes))
+}
+
+fn Session.catch_up(edit self, edit connection: listener.Connection) {
+  news = live.catch_up(@shown)
+  @shown = news.version
+  connection.send(news.lines)
 }
