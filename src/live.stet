@@ -1,15 +1,10 @@
 // The one board that all connections share. Each change gives it a new version, and a connection
 // only has to remember the last version that it sent.
-//
-// The board is changed here first and saved afterward, and not changed in the store. A report has
-// to be accepted, and its cancellations sent, even while the disk is slow, full or broken.
 import shared_state { Queue, SharedState, Table, Tx, Visitor }
 import tasks
-import server/rules
 import ./board { Board }
 import ./commands
 import ./refusal { Refusal }
-import ./saved { database }
 import ./site { Name }
 import ./updates
 
@@ -17,9 +12,7 @@ import ./updates
 // nobody.
 const max_recent_updates = 256
 
-const pause_after_failed_save = 1s
-
-// This is woken by a new version of the board, a sign-in, a new phase and the end of a save.
+// This is woken by a new version of the board, a sign-in and any change in the saver's progress.
 pub const changed = tasks.Notify.new()
 
 // This is woken only by a sign-in.
@@ -27,16 +20,10 @@ pub const signed_in = tasks.Notify.new()
 
 pub locked port Live = SharedState<State>
 
-type Phase = starting | serving | stopping
-
 pub type State {
   board: Frozen<Board>,
   version: Int = 0,
   recent: Queue<Text> = Queue(),  // The updates that led to the latest versions, oldest first.
-  // This starts as none, since reading the board back may have dropped a route or a handler.
-  saved_version: Int? = none,
-  is_disk_failing: Bool = false,
-  phase: Phase = :starting,
   sign_in_counts: Table<Name, Int> = Table(),
 }
 
@@ -127,6 +114,11 @@ fn State.submit(edit self, edit tx: Tx, sender: SignIn, line: Str) -> Answer {
 
 pub fn version() -> Int { shared_state.read(Live, state => state.version) }
 
+// The board, and its version.
+pub fn snapshot() -> (Frozen<Board>, Int) {
+  shared_state.read(Live, state => (state.board, state.version))
+}
+
 // The lines that bring a handheld up to `version`.
 pub data CatchUp { lines: Text, version: Int }
 
@@ -169,89 +161,4 @@ fn State.first_missed(self, shown: Int?) -> Size? {
 
 fn State.recent_lines(self, index: Int) -> Str {
   @recent.get(index) else panic("the index is in range")
-}
-
-// ## Saving
-
-fn State.has_saved(self, version: Int) -> Bool {
-  @saved_version is some(saved) and saved >= version
-}
-
-fn is_all_saved() -> Bool {
-  shared_state.read(Live, state => state.has_saved(state.version))
-}
-
-pub type SaveStatus = saved | pending | failing
-
-pub fn save_status(version: Int) -> SaveStatus {
-  shared_state.read(Live, state => {
-    if state.has_saved(version) {
-      :saved
-    } else if state.is_disk_failing {
-      :failing
-    } else {
-      :pending
-    }
-  })
-}
-
-// Nothing is saved before this, so a start that can't listen leaves the data as it was.
-pub fn start_saving() { set_phase(:serving) }
-
-// Waits for the latest board to be saved, and returns whether it was. It mustn't change after this.
-pub fn finish_saving(max_wait: Duration) -> Bool {
-  set_phase(:stopping)
-  changed.wait_until(max_wait, is_all_saved)
-}
-
-fn set_phase(next: Phase) {
-  shared_state.change(Live, (state, tx) => {
-    state.phase = next
-    tx.wake_all(changed)
-  })
-}
-
-fn State.needs_saver(self) -> Bool {
-  match @phase {
-    :starting => false
-    :serving => not @has_saved(@version)
-    :stopping => true
-  }
-}
-
-// Saves the board whenever it has changed, until the last one is saved. Only one task may call
-// this, or an older board could overwrite a newer one.
-pub fn keep_saving() {
-  while changed.wait_until(forever, () => shared_state.read(Live, State.needs_saver)) {
-    if is_all_saved() or tasks.is_canceled() { return }
-    if not save() { _ = tasks.sleep(pause_after_failed_save) }
-  }
-}
-
-// Returns whether it succeeded. Handhelds wait while `Live` is locked, so that's never held for a
-// write, even one to the log.
-fn save() -> Bool {
-  (board, version, was_failing) =
-    shared_state.read(Live, state => (state.board, state.version, state.is_disk_failing))
-  database.change(rules.no_caller(), (tables, tx) => {
-    tx.allow_when_full()
-    tables.write(board.value)
-  }) catch e {
-    shared_state.change(Live, (state, tx) => {
-      state.is_disk_failing = true
-      tx.wake_all(changed)
-    })
-
-    if not was_failing { Log.line("can't save the board: {e}") }
-    return false
-  }
-
-  shared_state.change(Live, (state, tx) => {
-    state.is_disk_failing = false
-    state.saved_version = version
-    tx.wake_all(changed)
-  })
-
-  if was_failing { Log.line("the board is being saved again") }
-  true
 }

@@ -13,6 +13,7 @@ import server/saved_state
 import ./board { Board }
 import ./live { Live }
 import ./saved { database }
+import ./saver { Saving }
 import ./site { Name, Plan, Site }
 import ./talk
 
@@ -20,11 +21,13 @@ const max_handlers = 200
 const max_wait_for_last_save = 5s
 
 // The board is only reached by a handheld's connection, which has to sign in, and by saving it.
-claim never uses Live except [
+claim never uses Live except [talk.handle_connection, saver.keep_saving, saver.wait_for_last_save]
+
+claim never uses Saving except [
   talk.handle_connection,
-  live.start_saving,
-  live.keep_saving,
-  live.finish_saving,
+  saver.allow_saving,
+  saver.keep_saving,
+  saver.wait_for_last_save,
 ]
 
 data Options is cli.Cli {
@@ -70,14 +73,14 @@ fn serve(address: net.Address, tokens: config.Tokens) {
     address.port,
     talk.options,
     port => {
-      live.start_saving()
+      saver.allow_saving()
       Console.line("listening on {address.line_with_port(port)}")
     },
     connection => talk.handle_connection(edit connection, tokens),
     talk.send_goodbye,
   )
   if not has_listened { tasks.quit(1) }
-  if not live.finish_saving(max_wait_for_last_save) {
+  if not saver.wait_for_last_save(max_wait_for_last_save) {
     Log.line("the latest changes weren't saved")
     tasks.quit(1)  // A failure would wait for the other core, which may be stuck in a write.
   }
@@ -93,10 +96,10 @@ pub fn main() {
   handlers = roster(tokens)
   data: Path = options.data?.path() else "data"
   with saved_state.Store = database.open_in(data) {
-    with Live = live.new(read_board(site, handlers)) {
+    with Live = live.new(read_board(site, handlers)), Saving = saver.new() {
       // Saving has a core to itself, even on one processor, since a slow write blocks its core.
       cores.each(2, core => match core {
-        0 => database.upkeep().run(live.keep_saving)
+        0 => database.upkeep().run(saver.keep_saving)
         else => serve(options.listen, tokens)
       })
     }

@@ -3,6 +3,7 @@
 import tasks
 import server/listener
 import ./live
+import ./saver
 
 const max_wait_for_save = 1s
 
@@ -60,7 +61,7 @@ pub fn Replies.is_any_due(self) -> Bool { @next_due() is not none }
 fn Replies.next_due(self) -> Text? {
   match try @queue.first() {
     :ready(text) => text
-    :once_saved(version, deadline) => match live.save_status(version) {
+    :once_saved(version, deadline) => match saver.status(version) {
       :saved => "OK"
       :pending if Clock.monotonic() < deadline => none
       :pending | :failing => "OK unsaved"

@@ -6,6 +6,7 @@ import server/config
 import server/listener
 import ./live { Live, SignIn }
 import ./replies { Replies }
+import ./saver { Saving }
 import ./site { Name }
 
 const max_line_size = 512
@@ -43,7 +44,7 @@ pub fn handle_connection(edit connection: listener.Connection, tokens: config.To
   claim before live.catch_up(_) { check_token returned some(_) }
   claim before live.max_catch_up_size(_) { check_token returned some(_) }
   claim before live.version() { check_token returned some(_) }
-  claim before live.save_status(_) { check_token returned some(_) }
+  claim before saver.status(_) { check_token returned some(_) }
   claim never uses Live except [
     live.sign_in,
     live.submit,
@@ -52,8 +53,8 @@ pub fn handle_connection(edit connection: listener.Connection, tokens: config.To
     live.catch_up,
     live.max_catch_up_size,
     live.version,
-    live.save_status,
   ]
+  claim never uses Saving except [saver.status]
 
   // A connection has one sign-in, so it can't get around being replaced.
   claim live.sign_in.calls.size <= 1
