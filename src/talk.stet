@@ -4,9 +4,10 @@ import tasks
 import server/auth_throttle
 import server/config
 import server/listener
-import ./live { Live, SignIn }
+import ./live { Live }
 import ./replies { Replies }
 import ./saver { Saving }
+import ./sign_ins { SignIn }
 import ./site { Name }
 
 const max_line_size = 512
