@@ -10,8 +10,8 @@ import ./site { DogCount, Name, Site, SpaceId }
 
 const max_group_size = 4
 
-// A refusal never names more obstacles than this, however short its lines are.
-const enough_obstacles = refusal.enough_first_bytes.ceil_div("FIRST a full 1\n".size)
+pub type ObstacleCount = Int where it >= 1
+const every_obstacle = Int.max_value()
 
 pub type Board {
   pub readonly site: Frozen<Site>,
@@ -144,9 +144,13 @@ fn extra_dogs(dogs: [Name], dogs_per_handler: DogCount) -> Int {
   max(dogs.size - dogs_per_handler, 0)
 }
 
-// What's in the way of a route, in the order that the handler would meet it. It stops once it has
-// more than they could be told, since every dog can be an obstacle in every space.
-pub fn Board.obstacles(self, wanted: Clearance) -> List<Obstacle> {
+// What's in the way of a route, in the order that the handler would meet it. Every dog can be an
+// obstacle in every space, so it may stop once it has found `enough`.
+pub fn Board.obstacles(
+  self,
+  wanted: Clearance,
+  enough: ObstacleCount = every_obstacle,
+) -> List<Obstacle> {
   proved require safety.can_be_walked(@site.value, wanted)
   claim never panics
   claim result.is_empty() == safety.is_clear(@site.value, @facts, @clearances, wanted)
@@ -168,7 +172,7 @@ pub fn Board.obstacles(self, wanted: Clearance) -> List<Obstacle> {
             and safety.may_leave_yard(@site.value, @facts, routes, passed, wanted.dogs)
         })
 
-    if obstacles.size >= enough_obstacles { return obstacles }
+    if obstacles.size >= enough { return obstacles }
     obstacles.append(@obstacles_to_entering(space, wanted.dogs, rivals))
     if @lack_of_staff(space, :passing, wanted.handler, wanted.dogs) is some(obstacle) {
       obstacles.push(obstacle)
@@ -217,9 +221,13 @@ pub fn Board.start_of_move(self, handler: Name, dogs: [Name]) -> SpaceId {
   space
 }
 
-// Adds the clearance if nothing is in its way. Returns what is, so an empty list means that it was
-// added.
-pub fn Board.admit(edit self, wanted: Clearance) -> List<Obstacle> {
+// Adds the clearance if nothing is in its way. Returns what is, as `obstacles` does, so an empty
+// list means that it was added.
+pub fn Board.admit(
+  edit self,
+  wanted: Clearance,
+  enough: ObstacleCount = every_obstacle,
+) -> List<Obstacle> {
   // A route is refused only if it breaks a rule.
   claim succeeds
     == (safety.can_start(@facts, old @clearances, wanted)
@@ -240,7 +248,7 @@ pub fn Board.admit(edit self, wanted: Clearance) -> List<Obstacle> {
   if @start_of_move(wanted.handler, wanted.dogs) != wanted.from { fail Refusal.not_at_start }
   if not wanted.can_be_walked(@site.value) { fail Refusal.no_route }
 
-  obstacles = @obstacles(wanted)
+  obstacles = @obstacles(wanted, enough)
   if obstacles.is_empty() {
     proof safety.a_clear_route_is_safe(@site.value, @facts, @clearances, wanted)
     @clearances.push(wanted)
@@ -357,7 +365,10 @@ fn Board.renew(edit self, report: Report, clearance: Clearance) -> EndReason? {
   match clearance.progress(@facts, report) {
     :ended(reason) => reason
     :under_way(rest) => {
-      obstacles = @admit(rest) catch _ { panic("the rest of a route is valid, as the route was") }
+      obstacles = @admit(rest, enough: 1) catch _ {
+        panic("the rest of a route is valid, as the route was")
+      }
+
       :blocked(try obstacles.first())
     }
   }

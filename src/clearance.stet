@@ -57,6 +57,13 @@ pub type Obstacle =
   | full(space: SpaceId, excess_dogs: Int)
   | understaffed(space: SpaceId, missing_handlers: Int)
 
+pub fn Obstacle.space(self) -> SpaceId {
+  match self {
+    :foe_inside(space, _) | :foe_coming(space, _) | :full(space, _) | :understaffed(space, _) =>
+      space
+  }
+}
+
 pub data Ending { handler: Name, reason: EndReason }
 
 pub type EndReason =

@@ -83,7 +83,7 @@ fn request(before: Board, wanted: Clearance) -> Outcome {
   claim never panics
 
   var board = copy before
-  obstacles = board.admit(wanted)
+  obstacles = board.admit(wanted, enough: updates.max_first_lines)
   if not obstacles.is_empty() {
     return :refused(:blocked, updates.must_move_first(before, obstacles))
   }

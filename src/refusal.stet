@@ -16,12 +16,9 @@ pub type Refusal =
   | already_cleared  // A handler has one clearance at a time.
   | dog_taken        // Another handler is cleared to move the dog.
   | not_with_dog     // The handler and the dog are in different spaces.
-  | not_at_start     // The route doesn't start where the handler is.
+  | not_at_start     // A saved route doesn't start where its handler is. No handheld gets this.
   | not_cleared      // The handler has no clearance to cancel.
   | already_there
   | no_route    // No gates lead there, however much is moved.
   | too_narrow  // Every route there has a space that's too small for the group.
   | blocked     // Something has to move first.
-
-// The FIRST lines before "ERR blocked" stop after the one that brings them to this size or more.
-pub const enough_first_bytes = 65_536

@@ -113,7 +113,9 @@ fn restore_route(edit board: Board, row: RouteRow) -> Bool {
   path = row.path.filter_map(name => board.site.find(name))
   if path.size != row.path.size { return false }
 
+  wanted = Clearance(row.handler, row.dogs, path)
+
   // This fails if the handler is no longer there, or the route can no longer be walked.
-  obstacles = board.admit(Clearance(row.handler, row.dogs, path)) catch _ { return false }
+  obstacles = board.admit(wanted, enough: 1) catch _ { return false }
   obstacles.is_empty()
 }

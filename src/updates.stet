@@ -2,9 +2,8 @@
 import ./board { Board }
 import ./clearance { Clearance, Ending, Obstacle }
 import ./facts { Facts }
-import ./refusal
 import ./safety
-import ./site { Site }
+import ./site { Name, Site }
 
 // The whole board, for a handheld that has just signed in or has fallen behind. It's built in one
 // piece, so it takes no more memory than `room` if it fits in that.
@@ -55,28 +54,6 @@ pub fn between(before: Board, after: Board, endings: [Ending]) -> Text {
 
   add_news(edit lines, site, before.facts, after.facts)
   add_new_routes(edit lines, after, before.clearances)
-  lines
-}
-
-// What must move before a route can be cleared.
-pub fn must_move_first(board: Board, obstacles: [Obstacle]) -> Text {
-  proved require every obstacle in obstacles {
-    safety.is_obstacle_on_site(board.site.value, obstacle)
-  }
-
-  claim never panics
-
-  var lines = ""
-  for obstacle in obstacles {
-    lines.add("FIRST {obstacle_words(board.site.value, obstacle)}")
-    if obstacle is :full(space, _) {
-      for dog in board.dogs_using(space) { lines.add(" {dog}") }
-    }
-
-    lines.add("\n")
-    if lines.size >= refusal.enough_first_bytes { break }
-  }
-
   lines
 }
 
@@ -150,18 +127,57 @@ fn ending_line(site: Site, ending: Ending) -> Text {
     :separated => "separated"
     :foes => "foes"
     :joined => "joined"
-    :blocked(obstacle) => "blocked {obstacle_words(site, obstacle)}"
+    :blocked(obstacle) => "blocked {site.name_of(obstacle.space())} {problem_words(obstacle)}"
     :called_off(by) => "by {by}"
   }
 
   "CANCELED {ending.handler} {reason}\n"
 }
 
-fn obstacle_words(site: Site, obstacle: Obstacle) -> Text {
+// ## Obstacles
+
+// The FIRST lines before "ERR blocked" stop after the one that brings them to this size or more.
+const enough_first_bytes = 65_536
+
+// So a refusal never names more obstacles than this.
+pub const max_first_lines = enough_first_bytes.ceil_div(shortest_first_line().size)
+
+fn shortest_first_line() -> Text {
+  var line = ""
+  add_first_line(edit line, "a", :full(site.outside, 1), [])
+  line
+}
+
+// What must move before a route can be cleared.
+pub fn must_move_first(board: Board, obstacles: [Obstacle]) -> Text {
+  proved require every obstacle in obstacles {
+    safety.is_obstacle_on_site(board.site.value, obstacle)
+  }
+
+  claim never panics
+
+  var lines = ""
+  for obstacle in obstacles {
+    crowd: List<Name> = if obstacle is :full(space, _) { board.dogs_using(space) } else { [] }
+    add_first_line(edit lines, board.site.name_of(obstacle.space()), obstacle, crowd)
+    if lines.size >= enough_first_bytes { break }
+  }
+
+  lines
+}
+
+// `crowd` is the dogs that could make room, if the space is full.
+fn add_first_line(edit lines: Text, space_name: Str, obstacle: Obstacle, crowd: [Name]) {
+  lines.add("FIRST {space_name} {problem_words(obstacle)}")
+  for dog in crowd { lines.add(" {dog}") }
+  lines.add("\n")
+}
+
+fn problem_words(obstacle: Obstacle) -> Text {
   match obstacle {
-    :foe_inside(space, dog) => "{site.name_of(space)} foe_inside {dog}"
-    :foe_coming(space, dog) => "{site.name_of(space)} foe_coming {dog}"
-    :full(space, excess) => "{site.name_of(space)} full {excess}"
-    :understaffed(space, missing) => "{site.name_of(space)} understaffed {missing}"
+    :foe_inside(_, dog) => "foe_inside {dog}"
+    :foe_coming(_, dog) => "foe_coming {dog}"
+    :full(_, excess) => "full {excess}"
+    :understaffed(_, missing) => "understaffed {missing}"
   }
 }

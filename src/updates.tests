@@ -1,5 +1,5 @@
 import ./example { at, board_with, route }
-import ./site { GatePlan, Name, Plan, SpaceId, YardPlan }
+import ./site { GatePlan, Plan, SpaceId, YardPlan }
 
 test "the whole board has the dogs, the handlers, the pairs and the routes" {
   var board = board_with([("rex", "k1")], [("ann", "k1"), ("ben", "lobby")], foes: [("rex", "bo")])
@@ -75,4 +75,10 @@ test "a full space lists the dogs that could make room" {
   _ = board.admit(route("ben", ["bo"], "k2 hall alley"))
   expect must_move_first(board, board.obstacles(route("ann", ["rex"], "k1 hall lobby")))
     == "FIRST hall foe_coming bo\nFIRST hall full 1 pip bo\n"
+}
+
+test "no FIRST line is so short that a refusal runs out of obstacles" (obstacle: Obstacle) {
+  var line = ""
+  add_first_line(edit line, "a", obstacle, [])
+  expect line.size * max_first_lines >= 65_536
 }
