@@ -33,64 +33,64 @@ pub fn Board.new(take site: Site, take facts: Facts) -> Board {
 
 // ## What's in the way
 
-// For each clearance, whether it leads a foe of these dogs. Comparing two groups is too slow to do
-// again in each space of a route.
-pub fn Board.rivals_of(self, dogs: [Name]) -> List<Bool> {
-  claim @are_rivals(dogs, result)
+// Finds what stops the same dogs from entering one space after another. Comparing two groups is too
+// slow to do again in each space, so it remembers which of the board's clearances lead their foes.
+pub type EntryCheck { board: read Board, dogs: [Name], leads_a_foe: List<Bool> }
+  claim @leads_a_foe.size == @board.clearances.size
+  claim every at, other in @board.clearances {
+    @leads_a_foe[at] == any name in other.dogs { safety.has_foe(@board.facts, @dogs, name) }
+  }
+
+pub fn EntryCheck.new(board: Board, dogs: [Name]) -> EntryCheck {
+  claim identical(result.board, board) and identical(result.dogs, dogs)
   claim never panics
 
-  @clearances.map(other => other.dogs.any(name => @facts.is_foe_of_any(dogs, name)))
-}
-
-spec fn Board.are_rivals(self, dogs: [Name], rivals: [Bool]) -> Bool {
-  rivals.size == @clearances.size and every at, other in @clearances {
-    rivals[at] == any name in other.dogs { safety.has_foe(@facts, dogs, name) }
-  }
+  leads_a_foe =
+    board.clearances.map(other => other.dogs.any(name => board.facts.is_foe_of_any(dogs, name)))
+  EntryCheck { board, dogs, leads_a_foe }
 }
 
 // What stops dogs from being taken into a space. Handlers walk at their own pace, so a dog that's
 // cleared into a space counts as being there already, and one that's cleared out as still there.
-pub fn Board.obstacles_to_entering(
-  self,
-  space: SpaceId,
-  dogs: [Name],
-  rivals: [Bool],
-) -> List<Obstacle> {
-  proved require site.has_space(@site.value.spaces, space), @are_rivals(dogs, rivals)
+pub fn EntryCheck.obstacles(self, space: SpaceId) -> List<Obstacle> {
+  proved require site.has_space(@board.site.value.spaces, space)
   claim never panics
-  claim result.is_empty() == safety.may_enter(@site.value, @facts, @clearances, space, dogs)
-  claim every obstacle in result { safety.is_obstacle_on_site(@site.value, obstacle) }
+  claim result.is_empty()
+    == safety.may_enter(@board.site.value, @board.facts, @board.clearances, space, @dogs)
+  claim every obstacle in result { safety.is_obstacle_on_site(@board.site.value, obstacle) }
 
-  if dogs.is_empty() { return [] }
+  if @dogs.is_empty() { return [] }
 
-  var obstacles = List<Obstacle>(), dog_count: Int = dogs.size
-  for name, other in @facts.dogs {
-    invariant obstacles.is_empty() == every seen, found in @facts.dogs {
-      _rest.has(seen) or found.space != space or not safety.has_foe(@facts, dogs, seen)
+  var obstacles = List<Obstacle>(), dog_count: Int = @dogs.size
+  for name, other in @board.facts.dogs {
+    invariant obstacles.is_empty() == every seen, found in @board.facts.dogs {
+      _rest.has(seen) or found.space != space or not safety.has_foe(@board.facts, @dogs, seen)
     }
 
     if other.space != space { continue }
     dog_count += 1
-    if @facts.is_foe_of_any(dogs, name) { obstacles.push(:foe_inside(space, name)) }
+    if @board.facts.is_foe_of_any(@dogs, name) { obstacles.push(:foe_inside(space, name)) }
   }
 
-  for at, other in @clearances {
-    invariant dog_count == safety.peak_dogs(@facts, @clearances[..at], space) + dogs.size
-    invariant obstacles.is_empty() == safety.is_free_of_foes(@facts, @clearances[..at], space, dogs)
+  for at, other in @board.clearances {
+    invariant dog_count
+      == safety.peak_dogs(@board.facts, @board.clearances[..at], space) + @dogs.size
+    invariant obstacles.is_empty()
+      == safety.is_free_of_foes(@board.facts, @board.clearances[..at], space, @dogs)
 
     if other.dogs.is_empty() or not other.enters(space) { continue }
     dog_count += other.dogs.size
-    if not rivals[at] { continue }
+    if not @leads_a_foe[at] { continue }
     for member, name in other.dogs {
       invariant obstacles.is_empty()
-        == (safety.is_free_of_foes(@facts, @clearances[..at], space, dogs)
-          and every seen in other.dogs[..member] { not safety.has_foe(@facts, dogs, seen) })
+        == (safety.is_free_of_foes(@board.facts, @board.clearances[..at], space, @dogs)
+          and every seen in other.dogs[..member] { not safety.has_foe(@board.facts, @dogs, seen) })
 
-      if @facts.is_foe_of_any(dogs, name) { obstacles.push(:foe_coming(space, name)) }
+      if @board.facts.is_foe_of_any(@dogs, name) { obstacles.push(:foe_coming(space, name)) }
     }
   }
 
-  capacity = @site.space(space).capacity
+  capacity = @board.site.space(space).capacity
   if dog_count > capacity { obstacles.push(:full(space, dog_count - capacity)) }
   obstacles
 }
@@ -157,7 +157,7 @@ pub fn Board.obstacles(
   claim every obstacle in result { safety.is_obstacle_on_site(@site.value, obstacle) }
 
   spec routes = @clearances + [wanted]
-  rivals = @rivals_of(wanted.dogs)
+  entry = EntryCheck(self, wanted.dogs)
   var obstacles = List<Obstacle>()
   if @lack_of_staff(wanted.from, :starting, wanted.handler, wanted.dogs) is some(obstacle) {
     obstacles.push(obstacle)
@@ -173,13 +173,13 @@ pub fn Board.obstacles(
         })
 
     if obstacles.size >= enough { return obstacles }
-    obstacles.append(@obstacles_to_entering(space, wanted.dogs, rivals))
+    obstacles.append(entry.obstacles(space))
     if @lack_of_staff(space, :passing, wanted.handler, wanted.dogs) is some(obstacle) {
       obstacles.push(obstacle)
     }
   }
 
-  obstacles.append(@obstacles_to_entering(wanted.to, wanted.dogs, rivals))
+  obstacles.append(entry.obstacles(wanted.to))
   if @lack_of_staff(wanted.to, :ending, wanted.handler, wanted.dogs) is some(obstacle) {
     obstacles.push(obstacle)
   }

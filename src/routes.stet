@@ -1,6 +1,6 @@
 // Looks for the best route for a move. This only proposes one, and `Board.admit` decides.
 import graph
-import ./board { Board }
+import ./board { Board, EntryCheck }
 import ./clearance { Clearance, Obstacle, Visit }
 import ./refusal { Refusal }
 import ./site { Name, Site, SpaceId }
@@ -17,14 +17,14 @@ pub fn best(board: Board, handler: Name, dogs: [Name], to: SpaceId) -> Clearance
 
   from = board.start_of_move(handler, dogs)
   if from == to { fail Refusal.already_there }
-  rivals = board.rivals_of(dogs)
+  entry = EntryCheck(board, dogs)
 
   // Nobody takes a short cut through a kennel, so only those at the ends are on the map.
   var costs = Map<SpaceId, u32>()
   for index, space in board.site.spaces {
     id = SpaceId(index)
     if id != from and id != to and space.kind is :kennel { continue }
-    entering = board.obstacles_to_entering(id, dogs, rivals)
+    entering = entry.obstacles(id)
     visit: Visit = if id == from { :starting } else if id == to { :ending } else { :passing }
     staffing = board.lack_of_staff(id, visit, handler, dogs)
     costs[id] = u32(1 + cost_of_a_move * moves_to_clear(entering, staffing))
