@@ -3,6 +3,7 @@
 import ./clearance { Clearance, Ending, EndReason, Obstacle, Visit }
 import ./facts { Facts, Report }
 import ./refusal { Refusal }
+import ./renaming
 import ./renewal
 import ./reports
 import ./safety
@@ -267,7 +268,7 @@ pub fn Board.record(edit self, report: Report) -> List<Ending> {
   claim if succeeds { reports.is_recorded(old @facts, report, @facts) }
 
   // The same routes go on from where their handlers are now, oldest first.
-  spec routes = renewal.with_new_names(report, old @clearances)
+  spec routes = renaming.with_new_names(report, old @clearances)
   claim if succeeds {
     @clearances == renewal.going_on(@site.value, @facts, report, routes)
   }

@@ -1,5 +1,6 @@
 // A clearance, what can stand in its way, and how it can end.
 import ./facts { Facts, Report }
+import ./renaming
 import ./renewal
 import ./safety
 import ./site { Name, Site, SpaceId }
@@ -25,7 +26,7 @@ pub fn Clearance.new(handler: Name, dogs: [Name], path: [SpaceId]) -> Clearance 
 pub fn Clearance.enters(self, space: SpaceId) -> Bool { space == @to or @through.has(space) }
 
 pub fn Clearance.with_dog_renamed(self, dog: Name, new_name: Name) -> Clearance {
-  claim result == renewal.renamed(self, dog, new_name)
+  claim result == renaming.renamed(self, dog, new_name)
 
   Clearance { ..self, dogs: @dogs.map(name => if name == dog { copy new_name } else { copy name }) }
 }

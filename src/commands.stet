@@ -31,7 +31,7 @@ spec fn is_outcome(before: Board, sender: Name, command: Command, outcome: Outco
         after.site.value,
         after.facts,
         report,
-        renewal.with_new_names(report, before.clearances),
+        renaming.with_new_names(report, before.clearances),
       )
     :move(dogs, to) => identical(after.facts, before.facts)
       and after.clearances.last() is some(added)
@@ -254,58 +254,5 @@ pub proof fn a_cancel_stops_whom_it_names(before: Board, sender: Name, line: Str
   claim if run(before, sender, line) returns outcome {
     outcome is :done(after, _)
       and after.clearances == before.clearances.filter(other => other.handler != handler)
-  }
-}
-
-// ## A rename only changes a name
-
-pub proof fn a_rename_moves_nobody(
-  before: Board,
-  sender: Name,
-  line: Str,
-  dog: Name,
-  new_name: Name,
-) {
-  require line.words().list() is ["RENAME", dog_word, new_word]
-    and dog_word == dog
-    and new_word == new_name
-  claim if run(before, sender, line) returns outcome and outcome is :done(after, _) {
-    after.facts.dogs.size == before.facts.dogs.size
-      and after.facts.dogs.get(new_name) == before.facts.dogs.get(dog)
-      and not after.facts.dogs.has(dog)
-      and (every other: Name {
-        other == dog
-          or other == new_name
-          or after.facts.dogs.get(other) == before.facts.dogs.get(other)
-      })
-      and every handler: Name {
-        after.facts.handlers.get(handler) == before.facts.handlers.get(handler)
-      }
-  }
-}
-
-// Every clearance goes on, with its route, its order of dogs and its age.
-pub proof fn a_rename_stops_nobody(
-  before: Board,
-  sender: Name,
-  line: Str,
-  dog: Name,
-  new_name: Name,
-) {
-  require line.words().list() is ["RENAME", dog_word, new_word]
-    and dog_word == dog
-    and new_word == new_name
-  require renaming.adds_no_foe(before.facts, dog, new_name)
-  claim if run(before, sender, line) returns outcome and outcome is :done(after, _) {
-    after.clearances == before.clearances.map(route => renewal.renamed(route, dog, new_name))
-  }
-
-  if run(before, sender, line) returns outcome and outcome is :done(after, _) {
-    renaming.every_route_goes_on(before, renaming.Rename {
-      before: before.facts,
-      dog,
-      new_name,
-      after: after.facts,
-    })
   }
 }

@@ -1,6 +1,7 @@
 // What staff have told the server: where everyone is, and which dogs must stay apart. These are
 // facts and not permissions, so nothing here asks whether they're safe.
 import ./refusal { Refusal }
+import ./renaming
 import ./reports
 import ./site { Name, SpaceId }
 
@@ -84,7 +85,7 @@ fn Facts.rename(edit self, name: Name, new_name: Name) {
 // Every pair, and each of this dog's again under its new name. That name may already have some from
 // an earlier stay.
 fn Facts.pairs_with_new_name(self, name: Name, new_name: Name) -> Set<Pair> {
-  spec expected = reports.pairs_after_rename(self, name, new_name)
+  spec expected = renaming.pairs_after_rename(self, name, new_name)
   claim every pair: Pair { result.has(pair) == expected.has(pair) }
   claim result.size == expected.size()
 
@@ -93,7 +94,7 @@ fn Facts.pairs_with_new_name(self, name: Name, new_name: Name) -> Set<Pair> {
     invariant every pair: Pair {
       pairs.has(pair)
         == (@apart.has(pair) or any seen in @apart {
-          not _rest.has(seen) and reports.carried_pair(seen, name, new_name) == pair
+          not _rest.has(seen) and renaming.carried_pair(seen, name, new_name) == pair
         })
     }
 

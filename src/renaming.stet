@@ -1,19 +1,112 @@
-// That a rename stops nobody, for claims only. Every clearance is admitted again after one, so this
-// shows that each rule in safety.stet still holds under the new name.
+// Everything that's claimed about RENAME. It's for claims only, and its definitions share no code
+// with facts.stet or clearance.stet.
 import ./board { Board }
 import ./clearance { Clearance }
-import ./facts { Dog, Facts, Report }
+import ./commands
+import ./facts { Dog, Facts, Pair, Report }
 import ./renewal
-import ./reports
+import ./reports { is_acceptable, is_listed, is_recorded }
 import ./safety
 import ./site { Name, Site, SpaceId }
 
-pub spec data Rename { before: Facts, dog: Name, new_name: Name, after: Facts }
+// ## What a rename does to the pairs and the clearances
 
-spec fn Rename.report(self) -> Report { :renamed(@dog, @new_name) }
+// The pair that a dog's new name gets for one that its old name is in.
+pub spec fn carried_pair(pair: Pair, dog: Name, new_name: Name) -> Pair? {
+  if pair.0 != dog and pair.1 != dog { return none }
+  foe = if pair.0 == dog { pair.1 } else { pair.0 }
+  if foe < new_name { (foe, new_name) } else { (new_name, foe) }
+}
 
-spec fn Rename.was_recorded(self) -> Bool {
-  reports.is_acceptable(@before, @report()) and reports.is_recorded(@before, @report(), @after)
+pub spec fn pairs_after_rename(facts: Facts, dog: Name, new_name: Name) -> SpecSet<Pair> {
+  opaque
+
+  claim every pair: Pair {
+    result.has(pair)
+      == (facts.apart.has(pair)
+        or any listed in facts.apart { carried_pair(listed, dog, new_name) == pair })
+  }
+
+  pairs = facts.apart.keys()
+  SpecSet.of(pairs + pairs.filter_map(pair => carried_pair(pair, dog, new_name)))
+}
+
+// The same route, with the same order of dogs.
+pub spec fn renamed(route: Clearance, dog: Name, new_name: Name) -> Clearance {
+  Clearance { ..route, dogs: route.dogs.map(name => if name == dog { new_name } else { name }) }
+}
+
+// The routes, with the names that their dogs have after the report.
+pub spec fn with_new_names(report: Report, routes: [Clearance]) -> [Clearance] {
+  :renamed(dog, new_name) = report else return routes
+  routes.map(route => renamed(route, dog, new_name))
+}
+
+// ## A rename only changes a name
+
+pub proof fn a_rename_moves_nobody(
+  before: Board,
+  sender: Name,
+  line: Str,
+  dog: Name,
+  new_name: Name,
+) {
+  require line.words().list() is ["RENAME", dog_word, new_word]
+    and dog_word == dog
+    and new_word == new_name
+  claim if commands.run(before, sender, line) returns outcome and outcome is :done(after, _) {
+    after.facts.dogs.size == before.facts.dogs.size
+      and after.facts.dogs.get(new_name) == before.facts.dogs.get(dog)
+      and not after.facts.dogs.has(dog)
+      and (every other: Name {
+        other == dog
+          or other == new_name
+          or after.facts.dogs.get(other) == before.facts.dogs.get(other)
+      })
+      and every handler: Name {
+        after.facts.handlers.get(handler) == before.facts.handlers.get(handler)
+      }
+  }
+}
+
+// Two dogs that were paired are paired under the names that they now have, whichever was renamed
+// and whether the other is boarded or not. So they still are after any series of renames.
+pub proof fn a_pair_outlasts_a_rename(
+  before: Facts,
+  dog: Name,
+  new_name: Name,
+  after: Facts,
+  one: Name,
+  other: Name,
+) {
+  require is_acceptable(before, :renamed(dog, new_name)),
+    is_recorded(before, :renamed(dog, new_name), after)
+  require one != other, is_listed(before, one, other)
+
+  spec one_now = if one == dog { new_name } else { one }
+  spec other_now = if other == dog { new_name } else { other }
+  claim is_listed(after, one_now, other_now) and safety.are_foes(after, one_now, other_now)
+}
+
+// The same for dogs that are foes without a pair, because one of them is solo.
+pub proof fn a_rename_loses_no_foe(
+  before: Facts,
+  dog: Name,
+  new_name: Name,
+  after: Facts,
+  foe: Name,
+) {
+  require is_acceptable(before, :renamed(dog, new_name)),
+    is_recorded(before, :renamed(dog, new_name), after)
+  require safety.are_foes(before, dog, foe)
+
+  // A solo dog counts as the foe of every name, so it can only take one that stands for no dog
+  // that it has to avoid: one that's neither boarded nor paired with it.
+  claim if foe == new_name {
+    not before.dogs.has(foe) and not is_listed(before, dog, foe)
+  } else {
+    safety.are_foes(after, new_name, foe)
+  }
 }
 
 // Any boarded dog that the new name was already paired with is a foe of this dog anyway.
@@ -25,15 +118,49 @@ pub spec fn adds_no_foe(facts: Facts, dog: Name, new_name: Name) -> Bool {
   }
 }
 
+// Every clearance goes on, with its route, its order of dogs and its age.
+pub proof fn a_rename_stops_nobody(
+  before: Board,
+  sender: Name,
+  line: Str,
+  dog: Name,
+  new_name: Name,
+) {
+  require line.words().list() is ["RENAME", dog_word, new_word]
+    and dog_word == dog
+    and new_word == new_name
+  require adds_no_foe(before.facts, dog, new_name)
+  claim if commands.run(before, sender, line) returns outcome and outcome is :done(after, _) {
+    after.clearances == before.clearances.map(route => renamed(route, dog, new_name))
+  }
+
+  if commands.run(before, sender, line) returns outcome and outcome is :done(after, _) {
+    every_route_goes_on(before, Rename { before: before.facts, dog, new_name, after: after.facts })
+  }
+}
+
+// ## Why a rename stops nobody
+
+// Every clearance is admitted again after a rename, so these lemmas show that each rule in
+// safety.stet still holds under the new name.
+
+spec data Rename { before: Facts, dog: Name, new_name: Name, after: Facts }
+
+spec fn Rename.report(self) -> Report { :renamed(@dog, @new_name) }
+
+spec fn Rename.was_recorded(self) -> Bool {
+  is_acceptable(@before, @report()) and is_recorded(@before, @report(), @after)
+}
+
 spec fn Rename.name_after(self, name: Name) -> Name {
   if name == @dog { @new_name } else { name }
 }
 
 spec fn Rename.routes_after(self, routes: [Clearance]) -> [Clearance] {
-  renewal.with_new_names(@report(), routes)
+  with_new_names(@report(), routes)
 }
 
-pub proof fn every_route_goes_on(board: Board, rename: Rename) {
+proof fn every_route_goes_on(board: Board, rename: Rename) {
   require identical(rename.before, board.facts),
     rename.was_recorded(),
     adds_no_foe(rename.before, rename.dog, rename.new_name)

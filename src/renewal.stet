@@ -3,18 +3,7 @@
 import ./clearance { Clearance, EndReason }
 import ./facts { Facts, Report }
 import ./safety
-import ./site { Name, Site, SpaceId }
-
-// The same route, with the same order of dogs.
-pub spec fn renamed(route: Clearance, dog: Name, new_name: Name) -> Clearance {
-  Clearance { ..route, dogs: route.dogs.map(name => if name == dog { new_name } else { name }) }
-}
-
-// The routes, with the names that their dogs have after the report.
-pub spec fn with_new_names(report: Report, routes: [Clearance]) -> [Clearance] {
-  :renamed(dog, new_name) = report else return routes
-  routes.map(route => renamed(route, dog, new_name))
-}
+import ./site { Site }
 
 pub spec fn is_with_dogs(facts: Facts, route: Clearance) -> Bool {
   every dog in route.dogs {

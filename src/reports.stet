@@ -1,6 +1,7 @@
 // What a report means, for claims only. These definitions share no code with facts.stet, and the
 // limit on pairs is the one in README.md.
 import ./facts { Dog, Facts, Pair, Report }
+import ./renaming
 import ./safety { are_foes }
 import ./site { Name, Site, SpaceId, has_space }
 
@@ -21,26 +22,6 @@ pub spec fn is_listed(facts: Facts, one: Name, other: Name) -> Bool {
   facts.apart.has(if one <= other { (one, other) } else { (other, one) })
 }
 
-// The pair that a dog's new name gets for one that its old name is in.
-pub spec fn carried_pair(pair: Pair, dog: Name, new_name: Name) -> Pair? {
-  if pair.0 != dog and pair.1 != dog { return none }
-  foe = if pair.0 == dog { pair.1 } else { pair.0 }
-  if foe < new_name { (foe, new_name) } else { (new_name, foe) }
-}
-
-pub spec fn pairs_after_rename(facts: Facts, dog: Name, new_name: Name) -> SpecSet<Pair> {
-  opaque
-
-  claim every pair: Pair {
-    result.has(pair)
-      == (facts.apart.has(pair)
-        or any listed in facts.apart { carried_pair(listed, dog, new_name) == pair })
-  }
-
-  pairs = facts.apart.keys()
-  SpecSet.of(pairs + pairs.filter_map(pair => carried_pair(pair, dog, new_name)))
-}
-
 // Whether a report has to be accepted. That never depends on whether it's good news.
 pub spec fn is_acceptable(facts: Facts, report: Report) -> Bool {
   match report {
@@ -50,7 +31,7 @@ pub spec fn is_acceptable(facts: Facts, report: Report) -> Bool {
     :renamed(dog, new_name) => facts.dogs.has(dog)
       and not facts.dogs.has(new_name)
       and not is_listed(facts, dog, new_name)
-      and pairs_after_rename(facts, dog, new_name).size() <= 10_000
+      and renaming.pairs_after_rename(facts, dog, new_name).size() <= 10_000
     :keep_apart(one, other) => facts.dogs.has(one)
       and facts.dogs.has(other)
       and one != other
@@ -87,7 +68,7 @@ pub spec fn has_pair_after(facts: Facts, report: Report, pair: Pair) -> Bool {
   match report {
     :keep_apart(one, other) if is_pair_of(pair, one, other) => true
     :allow_together(one, other) if is_pair_of(pair, one, other) => false
-    :renamed(dog, new_name) => pairs_after_rename(facts, dog, new_name).has(pair)
+    :renamed(dog, new_name) => renaming.pairs_after_rename(facts, dog, new_name).has(pair)
     else => facts.apart.has(pair)
   }
 }
@@ -130,37 +111,4 @@ pub proof fn warnings_make_foes(
     or report == :solo(one, true)
     or (after.dogs.has(one) and not before.dogs.has(one) and report is not :renamed(_, _))
   claim are_foes(after, one, other) and are_foes(after, other, one)
-}
-
-// A foe of the old name, even one that has gone home, is a foe of the new one.
-pub proof fn a_rename_loses_no_foe(
-  before: Facts,
-  dog: Name,
-  new_name: Name,
-  after: Facts,
-  foe: Name,
-) {
-  require is_acceptable(before, :renamed(dog, new_name)),
-    is_recorded(before, :renamed(dog, new_name), after)
-  require are_foes(before, dog, foe), foe != new_name
-  claim are_foes(after, new_name, foe)
-}
-
-// Two dogs that were paired are paired under the names that they now have, whichever was renamed
-// and whether the other is boarded or not. So they still are after any series of renames.
-pub proof fn a_pair_outlasts_a_rename(
-  before: Facts,
-  dog: Name,
-  new_name: Name,
-  after: Facts,
-  one: Name,
-  other: Name,
-) {
-  require is_acceptable(before, :renamed(dog, new_name)),
-    is_recorded(before, :renamed(dog, new_name), after)
-  require one != other, is_listed(before, one, other)
-
-  spec one_now = if one == dog { new_name } else { one }
-  spec other_now = if other == dog { new_name } else { other }
-  claim is_listed(after, one_now, other_now) and are_foes(after, one_now, other_now)
 }
