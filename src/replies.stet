@@ -11,9 +11,9 @@ const max_wait_for_save = 1s
 const max_owed_replies = 256
 const max_owed_bytes = 64 << 10
 
-type Reply = ready(Text) | once_saved(version: Int, deadline: MonotonicTime)
+pub type Reply = ready(Text) | once_saved(version: Int, deadline: MonotonicTime)
 
-pub type Replies { queue: Deque<Reply> }  // The oldest is first.
+pub type Replies { pub readonly queue: Deque<Reply> }  // The oldest is first.
 
 pub fn Replies.new() -> Replies { Replies { queue: Deque() } }
 
@@ -23,8 +23,6 @@ pub fn Replies.add(edit self, take text: Text) { @queue.push_back(:ready(text)) 
 pub fn Replies.add_once_saved(edit self, version: Int) {
   @queue.push_back(:once_saved(version, Clock.monotonic() + max_wait_for_save))
 }
-
-pub fn Replies.is_empty(self) -> Bool { @queue.is_empty() }
 
 pub fn Replies.is_full(self) -> Bool {
   var bytes = 0
@@ -42,7 +40,7 @@ pub fn Replies.send_due(edit self, edit connection: listener.Connection) {
   }
 
   connection.flush()  // `send` holds its output back while more lines are waiting to be read.
-  if @is_empty() { connection.mark_idle() }
+  if @queue.is_empty() { connection.mark_idle() }
 }
 
 // Waits for each reply in turn, and sends nothing else meanwhile.

@@ -106,7 +106,7 @@ type CloseReason =
 fn Session.run(edit self, edit connection: listener.Connection) {
   // A handheld would take a closing ERR for the reply to any command that's still owed one.
   claim if succeeds or fails :full or fails :too_long {
-    @owed.is_empty() or listener.Connection.send failed
+    @owed.queue.is_empty() or listener.Connection.send failed
   }
 
   reason = @take_commands(edit connection) catch failure {
