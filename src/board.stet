@@ -109,13 +109,14 @@ pub fn Board.lack_of_staff(
   proved require site.has_space(@site.value.spaces, space)
   claim never panics
   claim if result is some(obstacle) { safety.is_obstacle_on_site(@site.value, obstacle) }
-  claim every route: Clearance {
-    if route.handler == handler and route.dogs == dogs and safety.visits(route, space) {
-      routes = @clearances + [route]
+  claim every wanted: Clearance {
+    if wanted.handler == handler and wanted.dogs == dogs and safety.visits(wanted, space) {
+      with_wanted = @clearances + [wanted]
       (result is none)
-        == ((visit is :ending or safety.may_leave_yard(@site.value, @facts, routes, space, dogs))
+        == ((visit is :ending
+            or safety.may_leave_yard(@site.value, @facts, with_wanted, space, dogs))
           and (visit is :starting
-            or safety.may_enter_yard(@site.value, @facts, routes, space, dogs)))
+            or safety.may_enter_yard(@site.value, @facts, with_wanted, space, dogs)))
     }
   }
 
@@ -157,7 +158,7 @@ pub fn Board.obstacles(
   claim result.is_empty() == safety.is_clear(@site.value, @facts, @clearances, wanted)
   claim every obstacle in result { safety.is_obstacle_on_site(@site.value, obstacle) }
 
-  spec routes = @clearances + [wanted]
+  spec with_wanted = @clearances + [wanted]
   entry = EntryCheck(self, wanted.dogs)
   var obstacles = List<Obstacle>()
   if @lack_of_staff(wanted.from, :starting, wanted.handler, wanted.dogs) is some(obstacle) {
@@ -166,11 +167,11 @@ pub fn Board.obstacles(
 
   for at, space in wanted.through {
     invariant obstacles.is_empty()
-      == (safety.may_leave_yard(@site.value, @facts, routes, wanted.from, wanted.dogs)
+      == (safety.may_leave_yard(@site.value, @facts, with_wanted, wanted.from, wanted.dogs)
         and every passed in wanted.through[..at] {
           safety.may_enter(@site.value, @facts, @clearances, passed, wanted.dogs)
-            and safety.may_enter_yard(@site.value, @facts, routes, passed, wanted.dogs)
-            and safety.may_leave_yard(@site.value, @facts, routes, passed, wanted.dogs)
+            and safety.may_enter_yard(@site.value, @facts, with_wanted, passed, wanted.dogs)
+            and safety.may_leave_yard(@site.value, @facts, with_wanted, passed, wanted.dogs)
         })
 
     if obstacles.size >= enough { return obstacles }
@@ -229,7 +230,7 @@ pub fn Board.admit(
   wanted: Clearance,
   enough: ObstacleCount = every_obstacle,
 ) -> List<Obstacle> {
-  // A route is refused only if it breaks a rule.
+  // A clearance is refused only if it breaks a rule.
   claim succeeds
     == (safety.can_start(@facts, old @clearances, wanted)
       and safety.can_be_walked(@site.value, wanted))
@@ -251,7 +252,7 @@ pub fn Board.admit(
 
   obstacles = @obstacles(wanted, enough)
   if obstacles.is_empty() {
-    proof safety.a_clear_route_is_safe(@site.value, @facts, @clearances, wanted)
+    proof safety.what_is_clear_is_safe(@site.value, @facts, @clearances, wanted)
     @clearances.push(wanted)
   }
 
@@ -267,15 +268,15 @@ pub fn Board.record(edit self, report: Report) -> List<Ending> {
   claim succeeds == reports.is_acceptable(old @facts, report)
   claim if succeeds { reports.is_recorded(old @facts, report, @facts) }
 
-  // The same routes go on from where their handlers are now, oldest first.
-  spec routes = renaming.with_new_names(report, old @clearances)
+  // The same clearances go on from where their handlers are now, oldest first.
+  spec previous = renaming.with_new_names(report, old @clearances)
   claim if succeeds {
-    @clearances == renewal.going_on(@site.value, @facts, report, routes)
+    @clearances == renewal.going_on(@site.value, @facts, report, previous)
   }
 
-  // What's left of a route is canceled only if it would break a rule beside those that go on.
+  // What's left of a clearance is canceled only if it would break a rule beside those that go on.
   claim if succeeds {
-    every clearance in routes {
+    every clearance in previous {
       if renewal.rest_of(@facts, report, clearance) is some(rest) {
         @clearances.has(rest) or not safety.are_safe(@site.value, @facts, @clearances + [rest])
       }
@@ -292,7 +293,7 @@ pub fn Board.record(edit self, report: Report) -> List<Ending> {
 
   claim if succeeds {
     every ending in result {
-      any clearance in routes {
+      any clearance in previous {
         clearance.handler == ending.handler
           and renewal.is_reason(@facts, report, clearance, ending.reason)
       }
@@ -340,7 +341,7 @@ pub fn Board.record(edit self, report: Report) -> List<Ending> {
     }
   }
 
-  proof renewal.no_safe_route_is_canceled(@site.value, @facts, report, earlier)
+  proof renewal.no_safe_clearance_is_canceled(@site.value, @facts, report, earlier)
   endings
 }
 

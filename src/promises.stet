@@ -111,9 +111,9 @@ pub proof fn a_clearance_covers_every_dog_that_passes(
 ) {
   require line.words().list() is ["PASSED", _, _, dogs_word] and lists(dogs_word, dogs)
   claim if run(before, sender, line) returns outcome and outcome is :done(after, _) {
-    every route in after.clearances {
-      if route.handler == sender {
-        every dog in dogs { route.dogs.has(dog) }
+    every clearance in after.clearances {
+      if clearance.handler == sender {
+        every dog in dogs { clearance.dogs.has(dog) }
       }
     }
   }

@@ -31,15 +31,18 @@ pub spec fn pairs_after_rename(facts: Facts, dog: Name, new_name: Name) -> SpecS
   SpecSet.of(pairs + pairs.filter_map(pair => carried_pair(pair, dog, new_name)))
 }
 
-// The same route, with the same order of dogs.
-pub spec fn renamed(route: Clearance, dog: Name, new_name: Name) -> Clearance {
-  Clearance { ..route, dogs: route.dogs.map(name => if name == dog { new_name } else { name }) }
+// The same clearance, with the same order of dogs.
+pub spec fn renamed(clearance: Clearance, dog: Name, new_name: Name) -> Clearance {
+  Clearance {
+    ..clearance,
+    dogs: clearance.dogs.map(name => if name == dog { new_name } else { name }),
+  }
 }
 
-// The routes, with the names that their dogs have after the report.
-pub spec fn with_new_names(report: Report, routes: [Clearance]) -> [Clearance] {
-  :renamed(dog, new_name) = report else return routes
-  routes.map(route => renamed(route, dog, new_name))
+// The clearances, with the names that their dogs have after the report.
+pub spec fn with_new_names(report: Report, clearances: [Clearance]) -> [Clearance] {
+  :renamed(dog, new_name) = report else return clearances
+  clearances.map(clearance => renamed(clearance, dog, new_name))
 }
 
 // ## A rename only changes a name
@@ -131,11 +134,16 @@ pub proof fn a_rename_stops_nobody(
     and new_word == new_name
   require adds_no_foe(before.facts, dog, new_name)
   claim if commands.run(before, sender, line) returns outcome and outcome is :done(after, _) {
-    after.clearances == before.clearances.map(route => renamed(route, dog, new_name))
+    after.clearances == before.clearances.map(clearance => renamed(clearance, dog, new_name))
   }
 
   if commands.run(before, sender, line) returns outcome and outcome is :done(after, _) {
-    every_route_goes_on(before, Rename { before: before.facts, dog, new_name, after: after.facts })
+    every_clearance_goes_on(before, Rename {
+      before: before.facts,
+      dog,
+      new_name,
+      after: after.facts,
+    })
   }
 }
 
@@ -156,28 +164,28 @@ spec fn Rename.name_after(self, name: Name) -> Name {
   if name == @dog { @new_name } else { name }
 }
 
-spec fn Rename.routes_after(self, routes: [Clearance]) -> [Clearance] {
-  with_new_names(@report(), routes)
+spec fn Rename.clearances_after(self, clearances: [Clearance]) -> [Clearance] {
+  with_new_names(@report(), clearances)
 }
 
-proof fn every_route_goes_on(board: Board, rename: Rename) {
+proof fn every_clearance_goes_on(board: Board, rename: Rename) {
   require identical(rename.before, board.facts),
     rename.was_recorded(),
     adds_no_foe(rename.before, rename.dog, rename.new_name)
 
-  spec routes = rename.routes_after(board.clearances)
-  claim renewal.going_on(board.site.value, rename.after, rename.report(), routes) == routes
+  spec clearances = rename.clearances_after(board.clearances)
+  claim renewal.going_on(board.site.value, rename.after, rename.report(), clearances) == clearances
 
-  routes_stay_in_place(rename, board.clearances)
+  clearances_stay_in_place(rename, board.clearances)
   foes_stay_apart(rename, board.clearances)
   dogs_still_fit(board.site.value, rename, board.clearances)
   yards_stay_staffed(board.site.value, rename, board.clearances)
-  safe_routes_all_go_on(board.site.value, rename.after, rename.report(), routes)
+  safe_clearances_all_go_on(board.site.value, rename.after, rename.report(), clearances)
 }
 
-proof fn routes_stay_in_place(rename: Rename, earlier: [Clearance]) {
+proof fn clearances_stay_in_place(rename: Rename, earlier: [Clearance]) {
   require rename.was_recorded(), safety.are_in_place(rename.before, earlier)
-  claim safety.are_in_place(rename.after, rename.routes_after(earlier))
+  claim safety.are_in_place(rename.after, rename.clearances_after(earlier))
 }
 
 proof fn foes_stay_apart(rename: Rename, earlier: [Clearance]) {
@@ -185,8 +193,8 @@ proof fn foes_stay_apart(rename: Rename, earlier: [Clearance]) {
   require safety.are_in_place(rename.before, earlier),
     safety.keep_foes_apart(rename.before, earlier)
 
-  spec routes = rename.routes_after(earlier)
-  claim safety.keep_foes_apart(rename.after, routes)
+  spec clearances = rename.clearances_after(earlier)
+  claim safety.keep_foes_apart(rename.after, clearances)
 
   prove every one, _ in rename.before.dogs {
     every other, _ in rename.before.dogs {
@@ -196,10 +204,10 @@ proof fn foes_stay_apart(rename: Rename, earlier: [Clearance]) {
     }
   }
 
-  prove every at, route in earlier {
+  prove every at, clearance in earlier {
     every other, _ in rename.before.dogs {
-      if safety.has_foe(rename.after, routes[at].dogs, rename.name_after(other)) {
-        safety.has_foe(rename.before, route.dogs, other)
+      if safety.has_foe(rename.after, clearances[at].dogs, rename.name_after(other)) {
+        safety.has_foe(rename.before, clearance.dogs, other)
       }
     }
   }
@@ -208,11 +216,12 @@ proof fn foes_stay_apart(rename: Rename, earlier: [Clearance]) {
 proof fn dogs_still_fit(site: Site, rename: Rename, earlier: [Clearance]) {
   require rename.was_recorded(), safety.fit(site, rename.before, earlier)
 
-  spec routes = rename.routes_after(earlier)
-  claim safety.fit(site, rename.after, routes)
+  spec clearances = rename.clearances_after(earlier)
+  claim safety.fit(site, rename.after, clearances)
 
   prove every space: SpaceId {
-    safety.peak_dogs(rename.after, routes, space) <= safety.peak_dogs(rename.before, earlier, space)
+    safety.peak_dogs(rename.after, clearances, space)
+      <= safety.peak_dogs(rename.before, earlier, space)
   } by {
     no_count_rises(rename, (_, dog) => dog.space == space, (_, dog) => dog.space == space)
   }
@@ -222,27 +231,28 @@ proof fn yards_stay_staffed(site: Site, rename: Rename, earlier: [Clearance]) {
   require rename.was_recorded(), safety.are_in_place(rename.before, earlier)
   require safety.keep_yards_staffed(site, rename.before, earlier)
 
-  spec routes = rename.routes_after(earlier)
-  claim safety.keep_yards_staffed(site, rename.after, routes)
+  spec clearances = rename.clearances_after(earlier)
+  claim safety.keep_yards_staffed(site, rename.after, clearances)
 
   prove every name, _ in rename.before.dogs {
-    routes.any(route => route.dogs.has(rename.name_after(name)))
-      == earlier.any(route => route.dogs.has(name))
+    clearances.any(clearance => clearance.dogs.has(rename.name_after(name)))
+      == earlier.any(clearance => clearance.dogs.has(name))
   }
 
   prove every space: SpaceId {
-    safety.dogs_staying(rename.after, routes, space)
+    safety.dogs_staying(rename.after, clearances, space)
       <= safety.dogs_staying(rename.before, earlier, space)
   } by {
     no_count_rises(
       rename,
-      (name, dog) => dog.space == space and not earlier.any(route => route.dogs.has(name)),
-      (name, dog) => dog.space == space and not routes.any(route => route.dogs.has(name)),
+      (name, dog) => dog.space == space and not earlier.any(clearance => clearance.dogs.has(name)),
+      (name, dog) => dog.space == space
+        and not clearances.any(clearance => clearance.dogs.has(name)),
     )
   }
 
   prove every space: SpaceId {
-    safety.handlers_staying(rename.after, routes, space)
+    safety.handlers_staying(rename.after, clearances, space)
       == safety.handlers_staying(rename.before, earlier, space)
   }
 }
@@ -276,15 +286,20 @@ proof fn no_count_rises(
   pigeonhole(now, entry => entry.key, names)
 }
 
-proof fn safe_routes_all_go_on(site: Site, facts: Facts, report: Report, routes: [Clearance]) {
+proof fn safe_clearances_all_go_on(
+  site: Site,
+  facts: Facts,
+  report: Report,
+  clearances: [Clearance],
+) {
   require report is :renamed(_, _)
-  require safety.are_in_place(facts, routes), safety.are_safe(site, facts, routes)
-  claim renewal.going_on(site, facts, report, routes) == routes
+  require safety.are_in_place(facts, clearances), safety.are_safe(site, facts, clearances)
+  claim renewal.going_on(site, facts, report, clearances) == clearances
 
-  if routes.last() is some(newest) {
-    spec older = routes[..routes.size - 1]
-    safety.fewer_routes_are_safe(site, facts, routes, routes.size - 1)
-    safe_routes_all_go_on(site, facts, report, older)
-    prove safety.is_free_of_foes(facts, routes, newest.to, newest.dogs)
+  if clearances.last() is some(newest) {
+    spec older = clearances[..clearances.size - 1]
+    safety.fewer_clearances_are_safe(site, facts, clearances, clearances.size - 1)
+    safe_clearances_all_go_on(site, facts, report, older)
+    prove safety.is_free_of_foes(facts, clearances, newest.to, newest.dogs)
   }
 }
