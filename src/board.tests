@@ -1,4 +1,4 @@
-import ./example { at, board_with, route, trio_in }
+import ./example { at, board_with, clearance_for, trio_in }
 
 // The dogs that `trio_in` gives Ann.
 const trio: List<Name> = ["a", "b", "c"]
@@ -12,7 +12,7 @@ fn walking_rex() -> Board {
     [("ann", "k1"), ("ben", "k2"), ("cat", "k3")],
     foes: [("rex", "bo")],
   )
-  expect board.admit(route("ann", ["rex"], "k1 hall lobby meadow")) == []
+  expect board.admit(clearance_for("ann", ["rex"], "k1 hall lobby meadow")) == []
   board
 }
 
@@ -23,7 +23,7 @@ fn walking_two() -> Board {
     [("ann", "suite"), ("ben", "k2"), ("cat", "k3")],
     foes: [("rex", "bo")],
   )
-  expect board.admit(route("ann", ["pip", "rex"], "suite hall lobby meadow")) == []
+  expect board.admit(clearance_for("ann", ["pip", "rex"], "suite hall lobby meadow")) == []
   board
 }
 
@@ -31,13 +31,13 @@ fn walking_two() -> Board {
 
 test "a move needs a free handler who is with a free dog" {
   var board = board_with([("rex", "k1"), ("pip", "k2")], [("ann", "k1"), ("ben", "k1")])
-  expect board.admit(route("ann", ["rex"], "k1 hall")) == []
-  expect board.admit(route("ann", [], "k1 hall")) fails :already_cleared
-  expect board.admit(route("ben", ["rex"], "k1 hall")) fails :dog_taken
-  expect board.admit(route("ben", ["pip"], "k1 hall")) fails :not_with_dog
-  expect board.admit(route("ben", ["zed"], "k1 hall")) fails :no_such_dog
-  expect board.admit(route("ben", [], "k2 hall")) fails :not_at_start
-  expect board.admit(route("zed", [], "k1 hall")) fails :no_such_handler
+  expect board.admit(clearance_for("ann", ["rex"], "k1 hall")) == []
+  expect board.admit(clearance_for("ann", [], "k1 hall")) fails :already_cleared
+  expect board.admit(clearance_for("ben", ["rex"], "k1 hall")) fails :dog_taken
+  expect board.admit(clearance_for("ben", ["pip"], "k1 hall")) fails :not_with_dog
+  expect board.admit(clearance_for("ben", ["zed"], "k1 hall")) fails :no_such_dog
+  expect board.admit(clearance_for("ben", [], "k2 hall")) fails :not_at_start
+  expect board.admit(clearance_for("zed", [], "k1 hall")) fails :no_such_handler
 }
 
 test "a group is up to four free dogs that are with their handler, and get along" {
@@ -55,15 +55,15 @@ test "a group is up to four free dogs that are with their handler, and get along
 
   _ = board.record(:solo("b", true))
   expect board.start_of_move("ann", ["a", "b"]) fails :foes
-  expect board.admit(route("ben", ["a", "c"], "k1 hall")) == []
+  expect board.admit(clearance_for("ben", ["a", "c"], "k1 hall")) == []
   expect board.start_of_move("ann", ["rex", "c"]) fails :dog_taken
 }
 
 test "a route can't skip a space, or cut through a kennel" {
   dogs = [("rex", "k1"), ("bo", "hall")]
   var board = board_with(dogs, [("ann", "k1"), ("ben", "lobby")], foes: [("rex", "bo")])
-  expect board.admit(route("ann", ["rex"], "k1 lobby meadow")) fails :no_route
-  expect board.admit(route("ben", [], "lobby hall k2 hall alley")) fails :no_route
+  expect board.admit(clearance_for("ann", ["rex"], "k1 lobby meadow")) fails :no_route
+  expect board.admit(clearance_for("ben", [], "lobby hall k2 hall alley")) fails :no_route
   expect board.clearances == []
 }
 
@@ -75,12 +75,12 @@ test "a dog isn't cleared into a space where its foe is, or is cleared to go" {
     [("ann", "k1"), ("ben", "lobby")],
     foes: [("rex", "bo")],
   )
-  expect board.admit(route("ben", ["bo"], "lobby meadow")) == []
-  expect board.admit(route("ann", ["rex"], "k1 hall lobby meadow"))
+  expect board.admit(clearance_for("ben", ["bo"], "lobby meadow")) == []
+  expect board.admit(clearance_for("ann", ["rex"], "k1 hall lobby meadow"))
     == [:foe_inside(at("lobby"), "bo"), :foe_coming(at("meadow"), "bo")]
   expect not board.is_cleared("ann")
 
-  expect board.admit(route("ann", ["rex"], "k1 hall alley")) == []
+  expect board.admit(clearance_for("ann", ["rex"], "k1 hall alley")) == []
   expect board.is_cleared("ann") and board.is_led("rex")
 }
 
@@ -90,9 +90,10 @@ test "two foes that have got together can be led apart, by different gates" {
     [("ann", "hall"), ("ben", "hall")],
     foes: [("rex", "bo")],
   )
-  expect board.admit(route("ann", ["rex"], "hall lobby")) == []
-  expect board.admit(route("ben", ["bo"], "hall lobby")) == [:foe_coming(at("lobby"), "rex")]
-  expect board.admit(route("ben", ["bo"], "hall k2")) == []
+  expect board.admit(clearance_for("ann", ["rex"], "hall lobby")) == []
+  expect board.admit(clearance_for("ben", ["bo"], "hall lobby"))
+    == [:foe_coming(at("lobby"), "rex")]
+  expect board.admit(clearance_for("ben", ["bo"], "hall k2")) == []
 }
 
 test "dogs that are on their way count toward a capacity, and a handler alone doesn't" {
@@ -100,15 +101,15 @@ test "dogs that are on their way count toward a capacity, and a handler alone do
     [("rex", "k1"), ("pip", "k2"), ("dot", "hall")],
     [("ann", "k1"), ("ben", "k2"), ("cat", "k3")],
   )
-  expect board.admit(route("cat", [], "k3 hall")) == []
-  expect board.admit(route("ann", ["rex"], "k1 hall lobby")) == []
-  expect board.admit(route("ben", ["pip"], "k2 hall lobby")) == [:full(at("hall"), 1)]
+  expect board.admit(clearance_for("cat", [], "k3 hall")) == []
+  expect board.admit(clearance_for("ann", ["rex"], "k1 hall lobby")) == []
+  expect board.admit(clearance_for("ben", ["pip"], "k2 hall lobby")) == [:full(at("hall"), 1)]
 }
 
 test "every member of a group takes room, and keeps its foes out" {
   var board = walking_two()
-  expect board.admit(route("cat", ["dot"], "k3 hall")) == [:full(at("hall"), 1)]
-  expect board.admit(route("ben", ["bo"], "k2 hall"))
+  expect board.admit(clearance_for("cat", ["dot"], "k3 hall")) == [:full(at("hall"), 1)]
+  expect board.admit(clearance_for("ben", ["bo"], "k2 hall"))
     == [:foe_coming(at("hall"), "rex"), :full(at("hall"), 1)]
 }
 
@@ -117,32 +118,34 @@ test "every member of a group takes room, and keeps its foes out" {
 test "a handler may leave a yard only if those who stay can watch the dogs that stay" {
   dogs = [("rex", "meadow"), ("pip", "meadow"), ("dot", "meadow")]
   var board = board_with(dogs, [("ann", "meadow"), ("ben", "meadow")])
-  expect board.admit(route("ann", [], "meadow lobby")) == [:understaffed(at("meadow"), 1)]
-  expect board.admit(route("ann", ["rex"], "meadow lobby")) == []
+  expect board.admit(clearance_for("ann", [], "meadow lobby")) == [:understaffed(at("meadow"), 1)]
+  expect board.admit(clearance_for("ann", ["rex"], "meadow lobby")) == []
 
   // Ann is still in the meadow, but may go at any moment.
-  expect board.admit(route("ben", ["pip"], "meadow porch")) == [:understaffed(at("meadow"), 1)]
+  expect board.admit(clearance_for("ben", ["pip"], "meadow porch"))
+    == [:understaffed(at("meadow"), 1)]
 }
 
 test "the last handler may leave with the last dog" {
   var board = board_with([("rex", "meadow")], [("ann", "meadow")])
-  expect board.admit(route("ann", ["rex"], "meadow lobby")) == []
+  expect board.admit(clearance_for("ann", ["rex"], "meadow lobby")) == []
 }
 
 test "a relief who hasn't arrived doesn't count" {
   var board = board_with([("rex", "meadow")], [("ann", "meadow"), ("ben", "lobby")])
-  expect board.admit(route("ben", [], "lobby meadow")) == []
-  expect board.admit(route("ann", [], "meadow porch")) == [:understaffed(at("meadow"), 1)]
+  expect board.admit(clearance_for("ben", [], "lobby meadow")) == []
+  expect board.admit(clearance_for("ann", [], "meadow porch")) == [:understaffed(at("meadow"), 1)]
 }
 
 test "a handler may go to an understaffed yard, but not through it" {
   var board = board_with([("rex", "meadow")], [("ann", "lobby")])
-  expect board.admit(route("ann", [], "lobby meadow porch")) == [:understaffed(at("meadow"), 1)]
-  expect board.admit(route("ann", [], "lobby meadow")) == []
+  expect board.admit(clearance_for("ann", [], "lobby meadow porch"))
+    == [:understaffed(at("meadow"), 1)]
+  expect board.admit(clearance_for("ann", [], "lobby meadow")) == []
 }
 
 test "extra dogs go into a yard only if those who stay can watch them and the dogs that stay" {
-  wanted = route("ann", trio, "lobby meadow")
+  wanted = clearance_for("ann", trio, "lobby meadow")
   needs_one: List<Obstacle> = [:understaffed(at("meadow"), 1)]
   var board = trio_in("lobby", [("pip", "meadow")], [("ben", "meadow")])
   expect board.obstacles(wanted) == []
@@ -151,16 +154,16 @@ test "extra dogs go into a yard only if those who stay can watch them and the do
   expect board.obstacles(wanted) == needs_one
 
   board = trio_in("lobby", [], [("ben", "meadow")])
-  expect board.admit(route("ben", [], "meadow porch")) == []
+  expect board.admit(clearance_for("ben", [], "meadow porch")) == []
   expect board.obstacles(wanted) == needs_one
 }
 
 test "a group's extra dogs keep others from passing through a yard, but not from going to it" {
   (start, path) = each(("lobby", "lobby meadow"), ("meadow", "meadow lobby"))
   var board = trio_in(start, [], [("ben", "meadow"), ("cat", "porch")])
-  expect board.admit(route("ann", trio, path)) == []
-  expect board.admit(route("ben", [], "meadow porch")) == [:understaffed(at("meadow"), 1)]
-  expect board.obstacles(route("cat", [], "porch meadow lobby")) == []
+  expect board.admit(clearance_for("ann", trio, path)) == []
+  expect board.admit(clearance_for("ben", [], "meadow porch")) == [:understaffed(at("meadow"), 1)]
+  expect board.obstacles(clearance_for("cat", [], "porch meadow lobby")) == []
 
   // Only a group that has yet to get there needs Ben.
   endings = board.record(:handler_at("ben", at("outside"), []))
@@ -168,8 +171,9 @@ test "a group's extra dogs keep others from passing through a yard, but not from
     expect endings == ended("ann", :blocked(:understaffed(at("meadow"), 1)))
   } else {
     expect endings == []
-    expect board.admit(route("cat", [], "porch meadow lobby")) == [:understaffed(at("meadow"), 1)]
-    expect board.admit(route("cat", [], "porch meadow")) == []
+    expect board.admit(clearance_for("cat", [], "porch meadow lobby"))
+      == [:understaffed(at("meadow"), 1)]
+    expect board.admit(clearance_for("cat", [], "porch meadow")) == []
   }
 }
 
@@ -178,9 +182,9 @@ test "a group's extra dogs hold a handler in a yard that it goes through, until 
   for edit passage in plan.passages { passage.capacity = 4 }
   dogs = [("a", "lobby"), ("b", "lobby"), ("c", "lobby")]
   var board = board_with(dogs, [("ann", "lobby"), ("ben", "meadow")], plan)
-  expect board.admit(route("ann", trio, "lobby meadow porch alley")) == []
+  expect board.admit(clearance_for("ann", trio, "lobby meadow porch alley")) == []
 
-  leaving = route("ben", [], "meadow lobby")
+  leaving = clearance_for("ben", [], "meadow lobby")
   for space in ["lobby", "meadow"] {
     expect board.record(:handler_at("ann", at(space), trio)) == []
     expect board.obstacles(leaving) == [:understaffed(at("meadow"), 1)]
@@ -195,14 +199,15 @@ test "a group's extra dogs hold a handler in a yard that it goes through, until 
 test "each gate that's passed frees the space behind it, and the last one ends the clearance" {
   var board = walking_rex()
   expect board.record(:handler_at("ann", at("hall"), ["rex"])) == []
-  expect board.admit(route("ben", ["bo"], "k2 hall alley")) == [:foe_inside(at("hall"), "rex")]
+  expect board.admit(clearance_for("ben", ["bo"], "k2 hall alley"))
+    == [:foe_inside(at("hall"), "rex")]
 
   expect board.record(:handler_at("ann", at("lobby"), ["rex"])) == []
-  expect board.clearances == [route("ann", ["rex"], "lobby meadow")]
-  expect board.admit(route("ben", ["bo"], "k2 hall alley")) == []
+  expect board.clearances == [clearance_for("ann", ["rex"], "lobby meadow")]
+  expect board.admit(clearance_for("ben", ["bo"], "k2 hall alley")) == []
 
   expect board.record(:handler_at("ann", at("meadow"), ["rex"])) == ended("ann", :arrived)
-  expect board.clearances == [route("ben", ["bo"], "k2 hall alley")]
+  expect board.clearances == [clearance_for("ben", ["bo"], "k2 hall alley")]
 }
 
 test "a gate's report may be skipped or repeated" {
@@ -211,7 +216,7 @@ test "a gate's report may be skipped or repeated" {
     expect board.record(:handler_at("ann", at("lobby"), ["rex"])) == []
   }
 
-  expect board.clearances == [route("ann", ["rex"], "lobby meadow")]
+  expect board.clearances == [clearance_for("ann", ["rex"], "lobby meadow")]
 }
 
 test "a wrong turn, or turning back, is recorded and ends the clearance" {
@@ -261,7 +266,7 @@ test "a foe of any member stops a group" {
 
 test "news that two dogs must stay apart cancels the newer of their clearances" {
   var board = walking_rex()
-  expect board.admit(route("cat", ["pip"], "k3 hall alley")) == []
+  expect board.admit(clearance_for("cat", ["pip"], "k3 hall alley")) == []
   report: Report = each(:keep_apart("pip", "rex"), :solo("pip", true), :solo("rex", true))
   expect board.record(report) == ended("cat", :blocked(:foe_coming(at("hall"), "rex")))
   expect board.is_cleared("ann")
@@ -276,7 +281,7 @@ test "a group's clearance ends when two members become foes, even if that also b
 
 test "if there's now room for only one of two clearances, the older one goes on" {
   var board = walking_rex()
-  expect board.admit(route("cat", ["pip"], "k3 hall alley")) == []
+  expect board.admit(clearance_for("cat", ["pip"], "k3 hall alley")) == []
   expect board.record(:dog_at("dot", at("hall"))) == ended("cat", :blocked(:full(at("hall"), 1)))
   expect board.is_cleared("ann")
 }
@@ -286,14 +291,15 @@ test "a clearance to leave a yard is canceled if the yard turns out to need that
     [("rex", "meadow"), ("pip", "meadow"), ("dot", "k1")],
     [("ann", "meadow"), ("ben", "meadow")],
   )
-  expect board.admit(route("ann", [], "meadow lobby")) == []
+  expect board.admit(clearance_for("ann", [], "meadow lobby")) == []
   report: Report = each(:handler_at("ben", at("porch"), []), :dog_at("dot", at("meadow")))
   expect board.record(report) == ended("ann", :blocked(:understaffed(at("meadow"), 1)))
 }
 
 test "if a yard has staff for a group's arrival or a handler's leaving, the older one goes on" {
   var board = trio_in("lobby", [], [("ben", "meadow"), ("cat", "meadow")])
-  (arriving, leaving) = (route("ann", trio, "lobby meadow"), route("ben", [], "meadow porch"))
+  (arriving, leaving) =
+    (clearance_for("ann", trio, "lobby meadow"), clearance_for("ben", [], "meadow porch"))
   (older, newer) = each((arriving, leaving), (leaving, arriving))
   expect board.admit(older) == [] and board.admit(newer) == []
   expect board.record(:handler_at("cat", at("outside"), []))
@@ -316,5 +322,5 @@ test "canceling frees the route, and a refused report cancels nothing" {
   expect board.is_cleared("ann")
 
   board.cancel("ann")
-  expect board.admit(route("ben", ["bo"], "k2 hall lobby meadow")) == []
+  expect board.admit(clearance_for("ben", ["bo"], "k2 hall lobby meadow")) == []
 }

@@ -5,7 +5,7 @@ import ./facts { Report }
 import ./promises
 import ./refusal { Refusal }
 import ./reports
-import ./routes
+import ./search
 import ./site { Name, Site, SpaceId }
 import ./updates
 
@@ -27,7 +27,7 @@ pub fn run(before: Board, sender: Name, line: Str) -> Outcome {
 fn carry_out(before: Board, sender: Name, line: Str) -> Outcome {
   match parse(before.site.value, sender, line) {
     :report(report) => record(before, report)
-    :move(dogs, to) => request(before, routes.best(before, sender, dogs, to))
+    :move(dogs, to) => request(before, search.best(before, sender, dogs, to))
     :cancel(handler) => cancel(before, handler, sender)
   }
 }

@@ -59,7 +59,7 @@ pub fn trio_in(space: Str, other_dogs: [(Str, Str)], other_handlers: [(Str, Str)
 }
 
 // `path` is the names of the spaces, from first to last.
-pub fn route(handler: Name, dogs: [Name], path: Str) -> Clearance {
+pub fn clearance_for(handler: Name, dogs: [Name], path: Str) -> Clearance {
   Clearance(handler, dogs, path.words().map(at))
 }
 

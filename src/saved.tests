@@ -1,5 +1,5 @@
 import ./day
-import ./example { at, board_with, route }
+import ./example { at, board_with, clearance_for }
 import ./site { Plan }
 
 const roster: List<Name> = ["ann", "ben"]
@@ -12,8 +12,8 @@ fn busy_board() -> Board {
     foes: [("rex", "bo")],
   )
   _ = board.record(:solo("bo", true))
-  expect board.admit(route("ben", ["pip"], "k3 hall alley porch")) == []
-  expect board.admit(route("ann", ["rex"], "k1 hall lobby meadow")) == []
+  expect board.admit(clearance_for("ben", ["pip"], "k3 hall alley porch")) == []
+  expect board.admit(clearance_for("ann", ["rex"], "k1 hall lobby meadow")) == []
   board
 }
 

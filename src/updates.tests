@@ -1,11 +1,11 @@
-import ./example { at, board_with, route }
+import ./example { at, board_with, clearance_for }
 import ./site { GatePlan, Plan, SpaceId, YardPlan }
 
 test "the whole board has the dogs, the handlers, the pairs and the routes" {
   var board = board_with([("rex", "k1")], [("ann", "k1"), ("ben", "lobby")], foes: [("rex", "bo")])
   _ = board.record(:dog_at("stray", at("outside")))
-  _ = board.admit(route("ann", ["rex"], "k1 hall lobby"))
-  _ = board.admit(route("ben", [], "lobby hall"))
+  _ = board.admit(clearance_for("ann", ["rex"], "k1 hall lobby"))
+  _ = board.admit(clearance_for("ben", [], "lobby hall"))
   expect whole_board(board).ends_with("""
     GATE side-gate porch meadow
     DOG rex k1 social
@@ -57,8 +57,8 @@ test "the whole board is no larger than expected" (yards: Few, gates_each: Few, 
 test "an update has only what changed, and begins with who has to stop" {
   dogs = [("rex", "k1"), ("bo", "k2")]
   var board = board_with(dogs, [("ann", "k1"), ("ben", "lobby")], foes: [("rex", "bo")])
-  _ = board.admit(route("ann", ["rex"], "k1 hall lobby"))
-  _ = board.admit(route("ben", [], "lobby hall"))
+  _ = board.admit(clearance_for("ann", ["rex"], "k1 hall lobby"))
+  _ = board.admit(clearance_for("ben", [], "lobby hall"))
   before = board
   endings = board.record(:dog_at("bo", at("hall")))
   expect between(before, board, endings)
@@ -72,8 +72,8 @@ test "a full space lists the dogs that could make room" {
     [("ann", "k1"), ("ben", "k2")],
     foes: [("rex", "bo")],
   )
-  _ = board.admit(route("ben", ["bo"], "k2 hall alley"))
-  expect must_move_first(board, board.obstacles(route("ann", ["rex"], "k1 hall lobby")))
+  _ = board.admit(clearance_for("ben", ["bo"], "k2 hall alley"))
+  expect must_move_first(board, board.obstacles(clearance_for("ann", ["rex"], "k1 hall lobby")))
     == "FIRST hall foe_coming bo\nFIRST hall full 1 pip bo\n"
 }
 

@@ -1,4 +1,4 @@
-import ./example { at, board_with, route }
+import ./example { at, board_with, clearance_for }
 import ./facts { Dog, Facts }
 import ./site { GatePlan, Plan, RoomPlan }
 
@@ -9,8 +9,8 @@ fn to_the_meadow(others: [(Str, Str)]) -> Clearance {
 }
 
 test "the shortest clear route is chosen" {
-  short = route("ann", ["rex"], "k1 hall lobby meadow")
-  long = route("ann", ["rex"], "k1 hall alley porch meadow")
+  short = clearance_for("ann", ["rex"], "k1 hall lobby meadow")
+  long = clearance_for("ann", ["rex"], "k1 hall alley porch meadow")
   expect to_the_meadow([]) == short
   expect to_the_meadow([("pip", "lobby")]) == short
   expect to_the_meadow([("bo", "lobby")]) == long
@@ -18,8 +18,8 @@ test "the shortest clear route is chosen" {
 }
 
 test "if every route is blocked, the one that needs the least to move is chosen" {
-  short = route("ann", ["rex"], "k1 hall lobby meadow")
-  long = route("ann", ["rex"], "k1 hall alley porch meadow")
+  short = clearance_for("ann", ["rex"], "k1 hall lobby meadow")
+  long = clearance_for("ann", ["rex"], "k1 hall alley porch meadow")
   expect to_the_meadow([("bo", "lobby"), ("pip", "alley")]) == short
   expect to_the_meadow([("a", "lobby"), ("b", "lobby"), ("c", "lobby"), ("d", "alley")]) == long
 
@@ -53,7 +53,8 @@ test "each handler who has to come counts as a move" {
   in_meadow = [("a", "meadow"), ("b", "meadow"), ("c", "meadow")]
   dogs = in_meadow[..] + [("rex", "lobby"), ("bo", "alley")]
   board = board_with(dogs, [("ann", "lobby")], foes: [("rex", "bo")])
-  expect best(board, "ann", ["rex"], at("porch")) == route("ann", ["rex"], "lobby hall alley porch")
+  expect best(board, "ann", ["rex"], at("porch"))
+    == clearance_for("ann", ["rex"], "lobby hall alley porch")
 }
 
 test "a route may start or end in a kennel, but doesn't cut through one" {
@@ -62,15 +63,16 @@ test "a route may start or end in a kennel, but doesn't cut through one" {
     [("ann", "hall"), ("ben", "suite")],
     foes: [("rex", "bo")],
   )
-  expect best(board, "ann", ["rex"], at("paddock")) == route("ann", ["rex"], "hall lobby paddock")
-  expect best(board, "ben", [], at("paddock")) == route("ben", [], "suite paddock")
+  expect best(board, "ann", ["rex"], at("paddock"))
+    == clearance_for("ann", ["rex"], "hall lobby paddock")
+  expect best(board, "ben", [], at("paddock")) == clearance_for("ben", [], "suite paddock")
 }
 
 test "a handler goes around an understaffed yard" {
   expect best(board_with([], [("ann", "lobby")]), "ann", [], at("porch"))
-    == route("ann", [], "lobby meadow porch")
+    == clearance_for("ann", [], "lobby meadow porch")
   expect best(board_with([("rex", "meadow")], [("ann", "lobby")]), "ann", [], at("porch"))
-    == route("ann", [], "lobby hall alley porch")
+    == clearance_for("ann", [], "lobby hall alley porch")
 }
 
 test "there's no route to where you are, or where no gates lead" {
