@@ -70,6 +70,12 @@ class Handheld:
         assert lines[-1].startswith("OK"), (command, lines[-1])
         return lines
 
+    # A handheld that got OK unsaved is never told when the save is done. But a plain OK means that
+    # every earlier change is saved too, so this repeats a report that's already true until it gets one.
+    def wait_until_saved(self, true_report):
+        while self.do(true_report)[-1] != "OK":
+            time.sleep(0.1)
+
 
 def sign_in_without_reading(handler):
     slow = socket.socket()

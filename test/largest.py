@@ -42,8 +42,7 @@ with running_server(handlers):
 
     with timed("a gate's report, with all of those under way"):
         assert count(desk.do(f"PASSED {gates[199]} {line[0]} {dogs[0]}"), "CANCELED") == 0
-    while desk.do(f"SOCIAL {dogs[0]}")[-1] != "OK":
-        time.sleep(0.1)
+    desk.wait_until_saved(f"SOCIAL {dogs[0]}")
     shown = Handheld(handlers[0]).board
 
 with running_server(handlers) as server:
@@ -128,8 +127,7 @@ with running_server(handlers):
     with timed("a rename, with all of those under way"):
         news = desk.do(f"RENAME {dogs[799]} {new_name}")
     assert [text.split()[0] for text in news] == ["HOME", "DOG", "ROUTE", "OK"]
-    while desk.do(f"SOCIAL {dogs[0]}")[-1] != "OK":
-        time.sleep(0.1)
+    desk.wait_until_saved(f"SOCIAL {dogs[0]}")
     shown = Handheld(handlers[0]).board
 
 with running_server(handlers, STET_MEMORY="32M"):

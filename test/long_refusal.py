@@ -1,7 +1,7 @@
 #!/usr/bin/env python3
 # Asks the built server for a move that almost every dog blocks, in every space of the longest route.
 # The server has no more memory than README.md asks for.
-import contextlib, shutil, time
+import contextlib, shutil
 from harness import Handheld, lose_link, running_server, slow_disk, timed, within
 from largest_site import dogs, gates, handlers, kennels, line, write_site
 
@@ -17,8 +17,7 @@ def do_all(handheld, commands):
         handheld.socket.sendall("".join(f"{command}\n" for command in batch).encode())
         for command in batch:
             assert handheld.read_until(("OK", "ERR"))[-1].startswith("OK"), command
-    while handheld.do(f"SOCIAL {dogs[0]}")[-1] != "OK":
-        time.sleep(0.1)
+    handheld.wait_until_saved(f"SOCIAL {dogs[0]}")
 
 
 with running_server(handlers):

@@ -6,13 +6,6 @@ from harness import Handheld, running_server, slow_disk, use_example_site, was_h
 
 handlers = ["ann", "ben", "cat"]
 
-
-def wait_until_saved(handheld):
-    with within(20):
-        while handheld.do("STAFF cat outside")[-1] != "OK":
-            time.sleep(0.1)
-
-
 use_example_site()
 
 with running_server(handlers) as server:
@@ -32,7 +25,8 @@ with running_server(handlers) as server:
             assert "DOG bo lobby solo" in Handheld("cat").board
         assert [ben.read_until("OK")[-1] for _ in range(2)] == ["OK unsaved"] * 2
         time.sleep(8)
-    wait_until_saved(ben)
+    with within(20):
+        ben.wait_until_saved("STAFF cat outside")
 
 with running_server(handlers):
     assert "DOG bo lobby solo" in Handheld("ann").board
@@ -49,7 +43,8 @@ with running_server(handlers) as server:
                 ben.socket.sendall(b"DOG bo lobby\n")
                 ann.read_until("CANCELED ann")
             time.sleep(0.1)
-    wait_until_saved(Handheld("ben"))
+    with within(20):
+        Handheld("ben").wait_until_saved("STAFF cat outside")
 
 # A shutdown doesn't wait for a write that's stuck, or say that all was saved.
 with running_server(handlers) as server:
