@@ -9,6 +9,18 @@ def use_example_site():
     shutil.copy(pathlib.Path(__file__).parent.parent / "site.json", "site.json")
 
 
+# Keeps the data of a server that has stopped, for later scenarios to start from.
+def keep_data(name):
+    shutil.copytree("data", f"kept/{name}")
+    return name
+
+
+# The next server starts from a copy of that data.
+def restore_data(name):
+    shutil.rmtree("data")
+    shutil.copytree(f"kept/{name}", "data")
+
+
 def token(handler):
     return f"{handler}-0123456789abcdef"
 

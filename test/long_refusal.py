@@ -1,8 +1,9 @@
 #!/usr/bin/env python3
 # Asks the built server for a move that almost every dog blocks, in every space of the longest route.
 # The server has no more memory than README.md asks for.
-import contextlib, shutil
-from harness import Handheld, lose_link, running_server, slow_disk, timed, within
+import contextlib
+from harness import (
+    Handheld, keep_data, lose_link, restore_data, running_server, slow_disk, timed, within)
 from largest_site import dogs, gates, handlers, kennels, line, write_site
 
 write_site()
@@ -30,10 +31,11 @@ with running_server(handlers):
     for handler, group in zip(handlers, groups):
         Handheld(handler).do(f"MOVE {group} {line[-1]}")
     do_all(Handheld(last), [f"STAFF {last} {kennels[899]}"])
-shutil.copytree("data", "busiest")
+busiest = keep_data("busiest")
 
 refusal = [f"FIRST {line[0]} foe_inside {dog}" for dog in dogs[:790]] + ["ERR blocked"]
 
+# This is less than the 48 MB that README.md asks for, on purpose, to catch any growth.
 with running_server(handlers, STET_MEMORY="32M"):
     handheld = Handheld(last)
     with timed("a refusal, with 199 groups under way"):
@@ -61,8 +63,7 @@ with running_server(handlers, STET_MEMORY="400M"):
 
 # A slow disk, lost links and a long refusal all at once, with as many handlers as the least memory
 # is for.
-shutil.rmtree("data")
-shutil.move("busiest", "data")
+restore_data(busiest)
 with running_server(handlers, STET_MEMORY="48M") as server, contextlib.ExitStack() as lost:
     for handler in handlers[-24:]:
         lose_link(lost.enter_context(Handheld(handler).socket))

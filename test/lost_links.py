@@ -1,6 +1,7 @@
 #!/usr/bin/env python3
 # Handlers lose their links without closing them, and sign in again. Every handler is connected, and
-# the server has just 2 MB for each. A scene can't limit its memory.
+# the server has just 2 MB for each. For 16 handlers that's 32 MB, which on purpose is less than the
+# 48 MB that README.md asks for. A scene can't limit its memory.
 import contextlib, json, pathlib, resource, shutil, socket, time
 from harness import PORT, Handheld, lose_link, running_server, token, use_example_site, within
 from largest_site import names
