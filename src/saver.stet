@@ -23,6 +23,10 @@ pub type Progress {
   is_disk_failing: Bool = false,
 }
 
+fn Progress.has_saved(self, version: Int) -> Bool {
+  @saved_version is some(saved) and saved >= version
+}
+
 pub fn new() -> SharedState<Progress> { shared_state.new(Progress {}) }
 
 // ## On either thread
@@ -31,7 +35,7 @@ pub type Status = saved | pending | failing
 
 pub fn status(version: Int) -> Status {
   shared_state.read(Saving, progress => {
-    if progress.saved_version is some(saved) and saved >= version {
+    if progress.has_saved(version) {
       :saved
     } else if progress.is_disk_failing {
       :failing
@@ -64,22 +68,25 @@ fn set_phase(next: Phase) {
 
 // ## On the saving thread
 
-type Step = wait | save | quit
+type Step = save | quit
 
-fn next_step() -> Step {
-  match shared_state.read(Saving, progress => progress.phase) {
-    :starting => :wait
-    :serving => if is_all_saved() { :wait } else { :save }
-    :stopping => if is_all_saved() { :quit } else { :save }
+// Returns none if there's nothing to do yet.
+fn next_step() -> Step? {
+  // The phase is read first, since the version is only final once the server is stopping.
+  progress = shared_state.read(Saving, current => current)
+  is_behind = not progress.has_saved(live.version())
+  match progress.phase {
+    :serving | :stopping if is_behind => :save
+    :stopping => :quit
+    :starting | :serving => none
   }
 }
 
 // Saves the board whenever it has changed, until the server stops. Only one task may call this, or
 // an older board could overwrite a newer one.
 pub fn keep_saving() {
-  while not tasks.is_canceled() {
-    match next_step() {
-      :wait => _ = live.changed.wait_until(forever, () => next_step() is not :wait)
+  while live.changed.wait_for_item(next_step) is :ok(step) {
+    match step {
       :save => if not save() { _ = tasks.sleep(pause_after_failed_save) }
       :quit => return
     }

@@ -171,7 +171,11 @@ fn Session.is_replaced(self) -> Bool { live.is_replaced(@sender) }
 // be a report that has to stop someone.
 fn Session.take_commands(edit self, edit connection: listener.Connection) -> CloseReason {
   loop {
-    line = @next_line(edit connection) else return :replaced
+    @send_news(edit connection)
+    input = @wait_for_line(edit connection)
+    if @is_replaced() { return :replaced }  // Even a line that has arrived gets no reply.
+
+    line = (input else continue).utf8_lossy()
     match line.words().list() {
       ["PING"] => @owed.add("OK")
       ["PING", ..] => @owed.add("ERR arguments")
@@ -187,19 +191,6 @@ fn Session.take_commands(edit self, edit connection: listener.Connection) -> Clo
 
     if @owed.is_full() { @send_news_until_answered(edit connection) }
   }
-}
-
-// Sends the news while it waits. Once the session is replaced, it returns none even if a line has
-// arrived.
-fn Session.next_line(edit self, edit connection: listener.Connection) -> Text? {
-  var line: List<u8>? = none
-  while not @is_replaced() {
-    if line is some(bytes) { return bytes.utf8_lossy() }
-    @send_news(edit connection)
-    line = @wait_for_line(edit connection)
-  }
-
-  none
 }
 
 // Returns none if there may be something else to do before a whole line has arrived.
