@@ -31,6 +31,8 @@ pub fn new(take board: Board) -> SharedState<State> {
 // ## Signing in
 
 pub fn sign_in(handler: Name) -> SignIn {
+  claim result.handler == handler
+
   shared_state.change(Live, (state, tx) => state.sign_in(edit tx, handler))
 }
 
