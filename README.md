@@ -218,7 +218,7 @@ The proofs cover how the server works out the new board after a command. That it
 - Random days at small sites are compared with a ledger of what staff said, and with a model that tries every order in which handlers could walk. They test that each line is read correctly, that the shortest clear route is found whenever there is one, that the `FIRST` lines are exactly what's in the way, that the updates add up to the board, and that a saved board reads back the same.
 - Examples test the `ERR` words, the order of a rename's updates, the obstacle in a `CANCELED` line, bad or edited site files, and old data. Crowded routes of random sizes test where a long refusal is cut off.
 - A simulated network and disk test that handlers who work at once see the same board, that neither a stalled handheld nor a failing disk holds up a report, and that what got `OK` survives a crash. They also test that a sign-in replaces the old connection before `OK name`, and that a connection gets the right replies before it's closed.
-- The built server is run at all of the limits at once, and with no more memory than this page asks for. Those scripts test that reports get through while memory is short, that handlers who keep losing their links can sign in again within 5 s, and that the longest refusals leave their connections open.
+- The built server is run at all of the limits at once, and with no more memory than this page asks for. Those scripts test that a report of where a dog is gets through while memory is short, that handlers who keep losing their links can sign in again within 5 s, and that the longest refusals leave their connections open.
 - If `strace` is installed, the scripts also test that a slow call on the data files holds up no cancellation, `PING` or `HELLO`, and that the largest board works in 48 MB with slow writes and lost links.
 
 Nothing tests what happens when the board itself nearly fills the memory. A command can then end its connection with no reply.
@@ -242,6 +242,8 @@ To check all of this, run `stet prove --thorough` and then `stet test --thorough
 - If the log is a file on a slow disk, a warning from Stet's runtime or libraries holds up every handheld until it's written. Keep the program itself and any swap off such a disk too.
 
 **The very largest sites are slow.** At all of the limits at once, with 1,000 dogs and every handler leading one to four of them on a route of 200 gates, a report takes up to about 0.3 s. Reports take turns, so if all 200 handlers then report at once, a cancellation can be 50 s late. At a large real site, with 50 handlers on routes of 20 gates, that's 0.15 s.
+
+**A change to the pairs needs spare memory.** If there are thousands of pairs, and slow handhelds have used up that memory with copies of the board, an `APART`, `ALLOW` or `RENAME` can end its connection with no reply.
 
 **Data from the version without groups opens as it is.** That version can't open it again afterward, so keep a copy if you may need to go back.
 

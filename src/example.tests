@@ -4,7 +4,7 @@ import json
 import ./board { Board }
 import ./clearance { Clearance }
 import ./commands
-import ./facts { Dog, Facts }
+import ./facts { Dog, Facts, Pair }
 import ./site { Name, Plan, Site, SpaceId }
 
 pub const site_file: [u8] = embed "../site.json"
@@ -44,11 +44,14 @@ pub fn board_with(
   }
 
   for (handler, space) in handlers { facts.handlers[name_of(handler)] = at(space) }
+
+  var pairs = Set<Pair>()
   for (one, other) in foes {
     names = [name_of(one), name_of(other)].sorted()
-    facts.apart.add((names[0], names[1]))
+    pairs.add((names[0], names[1]))
   }
 
+  facts.apart = Frozen.of(pairs)
   Board(site(layout), facts)
 }
 

@@ -17,8 +17,9 @@ pub type Pair = (Name, Name)
 pub data Facts {
   dogs: Map<Name, Dog> = Map(),
   handlers: Map<Name, SpaceId> = Map(),
-  // A pair outlasts a stay, so nobody has to remember it when a dog comes back.
-  apart: Set<Pair> = Set(),
+  // A pair outlasts a stay, so nobody has to remember it when a dog comes back. The pairs can be
+  // most of a board, so its versions share them. A report may not have the memory to copy them.
+  apart: Frozen<Set<Pair>> = Frozen.of(Set()),
 }
 
 pub type Report =
@@ -54,7 +55,7 @@ pub fn Facts.record(edit self, report: Report) {
     :keep_apart(one, other) => @keep_apart(one, other)
     :allow_together(one, other) => {
       if not @apart.has(pair_of(one, other)) { fail Refusal.no_such_pair }
-      @apart.swap_remove(pair_of(one, other))
+      _ = @apart.edit_value(pairs => pairs.swap_remove(pair_of(one, other)))
     }
   }
 }
@@ -77,7 +78,7 @@ fn Facts.rename(edit self, name: Name, new_name: Name) {
 
   pairs = @pairs_with_new_name(name, new_name)
   if pairs.size > max_pairs { fail Refusal.too_many }
-  @apart = pairs
+  @apart = Frozen.of(pairs)
   @dogs.swap_remove(name)
   @dogs[new_name] = dog
 }
@@ -89,11 +90,11 @@ fn Facts.pairs_with_new_name(self, name: Name, new_name: Name) -> Set<Pair> {
   claim every pair: Pair { result.has(pair) == expected.has(pair) }
   claim result.size == expected.size()
 
-  var pairs = @apart
-  for (one, other) in @apart {
+  var pairs = @apart.value
+  for (one, other) in @apart.value {
     invariant every pair: Pair {
       pairs.has(pair)
-        == (@apart.has(pair) or any seen in @apart {
+        == (@apart.has(pair) or any seen in @apart.value {
           not _rest.has(seen) and renaming.carried_pair(seen, name, new_name) == pair
         })
     }
@@ -114,7 +115,7 @@ fn Facts.keep_apart(edit self, one: Name, other: Name) {
 
   pair = pair_of(one, other)
   if @apart.size >= max_pairs and not @apart.has(pair) { fail Refusal.too_many }
-  @apart.add(pair)
+  _ = @apart.edit_value(pairs => pairs.add(pair))
 }
 
 fn pair_of(one: Name, other: Name) -> Pair {

@@ -111,11 +111,11 @@ test "a dog can't take the name of its foe" {
 
 test "at the limit on pairs, a rename is refused only if it adds one" {
   start = mistyped(["APART rxe max"])
-  var facts = copy start.facts
-  facts.apart.add(("d1", "max"))
-  for i in 2..10_000 { facts.apart.add(("d1", "d{i}")) }
+  var pairs = copy start.facts.apart.value
+  pairs.add(("d1", "max"))
+  for i in 2..10_000 { pairs.add(("d1", "d{i}")) }
 
-  var board = Board(start.site.value, facts)
+  var board = Board(start.site.value, Facts { ..start.facts, apart: Frozen.of(pairs) })
   for (line, changes) in [
     ("RENAME rxe rex", "ERR too_many\n"),
     ("RENAME rxe bo", "ERR name_taken\n"),

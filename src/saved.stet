@@ -97,7 +97,7 @@ pub fn State.read(self, site: Site, roster: [Name]) -> Board {
     if site.find(row.space) is some(space) { facts.handlers[name] = space }
   }
 
-  facts.apart.extend(@apart.all().keys())
+  facts.apart = Frozen.of(Set.of(@apart.all().keys()))
 
   var board = Board(site, facts)
   for row in @routes.all().values() {

@@ -157,9 +157,10 @@ def old_connections_do_not_lock_a_handler_out(data):
 
 
 # There's memory for a few copies of the board, and far more handhelds than that are slow to read it.
-def a_report_gets_through_while_memory_is_short(data):
+# How much they leave for the report depends on just how many copies fit in the limit.
+def a_report_gets_through_while_memory_is_short(data, limit):
     restore_data(data)
-    with running_server(handlers, STET_MEMORY="64M"), contextlib.ExitStack() as slow_handhelds:
+    with running_server(handlers, STET_MEMORY=limit), contextlib.ExitStack() as slow_handhelds:
         desk, walker = Handheld(handlers[0]), Handheld(handlers[-1])
         for handler in handlers[1:-1]:
             slow_handhelds.enter_context(sign_in_without_reading(handler))
@@ -209,6 +210,7 @@ groups_walking, groups_board = with_groups_under_way(none_walking)
 routes_outlast_a_kill_and_a_foe_cancels_half(all_walking, all_walking_board)
 a_client_that_has_finished_sending_gets_its_replies(half_walking)
 old_connections_do_not_lock_a_handler_out(half_walking)
-a_report_gets_through_while_memory_is_short(half_walking)
+for limit in ["61M", "64M"]:
+    a_report_gets_through_while_memory_is_short(half_walking, limit)
 a_report_is_answered_with_no_memory_for_its_senders_board(none_walking)
 groups_outlast_a_kill_and_the_longest_report_cancels_all(groups_walking, groups_board)
